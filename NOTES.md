@@ -1,0 +1,23 @@
+# Notes
+
+## Open questions about the spec
+- **How far does a loser's rank rise?** By one level for each loss, but never past the winner's
+  level, and at the same level the task that has been trying longest ranks higher. If losers could
+  pass winners, two equal tasks would take turns aborting each other and neither would commit. The
+  price is that a transaction that never ends keeps its objects from every later task that isn't more
+  urgent, until it's aborted or its task exits.
+- **What does "all or none" mean for a task that uses no transactions?** Each of its calls sees all
+  of a transaction or none of it, and once it has seen any of it, it sees all of it from then on. A
+  commit can still fall between two of its calls. To get one view across several, it opens a
+  transaction.
+- **Does a loser wait?** No. The package has no scheduler, so the call fails, and the program that
+  drives the tasks chooses when to try again.
+
+## Rules that always hold
+1. Other tasks see all of my transaction's changes or none of them, even if they use no transactions.
+2. If my transaction aborts, or loses a conflict, it leaves no changed byte or sent signal behind.
+3. Nothing that my transaction has read changes under it, so nobody's update is lost.
+4. In a conflict, the task with the higher effective rank wins.
+5. If I keep losing and trying again, I get my turn, as long as the winners finish.
+6. My commit takes time in proportion to the objects that I touched, and no object that I didn't
+   change is copied.
