@@ -1,0 +1,122 @@
+// One kernel object: its committed value, the transactions that hold it, and its shadow copy.
+
+// How a transaction uses an object. To amend is to add to it or remove from it in a way that others
+// may do at the same time, as in creating a file in a folder or sending a task a signal.
+pub type Mode = read | amend | write
+
+pub fn can_share(a: Mode, b: Mode) -> Bool {
+  claim result == ((a == :read and b == :read) or (a == :amend and b == :amend))
+
+  a == b and a != :write
+}
+
+// A shadow lives inside its writer's hold, so it can't outlast the hold or belong to two tasks, and
+// finding it takes no lookup. The usual cases allocate nothing.
+type Hold<T: Owned> = free | sole(Int, Mode) | crowd(Box<Set<Int>>, Mode) | shadowed(Int, T)
+
+pub type Cell<T: Owned + Copy> { pub readonly committed: T, hold: Hold<T> }
+
+pub fn Cell.new(take committed: T) -> Cell<T> { Cell { committed, hold: :free } }
+
+pub fn Cell.is_free(self) -> Bool { @hold is :free }
+
+// Returns the mode in which the task holds this object, if it does.
+pub fn Cell.mode_of(self, task: Int) -> Mode? {
+  match @hold {
+    :free => none
+    :sole(holder, mode) => if holder == task { mode } else { none }
+    :crowd(holders, mode) => if holders.value.has(task) { mode } else { none }
+    :shadowed(holder, _) => if holder == task { :write } else { none }
+  }
+}
+
+// Whether another task's hold stands in the way of this use.
+pub fn Cell.is_contested(self, task: Int, wanted: Mode) -> Bool {
+  match @hold {
+    :free => false
+    :sole(holder, mode) => holder != task and not can_share(mode, wanted)
+    :crowd(holders, mode) => not can_share(mode, wanted) and holders.value.any(h => h != task)
+    :shadowed(holder, _) => holder != task
+  }
+}
+
+// Returns the other tasks whose holds stand in the way of this use.
+pub fn Cell.rivals(self, task: Int, wanted: Mode) -> List<Int> {
+  if not @is_contested(task, wanted) { return [] }
+  match @hold {
+    :free => []
+    :sole(holder, _) | :shadowed(holder, _) => [holder]
+    :crowd(holders, _) => holders.value.keys().filter(holder => holder != task)
+  }
+}
+
+// Lets the task use this object until it's released. A task that both reads and amends an object
+// can share it with nobody, so it holds it for writing.
+pub fn Cell.grant(edit self, task: Int, wanted: Mode) {
+  require not @is_contested(task, wanted)
+
+  match edit @hold {
+    :free => @hold = :sole(task, wanted)
+    :sole(holder, mode) => if holder != task {
+      @hold = :crowd(Box.of(Set.of([holder, task])), wanted)
+    } else if mode != wanted {
+      mode = :write
+    }
+    :crowd(holders, mode) => if can_share(mode, wanted) {
+      holders.value.add(task)
+    } else {
+      @hold = :sole(task, :write)
+    }
+    :shadowed(_, _) => {}
+  }
+}
+
+// Returns the task's own shadow if it has one, and otherwise the committed value.
+pub fn Cell.seen_by(self, task: Int) -> read T {
+  if @hold is :shadowed(holder, shadow) and holder == task { shadow } else { @committed }
+}
+
+pub fn Cell.has_shadow(self) -> Bool { @hold is :shadowed(_, _) }
+
+// Returns the writer's shadow, which is copied from the committed value on first use.
+pub fn Cell.shadow(edit self, task: Int) -> edit T {
+  require @mode_of(task) == :write
+
+  if not @has_shadow() { @hold = :shadowed(task, copy @committed) }
+  if edit @hold is :shadowed(_, shadow) { shadow } else { panic("the shadow was just made") }
+}
+
+// Gives the writer's shadow a whole new value, with no copy of the old one.
+pub fn Cell.set_shadow(edit self, task: Int, take value: T) {
+  require @mode_of(task) == :write
+
+  @hold = :shadowed(task, value)
+}
+
+// Returns the committed value, for a call outside any transaction to change in place.
+pub fn Cell.in_place(edit self) -> edit T {
+  require @is_free()
+
+  @committed
+}
+
+// Ends the task's hold, and moves its shadow, if any, into the committed value's place.
+pub fn Cell.publish(edit self, task: Int) {
+  if @hold is :shadowed(holder, _) and holder == task {
+    if replace(edit @hold, :free) is :shadowed(_, shadow) { @committed = shadow }
+  } else {
+    @release(task)
+  }
+}
+
+// Ends the task's hold, and drops its shadow, if any.
+pub fn Cell.release(edit self, task: Int) {
+  match edit @hold {
+    :free => {}
+    :sole(holder, _) | :shadowed(holder, _) => if holder == task { @hold = :free }
+    :crowd(holders, _) => {
+      holders.value.swap_remove(task)
+      if holders.value.is_empty() { @hold = :free }
+    }
+  }
+}
