@@ -1,0 +1,19 @@
+// Why a system call failed. A call that fails changes no file, descriptor or signal.
+pub table Error    | message: Str {
+  conflict         | "the transaction lost a conflict, so abort it and try again"
+  busy             | "a transaction of higher rank holds the object, so try the call again"
+  in_transaction   | "the call can't be made inside a transaction"
+  no_transaction   | "the task has no transaction"
+  no_such_task     | "there's no such task"
+  bad_path         | "a path has to start with /, and no part of it can be empty, . or .."
+  not_found        | "there's no such file or folder"
+  exists           | "that name is taken"
+  not_a_folder     | "that's a file and not a folder"
+  is_a_folder      | "that's a folder and not a file"
+  not_empty        | "the folder isn't empty"
+  invalid_argument | "an argument is invalid"
+}
+
+Error is Shown {
+  fn text(self) -> Text { @message }
+}

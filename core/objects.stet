@@ -1,0 +1,174 @@
+// Gives the store's objects their meaning, and frees the ones that nothing refers to.
+//
+// Each name in a folder is an object of its own, so that changing one never copies the folder. A
+// name that doesn't exist is an object too while a transaction relies on its absence.
+import ./cell { Mode }
+import ./error { Error }
+import ./store { Store, Want }
+
+// The part of an object that a transaction can change. A name holds a link, and a file its bytes.
+pub type Value = link(Int?) | bytes(List<u8>) | nothing
+
+// The part that's never shadowed. A folder's index has every name that's in use, so whether one
+// exists depends on its link, and on who is looking.
+pub type Kind = vacant | name(Int, Text) | folder(Box<Map<Text, Int>>) | file
+
+// Only committed references are counted, so that two transactions can use one object without
+// a conflict over its count. That's enough, since a transaction holds each link that it follows.
+type Header { kind: Kind, references: Int = 0 }
+
+pub type Objects {
+  pub store: Store<Value>,
+  headers: List<Header> = [],
+  vacant: List<Int> = [],
+  maybe_garbage: List<Int> = [],
+}
+
+pub fn Objects.new() -> Objects { Objects { store: Store.new() } }
+
+// Returns how many objects are in use, or are garbage that the next sweep will free.
+pub fn Objects.count(self) -> Int { @headers.size - @vacant.size }
+
+pub fn Objects.kind(self, object: Int) -> read Kind { @headers[object].kind }
+
+// Makes an object that lasts until the next sweep, unless something holds it or refers to it.
+pub fn Objects.make(edit self, take kind: Kind, take value: Value) -> Int {
+  if owner_of(kind) is some(owner) { @retain(owner) }
+  var object = @headers.size
+  if @vacant.pop() is some(reused) {
+    object = reused
+    @store.reset(object, value)
+    @headers[object].kind = kind
+  } else {
+    _ = @store.add_object(value)
+    @headers.push(Header { kind })
+  }
+
+  @maybe_garbage.push(object)
+  object
+}
+
+// Makes an object that lasts as long as the task's transaction. Nobody else can reach it until a
+// link to it is committed, so it needs no shadow.
+pub fn Objects.make_for(edit self, task: Int, take kind: Kind, take value: Value) -> Int {
+  object = @make(kind, value)
+  if not @store.acquire(task, [Want { object, mode: :write }]) {
+    panic("nobody holds a new object")
+  }
+
+  object
+}
+
+pub fn Objects.retain(edit self, object: Int) { @headers[object].references += 1 }
+
+pub fn Objects.release(edit self, object: Int) {
+  @headers[object].references -= 1
+  if @headers[object].references == 0 { @maybe_garbage.push(object) }
+}
+
+// Gets all that a call is about to change, or fails with none of it.
+pub inline fn Objects.acquire(edit self, task: Int, wants: [Want]) fails Error {
+  if @store.acquire(task, wants) { return }
+  fail if @store.phase(task) == :lost { Error.conflict } else { Error.busy }
+}
+
+pub fn Objects.acquire_one(edit self, task: Int, object: Int, mode: Mode) fails Error {
+  @acquire(task, [Want { object, mode }])
+}
+
+pub fn Objects.follow(edit self, task: Int, link: Int) -> Int? fails Error {
+  @acquire_one(task, link, :read)
+  @target(task, link)
+}
+
+// The next few functions don't acquire anything. That's left to their callers.
+
+pub fn Objects.target(self, task: Int, link: Int) -> Int? {
+  target_of(@store.cell(link).seen_by(task))
+}
+
+pub fn Objects.set_target(edit self, task: Int, link: Int, target: Int?) {
+  if @store.phase(task) == :plain {
+    @move_reference(@target(task, link), target)
+    if target is none { @maybe_garbage.push(link) }
+  }
+
+  @store.set(task, link, :link(target))
+}
+
+pub fn Objects.bytes(self, task: Int, file: Int) -> [u8] {
+  :bytes(bytes) = @store.cell(file).seen_by(task) else panic("a file holds bytes")
+  bytes
+}
+
+pub fn Objects.index(self, folder: Int) -> read Map<Text, Int> {
+  :folder(index) = @headers[folder].kind else panic("only a folder has an index")
+  index.value
+}
+
+// Returns the object for a name in a folder, whether or not the name exists.
+pub fn Objects.name_in(edit self, folder: Int, text: Str) -> Int {
+  if @index(folder).get(text) is some(name) { return name }
+  name = @make(:name(folder, text), :link(none))
+  @edit_index(folder)[text] = name
+  name
+}
+
+pub fn Objects.commit(edit self, task: Int) {
+  for at in 0..@store.held_by(task).size {
+    cell = @store.cell(@store.held_by(task)[at])
+    if not cell.has_shadow() { continue }
+    (before, after) = (target_of(cell.committed), target_of(cell.seen_by(task)))
+    @move_reference(before, after)
+  }
+
+  @store.commit(task)
+}
+
+// Frees the garbage among the objects that were made or let go of since the last sweep. It runs
+// only between calls, so that no object vanishes while a call is using it.
+pub fn Objects.sweep(edit self) {
+  while @store.pop_released() is some(object) {
+    if @is_garbage(object) { @free(object) }
+  }
+
+  while @maybe_garbage.pop() is some(object) {
+    if @is_garbage(object) { @free(object) }
+  }
+}
+
+fn Objects.is_garbage(self, object: Int) -> Bool {
+  header = @headers[object]
+  if header.references > 0 or header.kind is :vacant { return false }
+  cell = @store.cell(object)
+  cell.is_free() and not (header.kind is :name(_, _) and target_of(cell.committed) is not none)
+}
+
+fn Objects.free(edit self, object: Int) {
+  kind = replace(edit @headers[object].kind, :vacant)
+  if kind is :name(folder, text) { @edit_index(folder).swap_remove(text) }
+  if owner_of(kind) is some(owner) { @release(owner) }
+  @store.reset(object, :nothing)
+  @vacant.push(object)
+}
+
+fn Objects.move_reference(edit self, from: Int?, to: Int?) {
+  if to is some(object) { @retain(object) }
+  if from is some(object) { @release(object) }
+}
+
+fn Objects.edit_index(edit self, folder: Int) -> edit Map<Text, Int> {
+  if edit @headers[folder].kind is :folder(index) { index.value } else { panic("not a folder") }
+}
+
+fn target_of(value: Value) -> Int? {
+  if value is :link(target) { target } else { none }
+}
+
+// Returns the object that one of this kind refers to for as long as it lives.
+fn owner_of(kind: Kind) -> Int? {
+  match kind {
+    :name(folder, _) => folder
+    :vacant | :folder(_) | :file => none
+  }
+}
