@@ -1,0 +1,128 @@
+// The system calls that take a path.
+part of systx
+
+// What a path leads to. A file comes with its size in bytes.
+pub type Status = file(Size) | folder
+
+// A name in a folder, and what the caller sees it link to.
+data Entry { folder: Int, name: Int, target: Int? }
+
+pub fn Kernel.stat(edit self, task: Task, path: Str) -> Status fails Error {
+  caller = @enter(task)
+  object = @resolve(caller, path)
+  if @is_folder(object) { return :folder }
+  @objects.acquire_one(caller, object, :read)
+  :file(@objects.bytes(caller, object).size)
+}
+
+pub fn Kernel.mkdir(edit self, task: Task, path: Str) fails Error {
+  caller = @enter(task)
+  if path == "/" { fail :exists }
+  entry = @entry(caller, path)
+  if entry.target is not none { fail :exists }
+  @relink(caller, entry, @objects.make_for(caller, :folder(Box.of(Map())), :nothing))
+}
+
+pub fn Kernel.rmdir(edit self, task: Task, path: Str) fails Error {
+  caller = @enter(task)
+  if path == "/" { fail :invalid_argument }
+  entry = @entry(caller, path)
+  @check_empty_folder(caller, entry.target else fail :not_found)
+  @relink(caller, entry, none)
+}
+
+// Returns the names in a folder, sorted by their bytes.
+pub fn Kernel.list(edit self, task: Task, path: Str) -> List<Text> fails Error {
+  caller = @enter(task)
+  folder = @resolve(caller, path)
+  if not @is_folder(folder) { fail :not_a_folder }
+
+  // Whoever changes a name also amends its folder, so this one hold covers every name.
+  @objects.acquire_one(caller, folder, :read)
+  var names = List<Text>()
+  for text, name in @objects.index(folder) {
+    if @objects.target(caller, name) is not none { names.push(text) }
+  }
+
+  names.sort()
+  names
+}
+
+pub fn Kernel.read_file(edit self, task: Task, path: Str) -> List<u8> fails Error {
+  caller = @enter(task)
+  file = @resolve(caller, path)
+  if @is_folder(file) { fail :is_a_folder }
+  @objects.acquire_one(caller, file, :read)
+  copy @objects.bytes(caller, file)
+}
+
+// Creates a file, or replaces all the bytes of the one that's there.
+pub fn Kernel.write_file(edit self, task: Task, path: Str, bytes: [u8]) fails Error {
+  caller = @enter(task)
+  entry = @file_entry(caller, path)
+  if entry.target is some(file) {
+    @objects.acquire_one(caller, file, :write)
+    @objects.store.set(caller, file, :bytes(copy bytes))
+  } else {
+    @relink(caller, entry, @objects.make_for(caller, :file, :bytes(copy bytes)))
+  }
+}
+
+pub fn Kernel.unlink(edit self, task: Task, path: Str) fails Error {
+  caller = @enter(task)
+  entry = @file_entry(caller, path)
+  if entry.target is none { fail :not_found }
+  @relink(caller, entry, none)
+}
+
+// Each object has one spelling, so whether a folder contains a path can be read from their text.
+fn check_path(path: Str) fails Error {
+  parts = path.strip_prefix("/") else fail :bad_path
+  if parts.split('/').any(text => text is "" | "." | "..") { fail :bad_path }
+}
+
+fn Kernel.is_folder(self, object: Int) -> Bool { @objects.kind(object) is :folder(_) }
+
+fn Kernel.resolve(edit self, caller: Int, path: Str) -> Int fails Error {
+  if path == "/" { return @root }
+  @entry(caller, path).target else fail :not_found
+}
+
+// Walks a path other than the root. A transaction holds each name on the way, even a missing one.
+fn Kernel.entry(edit self, caller: Int, path: Str) -> Entry fails Error {
+  check_path(path)
+  var folder = @root, rest = path[1..]
+  loop {
+    (text, after) = rest.cut('/')
+    name = @objects.name_in(folder, text)
+    target = @objects.follow(caller, name)
+    rest = after else return Entry { folder, name, target }
+    folder = target else fail :not_found
+    if not @is_folder(folder) { fail :not_a_folder }
+  }
+}
+
+// Walks a path that has to lead to a file or to nothing.
+fn Kernel.file_entry(edit self, caller: Int, path: Str) -> Entry fails Error {
+  if path == "/" { fail :is_a_folder }
+  entry = @entry(caller, path)
+  if entry.target is some(object) and @is_folder(object) { fail :is_a_folder }
+  entry
+}
+
+fn Kernel.check_empty_folder(edit self, caller: Int, object: Int) fails Error {
+  if not @is_folder(object) { fail :not_a_folder }
+  @objects.acquire_one(caller, object, :read)
+  if @objects.index(object).any((_, name) => @objects.target(caller, name) is not none) {
+    fail :not_empty
+  }
+}
+
+fn Kernel.relink(edit self, caller: Int, entry: Entry, target: Int?) fails Error {
+  @objects.acquire(caller, [
+    Want { object: entry.name, mode: :write },
+    Want { object: entry.folder, mode: :amend },
+  ])
+
+  @objects.set_target(caller, entry.name, target)
+}

@@ -1,0 +1,129 @@
+// Returns a kernel whose /app has the files a and b, and two tasks.
+fn installed(first: Int = 0, second: Int = 0) -> (Kernel, Task, Task) {
+  var kernel = Kernel.new()
+  (ann, bob) = (kernel.spawn(first), kernel.spawn(second))
+  kernel.mkdir(ann, "/app")
+  for path in ["/app/a", "/app/b"] { kernel.write_file(ann, path, "old") }
+  (kernel, ann, bob)
+}
+
+fn Kernel.text(edit self, task: Task, path: Str) -> Text {
+  @read_file(task, path).into_text_lossy()
+}
+
+test "a task with no transaction sees none of an upgrade, and then all of it or none" {
+  var (kernel, ann, bob) = installed()
+  kernel.begin(ann)
+  kernel.write_file(ann, "/app/a", "new")
+  kernel.unlink(ann, "/app/b")
+  kernel.mkdir(ann, "/app/c")
+  expect kernel.list(ann, "/app") == ["a", "c"] and kernel.text(ann, "/app/a") == "new"
+  expect kernel.list(bob, "/app") == ["a", "b"] and kernel.text(bob, "/app/a") == "old"
+  commits = each(true, false)
+  if commits { kernel.commit(ann) } else { kernel.abort(ann) }
+  expect kernel.list(bob, "/app") == if commits { ["a", "c"] } else { ["a", "b"] }
+  expect kernel.text(bob, "/app/a") == if commits { "new" } else { "old" }
+}
+
+test "a loser can do nothing until it aborts" {
+  var (kernel, ann, bob) = installed(second: 1)
+  kernel.begin(ann)
+  kernel.write_file(ann, "/app/a", "ann")
+  kernel.write_file(bob, "/app/a", "bob")
+  expect kernel.write_file(ann, "/app/b", "ann") fails :conflict
+  expect kernel.commit(ann) fails :conflict
+  expect kernel.begin(ann) fails :conflict
+  kernel.abort(ann)
+  expect kernel.text(ann, "/app/a") == "bob" and kernel.text(ann, "/app/b") == "old"
+  expect kernel.rank(ann).level == 1
+}
+
+test "a transaction relies on a missing name, and on a listing" {
+  var (kernel, ann, bob) = installed()
+  kernel.begin(ann)
+  if each(true, false) {
+    expect kernel.stat(ann, "/app/c") fails :not_found
+  } else {
+    _ = kernel.list(ann, "/app")
+  }
+
+  expect kernel.write_file(bob, "/app/c", "") fails :busy
+  kernel.commit(ann)
+  kernel.write_file(bob, "/app/c", "")
+}
+
+test "two transactions can change different names in one folder" {
+  var (kernel, ann, bob) = installed()
+  for task in [ann, bob] { kernel.begin(task) }
+  kernel.unlink(ann, "/app/a")
+  kernel.mkdir(bob, "/app/c")
+  for task in [bob, ann] { kernel.commit(task) }
+  expect kernel.list(ann, "/app") == ["b", "c"]
+}
+
+test "a folder can't be removed from under a transaction that's filling it" {
+  var (kernel, ann, bob) = installed()
+  kernel.mkdir(ann, "/lib")
+  kernel.begin(ann)
+  kernel.write_file(ann, "/lib/x", "")
+  expect kernel.rmdir(bob, "/lib") fails :busy
+}
+
+test "only what's changed is shadowed" {
+  var (kernel, ann, _) = installed()
+  kernel.begin(ann)
+  expect kernel.stat(ann, "/app/b") == :file(3)
+  for _ in 0..3 { kernel.write_file(ann, "/app/a", "new") }
+
+  // The names app, a and b, and the two files.
+  expect kernel.footprint(ann) == Footprint { touched: 5, shadowed: 1 }
+}
+
+data ChecksumFailed {}
+
+test "transact aborts on any failure, and otherwise commits" {
+  var (kernel, ann, bob) = installed()
+  expect kernel.transact(ann, (edit inside) => {
+    inside.unlink(ann, "/app/a")
+    if inside.text(ann, "/app/b") != "new" { fail ChecksumFailed {} }
+  }) fails ChecksumFailed {}
+
+  kernel.transact(ann, (edit inside) => inside.unlink(ann, "/app/b"))
+  expect kernel.list(bob, "/app") == ["a"] and kernel.phase(ann) == :plain
+}
+
+test "a task that exits leaves its transaction undone and its objects free" {
+  var (kernel, ann, bob) = installed(first: 9)
+  kernel.begin(ann)
+  kernel.unlink(ann, "/app/a")
+  kernel.exit(ann)
+  kernel.unlink(bob, "/app/a")
+  expect kernel.begin(each(ann, Task(-1), Task(2))) fails :no_such_task
+}
+
+test "transactions don't nest, and only an open one can end" {
+  var (kernel, ann, _) = installed()
+  expect kernel.commit(ann) fails :no_transaction
+  expect kernel.abort(ann) fails :no_transaction
+  kernel.begin(ann)
+  expect kernel.transact(ann, (edit inside) => inside.mkdir(ann, "/x")) fails :in_transaction
+  expect kernel.phase(ann) == :open
+}
+
+test "a path has one spelling" {
+  var (kernel, ann, _) = installed()
+  path = each("", "app", "//", "/app/", "/app//a", "/app/./a", "/app/..", "/missing/..")
+  expect kernel.stat(ann, path) fails :bad_path
+}
+
+test "a call that fails says why, and leaves its transaction open" {
+  var (kernel, ann, _) = installed()
+  kernel.begin(ann)
+  expect kernel.mkdir(ann, each("/", "/app/a")) fails :exists
+  expect kernel.rmdir(ann, "/app") fails :not_empty
+  expect kernel.rmdir(ann, "/") fails :invalid_argument
+  expect kernel.unlink(ann, "/app") fails :is_a_folder
+  expect kernel.write_file(ann, "/app/a/x", "") fails :not_a_folder
+  expect kernel.write_file(ann, "/lib/x", "") fails :not_found
+  kernel.commit(ann)
+}
