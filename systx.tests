@@ -127,3 +127,49 @@ test "a call that fails says why, and leaves its transaction open" {
   expect kernel.write_file(ann, "/lib/x", "") fails :not_found
   kernel.commit(ann)
 }
+
+test "renaming a folder touches nothing inside it" {
+  var (kernel, ann, bob) = installed()
+  kernel.begin(ann)
+  kernel.rename(ann, "/app", "/app2")
+
+  // The two names, and the root folder.
+  expect kernel.footprint(ann) == Footprint { touched: 3, shadowed: 2 }
+  expect kernel.list(bob, "/") == ["app"]
+  kernel.commit(ann)
+  expect kernel.list(bob, "/") == ["app2"] and kernel.text(bob, "/app2/a") == "old"
+}
+
+test "a plain rename that loses either name changes neither" {
+  var (kernel, ann, bob) = installed()
+  kernel.begin(ann)
+  if each(true, false) {
+    expect kernel.stat(ann, "/app/a") == :file(3)
+  } else {
+    expect kernel.stat(ann, "/app/c") fails :not_found
+  }
+
+  expect kernel.rename(bob, "/app/a", "/app/c") fails :busy
+  expect kernel.list(bob, "/app") == ["a", "b"]
+}
+
+test "two transactions can't move two folders into each other" {
+  var (kernel, ann, bob) = installed()
+  kernel.mkdir(ann, "/lib")
+  for task in [ann, bob] { kernel.begin(task) }
+  kernel.rename(ann, "/app", "/lib/app")
+  expect kernel.rename(bob, "/lib", "/app/lib") fails :conflict
+}
+
+test "a rename replaces only a file or an empty folder of its own kind" {
+  var (kernel, ann, _) = installed()
+  kernel.mkdir(ann, "/lib")
+  expect kernel.rename(ann, "/app", "/app/c") fails :invalid_argument
+  expect kernel.rename(ann, "/app/a", "/lib") fails :is_a_folder
+  expect kernel.rename(ann, "/lib", "/app/a") fails :not_a_folder
+  expect kernel.rename(ann, "/lib", "/app") fails :not_empty
+  kernel.rename(ann, "/app/a", "/app/a")
+  kernel.rename(ann, "/app/a", "/app/b")
+  kernel.rename(ann, "/app", "/lib")
+  expect kernel.list(ann, "/") == ["lib"] and kernel.list(ann, "/lib") == ["b"]
+}
