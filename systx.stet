@@ -6,11 +6,11 @@
 pub module
 
 import ./core/error
-import ./core/objects { Objects }
+import ./core/objects { Objects, OpenFile }
 import ./core/rank
 import ./core/store { Want }
 
-part names
+part descriptors, names
 
 pub type Error = error.Error
 pub type Phase = store.Phase
@@ -22,16 +22,17 @@ pub type Task = distinct Int
 // What a task's transaction has cost so far.
 pub data Footprint { touched: Size, shadowed: Size }
 
-type Process {}
+type Process { descriptors: DescriptorTable = DescriptorTable {} }
 
-pub type Kernel { objects: Objects, root: Int, processes: List<Process?> = [] }
+pub type Kernel { objects: Objects, root: Int, max_file_size: Size, processes: List<Process?> = [] }
 
-// Returns a kernel with no tasks and an empty root folder.
-pub fn Kernel.new() -> Kernel {
+// Returns a kernel with no tasks and an empty root folder. Files are kept in memory, holes and all,
+// so max_file_size stops one write at a huge offset from using it up.
+pub fn Kernel.new(max_file_size: Size = 1 << 30) -> Kernel {
   var objects = Objects.new()
   root = objects.make(:folder(Box.of(Map())), :nothing)
   objects.retain(root)
-  Kernel { objects, root }
+  Kernel { objects, root, max_file_size }
 }
 
 // Starts a task. One with a higher priority is more urgent.
@@ -40,13 +41,27 @@ pub fn Kernel.spawn(edit self, priority: Int = 0) -> Task {
   Task(@objects.store.add_task(priority))
 }
 
-// Ends a task, and aborts its transaction if it has one.
-pub fn Kernel.exit(edit self, task: Task) fails Error {
-  if @phase(task) != :plain { @abort(task) }
-  @processes[Int(task)] = none
+// Starts a task that shares the parent's open files, under the same descriptors.
+pub fn Kernel.fork(edit self, parent: Task, priority: Int = 0) -> Task fails Error {
+  caller = @enter_plain(parent)
+  child = @spawn(priority)
+  @inherit_descriptors(caller, Int(child))
+  child
 }
 
-pub fn Kernel.begin(edit self, task: Task) fails Error { @objects.store.begin(@enter_plain(task)) }
+// Ends a task. That aborts its transaction if it has one, and closes its descriptors.
+pub fn Kernel.exit(edit self, task: Task) fails Error {
+  if @phase(task) != :plain { @abort(task) }
+  @close_descriptors(Int(task))
+  @processes[Int(task)] = none
+  @objects.sweep()
+}
+
+pub fn Kernel.begin(edit self, task: Task) fails Error {
+  caller = @enter_plain(task)
+  @objects.store.begin(caller)
+  @process(caller).descriptors.begin()
+}
 
 // Makes all of the transaction's changes visible at once.
 pub fn Kernel.commit(edit self, task: Task) fails Error {
@@ -61,6 +76,7 @@ pub fn Kernel.commit(edit self, task: Task) fails Error {
 pub fn Kernel.abort(edit self, task: Task) fails Error {
   if @phase(task) == :plain { fail :no_transaction }
   @objects.store.abort(Int(task))
+  @process(Int(task)).descriptors.abort()
   @objects.sweep()
 }
 
@@ -98,6 +114,10 @@ pub fn Kernel.footprint(self, task: Task) -> Footprint fails Error {
 fn Kernel.number_of(self, task: Task) -> Int fails Error {
   if not @is_running(task) { fail :no_such_task }
   Int(task)
+}
+
+fn Kernel.process(self, caller: Int) -> edit Process {
+  @processes[caller] else panic("a task that makes a call is running")
 }
 
 // Every system call starts here. It returns the caller's number in the store.

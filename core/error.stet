@@ -11,6 +11,8 @@ pub table Error    | message: Str {
   not_a_folder     | "that's a file and not a folder"
   is_a_folder      | "that's a folder and not a file"
   not_empty        | "the folder isn't empty"
+  bad_descriptor   | "the descriptor isn't open, or isn't open for that use"
+  too_large        | "the file would be larger than the kernel's max_file_size"
   invalid_argument | "an argument is invalid"
 }
 

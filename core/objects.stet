@@ -6,12 +6,22 @@ import ./cell { Mode }
 import ./error { Error }
 import ./store { Store, Want }
 
-// The part of an object that a transaction can change. A name holds a link, and a file its bytes.
-pub type Value = link(Int?) | bytes(List<u8>) | nothing
+// The part of an object that a transaction can change. A name or a descriptor holds a link, a file
+// its bytes, and an open file its offset.
+pub type Value = link(Int?) | bytes(List<u8>) | offset(Int) | nothing
+
+// What one call of `open` made, which descriptors share when they're duplicated or inherited.
+pub data OpenFile { file: Int, can_read: Bool, can_write: Bool, appends: Bool }
 
 // The part that's never shadowed. A folder's index has every name that's in use, so whether one
 // exists depends on its link, and on who is looking.
-pub type Kind = vacant | name(Int, Text) | folder(Box<Map<Text, Int>>) | file
+pub type Kind =
+  | vacant
+  | name(Int, Text)
+  | folder(Box<Map<Text, Int>>)
+  | file
+  | descriptor
+  | open_file(OpenFile)
 
 // Only committed references are counted, so that two transactions can use one object without
 // a conflict over its count. That's enough, since a transaction holds each link that it follows.
@@ -52,10 +62,7 @@ pub fn Objects.make(edit self, take kind: Kind, take value: Value) -> Int {
 // link to it is committed, so it needs no shadow.
 pub fn Objects.make_for(edit self, task: Int, take kind: Kind, take value: Value) -> Int {
   object = @make(kind, value)
-  if not @store.acquire(task, [Want { object, mode: :write }]) {
-    panic("nobody holds a new object")
-  }
-
+  @acquire_own(task, object)
   object
 }
 
@@ -74,6 +81,12 @@ pub inline fn Objects.acquire(edit self, task: Int, wants: [Want]) fails Error {
 
 pub fn Objects.acquire_one(edit self, task: Int, object: Int, mode: Mode) fails Error {
   @acquire(task, [Want { object, mode }])
+}
+
+// Gets an object that no other task can reach, for writing.
+pub fn Objects.acquire_own(edit self, task: Int, object: Int) {
+  is_won = @store.acquire(task, [Want { object, mode: :write }])
+  if not is_won { panic("no other task can hold this object") }
 }
 
 pub fn Objects.follow(edit self, task: Int, link: Int) -> Int? fails Error {
@@ -99,6 +112,15 @@ pub fn Objects.set_target(edit self, task: Int, link: Int, target: Int?) {
 pub fn Objects.bytes(self, task: Int, file: Int) -> [u8] {
   :bytes(bytes) = @store.cell(file).seen_by(task) else panic("a file holds bytes")
   bytes
+}
+
+pub fn Objects.edit_bytes(edit self, task: Int, file: Int) -> edit List<u8> {
+  if edit @store.change(task, file) is :bytes(bytes) { bytes } else { panic("a file holds bytes") }
+}
+
+pub fn Objects.offset(self, task: Int, open_file: Int) -> Int {
+  :offset(offset) = @store.cell(open_file).seen_by(task) else panic("an open file has an offset")
+  offset
 }
 
 pub fn Objects.index(self, folder: Int) -> read Map<Text, Int> {
@@ -169,6 +191,7 @@ fn target_of(value: Value) -> Int? {
 fn owner_of(kind: Kind) -> Int? {
   match kind {
     :name(folder, _) => folder
-    :vacant | :folder(_) | :file => none
+    :open_file(open) => open.file
+    :vacant | :folder(_) | :file | :descriptor => none
   }
 }

@@ -1,0 +1,187 @@
+// The system calls that make, use and close descriptors.
+part of systx
+
+// How to open a file. `append` allows writing only at the end of the file.
+pub type Access = read | write | read_write | append
+
+// Whether `open` may create the file, and whether it has to.
+pub type Creation = existing | if_missing | exclusive
+
+// Each descriptor is an object of its own, so that changing one never copies the table. None below
+// `first_free` is free, which saves `open` from searching them.
+type DescriptorTable { slots: List<Int> = [], first_free: Int = 0, first_free_at_begin: Int = 0 }
+
+fn DescriptorTable.begin(edit self) { @first_free_at_begin = @first_free }
+
+fn DescriptorTable.abort(edit self) { @first_free = @first_free_at_begin }
+
+// Returns the lowest descriptor that the task isn't using.
+pub fn Kernel.open(
+  edit self,
+  task: Task,
+  path: Str,
+  access: Access = :read,
+  create: Creation = :existing,
+) -> Int fails Error {
+  caller = @enter(task)
+  entry = @file_entry(caller, path)
+  if entry.target is none and create == :existing { fail :not_found }
+  if entry.target is not none and create == :exclusive { fail :exists }
+  file = entry.target else {
+    created = @objects.make_for(caller, :file, :bytes([]))
+    @relink(caller, entry, created)
+    created
+  }
+
+  open = OpenFile {
+    file,
+    can_read: access is :read | :read_write,
+    can_write: access != :read,
+    appends: access == :append,
+  }
+
+  @add_descriptor(caller, @objects.make_for(caller, :open_file(open), :offset(0)))
+}
+
+pub fn Kernel.close(edit self, task: Task, descriptor: Int) fails Error {
+  caller = @enter(task)
+  _ = @open_file(caller, descriptor)
+  @set_descriptor(caller, descriptor, none)
+  edit table = @process(caller).descriptors
+  table.first_free = min(table.first_free, descriptor)
+}
+
+// Returns the lowest free descriptor, which now shares this one's file and offset.
+pub fn Kernel.dup(edit self, task: Task, descriptor: Int) -> Int fails Error {
+  caller = @enter(task)
+  @add_descriptor(caller, @open_file(caller, descriptor).0)
+}
+
+// Closes `onto`, which has to be open, and makes it a duplicate of `descriptor`.
+pub fn Kernel.dup_onto(edit self, task: Task, descriptor: Int, onto: Int) fails Error {
+  caller = @enter(task)
+  (object, _) = @open_file(caller, descriptor)
+  _ = @open_file(caller, onto)
+  @set_descriptor(caller, onto, object)
+}
+
+// Reads `count` bytes, or fewer if the file ends first.
+pub fn Kernel.read(edit self, task: Task, descriptor: Int, count: Int) -> List<u8> fails Error {
+  caller = @enter(task)
+  (object, open) = @open_file(caller, descriptor)
+  if not open.can_read { fail :bad_descriptor }
+  if count < 0 { fail :invalid_argument }
+  @objects.acquire(caller, [Want { object, mode: :write }, Want { object: open.file, mode: :read }])
+  offset = @objects.offset(caller, object)
+  bytes = @objects.bytes(caller, open.file)
+  if offset >= bytes.size or count == 0 { return [] }
+  found = copy bytes[offset..].first_items(count)
+  @objects.store.set(caller, object, :offset(offset + found.size))
+  found
+}
+
+// Writes all of the bytes or none. A gap between the end of the file and the offset reads as zeros.
+pub fn Kernel.write(edit self, task: Task, descriptor: Int, bytes: [u8]) fails Error {
+  caller = @enter(task)
+  (object, open) = @open_file(caller, descriptor)
+  if not open.can_write { fail :bad_descriptor }
+  if bytes.is_empty() { return }
+
+  // The limit is checked first, so that a write that's refused takes nothing from a reader.
+  @objects.acquire_one(caller, if open.appends { open.file } else { object }, :read)
+  start = if open.appends {
+    @objects.bytes(caller, open.file).size
+  } else {
+    @objects.offset(caller, object)
+  }
+
+  if start > @max_file_size - bytes.size { fail :too_large }
+  @objects.acquire(caller, [
+    Want { object, mode: :write },
+    Want { object: open.file, mode: :write },
+  ])
+  write_at(edit @objects.edit_bytes(caller, open.file), start, bytes)
+  @objects.store.set(caller, object, :offset(start + bytes.size))
+}
+
+// Sets the offset, counting from the start of the file. It may be past the end.
+pub fn Kernel.seek(edit self, task: Task, descriptor: Int, offset: Int) fails Error {
+  caller = @enter(task)
+  (object, _) = @open_file(caller, descriptor)
+  if offset < 0 { fail :invalid_argument }
+  @objects.acquire_one(caller, object, :write)
+  @objects.store.set(caller, object, :offset(offset))
+}
+
+// Cuts the file to this size, or pads it with zeros.
+pub fn Kernel.truncate(edit self, task: Task, descriptor: Int, size: Int) fails Error {
+  caller = @enter(task)
+  (_, open) = @open_file(caller, descriptor)
+  if not open.can_write or open.appends { fail :bad_descriptor }
+  if size < 0 { fail :invalid_argument }
+  if size > @max_file_size { fail :too_large }
+  @objects.acquire_one(caller, open.file, :write)
+  bytes = @objects.bytes(caller, open.file)
+  if size < bytes.size {
+    @objects.store.set(caller, open.file, :bytes(copy bytes[..size]))
+  } else if size > bytes.size {
+    @objects.edit_bytes(caller, open.file).grow_to(size, 0)
+  }
+}
+
+fn write_at(edit file: List<u8>, start: Int, bytes: [u8]) {
+  require start >= 0
+
+  file.grow_to(start, 0)
+  overlap = min(bytes.size, file.size - start)
+  file[start..start + overlap].copy_from(bytes[..overlap])
+  file.extend(bytes[overlap..])
+}
+
+// Only its own task can change a descriptor, so reading one needs no hold.
+fn Kernel.open_file(self, caller: Int, descriptor: Int) -> (Int, OpenFile) fails Error {
+  slot = @process(caller).descriptors.slots.get(descriptor) else fail :bad_descriptor
+  object = @objects.target(caller, slot) else fail :bad_descriptor
+  :open_file(open) = @objects.kind(object) else panic("a descriptor links to an open file")
+  (object, open)
+}
+
+fn Kernel.add_descriptor(edit self, caller: Int, open_file: Int) -> Int {
+  table = @process(caller).descriptors
+  var descriptor = table.first_free
+  while table.slots.get(descriptor) is some(slot) and @objects.target(caller, slot) is not none {
+    descriptor += 1
+  }
+
+  if descriptor == table.slots.size { @add_slot(caller) }
+  @set_descriptor(caller, descriptor, open_file)
+  @process(caller).descriptors.first_free = descriptor + 1
+  descriptor
+}
+
+fn Kernel.add_slot(edit self, caller: Int) {
+  slot = @objects.make(:descriptor, :link(none))
+  @objects.retain(slot)
+  @process(caller).descriptors.slots.push(slot)
+}
+
+fn Kernel.set_descriptor(edit self, caller: Int, descriptor: Int, open_file: Int?) {
+  slot = @process(caller).descriptors.slots[descriptor]
+  @objects.acquire_own(caller, slot)
+  @objects.set_target(caller, slot, open_file)
+}
+
+fn Kernel.inherit_descriptors(edit self, parent: Int, child: Int) {
+  for descriptor in 0..@process(parent).descriptors.slots.size {
+    open_file = @objects.target(parent, @process(parent).descriptors.slots[descriptor])
+    @add_slot(child)
+    @set_descriptor(child, descriptor, open_file)
+  }
+}
+
+fn Kernel.close_descriptors(edit self, caller: Int) {
+  for slot in @process(caller).descriptors.slots.take() {
+    @objects.set_target(caller, slot, none)
+    @objects.release(slot)
+  }
+}
