@@ -10,7 +10,7 @@ import ./core/objects { Objects, OpenFile }
 import ./core/rank
 import ./core/store { Want }
 
-part descriptors, names
+part descriptors, names, signals
 
 pub type Error = error.Error
 pub type Phase = store.Phase
@@ -22,7 +22,7 @@ pub type Task = distinct Int
 // What a task's transaction has cost so far.
 pub data Footprint { touched: Size, shadowed: Size }
 
-type Process { descriptors: DescriptorTable = DescriptorTable {} }
+type Process { mailbox: Mailbox, descriptors: DescriptorTable = DescriptorTable {} }
 
 pub type Kernel { objects: Objects, root: Int, max_file_size: Size, processes: List<Process?> = [] }
 
@@ -37,7 +37,9 @@ pub fn Kernel.new(max_file_size: Size = 1 << 30) -> Kernel {
 
 // Starts a task. One with a higher priority is more urgent.
 pub fn Kernel.spawn(edit self, priority: Int = 0) -> Task {
-  @processes.push(Process {})
+  inbox = @objects.make(:inbox, :nothing)
+  @objects.retain(inbox)
+  @processes.push(Process { mailbox: Mailbox { inbox } })
   Task(@objects.store.add_task(priority))
 }
 
@@ -53,6 +55,7 @@ pub fn Kernel.fork(edit self, parent: Task, priority: Int = 0) -> Task fails Err
 pub fn Kernel.exit(edit self, task: Task) fails Error {
   if @phase(task) != :plain { @abort(task) }
   @close_descriptors(Int(task))
+  @objects.release(@process(Int(task)).mailbox.inbox)
   @processes[Int(task)] = none
   @objects.sweep()
 }
@@ -68,6 +71,7 @@ pub fn Kernel.commit(edit self, task: Task) fails Error {
   caller = @enter(task)
   if @objects.store.phase(caller) == :plain { fail :no_transaction }
   @objects.commit(caller)
+  @commit_signals(caller)
   @objects.sweep()
 }
 
@@ -77,6 +81,7 @@ pub fn Kernel.abort(edit self, task: Task) fails Error {
   if @phase(task) == :plain { fail :no_transaction }
   @objects.store.abort(Int(task))
   @process(Int(task)).descriptors.abort()
+  @process(Int(task)).mailbox.abort()
   @objects.sweep()
 }
 

@@ -22,6 +22,7 @@ pub type Kind =
   | file
   | descriptor
   | open_file(OpenFile)
+  | inbox
 
 // Only committed references are counted, so that two transactions can use one object without
 // a conflict over its count. That's enough, since a transaction holds each link that it follows.
@@ -192,6 +193,6 @@ fn owner_of(kind: Kind) -> Int? {
   match kind {
     :name(folder, _) => folder
     :open_file(open) => open.file
-    :vacant | :folder(_) | :file | :descriptor => none
+    :vacant | :folder(_) | :file | :descriptor | :inbox => none
   }
 }
