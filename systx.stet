@@ -116,6 +116,13 @@ pub fn Kernel.footprint(self, task: Task) -> Footprint fails Error {
   Footprint { touched: held.size, shadowed }
 }
 
+// Returns how many objects the kernel is keeping, for finding leaks. An empty one has just its
+// root.
+pub fn Kernel.object_count(edit self) -> Int {
+  @objects.sweep()
+  @objects.count()
+}
+
 fn Kernel.number_of(self, task: Task) -> Int fails Error {
   if not @is_running(task) { fail :no_such_task }
   Int(task)

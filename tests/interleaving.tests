@@ -1,0 +1,190 @@
+// Interleaves several tasks' calls at random. The plain version runs each transaction all at once,
+// at its commit, and has to give the same answers.
+import random { Rng }
+import systx { Access, Creation, Error, Kernel, Task }
+import ./plain_kernel { Answer, Call, PlainKernel, PlainTask, max_file_size }
+
+// The calls that a task's transaction has made so far, and what they answered.
+data Record { calls: List<Call> = [], answers: List<Answer> = [] }
+
+data Trial {
+  rng: Rng,
+  kernel: Kernel = Kernel.new(max_file_size),
+  plain: PlainKernel = PlainKernel {},
+  running: List<Int> = [],
+  records: Map<Int, Record> = Map(),
+  commits: Int = 0,
+  conflicts: Int = 0,
+}
+
+const paths: List<Text> = [
+  "/a", "/b", "/f", "/a", "/b", "/f", "/a/a", "/a/f", "/b/f", "/a/a/f", "/",
+]
+
+fn any_call(edit rng: Rng, task_count: Int) -> Call {
+  (path, other) = (paths[rng.below(paths.size)], paths[rng.below(paths.size)])
+  descriptor = rng.below(3)
+  size = rng.below(5)
+  bytes = rng.bytes(size)
+  match rng.below(22) {
+    0 => :stat(path)
+    1 => :list(path)
+    2 | 3 => :mkdir(path)
+    4 => :rmdir(path)
+    5 => :unlink(path)
+    6 => :rename(path, other)
+    7 => :read_file(path)
+    8 => :write_file(path, bytes)
+    9 | 10 => :open(path, Access.all[rng.below(4)], Creation.all[rng.below(3)])
+    11 => :close(descriptor)
+    12 => :dup(descriptor)
+    13 => :dup_onto(descriptor, rng.below(3))
+    14 | 15 => :read(descriptor, size)
+    16 | 17 => :write(descriptor, bytes)
+    18 => :seek(descriptor, rng.below(14))
+    19 => :truncate(descriptor, rng.below(14))
+    20 => :send_signal(rng.below(task_count), rng.below(99))
+    else => :receive_signal
+  }
+}
+
+fn make_call(edit kernel: Kernel, task: Task, call: Call) -> Answer fails Error {
+  match call {
+    :stat(path) => return :status(kernel.stat(task, path))
+    :list(path) => return :names(kernel.list(task, path))
+    :mkdir(path) => kernel.mkdir(task, path)
+    :rmdir(path) => kernel.rmdir(task, path)
+    :unlink(path) => kernel.unlink(task, path)
+    :rename(from, to) => kernel.rename(task, from, to)
+    :read_file(path) => return :bytes(kernel.read_file(task, path))
+    :write_file(path, bytes) => kernel.write_file(task, path, bytes)
+    :open(path, access, create) => return :descriptor(kernel.open(task, path, access, create))
+    :close(descriptor) => kernel.close(task, descriptor)
+    :dup(descriptor) => return :descriptor(kernel.dup(task, descriptor))
+    :dup_onto(descriptor, onto) => kernel.dup_onto(task, descriptor, onto)
+    :read(descriptor, count) => return :bytes(kernel.read(task, descriptor, count))
+    :write(descriptor, bytes) => kernel.write(task, descriptor, bytes)
+    :seek(descriptor, offset) => kernel.seek(task, descriptor, offset)
+    :truncate(descriptor, size) => kernel.truncate(task, descriptor, size)
+    :send_signal(to, number) => kernel.send_signal(task, Task(to), number)
+    :receive_signal => {
+      signal = kernel.receive_signal(task) else return :no_signal
+      return :signal(signal.number, Int(signal.sender))
+    }
+  }
+
+  :done
+}
+
+fn Trial.call(edit self, task: Int, call: Call) {
+  phase = @kernel.phase(Task(task))
+  rank = @kernel.rank(Task(task))
+  others = @running.filter(other => other != task and @kernel.phase(Task(other)) == :open)
+  stronger = others.filter(other => @kernel.rank(Task(other)).outranks(rank))
+  answer = make_call(edit @kernel, Task(task), call) catch reason { :failed(reason) }
+  expect stronger.all(other => @kernel.phase(Task(other)) == :open)
+  if phase == :lost {
+    expect answer == :failed(:conflict)
+  } else if answer == :failed(if phase == :open { :conflict } else { :busy }) {
+    expect stronger != [] and @kernel.phase(Task(task)) != :open
+    @conflicts += 1
+  } else if phase == :plain {
+    expect @plain.run(task, [call]) == [answer]
+  } else {
+    @records[task].calls.push(call)
+    @records[task].answers.push(answer)
+  }
+}
+
+fn Trial.end_transaction(edit self, task: Int) {
+  record = @records.swap_remove(task) else panic("a transaction has a record")
+  if @kernel.phase(Task(task)) == :lost or @rng.chance(0.25) {
+    @kernel.abort(Task(task))
+    return
+  }
+
+  @kernel.commit(Task(task))
+  expect @plain.run(task, record.calls) == record.answers
+  @commits += 1
+}
+
+// One task exits, and another forks if it can, so that tasks come to share open files.
+fn Trial.replace_task(edit self, at: Int) {
+  @kernel.exit(Task(@running[at]))
+  @records.swap_remove(@running.remove(at))
+  parent = @running.first_where(task => not @records.has(task)) else return @spawn()
+  @plain.tasks.push(PlainTask { descriptors: @plain.tasks[parent].descriptors })
+  @running.push(Int(@kernel.fork(Task(parent), @rng.below(3))))
+}
+
+fn Trial.spawn(edit self) {
+  @plain.tasks.push(PlainTask {})
+  @running.push(Int(@kernel.spawn(@rng.below(3))))
+}
+
+fn Trial.step(edit self) {
+  at = @rng.below(@running.size)
+  task = @running[at]
+  is_inside = @records.has(task)
+  if @rng.chance(0.02) {
+    @replace_task(at)
+  } else if not is_inside and @rng.chance(0.25) {
+    @kernel.begin(Task(task))
+    @records[task] = Record {}
+  } else if is_inside and @rng.chance(if @kernel.phase(Task(task)) == :lost { 0.7 } else { 0.15 }) {
+    @end_transaction(task)
+  } else {
+    @call(task, any_call(edit @rng, @plain.tasks.size))
+  }
+}
+
+// An onlooker sees just what's committed, and each open transaction's answers are still true.
+fn Trial.check(edit self, onlooker: Int) {
+  for path, node in copy @plain.nodes {
+    @call(onlooker, if node == :folder { :list(path) } else { :read_file(path) })
+  }
+
+  for task, record in @records {
+    if @kernel.phase(Task(task)) == :lost { continue }
+    var future = copy @plain
+    expect future.run(task, record.calls) == record.answers
+  }
+}
+
+fn Trial.expect_no_leak(edit self, onlooker: Task) {
+  for task in @running { @kernel.exit(Task(task)) }
+  for path in reverse @plain.nodes.keys().sorted()[1..] {
+    if @plain.nodes[path] == :folder {
+      @kernel.rmdir(onlooker, path)
+    } else {
+      @kernel.unlink(onlooker, path)
+    }
+  }
+
+  @kernel.exit(onlooker)
+  expect @kernel.object_count() == 1
+}
+
+fn run_trial(seed: u64, steps: Int) -> Trial {
+  var trial = Trial { rng: random.new(seed) }
+  for _ in 0..5 { trial.spawn() }
+  onlooker = trial.running.remove(0)
+  for _ in 0..steps {
+    trial.step()
+    trial.check(onlooker)
+  }
+
+  trial.expect_no_leak(Task(onlooker))
+  trial
+}
+
+test "interleaved transactions look as if each ran alone, at its commit" (seed: u64) {
+  set_time_limit(120s)
+  _ = run_trial(seed, 300)
+}
+
+test "so they do in a long run, which has many commits and conflicts" {
+  set_time_limit(120s)
+  trial = run_trial(1, 60_000)
+  expect trial.commits > 500 and trial.conflicts > 500
+}
