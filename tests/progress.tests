@@ -1,0 +1,63 @@
+// Tasks that all want the same two counters, and try again the moment that they lose.
+import random
+import systx { Kernel, Task }
+
+const counters: List<Text> = ["/a", "/b"]
+
+// A worker makes one call at each turn. Half of them take the counters in the opposite order.
+data Worker { task: Task, order: List<Text>, turn: Int = 0, seen: Int = 0, commits: Int = 0 }
+
+fn read_counter(edit kernel: Kernel, task: Task, path: Str) -> Int {
+  kernel.read_file(task, path).to_int() else panic("a counter holds a number")
+}
+
+fn Worker.take_turn(edit self, edit kernel: Kernel) {
+  {
+    match @turn {
+      0 => kernel.begin(@task)
+      1 | 3 => @seen = read_counter(edit kernel, @task, @order[@turn / 3])
+      2 | 4 => kernel.write_file(@task, @order[@turn / 3], "{@seen + 1}")
+      else => {
+        kernel.commit(@task)
+        @commits += 1
+      }
+    }
+
+    @turn = (@turn + 1) % 6
+  } catch :conflict {
+    kernel.abort(@task)
+    @turn = 0
+  }
+}
+
+// Nobody ever stops, so even the least urgent worker has to get through while the others compete.
+fn expect_everyone_commits(priorities: [Int], next_worker: fn(Int) -> Int) {
+  var kernel = Kernel.new(), workers = List<Worker>()
+  onlooker = kernel.spawn()
+  for path in counters { kernel.write_file(onlooker, path, "0") }
+  for at, priority in priorities {
+    order = if at % 2 == 0 { counters.list() } else { counters.reversed() }
+    workers.push(Worker { task: kernel.spawn(priority), order })
+  }
+
+  for turn in 0..2000 {
+    workers[next_worker(turn)].take_turn(edit kernel)
+    commits = workers.sum(worker => worker.commits)
+    for path in counters { expect read_counter(edit kernel, onlooker, path) == commits }
+  }
+
+  expect workers.all(worker => worker.commits >= 2)
+}
+
+test "tasks that run in lockstep never abort each other forever" {
+  priorities: List<Int> = [each(0, 1, 5), each(0, 1, 5), each(0, 1, 5)]
+  count = each(2, 3)
+  expect_everyone_commits(priorities[..count], turn => turn % count)
+}
+
+test "nobody starves, and no update is lost, in a random schedule" (seed: u64) {
+  set_time_limit(120s)
+  var rng = random.new(seed)
+  priorities = List.filled_by(4, _ => rng.below(6))
+  expect_everyone_commits(priorities, _ => rng.below(4))
+}
