@@ -124,6 +124,8 @@ inline fn Store.is_contested(self, task: Int, want: Want) -> Bool {
 
 inline fn Store.hold(edit self, task: Int, want: Want) {
   if @cells[want.object].mode_of(task) is none { @parties[task].held.push(want.object) }
+
+  // allow(slow-guard): a search of the holders for any other task stops by the second one.
   @cells[want.object].grant(task, want.mode)
 }
 

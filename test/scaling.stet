@@ -1,0 +1,107 @@
+// Times commits as the kernel grows, and as the transaction does. It exits with 1 if a commit's
+// cost for each object grows with either, which is how a scan or a copy of something untouched
+// shows.
+import systx { Kernel, Task }
+
+// Cache misses alone make the large cases a few times slower. A scan makes them thousands of times.
+const allowed_growth = 30.0
+
+// Returns the best of five runs, in nanoseconds for each item.
+fn best_time<E>(items: Int, run: fn() -> Duration fails E) -> F64 fails E {
+  var best = run()
+  for _ in 0..4 { best = min(best, run()) }
+  best.float_seconds() * 1e9 / F64(items)
+}
+
+fn timed<E>(work: fn() fails E) -> Duration fails E {
+  start = Clock.monotonic()
+  work()
+  Clock.monotonic() - start
+}
+
+// Times a whole small transaction, beside this many files in its folder, descriptors and waiting
+// signals in its task, and other open transactions that hold its folder.
+fn small_transaction(bystanders: Int) -> F64 {
+  var kernel = Kernel.new()
+  task = kernel.spawn()
+  kernel.mkdir(task, "/app")
+  for n in 0..bystanders {
+    _ = kernel.open(task, "/app/{n}", :write, :exclusive)
+    kernel.send_signal(task, task, 1)
+    other = kernel.spawn()
+    kernel.begin(other)
+    kernel.mkdir(other, "/app/new{n}")
+  }
+
+  rounds = 20_000
+  best_time(rounds, () => timed(() => for _ in 0..rounds { upgrade(edit kernel, task) }))
+}
+
+fn upgrade(edit kernel: Kernel, task: Task) {
+  kernel.begin(task)
+  descriptor = kernel.open(task, "/app/next", :write, :exclusive)
+  kernel.write(task, descriptor, "version 2")
+  kernel.close(task, descriptor)
+  kernel.rename(task, "/app/next", "/app/current")
+  kernel.send_signal(task, task, 1)
+  _ = kernel.receive_signal(task)
+  kernel.commit(task)
+}
+
+// Times just the commit of a transaction that has changed this many files.
+fn commit_of(files: Int) -> F64 {
+  var kernel = Kernel.new()
+  task = kernel.spawn()
+  contents = List.filled(64, u8(1))
+  paths = List.filled_by(files, n => "/{n}")
+  for path in paths { kernel.write_file(task, path, contents) }
+  best_time(files, () => {
+    kernel.begin(task)
+    for path in paths { kernel.write_file(task, path, contents) }
+    timed(() => kernel.commit(task))
+  })
+}
+
+// Times a transaction that reads a byte of a file of this size and renames it, and then a plain
+// write of a byte. Neither has any reason to copy the file.
+fn use_of(file_size: Int) -> F64 {
+  var kernel = Kernel.new()
+  task = kernel.spawn()
+  descriptor = kernel.open(task, "/a", :read_write, :exclusive)
+  kernel.truncate(task, descriptor, file_size)
+  rounds = 200
+  best_time(
+    rounds,
+    () => timed(
+      () => for _ in 0..rounds {
+        kernel.begin(task)
+        kernel.seek(task, descriptor, 0)
+        _ = kernel.read(task, descriptor, 1)
+        kernel.rename(task, "/a", "/b")
+        kernel.rename(task, "/b", "/a")
+        kernel.commit(task)
+        kernel.write(task, descriptor, "x")
+      }
+    ),
+  )
+}
+
+fn stays_flat<E>(title: Str, sizes: [Int], time_at: fn(Int) -> F64 fails E) -> Bool fails E {
+  Console.print(title)
+  times = sizes.map(size => time_at(size))
+  for at, size in sizes {
+    Console.print("{size.with_commas().pad_start(12)}{times[at].to_fixed(0).pad_start(8)} ns")
+  }
+
+  times.all(time => time <= times[0] * allowed_growth)
+}
+
+fn main() -> u8 {
+  results = [
+    stays_flat("A transaction, by bystanders", [10, 1000, 100_000], n => small_transaction(n)),
+    stays_flat("A commit, for each file, by files", [1000, 200_000], n => commit_of(n)),
+    stays_flat("Using a file, by its size", [64, 64 << 20], n => use_of(n)),
+  ]
+
+  if results.has(false) { 1 } else { 0 }
+}
