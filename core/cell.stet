@@ -15,6 +15,7 @@ pub fn can_share(a: Mode, b: Mode) -> Bool {
 type Hold<T: Owned> = free | sole(Int, Mode) | crowd(Box<Set<Int>>, Mode) | shadowed(Int, T)
 
 pub type Cell<T: Owned + Copy> { pub readonly committed: T, hold: Hold<T> }
+  claim @hold is not :crowd(_, :write)
 
 pub fn Cell.new(take committed: T) -> Cell<T> { Cell { committed, hold: :free } }
 
@@ -32,6 +33,13 @@ pub fn Cell.mode_of(self, task: Int) -> Mode? {
 
 // Whether another task's hold stands in the way of this use.
 pub fn Cell.is_contested(self, task: Int, wanted: Mode) -> Bool {
+  claim result == any other: Int { @is_rival(other, task, wanted) }
+
+  prove if @hold is :sole(holder, _) | :shadowed(holder, _) { @mode_of(holder) is not none }
+  prove if @hold is :crowd(holders, mode) {
+    every holder in holders.value { @mode_of(holder) == mode }
+  }
+
   match @hold {
     :free => false
     :sole(holder, mode) => holder != task and not can_share(mode, wanted)
@@ -42,6 +50,8 @@ pub fn Cell.is_contested(self, task: Int, wanted: Mode) -> Bool {
 
 // Returns the other tasks whose holds stand in the way of this use.
 pub fn Cell.rivals(self, task: Int, wanted: Mode) -> List<Int> {
+  claim every other: Int { result.has(other) == @is_rival(other, task, wanted) }
+
   if not @is_contested(task, wanted) { return [] }
   match @hold {
     :free => []
@@ -54,6 +64,18 @@ pub fn Cell.rivals(self, task: Int, wanted: Mode) -> List<Int> {
 // can share it with nobody, so it holds it for writing.
 pub fn Cell.grant(edit self, task: Int, wanted: Mode) {
   require not @is_contested(task, wanted)
+
+  claim @mode_of(task) == wanted or @mode_of(task) == :write
+  claim if (old self).mode_of(task) is some(mode) {
+    @mode_of(task) == mode or @mode_of(task) == :write
+  }
+
+  claim every other: Int {
+    other == task or @mode_of(other) == (old self).mode_of(other)
+  }
+
+  claim identical(@committed, old @committed)
+  claim every anyone: Int { identical(@seen_by(anyone), (old self).seen_by(anyone)) }
 
   match edit @hold {
     :free => @hold = :sole(task, wanted)
@@ -73,6 +95,8 @@ pub fn Cell.grant(edit self, task: Int, wanted: Mode) {
 
 // Returns the task's own shadow if it has one, and otherwise the committed value.
 pub fn Cell.seen_by(self, task: Int) -> read T {
+  claim @mode_of(task) == :write or identical(result, @committed)
+
   if @hold is :shadowed(holder, shadow) and holder == task { shadow } else { @committed }
 }
 
@@ -102,6 +126,9 @@ pub fn Cell.in_place(edit self) -> edit T {
 
 // Ends the task's hold, and moves its shadow, if any, into the committed value's place.
 pub fn Cell.publish(edit self, task: Int) {
+  claim identical(@committed, (old self).seen_by(task))
+  claim @has_lost_only(old self, task)
+
   if @hold is :shadowed(holder, _) and holder == task {
     if replace(edit @hold, :free) is :shadowed(_, shadow) { @committed = shadow }
   } else {
@@ -111,6 +138,9 @@ pub fn Cell.publish(edit self, task: Int) {
 
 // Ends the task's hold, and drops its shadow, if any.
 pub fn Cell.release(edit self, task: Int) {
+  claim identical(@committed, old @committed)
+  claim @has_lost_only(old self, task)
+
   match edit @hold {
     :free => {}
     :sole(holder, _) | :shadowed(holder, _) => if holder == task { @hold = :free }
@@ -118,5 +148,27 @@ pub fn Cell.release(edit self, task: Int) {
       holders.value.swap_remove(task)
       if holders.value.is_empty() { @hold = :free }
     }
+  }
+}
+
+// Whether the other task's hold stands in the way of this use.
+pub spec fn Cell.is_rival(self, other: Int, task: Int, wanted: Mode) -> Bool {
+  other != task and @mode_of(other) is some(mode) and not can_share(mode, wanted)
+}
+
+// Whether the task's hold is gone, and every other holder has its hold and sees what it did before.
+pub spec fn Cell.has_lost_only(self, before: Cell<T>, task: Int) -> Bool {
+  @mode_of(task) is none and every other: Int {
+    if other != task {
+      @mode_of(other) == before.mode_of(other)
+        and (@mode_of(other) is none or identical(@seen_by(other), before.seen_by(other)))
+    }
+  }
+}
+
+// Nobody else holds an object that's being written, and nobody reads one that's being amended.
+pub proof fn holders_agree(cell: Cell<Int>, a: Int, b: Int) {
+  claim if a != b and cell.mode_of(a) is some(first) and cell.mode_of(b) is some(second) {
+    first == second and first != :write
   }
 }
