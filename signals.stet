@@ -23,6 +23,10 @@ fn Mailbox.abort(edit self) {
 // Unix zombie, a task that has exited takes signals and does nothing, so an exit is never a
 // conflict.
 pub fn Kernel.send_signal(edit self, task: Task, to: Task, number: Int) fails Error {
+  claim if (old self).is_running(task) and (old self).objects.store.phase(Int(task)) != :plain {
+    @has_same_signals(old self)
+  }
+
   caller = @enter(task)
   receiver = Int(to)
   if not 0 <= receiver < @processes.size { fail :no_such_task }
@@ -61,4 +65,13 @@ fn Kernel.commit_signals(edit self, caller: Int) {
   edit mailbox = @process(caller).mailbox
   for _ in 0..replace(edit mailbox.received, 0) { mailbox.queue.pop_front() }
   for (receiver, signal) in mailbox.unsent.take() { @deliver(receiver, signal) }
+}
+
+// Whether every task has the signals waiting that it had before.
+spec fn Kernel.has_same_signals(self, before: Kernel) -> Bool {
+  @processes.size == before.processes.size and every at, process in before.processes {
+    if process is some(was) {
+      @processes[at] is some(now) and identical(now.mailbox.queue, was.mailbox.queue)
+    }
+  }
 }

@@ -78,6 +78,11 @@ pub fn Kernel.commit(edit self, task: Task) fails Error {
 // Drops all of the transaction's changes. After a `:conflict`, the task's other system calls keep
 // failing until it makes this one.
 pub fn Kernel.abort(edit self, task: Task) fails Error {
+  claim @has_same_signals(old self)
+  claim if succeeds {
+    @process(Int(task)).mailbox.unsent.is_empty() and @process(Int(task)).mailbox.received == 0
+  }
+
   if @phase(task) == :plain { fail :no_transaction }
   @objects.store.abort(Int(task))
   @process(Int(task)).descriptors.abort()

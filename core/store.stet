@@ -28,6 +28,16 @@ pub type Store<T: Owned + Copy> {
   next_ticket: Int,
   released: List<Int>,
 }
+  // Only an open transaction holds anything, and it knows all that it holds.
+  claim every object, cell in @cells {
+    every task: Int {
+      if cell.mode_of(task) is not none {
+        0 <= task < @parties.size
+          and @parties[task].phase == :open
+          and @parties[task].held.has(object)
+      }
+    }
+  }
 
 pub fn Store.new() -> Store<T> {
   Store { cells: [], parties: [], next_ticket: 0, released: [] }
@@ -69,7 +79,28 @@ pub fn Store.begin(edit self, task: Int) {
 pub fn Store.commit(edit self, task: Int) {
   require @phase(task) == :open
 
-  for object in @parties[task].held { @cells[object].publish(task) }
+  // Every object now has the value that the task saw, and no other transaction is disturbed.
+  claim @cells.size == old @cells.size
+  claim every object, cell in old @cells {
+    identical(@cells[object].committed, cell.seen_by(task))
+      and @cells[object].has_lost_only(cell, task)
+  }
+
+  spec before = @cells
+  for at, object in @parties[task].held {
+    invariant @cells.size == before.size
+    invariant every other, cell in before {
+      if @parties[task].held[..at].has(other) {
+        identical(@cells[other].committed, cell.seen_by(task))
+          and @cells[other].has_lost_only(cell, task)
+      } else {
+        identical(@cells[other], cell)
+      }
+    }
+
+    @cells[object].publish(task)
+  }
+
   @forget_holds(task)
   @parties[task].phase = :plain
   @reset_rank(task)
@@ -78,6 +109,9 @@ pub fn Store.commit(edit self, task: Int) {
 // A loser keeps the rank that it has gained, for its next try.
 pub fn Store.abort(edit self, task: Int) {
   require @phase(task) != :plain
+
+  claim @has_same_values(old self) and @phase(task) == :plain
+  claim every object, cell in old @cells { @cells[object].has_lost_only(cell, task) }
 
   if @phase(task) == :open {
     @roll_back(task)
@@ -92,10 +126,31 @@ pub fn Store.abort(edit self, task: Int) {
 pub inline fn Store.acquire(edit self, task: Int, wants: [Want]) -> Bool {
   require @phase(task) != :lost
 
+  claim @has_same_values(old self)
+
+  // The call goes on exactly when no task in its way has a higher rank.
+  claim result == (old self).has_no_stronger_rival(task, wants)
+  claim @only_rivals_lost(old self, task, wants, result)
+  claim @phase(task)
+    == if not result and (old self).phase(task) == :open { :lost } else { (old self).phase(task) }
+
+  // A transaction gets what it asked for, and one that's still open has given up nothing.
+  claim if result and @phase(task) == :open {
+    every want in wants { @holds(task, want) }
+  }
+
+  claim @keeps_holds(old self, task)
+
   is_contested = wants.any(want => @is_contested(task, want))
   if is_contested and not @settle(task, wants) { return false }
   if @phase(task) == :open {
-    for want in wants { @hold(task, want) }
+    spec settled = self
+    for at, want in wants {
+      invariant every done in wants[..at] { @holds(task, done) }
+      invariant @keeps_holds(settled, task)
+
+      @hold(task, want)
+    }
   }
 
   true
@@ -108,6 +163,9 @@ pub fn Store.change(edit self, task: Int, object: Int) -> edit T {
 
 // Does the same as assigning to `change`, but never copies the old value.
 pub fn Store.set(edit self, task: Int, object: Int, take value: T) {
+  claim identical(@cells[object].seen_by(task), old value)
+  claim if @phase(task) == :open { @has_same_values(old self) }
+
   if @phase(task) == :open { @cells[object].set_shadow(task, value) } else { @reset(object, value) }
 }
 
@@ -123,6 +181,8 @@ inline fn Store.is_contested(self, task: Int, want: Want) -> Bool {
 }
 
 inline fn Store.hold(edit self, task: Int, want: Want) {
+  require @phase(task) == :open
+
   if @cells[want.object].mode_of(task) is none { @parties[task].held.push(want.object) }
 
   // allow(slow-guard): a search of the holders for any other task stops by the second one.
@@ -131,19 +191,39 @@ inline fn Store.hold(edit self, task: Int, want: Want) {
 
 // Returns the transactions in the way of a call. One that's in its way twice is listed twice.
 fn Store.rivals(self, task: Int, wants: [Want]) -> List<Int> {
+  require 0 <= task < @parties.size
+
+  claim every other: Int { result.has(other) == @is_rival(other, task, wants) }
+
   var rivals = List<Int>()
-  for want in wants {
+  for at, want in wants {
+    invariant every other: Int { rivals.has(other) == @is_rival(other, task, wants[..at]) }
+
     if @is_contested(task, want) { rivals.append(@cells[want.object].rivals(task, want.mode)) }
   }
 
   rivals
 }
 
+// Settles a call's conflicts, and returns whether the task won them.
 fn Store.settle(edit self, task: Int, wants: [Want]) -> Bool {
+  require 0 <= task < @parties.size
+
+  claim @has_same_values(old self) and @parties.size == old @parties.size
+  claim result == (old self).has_no_stronger_rival(task, wants)
+  claim @only_rivals_lost(old self, task, wants, result)
+  claim @phase(task)
+    == if not result and (old self).phase(task) == :open { :lost } else { (old self).phase(task) }
+
+  claim @keeps_holds(old self, task)
+
   rivals = @rivals(task, wants)
   rank = @rank(task)
   var best = rank
-  for rival in rivals {
+  for at, rival in rivals {
+    invariant best == rank or best.outranks(rank)
+    invariant (best == rank) == rivals[..at].all(other => not @rank(other).outranks(rank))
+
     if @rank(rival).outranks(best) { best = @rank(rival) }
   }
 
@@ -152,7 +232,14 @@ fn Store.settle(edit self, task: Int, wants: [Want]) -> Bool {
     return false
   }
 
-  for rival in rivals {
+  spec before = self
+  for at, rival in rivals {
+    invariant @keeps_holds(before, task)
+    invariant @has_same_values(before) and @parties.size == before.parties.size
+    invariant every other in 0..@parties.size {
+      @phase(other) == if rivals[..at].has(other) { :lost } else { before.phase(other) }
+    }
+
     if @phase(rival) == :open { @lose(rival, rank) }
   }
 
@@ -161,6 +248,12 @@ fn Store.settle(edit self, task: Int, wants: [Want]) -> Bool {
 }
 
 fn Store.lose(edit self, task: Int, winner: Rank) {
+  claim every object, cell in old @cells { @cells[object].has_lost_only(cell, task) }
+  claim @has_same_values(old self) and @parties.size == old @parties.size
+  claim every other, party in old @parties {
+    @phase(other) == if other == task and party.phase == :open { :lost } else { party.phase }
+  }
+
   @give_ticket(task)
   @parties[task].level = @rank(task).after_losing_to(winner).level
   if @phase(task) == :open {
@@ -170,11 +263,30 @@ fn Store.lose(edit self, task: Int, winner: Rank) {
 }
 
 fn Store.roll_back(edit self, task: Int) {
-  for object in @parties[task].held { @cells[object].release(task) }
+  claim @has_same_values(old self)
+  claim every object, cell in old @cells { @cells[object].has_lost_only(cell, task) }
+
+  spec before = @cells
+  for at, object in @parties[task].held {
+    invariant @cells.size == before.size
+    invariant every other, cell in before {
+      if @parties[task].held[..at].has(other) {
+        identical(@cells[other].committed, cell.committed)
+          and @cells[other].has_lost_only(cell, task)
+      } else {
+        identical(@cells[other], cell)
+      }
+    }
+
+    @cells[object].release(task)
+  }
+
   @forget_holds(task)
 }
 
 fn Store.forget_holds(edit self, task: Int) {
+  proved require every cell in @cells { cell.mode_of(task) is none }
+
   @released.extend(@parties[task].held)
   @parties[task].held.clear()
 }
@@ -189,4 +301,58 @@ fn Store.reset_rank(edit self, task: Int) {
   edit party = @parties[task]
   party.level = party.priority
   party.ticket = none
+}
+
+// Whether the other task holds something that the call wants, in a way that they can't share.
+pub spec fn Store.is_rival(self, other: Int, task: Int, wants: [Want]) -> Bool {
+  any want in wants {
+    0 <= want.object < @cells.size
+      and 0 <= task < @parties.size
+      and (want.mode != :read or @parties[task].phase != :plain)
+      and @cells[want.object].is_rival(other, task, want.mode)
+  }
+}
+
+pub spec fn Store.has_same_values(self, before: Store<T>) -> Bool {
+  @cells.size == before.cells.size
+    and every object, cell in before.cells { identical(@cells[object].committed, cell.committed) }
+}
+
+pub spec fn Store.has_no_stronger_rival(self, task: Int, wants: [Want]) -> Bool {
+  0 <= task < @parties.size and every other in 0..@parties.size {
+    if @is_rival(other, task, wants) { not @rank(other).outranks(@rank(task)) }
+  }
+}
+
+// Whether every rival has lost, if the task won, and every other task is in the phase that it was.
+pub spec fn Store.only_rivals_lost(
+  self,
+  before: Store<T>,
+  task: Int,
+  wants: [Want],
+  won: Bool,
+) -> Bool {
+  @parties.size == before.parties.size and every other, party in before.parties {
+    other == task
+      or @parties[other].phase
+        == if won and before.is_rival(other, task, wants) { :lost } else { party.phase }
+  }
+}
+
+pub spec fn Store.holds(self, task: Int, want: Want) -> Bool {
+  @cells.get(want.object) is some(cell)
+    and (cell.mode_of(task) == want.mode or cell.mode_of(task) == :write)
+}
+
+// Whether each other transaction that's still open holds what it did, and sees the same there.
+pub spec fn Store.keeps_holds(self, before: Store<T>, task: Int) -> Bool {
+  @cells.size == before.cells.size and every object, cell in before.cells {
+    every other in 0..@parties.size {
+      if other != task and @parties[other].phase == :open {
+        @cells[object].mode_of(other) == cell.mode_of(other)
+          and (cell.mode_of(other) is none
+            or identical(@cells[object].seen_by(other), cell.seen_by(other)))
+      }
+    }
+  }
 }
