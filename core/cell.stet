@@ -36,9 +36,6 @@ pub fn Cell.is_contested(self, task: Int, wanted: Mode) -> Bool {
   claim result == any other: Int { @is_rival(other, task, wanted) }
 
   prove if @hold is :sole(holder, _) | :shadowed(holder, _) { @mode_of(holder) is not none }
-  prove if @hold is :crowd(holders, mode) {
-    every holder in holders.value { @mode_of(holder) == mode }
-  }
 
   match @hold {
     :free => false

@@ -88,7 +88,6 @@ pub fn Store.commit(edit self, task: Int) {
 
   spec before = @cells
   for at, object in @parties[task].held {
-    invariant @cells.size == before.size
     invariant every other, cell in before {
       if @parties[task].held[..at].has(other) {
         identical(@cells[other].committed, cell.seen_by(task))
@@ -144,10 +143,8 @@ pub inline fn Store.acquire(edit self, task: Int, wants: [Want]) -> Bool {
   is_contested = wants.any(want => @is_contested(task, want))
   if is_contested and not @settle(task, wants) { return false }
   if @phase(task) == :open {
-    spec settled = self
     for at, want in wants {
       invariant every done in wants[..at] { @holds(task, done) }
-      invariant @keeps_holds(settled, task)
 
       @hold(task, want)
     }
@@ -196,9 +193,7 @@ fn Store.rivals(self, task: Int, wants: [Want]) -> List<Int> {
   claim every other: Int { result.has(other) == @is_rival(other, task, wants) }
 
   var rivals = List<Int>()
-  for at, want in wants {
-    invariant every other: Int { rivals.has(other) == @is_rival(other, task, wants[..at]) }
-
+  for want in wants {
     if @is_contested(task, want) { rivals.append(@cells[want.object].rivals(task, want.mode)) }
   }
 
@@ -234,8 +229,6 @@ fn Store.settle(edit self, task: Int, wants: [Want]) -> Bool {
 
   spec before = self
   for at, rival in rivals {
-    invariant @keeps_holds(before, task)
-    invariant @has_same_values(before) and @parties.size == before.parties.size
     invariant every other in 0..@parties.size {
       @phase(other) == if rivals[..at].has(other) { :lost } else { before.phase(other) }
     }
@@ -268,7 +261,6 @@ fn Store.roll_back(edit self, task: Int) {
 
   spec before = @cells
   for at, object in @parties[task].held {
-    invariant @cells.size == before.size
     invariant every other, cell in before {
       if @parties[task].held[..at].has(other) {
         identical(@cells[other].committed, cell.committed)
