@@ -173,3 +173,11 @@ test "a rename replaces only a file or an empty folder of its own kind" {
   kernel.rename(ann, "/app", "/lib")
   expect kernel.list(ann, "/") == ["lib"] and kernel.list(ann, "/lib") == ["b"]
 }
+
+test "a rename conflicts with a listing of either folder" {
+  var (kernel, ann, bob) = installed()
+  kernel.mkdir(ann, "/lib")
+  kernel.begin(ann)
+  _ = kernel.list(ann, each("/app", "/lib"))
+  expect kernel.rename(bob, "/app/a", "/lib/a") fails :busy
+}
