@@ -21,3 +21,23 @@
 5. If I keep losing and trying again, I get my turn, as long as the winners finish.
 6. My commit takes time in proportion to the objects that I touched, and no object that I didn't
    change is copied.
+
+## Other rules
+- A task keeps the level and seniority that it has gained until it commits, aborts a transaction that
+  hadn't lost, or wins a conflict with a call outside a transaction.
+- A call that fails in any way but `:conflict` leaves its transaction open, and the transaction still
+  holds what the call looked at, such as a name that was missing.
+- Transactions don't nest, and `fork` is refused inside one. `spawn` is never part of one.
+- `exit` always succeeds for a running task, and aborts its transaction.
+- Paths are absolute, and have no empty, `.` or `..` parts. There are no links, owners or permissions.
+- `list` sorts names by their bytes. A folder can't be opened.
+- A file that's unlinked or replaced lives on for the descriptors that have it open.
+- A file can't grow past `Kernel.new`'s `max_file_size`, which is 1 GiB unless it's given.
+- `read` moves an offset, so it can conflict even outside a transaction if `fork` has shared that offset.
+- A descriptor that was opened to append can't truncate.
+- A signal is any number, and has no effect but to be received. Signals queue in the order that they
+  took effect, and aren't merged.
+- A signal that a transaction sends to its own task also waits for the commit.
+- A transaction that finds it has no signal conflicts with anyone who sends it one.
+- A signal to a task that has exited is dropped, with no failure.
+- Task numbers aren't reused, so each task that has exited keeps a small record for the kernel's life.
