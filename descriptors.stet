@@ -71,10 +71,11 @@ pub fn Kernel.read(edit self, task: Task, descriptor: Int, count: Int) -> List<u
   (object, open) = @open_file(caller, descriptor)
   if not open.can_read { fail :bad_descriptor }
   if count < 0 { fail :invalid_argument }
+  if count == 0 { return [] }
   @objects.acquire(caller, [Want { object, mode: :write }, Want { object: open.file, mode: :read }])
   offset = @objects.offset(caller, object)
   bytes = @objects.bytes(caller, open.file)
-  if offset >= bytes.size or count == 0 { return [] }
+  if offset >= bytes.size { return [] }
   found = copy bytes[offset..].first_items(count)
   @objects.store.set(caller, object, :offset(offset + found.size))
   found

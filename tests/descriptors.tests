@@ -87,3 +87,11 @@ test "a descriptor allows only what it was opened for" {
   expect kernel.open(ann, "/log", :write, :exclusive) fails :exists
   expect kernel.open(ann, "/new") fails :not_found
 }
+
+test "a read of no bytes disturbs no writer" {
+  var (kernel, ann) = with_log()
+  child = kernel.fork(ann, priority: 1)
+  for task in [ann, child] { kernel.begin(task) }
+  kernel.write(ann, 0, "x")
+  expect kernel.read(child, 0, 0) == [] and kernel.phase(ann) == :open
+}

@@ -2,10 +2,10 @@
 // at its commit, and has to give the same answers.
 import random { Rng }
 import systx { Access, Creation, Error, Kernel, Task }
-import ./plain_kernel { Answer, Call, PlainKernel, PlainTask, max_file_size }
+import ./plain_kernel { Answer, Call, PlainKernel, PlainTask, Use, max_file_size }
 
-// The calls that a task's transaction has made so far, and what they answered.
-data Record { calls: List<Call> = [], answers: List<Answer> = [] }
+// The calls that a task's transaction has made so far, and what they answered and used.
+data Record { calls: List<Call> = [], answers: List<Answer> = [], used: List<Use> = [] }
 
 data Trial {
   rng: Rng,
@@ -24,7 +24,7 @@ const paths: List<Text> = [
 fn any_call(edit rng: Rng, task_count: Int) -> Call {
   (path, other) = (paths[rng.below(paths.size)], paths[rng.below(paths.size)])
   descriptor = rng.below(3)
-  size = rng.below(5)
+  size = if rng.chance(0.05) { max_file_size + 1 } else { rng.below(5) }
   bytes = rng.bytes(size)
   match rng.below(22) {
     0 => :stat(path)
@@ -39,10 +39,10 @@ fn any_call(edit rng: Rng, task_count: Int) -> Call {
     11 => :close(descriptor)
     12 => :dup(descriptor)
     13 => :dup_onto(descriptor, rng.below(3))
-    14 | 15 => :read(descriptor, size)
+    14 | 15 => :read(descriptor, rng.below(6) - 1)
     16 | 17 => :write(descriptor, bytes)
-    18 => :seek(descriptor, rng.below(14))
-    19 => :truncate(descriptor, rng.below(14))
+    18 => :seek(descriptor, rng.below(15) - 1)
+    19 => :truncate(descriptor, rng.below(15) - 1)
     20 => :send_signal(rng.below(task_count), rng.below(99))
     else => :receive_signal
   }
@@ -91,8 +91,10 @@ fn Trial.call(edit self, task: Int, call: Call) {
   } else if phase == :plain {
     expect @plain.run(task, [call]) == [answer]
   } else {
-    @records[task].calls.push(call)
-    @records[task].answers.push(answer)
+    edit record = @records[task]
+    record.calls.push(call)
+    record.answers.push(answer)
+    record.used.append(@plain.last_steps(task, record.calls).join([]))
   }
 }
 
@@ -111,6 +113,7 @@ fn Trial.end_transaction(edit self, task: Int) {
 // One task exits, and another forks if it can, so that tasks come to share open files.
 fn Trial.replace_task(edit self, at: Int) {
   @kernel.exit(Task(@running[at]))
+  @plain.tasks[@running[at]].has_exited = true
   @records.swap_remove(@running.remove(at))
   parent = @running.first_where(task => not @records.has(task)) else return @spawn()
   @plain.tasks.push(PlainTask { descriptors: @plain.tasks[parent].descriptors })
@@ -141,20 +144,28 @@ fn Trial.step(edit self) {
 // An onlooker sees just what's committed, and each open transaction's answers are still true.
 fn Trial.check(edit self, onlooker: Int) {
   for path, node in copy @plain.nodes {
-    @call(onlooker, if node == :folder { :list(path) } else { :read_file(path) })
+    @call(onlooker, if node is :folder(_) { :list(path) } else { :read_file(path) })
   }
 
   for task, record in @records {
     if @kernel.phase(Task(task)) == :lost { continue }
     var future = copy @plain
     expect future.run(task, record.calls) == record.answers
+
+    // It holds just what it has used, and has copied nothing that it hasn't changed. Running it
+    // again misses the inbox of a task that has exited since.
+    uses = record.used + future.steps.join([]).join([])
+    copies = uses.filter(use => use.is_change and use.object is not :listing(_) | :inbox(_))
+    footprint = @kernel.footprint(Task(task))
+    expect footprint.touched == Set.of(uses.map(use => use.object)).size
+    expect footprint.shadowed <= Set.of(copies.map(use => use.object)).size
   }
 }
 
 fn Trial.expect_no_leak(edit self, onlooker: Task) {
   for task in @running { @kernel.exit(Task(task)) }
   for path in reverse @plain.nodes.keys().sorted()[1..] {
-    if @plain.nodes[path] == :folder {
+    if @plain.nodes[path] is :folder(_) {
       @kernel.rmdir(onlooker, path)
     } else {
       @kernel.unlink(onlooker, path)

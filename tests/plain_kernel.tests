@@ -1,5 +1,6 @@
 // A plain version of the kernel, with no transactions, shadows or holds. It runs one task's batch
-// of calls at a time, which is how a transaction has to look to everyone.
+// of calls at a time, which is how a transaction has to look to everyone. It notes what each call
+// reads and changes, which is all that a transaction has any reason to hold or copy.
 import systx { Access, Creation, Error, Status }
 
 pub const max_file_size = 12
@@ -35,21 +36,50 @@ pub type Answer =
   | signal(Int, Int)
   | no_signal
 
-pub type Node = folder | file(Int)
+// The objects that README.md lists. A name is in a folder, and a descriptor belongs to a task.
+pub type Object =
+  | name(Int, Text)
+  | file(Int)
+  | listing(Int)
+  | descriptor(Int, Int)
+  | offset(Int)
+  | inbox(Int)
+
+pub data Use { object: Object, is_change: Bool }
+
+// The uses that a call makes at one moment, so that it needs all of them or none.
+pub type Step = List<Use>
+
+fn reading(object: Object) -> Use { Use { object, is_change: false } }
+
+fn changing(object: Object) -> Use { Use { object, is_change: true } }
+
+pub type Node = folder(Int) | file(Int)
 pub data Opened { file: Int, access: Access, offset: Int = 0 }
-pub data PlainTask { descriptors: Map<Int, Int> = Map(), signals: List<Answer> = [] }
+
+pub data PlainTask {
+  descriptors: Map<Int, Int> = Map(),
+  signals: List<Answer> = [],
+  has_exited: Bool = false,
+}
 
 pub data PlainKernel {
-  nodes: Map<Text, Node> = Map.of_pairs([("/", Node.folder)]),
+  nodes: Map<Text, Node> = Map.of_pairs([("/", Node.folder(0))]),
+  folder_count: Int = 1,
   files: List<List<u8>> = [],
   opened: List<Opened> = [],
   tasks: List<PlainTask> = [],
+
+  // The steps of each call in the latest batch.
+  steps: List<List<Step>> = [],
 }
 
 // The batch's signals arrive when it ends.
 pub fn PlainKernel.run(edit self, task: Int, calls: [Call]) -> List<Answer> {
   var answers = List<Answer>()
+  @steps.clear()
   for call in calls {
+    @steps.push([])
     answers.push(@answer(task, call) catch reason { :failed(reason) })
   }
 
@@ -60,30 +90,68 @@ pub fn PlainKernel.run(edit self, task: Int, calls: [Call]) -> List<Answer> {
   answers
 }
 
+// Returns the steps that a batch's last call would take. They leave out the objects that the batch
+// itself makes, which no other task can reach.
+pub fn PlainKernel.last_steps(self, task: Int, calls: [Call]) -> List<Step> {
+  var future = copy self
+  _ = future.run(task, calls)
+  future.steps[calls.size - 1].map(step => step.filter(use => @has(use.object)))
+}
+
+fn PlainKernel.has(self, object: Object) -> Bool {
+  match object {
+    :name(folder, _) | :listing(folder) => folder < @folder_count
+    :file(file) => file < @files.size
+    :offset(opened) => opened < @opened.size
+    :descriptor(_, _) | :inbox(_) => true
+  }
+}
+
+fn PlainKernel.note(edit self, take step: Step) { @steps[@steps.size - 1].push(step) }
+
+fn last_part(path: Str) -> Text { path.split('/').last() else panic("a path has a part") }
+
 fn parent(path: Str) -> Str {
   (folder, _) = path.cut_last('/')
   if folder == "" { "/" } else { folder }
 }
 
-fn PlainKernel.find(self, path: Str) -> Node? fails Error {
-  if path != "/" and (@find(parent(path)) else fail :not_found) != :folder { fail :not_a_folder }
+fn PlainKernel.find(edit self, path: Str) -> Node? fails Error {
+  if path != "/" {
+    folder = @find_folder(parent(path))
+    @note([reading(:name(folder, last_part(path)))])
+  }
+
   @nodes.get(path)
 }
 
-fn PlainKernel.find_file(self, path: Str) -> Int? fails Error {
+fn PlainKernel.find_folder(edit self, path: Str) -> Int fails Error {
+  :folder(folder) = (@find(path) else fail :not_found) else fail :not_a_folder
+  folder
+}
+
+// Returns what it takes to add, replace or remove a name whose folder has been found.
+fn PlainKernel.relinking(self, path: Str) -> Step {
+  :folder(folder) = @nodes[parent(path)] else panic("a name is in a folder")
+  [changing(:name(folder, last_part(path))), changing(:listing(folder))]
+}
+
+fn PlainKernel.find_file(edit self, path: Str) -> Int? fails Error {
   match try @find(path) {
-    :folder => fail :is_a_folder
+    :folder(_) => fail :is_a_folder
     :file(file) => file
   }
 }
 
-fn PlainKernel.names(self, folder: Str) -> List<Text> fails Error {
-  if (@find(folder) else fail :not_found) != :folder { fail :not_a_folder }
+fn PlainKernel.names(edit self, folder: Str) -> List<Text> fails Error {
+  listing = @find_folder(folder)
+  @note([reading(:listing(listing))])
   inside = @nodes.keys().filter(path => path != "/" and parent(path) == folder)
-  inside.map(path => "{path.split('/').last() else panic("a path has a part")}").sorted()
+  inside.map(path => last_part(path)).sorted()
 }
 
 fn PlainKernel.create(edit self, path: Str) -> Int {
+  @note(@relinking(path) + [changing(:file(@files.size))])
   @files.push([])
   @nodes[path] = :file(@files.size - 1)
   @files.size - 1
@@ -96,6 +164,7 @@ fn PlainKernel.opened_as(self, task: Int, descriptor: Int) -> Int fails Error {
 fn PlainKernel.new_descriptor(edit self, task: Int, opened: Int) -> Answer {
   var lowest = 0
   while @tasks[task].descriptors.has(lowest) { lowest += 1 }
+  @note([changing(:descriptor(task, lowest))])
   @tasks[task].descriptors[lowest] = opened
   :descriptor(lowest)
 }
@@ -106,8 +175,9 @@ fn PlainKernel.rename(edit self, from: Str, to: Str) fails Error {
   replaced = @find(to)
   if from == to { return }
   if to.starts_with("{from}/") { fail :invalid_argument }
-  if moved != :folder { _ = @find_file(to) }
-  if moved == :folder and replaced is not none and @names(to) != [] { fail :not_empty }
+  if moved is :file(_) { _ = @find_file(to) }
+  if moved is :folder(_) and replaced is not none and @names(to) != [] { fail :not_empty }
+  @note(@relinking(from) + @relinking(to))
   for path, node in copy @nodes {
     if path == from or path.starts_with("{from}/") {
       @nodes.swap_remove(path)
@@ -116,30 +186,76 @@ fn PlainKernel.rename(edit self, from: Str, to: Str) fails Error {
   }
 }
 
+fn PlainKernel.contents(edit self, file: Int) -> List<u8> {
+  @note([reading(:file(file))])
+  @files[file]
+}
+
+fn PlainKernel.read(edit self, opened: Int, count: Int) -> List<u8> fails Error {
+  Opened { file, access, offset } = @opened[opened]
+  if access is :write | :append { fail :bad_descriptor }
+  if count < 0 { fail :invalid_argument }
+  if count == 0 { return [] }
+  var bytes = List<u8>()
+  while bytes.size < count and @files[file].get(offset + bytes.size) is some(byte) {
+    bytes.push(byte)
+  }
+
+  @note([reading(:file(file)), Use { object: :offset(opened), is_change: bytes != [] }])
+  @opened[opened].offset += bytes.size
+  bytes
+}
+
+fn PlainKernel.write(edit self, opened: Int, bytes: [u8]) fails Error {
+  Opened { file, access, offset } = @opened[opened]
+  if access == :read { fail :bad_descriptor }
+  if bytes.is_empty() { return }
+  @note([reading(if access == :append { :file(file) } else { :offset(opened) })])
+  start = if access == :append { @files[file].size } else { offset }
+  if start + bytes.size > max_file_size { fail :too_large }
+  @note([changing(:file(file)), changing(:offset(opened))])
+  for at, byte in bytes {
+    while @files[file].size <= start + at { @files[file].push(0) }
+    @files[file][start + at] = byte
+  }
+
+  @opened[opened].offset = start + bytes.size
+}
+
 fn PlainKernel.answer(edit self, task: Int, call: Call) -> Answer fails Error {
   match call {
     :stat(path) => return match @find(path) else fail :not_found {
-      :folder => :status(:folder)
-      :file(file) => :status(:file(@files[file].size))
+      :folder(_) => :status(:folder)
+      :file(file) => :status(:file(@contents(file).size))
     }
     :list(path) => return :names(@names(path))
     :mkdir(path) => {
       if @find(path) is not none { fail :exists }
-      @nodes[path] = :folder
+      @note(@relinking(path) + [changing(:listing(@folder_count))])
+      @nodes[path] = :folder(@folder_count)
+      @folder_count += 1
     }
     :rmdir(path) => {
       if path == "/" { fail :invalid_argument }
       if @names(path) != [] { fail :not_empty }
+      @note(@relinking(path))
       @nodes.swap_remove(path)
     }
     :unlink(path) => {
       if @find_file(path) is none { fail :not_found }
+      @note(@relinking(path))
       @nodes.swap_remove(path)
     }
     :rename(from, to) => @rename(from, to)
-    :read_file(path) => return :bytes(@files[@find_file(path) else fail :not_found])
+    :read_file(path) => {
+      file = @find_file(path) else fail :not_found
+      return :bytes(@contents(file))
+    }
     :write_file(path, bytes) => {
-      file = @find_file(path) else @create(path)
+      found = @find_file(path)
+      if bytes.size > max_file_size { fail :too_large }
+      file = found else @create(path)
+      @note([changing(:file(file))])
       @files[file] = bytes
     }
     :open(path, access, create) => {
@@ -147,51 +263,42 @@ fn PlainKernel.answer(edit self, task: Int, call: Call) -> Answer fails Error {
       if found is none and create == :existing { fail :not_found }
       if found is not none and create == :exclusive { fail :exists }
       file = found else @create(path)
+      @note([changing(:offset(@opened.size))])
       @opened.push(Opened { file, access })
       return @new_descriptor(task, @opened.size - 1)
     }
     :close(descriptor) => {
       _ = @opened_as(task, descriptor)
+      @note([changing(:descriptor(task, descriptor))])
       @tasks[task].descriptors.swap_remove(descriptor)
     }
     :dup(descriptor) => return @new_descriptor(task, @opened_as(task, descriptor))
     :dup_onto(descriptor, onto) => {
       _ = @opened_as(task, onto)
       @tasks[task].descriptors[onto] = @opened_as(task, descriptor)
+      @note([changing(:descriptor(task, onto))])
     }
-    :read(descriptor, count) => {
-      edit opened = @opened[@opened_as(task, descriptor)]
-      if opened.access is :write | :append { fail :bad_descriptor }
-      var bytes = List<u8>()
-      while bytes.size < count and @files[opened.file].get(opened.offset) is some(byte) {
-        bytes.push(byte)
-        opened.offset += 1
-      }
-
-      return :bytes(bytes)
+    :read(descriptor, count) => return :bytes(@read(@opened_as(task, descriptor), count))
+    :write(descriptor, bytes) => @write(@opened_as(task, descriptor), bytes)
+    :seek(descriptor, offset) => {
+      opened = @opened_as(task, descriptor)
+      if offset < 0 { fail :invalid_argument }
+      @note([changing(:offset(opened))])
+      @opened[opened].offset = offset
     }
-    :write(descriptor, bytes) => {
-      edit opened = @opened[@opened_as(task, descriptor)]
-      if opened.access == :read { fail :bad_descriptor }
-      edit file = @files[opened.file]
-      start = if opened.access == :append { file.size } else { opened.offset }
-      if bytes.size > 0 and start + bytes.size > max_file_size { fail :too_large }
-      for at, byte in bytes {
-        while file.size <= start + at { file.push(0) }
-        file[start + at] = byte
-        opened.offset = start + at + 1
-      }
-    }
-    :seek(descriptor, offset) => @opened[@opened_as(task, descriptor)].offset = offset
     :truncate(descriptor, size) => {
       opened = @opened[@opened_as(task, descriptor)]
       if opened.access is :read | :append { fail :bad_descriptor }
+      if size < 0 { fail :invalid_argument }
       if size > max_file_size { fail :too_large }
+      @note([changing(:file(opened.file))])
       @files[opened.file] = List.filled_by(size, at => @files[opened.file].get(at) else 0)
     }
-    :send_signal(_, _) => {}
+    :send_signal(to, _) => if not @tasks[to].has_exited { @note([changing(:inbox(to))]) }
     :receive_signal => {
-      return if @tasks[task].signals == [] { :no_signal } else { @tasks[task].signals.remove(0) }
+      if @tasks[task].signals != [] { return @tasks[task].signals.remove(0) }
+      @note([reading(:inbox(task))])
+      return :no_signal
     }
   }
 
