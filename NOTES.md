@@ -33,7 +33,11 @@
 - `list` sorts names by their bytes. A folder can't be opened.
 - A file that's unlinked or replaced lives on for the descriptors that have it open.
 - A file can't grow past `Kernel.new`'s `max_file_size`, which is 1 GiB unless it's given.
-- `read` moves an offset, so it can conflict even outside a transaction if `fork` has shared that offset.
+- A `read` that finds any bytes moves an offset, so it can conflict even outside a transaction if `fork`
+  has shared that offset. A `read` or a `write` of zero bytes conflicts with nobody.
+- `write`, `write_file`, `seek` and `truncate` count as changes even if they store what was there.
+- A call settles a conflict over each thing that it looks at as it gets there, and then those over all
+  of its changes at once. So a call in a transaction can beat one rival, and then lose to another.
 - A descriptor that was opened to append can't truncate.
 - A signal is any number, and has no effect but to be received. Signals queue in the order that they
   took effect, and aren't merged.

@@ -72,11 +72,18 @@ pub fn Kernel.read(edit self, task: Task, descriptor: Int, count: Int) -> List<u
   if not open.can_read { fail :bad_descriptor }
   if count < 0 { fail :invalid_argument }
   if count == 0 { return [] }
-  @objects.acquire(caller, [Want { object, mode: :write }, Want { object: open.file, mode: :read }])
+
+  // A read at the end leaves the offset alone. It's safe to look before acquiring, since winning a
+  // conflict changes nothing that the winner sees.
   offset = @objects.offset(caller, object)
-  bytes = @objects.bytes(caller, open.file)
-  if offset >= bytes.size { return [] }
-  found = copy bytes[offset..].first_items(count)
+  is_at_end = offset >= @objects.bytes(caller, open.file).size
+  @objects.acquire(caller, [
+    Want { object, mode: if is_at_end { :read } else { :write } },
+    Want { object: open.file, mode: :read },
+  ])
+
+  if is_at_end { return [] }
+  found = copy @objects.bytes(caller, open.file)[offset..].first_items(count)
   @objects.store.set(caller, object, :offset(offset + found.size))
   found
 }

@@ -95,3 +95,13 @@ test "a read of no bytes disturbs no writer" {
   kernel.write(ann, 0, "x")
   expect kernel.read(child, 0, 0) == [] and kernel.phase(ann) == :open
 }
+
+test "two tasks that share an offset can both find the end of its file" {
+  var (kernel, ann) = with_log()
+  kernel.seek(ann, 0, 4)
+  child = kernel.fork(ann, priority: each(-1, 1))
+  kernel.begin(ann)
+  expect kernel.read(ann, 0, 1) == []
+  if each(true, false) { kernel.begin(child) }
+  expect kernel.read(child, 0, 1) == [] and kernel.phase(ann) == :open
+}

@@ -1,16 +1,18 @@
 // Interleaves several tasks' calls at random. The plain version runs each transaction all at once,
-// at its commit, and has to give the same answers.
+// at its commit, and has to give the same answers. The referee says who has to lose, and when.
 import random { Rng }
-import systx { Access, Creation, Error, Kernel, Task }
-import ./plain_kernel { Answer, Call, PlainKernel, PlainTask, Use, max_file_size }
+import systx { Access, Creation, Error, Kernel, Phase, Task }
+import ./plain_kernel { Answer, Call, PlainKernel, PlainTask, max_file_size }
+import ./referee { Player, Referee }
 
-// The calls that a task's transaction has made so far, and what they answered and used.
-data Record { calls: List<Call> = [], answers: List<Answer> = [], used: List<Use> = [] }
+// The calls that a task's transaction has made so far, and what they answered.
+data Record { calls: List<Call> = [], answers: List<Answer> = [] }
 
 data Trial {
   rng: Rng,
   kernel: Kernel = Kernel.new(max_file_size),
   plain: PlainKernel = PlainKernel {},
+  referee: Referee = Referee {},
   running: List<Int> = [],
   records: Map<Int, Record> = Map(),
   commits: Int = 0,
@@ -20,6 +22,8 @@ data Trial {
 const paths: List<Text> = [
   "/a", "/b", "/f", "/a", "/b", "/f", "/a/a", "/a/f", "/b/f", "/a/a/f", "/",
 ]
+
+fn any_priority(edit rng: Rng) -> Int { rng.below(4) - 1 }
 
 fn any_call(edit rng: Rng, task_count: Int) -> Call {
   (path, other) = (paths[rng.below(paths.size)], paths[rng.below(paths.size)])
@@ -76,53 +80,71 @@ fn make_call(edit kernel: Kernel, task: Task, call: Call) -> Answer fails Error 
   :done
 }
 
+fn Trial.phase(self, task: Int) -> Phase { @referee.players[task].phase }
+
 fn Trial.call(edit self, task: Int, call: Call) {
-  phase = @kernel.phase(Task(task))
-  rank = @kernel.rank(Task(task))
-  others = @running.filter(other => other != task and @kernel.phase(Task(other)) == :open)
-  stronger = others.filter(other => @kernel.rank(Task(other)).outranks(rank))
   answer = make_call(edit @kernel, Task(task), call) catch reason { :failed(reason) }
-  expect stronger.all(other => @kernel.phase(Task(other)) == :open)
+  phase = @phase(task)
   if phase == :lost {
     expect answer == :failed(:conflict)
-  } else if answer == :failed(if phase == :open { :conflict } else { :busy }) {
-    expect stronger != [] and @kernel.phase(Task(task)) != :open
+    return
+  }
+
+  steps = @plain.last_steps(task, (@records.get(task)?.calls else []) + [call])
+  if not @referee.allows(task, steps) {
+    expect answer == :failed(if phase == :open { :conflict } else { :busy })
     @conflicts += 1
   } else if phase == :plain {
     expect @plain.run(task, [call]) == [answer]
   } else {
-    edit record = @records[task]
-    record.calls.push(call)
-    record.answers.push(answer)
-    record.used.append(@plain.last_steps(task, record.calls).join([]))
+    @records[task].calls.push(call)
+    @records[task].answers.push(answer)
   }
 }
 
-fn Trial.end_transaction(edit self, task: Int) {
+fn Trial.begin(edit self, task: Int) {
+  @kernel.begin(Task(task))
+  @referee.begin(task)
+  @records[task] = Record {}
+}
+
+fn Trial.end_transaction(edit self, task: Int, wants_to_commit: Bool) {
   record = @records.swap_remove(task) else panic("a transaction has a record")
-  if @kernel.phase(Task(task)) == :lost or @rng.chance(0.25) {
+  if wants_to_commit and @phase(task) == :open {
+    @kernel.commit(Task(task))
+    expect @plain.run(task, record.calls) == record.answers
+    @commits += 1
+  } else {
     @kernel.abort(Task(task))
-    return
   }
 
-  @kernel.commit(Task(task))
-  expect @plain.run(task, record.calls) == record.answers
-  @commits += 1
+  @referee.end(task)
 }
 
 // One task exits, and another forks if it can, so that tasks come to share open files.
 fn Trial.replace_task(edit self, at: Int) {
-  @kernel.exit(Task(@running[at]))
-  @plain.tasks[@running[at]].has_exited = true
-  @records.swap_remove(@running.remove(at))
-  parent = @running.first_where(task => not @records.has(task)) else return @spawn()
-  @plain.tasks.push(PlainTask { descriptors: @plain.tasks[parent].descriptors })
-  @running.push(Int(@kernel.fork(Task(parent), @rng.below(3))))
+  task = @running.remove(at)
+  @kernel.exit(Task(task))
+  @plain.tasks[task].has_exited = true
+  @referee.end(task)
+  @records.swap_remove(task)
+  priority = any_priority(edit @rng)
+  _ = @start_task(priority, parent: @running.first_where(other => not @records.has(other)))
 }
 
-fn Trial.spawn(edit self) {
-  @plain.tasks.push(PlainTask {})
-  @running.push(Int(@kernel.spawn(@rng.below(3))))
+fn Trial.start_task(edit self, priority: Int, parent: Int? = none) -> Int {
+  task = @plain.tasks.size
+  if parent is some(forker) {
+    expect @kernel.fork(Task(forker), priority) == Task(task)
+    @plain.tasks.push(PlainTask { descriptors: @plain.tasks[forker].descriptors })
+  } else {
+    expect @kernel.spawn(priority) == Task(task)
+    @plain.tasks.push(PlainTask {})
+  }
+
+  @referee.players.push(Player { priority })
+  @running.push(task)
+  task
 }
 
 fn Trial.step(edit self) {
@@ -132,10 +154,9 @@ fn Trial.step(edit self) {
   if @rng.chance(0.02) {
     @replace_task(at)
   } else if not is_inside and @rng.chance(0.25) {
-    @kernel.begin(Task(task))
-    @records[task] = Record {}
-  } else if is_inside and @rng.chance(if @kernel.phase(Task(task)) == :lost { 0.7 } else { 0.15 }) {
-    @end_transaction(task)
+    @begin(task)
+  } else if is_inside and @rng.chance(if @phase(task) == :lost { 0.7 } else { 0.15 }) {
+    @end_transaction(task, wants_to_commit: @rng.chance(0.75))
   } else {
     @call(task, any_call(edit @rng, @plain.tasks.size))
   }
@@ -147,18 +168,31 @@ fn Trial.check(edit self, onlooker: Int) {
     @call(onlooker, if node is :folder(_) { :list(path) } else { :read_file(path) })
   }
 
+  @check_ranks()
   for task, record in @records {
-    if @kernel.phase(Task(task)) == :lost { continue }
+    if @phase(task) == :lost { continue }
     var future = copy @plain
     expect future.run(task, record.calls) == record.answers
 
     // It holds just what it has used, and has copied nothing that it hasn't changed. Running it
     // again misses the inbox of a task that has exited since.
-    uses = record.used + future.steps.join([]).join([])
+    uses = @referee.players[task].used + future.steps.join([]).join([])
     copies = uses.filter(use => use.is_change and use.object is not :listing(_) | :inbox(_))
     footprint = @kernel.footprint(Task(task))
     expect footprint.touched == Set.of(uses.map(use => use.object)).size
     expect footprint.shadowed <= Set.of(copies.map(use => use.object)).size
+  }
+}
+
+// Nobody has lost who didn't have to, and each task stands where it should for its next conflict.
+fn Trial.check_ranks(self) {
+  for task in @running {
+    rank = @kernel.rank(Task(task))
+    expect @kernel.phase(Task(task)) == @phase(task) and rank.level == @referee.level(task)
+    for other in @running {
+      expect rank.outranks(@kernel.rank(Task(other)))
+        == (@referee.standing(task) > @referee.standing(other))
+    }
   }
 }
 
@@ -178,7 +212,7 @@ fn Trial.expect_no_leak(edit self, onlooker: Task) {
 
 fn run_trial(seed: u64, steps: Int) -> Trial {
   var trial = Trial { rng: random.new(seed) }
-  for _ in 0..5 { trial.spawn() }
+  for _ in 0..5 { _ = trial.start_task(any_priority(edit trial.rng)) }
   onlooker = trial.running.remove(0)
   for _ in 0..steps {
     trial.step()

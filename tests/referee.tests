@@ -1,0 +1,84 @@
+// Works out each conflict and its winner as README.md defines them, from the priorities that the
+// tasks were given and the plain kernel's steps. It never asks the real kernel anything.
+import systx { Phase }
+import ./plain_kernel { Step, Use }
+
+pub data Player {
+  priority: Int,
+  gain: Int = 0,
+  trying_since: Int? = none,
+  phase: Phase = :plain,
+  used: List<Use> = [],
+}
+
+pub data Referee { players: List<Player> = [], now: Int = 0 }
+
+pub fn Referee.level(self, task: Int) -> Int { @players[task].priority + @players[task].gain }
+
+// The task with the greater standing wins.
+pub fn Referee.standing(self, task: Int) -> (Int, Int) {
+  (@level(task), -(@players[task].trying_since else @now))
+}
+
+pub fn Referee.begin(edit self, task: Int) {
+  @start_trying(task)
+  @players[task].phase = :open
+}
+
+// Ends a transaction, by a commit or an abort. Only a loser keeps what it has gained.
+pub fn Referee.end(edit self, task: Int) {
+  if @players[task].phase == :lost { @players[task].phase = :plain } else { @start_afresh(task) }
+}
+
+// Takes a call's steps until it loses one, and returns whether it took them all.
+pub fn Referee.allows(edit self, task: Int, steps: [Step]) -> Bool {
+  for step in steps {
+    if not @allows_step(task, step) { return false }
+  }
+
+  true
+}
+
+fn Referee.allows_step(edit self, task: Int, step: Step) -> Bool {
+  is_plain = @players[task].phase == :plain
+  needs = step.filter(use => use.is_change or not is_plain)
+  rivals = List.filled_by(@players.size, other => other).filter(other => {
+    other != task and @players[other].used.any(used => needs.any(need => clash(used, need)))
+  })
+
+  if rivals.max_by(rival => @standing(rival)) is some(best) {
+    if @standing(best) > @standing(task) {
+      @lose(task, best)
+      return false
+    }
+
+    for rival in rivals { @lose(rival, task) }
+    if is_plain { @start_afresh(task) }
+  }
+
+  if not is_plain { @players[task].used.extend(step) }
+  true
+}
+
+// Two tasks can change different names in one folder, or signal the same task.
+fn clash(a: Use, b: Use) -> Bool {
+  if a.object != b.object { return false }
+  if a.object is :listing(_) | :inbox(_) { return a.is_change != b.is_change }
+  a.is_change or b.is_change
+}
+
+fn Referee.lose(edit self, loser: Int, winner: Int) {
+  @start_trying(loser)
+  if @level(loser) < @level(winner) { @players[loser].gain += 1 }
+  if @players[loser].phase == :open { @players[loser].phase = :lost }
+  @players[loser].used.clear()
+}
+
+fn Referee.start_trying(edit self, task: Int) {
+  @players[task].trying_since = @players[task].trying_since else @now
+  @now += 1
+}
+
+fn Referee.start_afresh(edit self, task: Int) {
+  @players[task] = Player { priority: @players[task].priority }
+}
