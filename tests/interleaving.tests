@@ -165,7 +165,8 @@ fn Trial.step(edit self) {
 // An onlooker sees just what's committed, and each open transaction's answers are still true.
 fn Trial.check(edit self, onlooker: Int) {
   for path, node in copy @plain.nodes {
-    @call(onlooker, if node is :folder(_) { :list(path) } else { :read_file(path) })
+    call: Call = if node is :folder(_) { :list(path) } else { :read_file(path) }
+    expect @plain.run(onlooker, [call]) == [make_call(edit @kernel, Task(onlooker), call)]
   }
 
   @check_ranks()
