@@ -147,6 +147,13 @@ fn Trial.start_task(edit self, priority: Int, parent: Int? = none) -> Int {
   task
 }
 
+// An onlooker takes no steps of its own.
+fn Trial.start_onlooker(edit self) -> Int {
+  onlooker = @start_task(any_priority(edit @rng))
+  @running.pop()
+  onlooker
+}
+
 fn Trial.step(edit self) {
   at = @rng.below(@running.size)
   task = @running[at]
@@ -213,8 +220,8 @@ fn Trial.expect_no_leak(edit self, onlooker: Task) {
 
 fn run_trial(seed: u64, steps: Int) -> Trial {
   var trial = Trial { rng: random.new(seed) }
-  for _ in 0..5 { _ = trial.start_task(any_priority(edit trial.rng)) }
-  onlooker = trial.running.remove(0)
+  onlooker = trial.start_onlooker()
+  for _ in 0..4 { _ = trial.start_task(any_priority(edit trial.rng)) }
   for _ in 0..steps {
     trial.step()
     trial.check(onlooker)
@@ -233,4 +240,74 @@ test "so they do in a long run, which has many commits and conflicts" {
   set_time_limit(120s)
   trial = run_trial(1, 60_000)
   expect trial.commits > 500 and trial.conflicts > 500
+}
+
+// These leave /a/f open as 0 and, to append, as 1, and /f open as 2 with its offset at its end.
+const scene: List<Call> = [
+  :mkdir("/a"),
+  :mkdir("/b"),
+  :write_file("/a/f", [1, 2]),
+  :open("/a/f", :read_write, :existing),
+  :open("/a/f", :append, :existing),
+  :open("/f", :read_write, :exclusive),
+  :send_signal(0, 1),
+]
+
+// Returns calls of every kind on the scene's objects, including those that will be refused.
+fn calls_on_scene() -> List<Call> {
+  too_much = List.filled(max_file_size + 1, u8(0))
+  var calls: List<Call> = [
+    :rename("/a", "/b"),
+    :rename("/b", "/a"),
+    :rename("/a", "/a/a"),
+    :rename("/f", "/f"),
+    :rename("/f", "/a/f"),
+    :rename("/a/f", "/b/f"),
+    :rename("/f", "/b"),
+    :close(0),
+    :dup(0),
+    :dup_onto(2, 0),
+    :send_signal(0, 2),
+    :send_signal(1, 2),
+    :receive_signal,
+    :list("/"),
+  ]
+
+  for path in ["/a", "/b", "/a/f", "/b/f"] {
+    calls.append([:stat(path), :list(path), :mkdir(path), :rmdir(path), :unlink(path)])
+    calls.append([:read_file(path), :write_file(path, [3]), :write_file(path, too_much)])
+    for create in Creation.all { calls.push(:open(path, :write, create)) }
+  }
+
+  for descriptor in 0..3 {
+    for size in [0, 1, too_much.size] { calls.push(:write(descriptor, too_much[..size])) }
+    for size in [-1, 0, too_much.size] {
+      calls.append([:read(descriptor, size), :seek(descriptor, size), :truncate(descriptor, size)])
+    }
+  }
+
+  calls
+}
+
+// Random runs seldom bring two given calls together, least of all on a shared offset.
+test "each pair of calls conflicts exactly when it has to, and the higher rank wins" {
+  set_time_limit(120s)
+  (priority, is_inside) = (each(-1, 1), each(true, false))
+  calls = calls_on_scene()
+  first = calls[each(0..calls.size)]
+  for second in calls {
+    var trial = Trial { rng: random.new(0) }
+    parent = trial.start_task(0)
+    for call in scene { trial.call(parent, call) }
+    child = trial.start_task(priority, parent)
+    onlooker = trial.start_onlooker()
+    trial.begin(parent)
+    trial.call(parent, first)
+    if is_inside { trial.begin(child) }
+    trial.call(child, second)
+    trial.check(onlooker)
+    for task in trial.records.keys() { trial.end_transaction(task, wants_to_commit: true) }
+    trial.check(onlooker)
+    trial.expect_no_leak(Task(onlooker))
+  }
 }
