@@ -1,0 +1,54 @@
+// Counts the bytes that calls allocate, which shows even a copy that's dropped at once.
+import sim
+import systx { Kernel, Task }
+
+const big_size = 1 << 20
+
+// Returns a kernel, and a task whose descriptor 0 reads and writes /big.
+fn with_big_file() -> (Kernel, Task) {
+  var kernel = Kernel.new()
+  task = kernel.spawn()
+  kernel.truncate(task, kernel.open(task, "/big", :read_write, :exclusive), big_size)
+  (kernel, task)
+}
+
+type Action = replace | cut_short | keep_size | stat | read | open | rename | unlink
+
+fn Action.run(self, edit kernel: Kernel, task: Task) {
+  match self {
+    :replace => kernel.write_file(task, "/big", "new")
+    :cut_short => kernel.truncate(task, 0, 1)
+    :keep_size => kernel.truncate(task, 0, big_size)
+    :stat => _ = kernel.stat(task, "/big")
+    :read => _ = kernel.read(task, 0, 1)
+    :open => _ = kernel.open(task, "/big", :write)
+    :rename => kernel.rename(task, "/big", "/moved")
+    :unlink => kernel.unlink(task, "/big")
+  }
+}
+
+test "a transaction doesn't copy the bytes that it replaces, drops or leaves alone" {
+  var (kernel, task) = with_big_file()
+  (action, commits) = (each(Action.all), each(true, false))
+  allocated = sim.bytes_allocated(() => {
+    kernel.begin(task)
+    action.run(edit kernel, task)
+    if commits { kernel.commit(task) } else { kernel.abort(task) }
+  })
+
+  expect allocated < big_size / 100
+}
+
+test "only a transaction's first write copies a file, and its end doesn't" {
+  var (kernel, task) = with_big_file()
+  expect sim.bytes_allocated(() => kernel.write(task, 0, "a")) < big_size / 100
+  kernel.begin(task)
+  expect big_size <= sim.bytes_allocated(() => kernel.write(task, 0, "b")) < big_size * 2
+  commits = each(true, false)
+  allocated = sim.bytes_allocated(() => {
+    kernel.write(task, 0, "c")
+    if commits { kernel.commit(task) } else { kernel.abort(task) }
+  })
+
+  expect allocated < big_size / 100
+}
