@@ -1,6 +1,6 @@
-// Times commits as the kernel grows, and as the transaction does. It exits with 1 if a commit's
-// cost for each object grows with either, which is how a scan or a copy of something untouched
-// shows.
+// Times commits, aborts and losses as the kernel grows, and as the transaction does. It exits with
+// 1 if the cost for each object grows with either, which is how a scan or a copy of something
+// untouched shows.
 import systx { Kernel, Task }
 
 // Cache misses alone make the large cases a few times slower. A scan makes them thousands of times.
@@ -19,9 +19,37 @@ fn timed<E>(work: fn() fails E) -> Duration fails E {
   Clock.monotonic() - start
 }
 
+// A transaction can lose in a call of its own, or in its rival's.
+type Ending = commits | aborts | gives_way | is_beaten
+
+// Returns a rival that's too urgent to catch up with, whose transaction has made /taken.
+fn start_rival(edit kernel: Kernel) -> Task {
+  rival = kernel.spawn(Int.max_value())
+  kernel.begin(rival)
+  kernel.mkdir(rival, "/taken")
+  rival
+}
+
+fn Ending.run(self, edit kernel: Kernel, task: Task, rival: Task) {
+  match self {
+    :commits => return kernel.commit(task)
+    :aborts => return kernel.abort(task)
+    :gives_way => kernel.mkdir(task, "/taken") catch :conflict {}
+    :is_beaten => {
+      kernel.abort(rival)
+      kernel.mkdir(task, "/taken")
+      kernel.begin(rival)
+      kernel.mkdir(rival, "/taken")
+    }
+  }
+
+  if kernel.phase(task) != :lost { panic("the rival always wins") }
+  kernel.abort(task)
+}
+
 // Times a whole small transaction, beside this many files in its folder, descriptors and waiting
 // signals in its task, and other open transactions that hold its folder.
-fn small_transaction(bystanders: Int) -> F64 {
+fn small_transaction(bystanders: Int, ending: Ending) -> F64 {
   var kernel = Kernel.new()
   task = kernel.spawn()
   kernel.mkdir(task, "/app")
@@ -33,11 +61,17 @@ fn small_transaction(bystanders: Int) -> F64 {
     kernel.mkdir(other, "/app/new{n}")
   }
 
+  rival = start_rival(edit kernel)
   rounds = 20_000
-  best_time(rounds, () => timed(() => for _ in 0..rounds { upgrade(edit kernel, task) }))
+  best_time(rounds, () => timed(() => {
+    for _ in 0..rounds {
+      start_upgrade(edit kernel, task)
+      ending.run(edit kernel, task, rival)
+    }
+  }))
 }
 
-fn upgrade(edit kernel: Kernel, task: Task) {
+fn start_upgrade(edit kernel: Kernel, task: Task) {
   kernel.begin(task)
   descriptor = kernel.open(task, "/app/next", :write, :exclusive)
   kernel.write(task, descriptor, "version 2")
@@ -45,20 +79,20 @@ fn upgrade(edit kernel: Kernel, task: Task) {
   kernel.rename(task, "/app/next", "/app/current")
   kernel.send_signal(task, task, 1)
   _ = kernel.receive_signal(task)
-  kernel.commit(task)
 }
 
-// Times just the commit of a transaction that has changed this many files.
-fn commit_of(files: Int) -> F64 {
+// Times just the end of a transaction that has changed this many files.
+fn end_of(files: Int, ending: Ending) -> F64 {
   var kernel = Kernel.new()
   task = kernel.spawn()
   contents = List.filled(64, u8(1))
   paths = List.filled_by(files, n => "/{n}")
   for path in paths { kernel.write_file(task, path, contents) }
+  rival = start_rival(edit kernel)
   best_time(files, () => {
     kernel.begin(task)
     for path in paths { kernel.write_file(task, path, contents) }
-    timed(() => kernel.commit(task))
+    timed(() => ending.run(edit kernel, task, rival))
   })
 }
 
@@ -86,22 +120,28 @@ fn use_of(file_size: Int) -> F64 {
   )
 }
 
+// It stops at the first size that's too slow, since a scan would take minutes at the next.
 fn stays_flat<E>(title: Str, sizes: [Int], time_at: fn(Int) -> F64 fails E) -> Bool fails E {
   Console.print(title)
-  times = sizes.map(size => time_at(size))
+  var times = List<F64>()
   for at, size in sizes {
+    times.push(time_at(size))
     Console.print("{size.with_commas().pad_start(12)}{times[at].to_fixed(0).pad_start(8)} ns")
+    if times[at] > times[0] * allowed_growth { return false }
   }
 
-  times.all(time => time <= times[0] * allowed_growth)
+  true
 }
 
 fn main() -> u8 {
-  results = [
-    stays_flat("A transaction, by bystanders", [10, 1000, 100_000], n => small_transaction(n)),
-    stays_flat("A commit, for each file, by files", [1000, 200_000], n => commit_of(n)),
-    stays_flat("Using a file, by its size", [64, 64 << 20], n => use_of(n)),
-  ]
+  var results = List<Bool>()
+  for ending in Ending.all {
+    whole = "A transaction that {ending.name.replace("_", " ")}, by bystanders"
+    results.push(stays_flat(whole, [10, 1000, 10_000, 100_000], n => small_transaction(n, ending)))
+    end = "Just its end, for each file, by files"
+    results.push(stays_flat(end, [1000, 200_000], n => end_of(n, ending)))
+  }
 
+  results.push(stays_flat("Using a file, by its size", [64, 64 << 20], n => use_of(n)))
   if results.has(false) { 1 } else { 0 }
 }
