@@ -68,11 +68,14 @@ pub fn Kernel.begin(edit self, task: Task) fails Error {
 
 // Makes all of the transaction's changes visible at once.
 pub fn Kernel.commit(edit self, task: Task) fails Error {
-  caller = @enter(task)
-  if @objects.store.phase(caller) == :plain { fail :no_transaction }
-  @objects.commit(caller)
-  @commit_signals(caller)
-  @objects.sweep()
+  match @phase(task) {
+    :plain => fail :no_transaction
+    :lost => fail :conflict
+    :open => {
+      @objects.commit(Int(task))
+      @commit_signals(Int(task))
+    }
+  }
 }
 
 // Drops all of the transaction's changes. After a `:conflict`, the task's other system calls keep
@@ -137,7 +140,8 @@ fn Kernel.process(self, caller: Int) -> edit Process {
   @processes[caller] else panic("a task that makes a call is running")
 }
 
-// Every system call starts here. It returns the caller's number in the store.
+// Every system call starts here, unless it ends a transaction. It returns the caller's number in
+// the store.
 fn Kernel.enter(edit self, task: Task) -> Int fails Error {
   if @phase(task) == :lost { fail :conflict }
   @objects.sweep()

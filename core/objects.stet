@@ -137,7 +137,10 @@ pub fn Objects.name_in(edit self, folder: Int, text: Str) -> Int {
   name
 }
 
+// Publishes the task's changes, and frees the garbage that they make. Older garbage is left to the
+// next sweep, since it may be all that a huge transaction had made when it lost.
 pub fn Objects.commit(edit self, task: Int) {
+  (released, maybe_garbage) = (@store.released_count(), @maybe_garbage.size)
   for at in 0..@store.held_by(task).size {
     cell = @store.cell(@store.held_by(task)[at])
     if not cell.has_shadow() { continue }
@@ -146,16 +149,19 @@ pub fn Objects.commit(edit self, task: Int) {
   }
 
   @store.commit(task)
+  @sweep_down_to(released, maybe_garbage)
 }
 
 // Frees the garbage among the objects that were made or let go of since the last sweep. It runs
 // only between calls, so that no object vanishes while a call is using it.
-pub fn Objects.sweep(edit self) {
-  while @store.pop_released() is some(object) {
+pub fn Objects.sweep(edit self) { @sweep_down_to(0, 0) }
+
+fn Objects.sweep_down_to(edit self, released: Size, maybe_garbage: Size) {
+  while @store.pop_released(released) is some(object) {
     if @is_garbage(object) { @free(object) }
   }
 
-  while @maybe_garbage.pop() is some(object) {
+  while @maybe_garbage.size > maybe_garbage and @maybe_garbage.pop() is some(object) {
     if @is_garbage(object) { @free(object) }
   }
 }

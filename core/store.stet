@@ -67,7 +67,12 @@ pub fn Store.held_by(self, task: Int) -> [Int] { @parties[task].held }
 pub fn Store.cell(self, object: Int) -> read Cell<T> { @cells[object] }
 
 // Returns an object that a transaction has let go of, so that its owner can see if it's garbage.
-pub fn Store.pop_released(edit self) -> Int? { @released.pop() }
+// The oldest `keep` of them are left for later.
+pub fn Store.pop_released(edit self, keep: Size) -> Int? {
+  if @released.size > keep { @released.pop() } else { none }
+}
+
+pub fn Store.released_count(self) -> Size { @released.size }
 
 pub fn Store.begin(edit self, task: Int) {
   require @phase(task) == :plain

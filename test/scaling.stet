@@ -96,6 +96,24 @@ fn end_of(files: Int, ending: Ending) -> F64 {
   })
 }
 
+// Times the commit of a transaction that has changed a hundred files, and whose last call beat one
+// that had made this many folders.
+fn commit_after_beating(folders: Int) -> F64 {
+  var kernel = Kernel.new()
+  (loser, winner) = (kernel.spawn(), kernel.spawn(Int.max_value()))
+  files = 100
+  best_time(files, () => {
+    for task in [loser, winner] { kernel.begin(task) }
+    for n in 0..folders { kernel.mkdir(loser, "/{n}") }
+    for n in 0..files { kernel.write_file(winner, "/file{n}", "new") }
+    _ = kernel.list(winner, "/")
+    if kernel.phase(loser) != :lost { panic("a listing conflicts with a new name") }
+    time = timed(() => kernel.commit(winner))
+    kernel.abort(loser)
+    time
+  })
+}
+
 // Times a transaction that reads a byte of a file of this size and renames it, and then a plain
 // write of a byte. Neither has any reason to copy the file.
 fn use_of(file_size: Int) -> F64 {
@@ -142,6 +160,8 @@ fn main() -> u8 {
     results.push(stays_flat(end, [1000, 200_000], n => end_of(n, ending)))
   }
 
+  winning = "A winner's commit, for each file, by its loser's folders"
+  results.push(stays_flat(winning, [10, 100_000], n => commit_after_beating(n)))
   results.push(stays_flat("Using a file, by its size", [64, 64 << 20], n => use_of(n)))
   if results.has(false) { 1 } else { 0 }
 }
