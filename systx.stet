@@ -37,6 +37,8 @@ pub fn Kernel.new(max_file_size: Size = 1 << 30) -> Kernel {
 
 // Starts a task. One with a higher priority is more urgent.
 pub fn Kernel.spawn(edit self, priority: Int = 0) -> Task {
+  claim @objects.store.is_fresh(Int(result), priority)
+
   inbox = @objects.make(:inbox, :nothing)
   @objects.retain(inbox)
   @processes.push(Process { mailbox: Mailbox { inbox } })
@@ -45,6 +47,8 @@ pub fn Kernel.spawn(edit self, priority: Int = 0) -> Task {
 
 // Starts a task that shares the parent's open files, under the same descriptors.
 pub fn Kernel.fork(edit self, parent: Task, priority: Int = 0) -> Task fails Error {
+  claim if succeeds { @objects.store.is_fresh(Int(result), priority) }
+
   caller = @enter_plain(parent)
   child = @spawn(priority)
   @inherit_descriptors(caller, Int(child))

@@ -39,11 +39,36 @@ pub type Store<T: Owned + Copy> {
     }
   }
 
+  // No two tasks have the same ticket, and a task with none is behind all who have one.
+  claim every party in @parties {
+    if party.ticket is some(ticket) { ticket < @next_ticket }
+  }
+  claim every a, first in @parties {
+    every b, second in @parties {
+      a == b or first.ticket is none or first.ticket != second.ticket
+    }
+  }
+
+  // Every transaction has a ticket, and no task ranks below its priority.
+  claim every party in @parties {
+    party.level >= party.priority
+      and (party.ticket is not none or (party.phase == :plain and party.level == party.priority))
+  }
+
+// Any conflict has an open transaction on one side, so exactly one side outranks the other.
+pub proof fn no_conflict_is_a_draw(store: Store<Int>, other: Int, task: Int, wants: [Want]) {
+  claim if store.is_rival(other, task, wants) {
+    store.rank(other).outranks(store.rank(task)) != store.rank(task).outranks(store.rank(other))
+  }
+}
+
 pub fn Store.new() -> Store<T> {
   Store { cells: [], parties: [], next_ticket: 0, released: [] }
 }
 
 pub fn Store.add_task(edit self, priority: Int) -> Int {
+  claim result == old @parties.size and @is_fresh(result, priority)
+
   @parties.push(Party { priority, level: priority })
   @parties.size - 1
 }
@@ -57,6 +82,15 @@ pub fn Store.phase(self, task: Int) -> Phase { @parties[task].phase }
 
 // A task with no ticket is behind everyone who has one.
 pub fn Store.rank(self, task: Int) -> Rank {
+  claim result.level == @parties[task].level
+  claim if @parties[task].ticket is some(ticket) {
+    result.ticket == ticket
+  } else {
+    every party in @parties {
+      if party.ticket is some(earlier) { earlier < result.ticket }
+    }
+  }
+
   party = @parties[task]
   Rank { level: party.level, ticket: party.ticket else @next_ticket }
 }
@@ -77,6 +111,9 @@ pub fn Store.released_count(self) -> Size { @released.size }
 pub fn Store.begin(edit self, task: Int) {
   require @phase(task) == :plain
 
+  claim @phase(task) == :open and identical(@cells, old @cells)
+  claim @rank(task) == (old self).rank(task) and @keeps_others(old self, task)
+
   @give_ticket(task)
   @parties[task].phase = :open
 }
@@ -90,6 +127,8 @@ pub fn Store.commit(edit self, task: Int) {
     identical(@cells[object].committed, cell.seen_by(task))
       and @cells[object].has_lost_only(cell, task)
   }
+
+  claim @is_fresh(task, old @parties[task].priority) and @keeps_others(old self, task)
 
   spec before = @cells
   for at, object in @parties[task].held {
@@ -116,13 +155,17 @@ pub fn Store.abort(edit self, task: Int) {
 
   claim @has_same_values(old self) and @phase(task) == :plain
   claim every object, cell in old @cells { @cells[object].has_lost_only(cell, task) }
-
-  if @phase(task) == :open {
-    @roll_back(task)
-    @reset_rank(task)
+  claim @keeps_others(old self, task)
+  claim if (old self).phase(task) == :lost {
+    @rank(task) == (old self).rank(task)
+  } else {
+    @is_fresh(task, old @parties[task].priority)
   }
 
+  has_lost = @phase(task) == :lost
+  if not has_lost { @roll_back(task) }
   @parties[task].phase = :plain
+  if not has_lost { @reset_rank(task) }
 }
 
 // Clears the way for a call, and returns whether it may go on. The task has to outrank every
@@ -132,11 +175,23 @@ pub inline fn Store.acquire(edit self, task: Int, wants: [Want]) -> Bool {
 
   claim @has_same_values(old self)
 
-  // The call goes on exactly when no task in its way has a higher rank.
+  // The call goes on exactly when no task in its way has a higher rank, and never by a draw.
   claim result == (old self).has_no_stronger_rival(task, wants)
+  claim every other in 0..@parties.size {
+    if result and (old self).is_rival(other, task, wants) {
+      (old self).rank(task).outranks((old self).rank(other))
+    }
+  }
+
   claim @only_rivals_lost(old self, task, wants, result)
   claim @phase(task)
     == if not result and (old self).phase(task) == :open { :lost } else { (old self).phase(task) }
+
+  claim if result {
+    @has_ranks_after_win(old self, task, wants)
+  } else {
+    @has_ranks_after_loss(old self, task, wants)
+  }
 
   // A transaction gets what it asked for, and one that's still open has given up nothing.
   claim if result and @phase(task) == :open {
@@ -208,6 +263,7 @@ fn Store.rivals(self, task: Int, wants: [Want]) -> List<Int> {
 // Settles a call's conflicts, and returns whether the task won them.
 fn Store.settle(edit self, task: Int, wants: [Want]) -> Bool {
   require 0 <= task < @parties.size
+  proved require any other: Int { @is_rival(other, task, wants) }
 
   claim @has_same_values(old self) and @parties.size == old @parties.size
   claim result == (old self).has_no_stronger_rival(task, wants)
@@ -216,6 +272,11 @@ fn Store.settle(edit self, task: Int, wants: [Want]) -> Bool {
     == if not result and (old self).phase(task) == :open { :lost } else { (old self).phase(task) }
 
   claim @keeps_holds(old self, task)
+  claim if result {
+    @has_ranks_after_win(old self, task, wants)
+  } else {
+    @has_ranks_after_loss(old self, task, wants)
+  }
 
   rivals = @rivals(task, wants)
   rank = @rank(task)
@@ -223,6 +284,8 @@ fn Store.settle(edit self, task: Int, wants: [Want]) -> Bool {
   for at, rival in rivals {
     invariant best == rank or best.outranks(rank)
     invariant (best == rank) == rivals[..at].all(other => not @rank(other).outranks(rank))
+    invariant best == rank or rivals[..at].any(other => @rank(other) == best)
+    invariant rivals[..at].all(other => @parties[other].level <= best.level)
 
     if @rank(rival).outranks(best) { best = @rank(rival) }
   }
@@ -238,6 +301,14 @@ fn Store.settle(edit self, task: Int, wants: [Want]) -> Bool {
       @phase(other) == if rivals[..at].has(other) { :lost } else { before.phase(other) }
     }
 
+    invariant every other, party in before.parties {
+      if rivals[..at].has(other) {
+        @has_lost(before, other, party.level < rank.level)
+      } else {
+        @has_same_rank(before, other)
+      }
+    }
+
     if @phase(rival) == :open { @lose(rival, rank) }
   }
 
@@ -251,6 +322,9 @@ fn Store.lose(edit self, task: Int, winner: Rank) {
   claim every other, party in old @parties {
     @phase(other) == if other == task and party.phase == :open { :lost } else { party.phase }
   }
+
+  claim @has_lost(old self, task, old @parties[task].level < winner.level)
+  claim @keeps_others(old self, task)
 
   @give_ticket(task)
   @parties[task].level = @rank(task).after_losing_to(winner).level
@@ -295,6 +369,8 @@ fn Store.give_ticket(edit self, task: Int) {
 }
 
 fn Store.reset_rank(edit self, task: Int) {
+  proved require @parties.get(task)?.phase == :plain
+
   edit party = @parties[task]
   party.level = party.priority
   party.ticket = none
@@ -352,4 +428,61 @@ pub spec fn Store.keeps_holds(self, before: Store<T>, task: Int) -> Bool {
       }
     }
   }
+}
+
+// Whether the task has just its priority, with no level or seniority gained.
+pub spec fn Store.is_fresh(self, task: Int, priority: Int) -> Bool {
+  @parties.get(task) is some(party)
+    and party.priority == priority
+    and party.level == priority
+    and party.ticket is none
+}
+
+// Whether every other task has the rank, the phase and the list of holds that it had.
+pub spec fn Store.keeps_others(self, before: Store<T>, task: Int) -> Bool {
+  @parties.size == before.parties.size
+    and every other, party in before.parties { other == task or identical(@parties[other], party) }
+}
+
+pub spec fn Store.has_same_rank(self, before: Store<T>, task: Int) -> Bool {
+  @parties.get(task) is some(now)
+    and before.parties.get(task) is some(was)
+    and now.priority == was.priority
+    and now.level == was.level
+    and now.ticket == was.ticket
+}
+
+// Whether the task has kept its seniority, or begun to gain it, and risen a level if it climbs.
+pub spec fn Store.has_lost(self, before: Store<T>, task: Int, climbs: Bool) -> Bool {
+  @parties.get(task) is some(now)
+    and before.parties.get(task) is some(was)
+    and now.priority == was.priority
+    and now.level == was.level + (if climbs { 1 } else { 0 })
+    and now.ticket == (was.ticket else before.next_ticket)
+}
+
+// Whether each rival has lost once, however many objects it lost over, and no bystander's rank has
+// changed. Nor has the winner's, unless it won with a plain call, which uses up what it had gained.
+pub spec fn Store.has_ranks_after_win(self, before: Store<T>, task: Int, wants: [Want]) -> Bool {
+  before.parties.get(task) is some(winner) and every other, party in before.parties {
+    if before.is_rival(other, task, wants) {
+      @has_lost(before, other, party.level < winner.level)
+    } else if other == task
+        and party.phase == :plain
+        and any rival: Int { before.is_rival(rival, task, wants) } {
+      @is_fresh(task, party.priority)
+    } else {
+      @has_same_rank(before, other)
+    }
+  }
+}
+
+// Whether the task alone has lost, and has climbed exactly if some rival's level was higher.
+pub spec fn Store.has_ranks_after_loss(self, before: Store<T>, task: Int, wants: [Want]) -> Bool {
+  loser = before.parties.get(task) else return false
+  climbs = any other, party in before.parties {
+    before.is_rival(other, task, wants) and party.level > loser.level
+  }
+
+  @has_lost(before, task, climbs) and @keeps_others(before, task)
 }
