@@ -13,6 +13,7 @@ type Mailbox {
   received: Size = 0,
   unsent: List<(Int, Signal)> = [],
 }
+  claim @received <= @queue.size
 
 fn Mailbox.abort(edit self) {
   @received = 0
@@ -26,6 +27,23 @@ pub fn Kernel.send_signal(edit self, task: Task, to: Task, number: Int) fails Er
   claim if (old self).is_running(task) and (old self).objects.store.phase(Int(task)) != :plain {
     @has_same_signals(old self)
   }
+
+  // The signal goes behind those that the task has sent before, just once.
+  spec sent = Signal { number, sender: task }
+  spec is_sent = succeeds and (old self).is_running(to)
+
+  claim @unsent_by(Int(task))
+    == (old self).unsent_by(Int(task))
+      + if is_sent and @is_in(task, :open) { [(Int(to), sent)] } else { [] }
+
+  claim every at: Int {
+    @waiting_for(at)
+      == (old self).waiting_for(at)
+        + if is_sent and @is_in(task, :plain) and at == Int(to) { [sent] } else { [] }
+  }
+
+  claim @received_by(Int(task)) == (old self).received_by(Int(task))
+  claim @keeps_others_pending(old self, task)
 
   caller = @enter(task)
   receiver = Int(to)
@@ -42,6 +60,14 @@ pub fn Kernel.send_signal(edit self, task: Task, to: Task, number: Int) fails Er
 
 // Takes the task's oldest signal, if it has one.
 pub fn Kernel.receive_signal(edit self, task: Task) -> Signal? fails Error {
+  spec unread = (old self).unread_by(Int(task))
+
+  claim if succeeds { result == unread.first() }
+  claim @unread_by(Int(task)) == if succeeds and unread.size > 0 { unread[1..] } else { unread }
+  claim if not (old self).is_in(task, :plain) { @has_same_signals(old self) }
+  claim @unsent_by(Int(task)) == (old self).unsent_by(Int(task))
+  claim every at: Int { at == Int(task) or @has_same_mailbox(old self, at) }
+
   caller = @enter(task)
   is_plain = @objects.store.phase(caller) == :plain
   edit mailbox = @process(caller).mailbox
@@ -62,9 +88,93 @@ fn Kernel.deliver(edit self, receiver: Int, signal: Signal) {
 }
 
 fn Kernel.commit_signals(edit self, caller: Int) {
+  claim @has_delivered(old self, caller) and @keeps_others_pending(old self, Task(caller))
+  claim @unsent_by(caller).size == 0 and @received_by(caller) == 0
+
   edit mailbox = @process(caller).mailbox
-  for _ in 0..replace(edit mailbox.received, 0) { mailbox.queue.pop_front() }
-  for (receiver, signal) in mailbox.unsent.take() { @deliver(receiver, signal) }
+  spec waiting = mailbox.queue.items()
+  for done in 0..replace(edit mailbox.received, 0) {
+    invariant mailbox.queue.items() == waiting[done..]
+
+    mailbox.queue.pop_front()
+  }
+
+  unsent = mailbox.unsent.take()
+  spec before = self
+  prove unsent == (old self).unsent_by(caller)
+  prove @waiting_for(caller) == (old self).unread_by(caller)
+  prove every at: Int {
+    at == caller or @waiting_for(at) == (old self).waiting_for(at)
+  }
+
+  for done, (receiver, signal) in unsent {
+    invariant every at in 0..@processes.size {
+      @unsent_by(at) == before.unsent_by(at)
+        and @received_by(at) == before.received_by(at)
+        and (@processes[at] is none) == (before.processes[at] is none)
+    }
+
+    invariant every at in 0..@processes.size {
+      if @processes[at] is not none {
+        @waiting_for(at) == before.waiting_for(at) + addressed_to(unsent[..done], at)
+      }
+    }
+
+    @deliver(receiver, signal)
+  }
+
+  prove unsent[..unsent.size] == (old self).unsent_by(caller)
+  prove every at in 0..@processes.size {
+    if @processes[at] is not none {
+      @waiting_for(at) == before.waiting_for(at) + addressed_to((old self).unsent_by(caller), at)
+    }
+  }
+}
+
+// Returns the signals in a task's queue, oldest first. One that isn't running has none.
+spec fn Kernel.waiting_for(self, at: Int) -> [Signal] {
+  if @processes.get(at) is some(some(process)) { process.mailbox.queue.items() } else { [] }
+}
+
+// Returns how many of those its transaction has received.
+spec fn Kernel.received_by(self, at: Int) -> Int {
+  if @processes.get(at) is some(some(process)) { process.mailbox.received } else { 0 }
+}
+
+// Returns the rest of them.
+spec fn Kernel.unread_by(self, at: Int) -> [Signal] { @waiting_for(at)[@received_by(at)..] }
+
+spec fn Kernel.unsent_by(self, at: Int) -> [(Int, Signal)] {
+  if @processes.get(at) is some(some(process)) { process.mailbox.unsent } else { [] }
+}
+
+// Whether each signal that the sender's transaction sent has arrived once and in order, behind
+// those that were waiting, and those that it received are gone.
+spec fn Kernel.has_delivered(self, before: Kernel, sender: Int) -> Bool {
+  every at, process in before.processes {
+    if process is not none {
+      kept = if at == sender { before.unread_by(at) } else { before.waiting_for(at) }
+      @processes.get(at) is some(some(_))
+        and @waiting_for(at) == kept + addressed_to(before.unsent_by(sender), at)
+    }
+  }
+}
+
+spec fn addressed_to(unsent: [(Int, Signal)], receiver: Int) -> [Signal] {
+  unsent.filter(each => each.0 == receiver).map(each => each.1)
+}
+
+spec fn Kernel.has_same_mailbox(self, before: Kernel, at: Int) -> Bool {
+  @waiting_for(at) == before.waiting_for(at) and @has_same_pending(before, at)
+}
+
+// Whether the task's transaction has still sent and received what it had.
+spec fn Kernel.has_same_pending(self, before: Kernel, at: Int) -> Bool {
+  @unsent_by(at) == before.unsent_by(at) and @received_by(at) == before.received_by(at)
+}
+
+spec fn Kernel.keeps_others_pending(self, before: Kernel, task: Task) -> Bool {
+  every at: Int { at == Int(task) or @has_same_pending(before, at) }
 }
 
 // Whether every task has the signals waiting that it had before.

@@ -25,6 +25,17 @@ pub data Footprint { touched: Size, shadowed: Size }
 type Process { mailbox: Mailbox, descriptors: DescriptorTable = DescriptorTable {} }
 
 pub type Kernel { objects: Objects, root: Int, max_file_size: Size, processes: List<Process?> = [] }
+  claim @processes.size == @objects.store.task_count()
+
+  // A task outside a transaction has no signal left over from one.
+  claim every at in 0..@processes.size {
+    if @objects.store.is_in(at, :plain) { @unsent_by(at).size == 0 and @received_by(at) == 0 }
+  }
+
+  // No other call sends, takes or drops a signal.
+  claim every pub method except [send_signal, receive_signal, commit, abort, exit, transact] {
+    every at: Int { @has_same_mailbox(old self, at) }
+  }
 
 // Returns a kernel with no tasks and an empty root folder. Files are kept in memory, holes and all,
 // so max_file_size stops one write at a huge offset from using it up.
@@ -72,12 +83,17 @@ pub fn Kernel.begin(edit self, task: Task) fails Error {
 
 // Makes all of the transaction's changes visible at once.
 pub fn Kernel.commit(edit self, task: Task) fails Error {
+  claim succeeds == (old self).is_in(task, :open)
+  claim if succeeds { @has_delivered(old self, Int(task)) }
+  claim @keeps_others_pending(old self, task)
+  claim if fails { identical(self, old self) } else { @is_in(task, :plain) }
+
   match @phase(task) {
     :plain => fail :no_transaction
     :lost => fail :conflict
     :open => {
-      @objects.commit(Int(task))
       @commit_signals(Int(task))
+      @objects.commit(Int(task))
     }
   }
 }
@@ -85,15 +101,15 @@ pub fn Kernel.commit(edit self, task: Task) fails Error {
 // Drops all of the transaction's changes. After a `:conflict`, the task's other system calls keep
 // failing until it makes this one.
 pub fn Kernel.abort(edit self, task: Task) fails Error {
-  claim @has_same_signals(old self)
+  claim @has_same_signals(old self) and @keeps_others_pending(old self, task)
   claim if succeeds {
     @process(Int(task)).mailbox.unsent.is_empty() and @process(Int(task)).mailbox.received == 0
   }
 
   if @phase(task) == :plain { fail :no_transaction }
-  @objects.store.abort(Int(task))
   @process(Int(task)).descriptors.abort()
   @process(Int(task)).mailbox.abort()
+  @objects.store.abort(Int(task))
   @objects.sweep()
 }
 
@@ -156,4 +172,9 @@ fn Kernel.enter_plain(edit self, task: Task) -> Int fails Error {
   caller = @enter(task)
   if @objects.store.phase(caller) != :plain { fail :in_transaction }
   caller
+}
+
+// Whether the task is running, and in this phase.
+spec fn Kernel.is_in(self, task: Task, phase: Phase) -> Bool {
+  @processes.get(Int(task)) is some(some(_)) and @objects.store.is_in(Int(task), phase)
 }

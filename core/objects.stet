@@ -140,6 +140,8 @@ pub fn Objects.name_in(edit self, folder: Int, text: Str) -> Int {
 // Publishes the task's changes, and frees the garbage that they make. Older garbage is left to the
 // next sweep, since it may be all that a huge transaction had made when it lost.
 pub fn Objects.commit(edit self, task: Int) {
+  claim @store.is_in(task, :plain) and @store.keeps_others(old @store, task)
+
   (released, maybe_garbage) = (@store.released_count(), @maybe_garbage.size)
   for at in 0..@store.held_by(task).size {
     cell = @store.cell(@store.held_by(task)[at])

@@ -78,6 +78,12 @@ pub fn Store.add_object(edit self, take value: T) -> Int {
   @cells.size - 1
 }
 
+pub spec fn Store.task_count(self) -> Int { @parties.size }
+
+pub spec fn Store.is_in(self, task: Int, phase: Phase) -> Bool {
+  @parties.get(task)?.phase == phase
+}
+
 pub fn Store.phase(self, task: Int) -> Phase { @parties[task].phase }
 
 // A task with no ticket is behind everyone who has one.
