@@ -23,6 +23,8 @@ pub fn Kernel.open(
   access: Access = :read,
   create: Creation = :existing,
 ) -> Int fails Error {
+  claim @keeps_changes_private(old self, task)
+
   caller = @enter(task)
   entry = @file_entry(caller, path)
   if entry.target is none and create == :existing { fail :not_found }
@@ -44,6 +46,8 @@ pub fn Kernel.open(
 }
 
 pub fn Kernel.close(edit self, task: Task, descriptor: Int) fails Error {
+  claim @keeps_changes_private(old self, task)
+
   caller = @enter(task)
   _ = @open_file(caller, descriptor)
   @set_descriptor(caller, descriptor, none)
@@ -53,12 +57,16 @@ pub fn Kernel.close(edit self, task: Task, descriptor: Int) fails Error {
 
 // Returns the lowest free descriptor, which now shares this one's file and offset.
 pub fn Kernel.dup(edit self, task: Task, descriptor: Int) -> Int fails Error {
+  claim @keeps_changes_private(old self, task)
+
   caller = @enter(task)
   @add_descriptor(caller, @open_file(caller, descriptor).0)
 }
 
 // Closes `onto`, which has to be open, and makes it a duplicate of `descriptor`.
 pub fn Kernel.dup_onto(edit self, task: Task, descriptor: Int, onto: Int) fails Error {
+  claim @keeps_changes_private(old self, task)
+
   caller = @enter(task)
   (object, _) = @open_file(caller, descriptor)
   _ = @open_file(caller, onto)
@@ -67,6 +75,8 @@ pub fn Kernel.dup_onto(edit self, task: Task, descriptor: Int, onto: Int) fails 
 
 // Reads `count` bytes, or fewer if the file ends first.
 pub fn Kernel.read(edit self, task: Task, descriptor: Int, count: Int) -> List<u8> fails Error {
+  claim @keeps_changes_private(old self, task)
+
   caller = @enter(task)
   (object, open) = @open_file(caller, descriptor)
   if not open.can_read { fail :bad_descriptor }
@@ -90,6 +100,8 @@ pub fn Kernel.read(edit self, task: Task, descriptor: Int, count: Int) -> List<u
 
 // Writes all of the bytes or none. A gap between the end of the file and the offset reads as zeros.
 pub fn Kernel.write(edit self, task: Task, descriptor: Int, bytes: [u8]) fails Error {
+  claim @keeps_changes_private(old self, task)
+
   caller = @enter(task)
   (object, open) = @open_file(caller, descriptor)
   if not open.can_write { fail :bad_descriptor }
@@ -114,6 +126,8 @@ pub fn Kernel.write(edit self, task: Task, descriptor: Int, bytes: [u8]) fails E
 
 // Sets the offset, counting from the start of the file. It may be past the end.
 pub fn Kernel.seek(edit self, task: Task, descriptor: Int, offset: Int) fails Error {
+  claim @keeps_changes_private(old self, task)
+
   caller = @enter(task)
   (object, _) = @open_file(caller, descriptor)
   if offset < 0 { fail :invalid_argument }
@@ -123,6 +137,8 @@ pub fn Kernel.seek(edit self, task: Task, descriptor: Int, offset: Int) fails Er
 
 // Cuts the file to this size, or pads it with zeros.
 pub fn Kernel.truncate(edit self, task: Task, descriptor: Int, size: Int) fails Error {
+  claim @keeps_changes_private(old self, task)
+
   caller = @enter(task)
   (_, open) = @open_file(caller, descriptor)
   if not open.can_write or open.appends { fail :bad_descriptor }
@@ -155,6 +171,9 @@ fn Kernel.open_file(self, caller: Int, descriptor: Int) -> (Int, OpenFile) fails
 }
 
 fn Kernel.add_descriptor(edit self, caller: Int, open_file: Int) -> Int {
+  claim @objects.is_private_step(old @objects, caller, may_lose: false)
+  claim every at: Int { @has_same_mailbox(old self, at) }
+
   table = @process(caller).descriptors
   var descriptor = table.first_free
   while table.slots.get(descriptor) is some(slot) and @objects.target(caller, slot) is not none {

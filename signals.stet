@@ -24,6 +24,8 @@ fn Mailbox.abort(edit self) {
 // Unix zombie, a task that has exited takes signals and does nothing, so an exit is never a
 // conflict.
 pub fn Kernel.send_signal(edit self, task: Task, to: Task, number: Int) fails Error {
+  claim @keeps_changes_private(old self, task)
+
   claim if (old self).is_running(task) and (old self).objects.store.phase(Int(task)) != :plain {
     @has_same_signals(old self)
   }
@@ -60,6 +62,8 @@ pub fn Kernel.send_signal(edit self, task: Task, to: Task, number: Int) fails Er
 
 // Takes the task's oldest signal, if it has one.
 pub fn Kernel.receive_signal(edit self, task: Task) -> Signal? fails Error {
+  claim @keeps_changes_private(old self, task)
+
   spec unread = (old self).unread_by(Int(task))
 
   claim if succeeds { result == unread.first() }

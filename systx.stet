@@ -59,6 +59,7 @@ pub fn Kernel.spawn(edit self, priority: Int = 0) -> Task {
 // Starts a task that shares the parent's open files, under the same descriptors.
 pub fn Kernel.fork(edit self, parent: Task, priority: Int = 0) -> Task fails Error {
   claim if succeeds { @objects.store.is_fresh(Int(result), priority) }
+  claim @keeps_changes_private(old self, parent)
 
   caller = @enter_plain(parent)
   child = @spawn(priority)
@@ -68,6 +69,8 @@ pub fn Kernel.fork(edit self, parent: Task, priority: Int = 0) -> Task fails Err
 
 // Ends a task. That aborts its transaction if it has one, and closes its descriptors.
 pub fn Kernel.exit(edit self, task: Task) fails Error {
+  claim every at: Int { at == Int(task) or @has_same_mailbox(old self, at) }
+
   if @phase(task) != :plain { @abort(task) }
   @close_descriptors(Int(task))
   @objects.release(@process(Int(task)).mailbox.inbox)
@@ -76,6 +79,10 @@ pub fn Kernel.exit(edit self, task: Task) fails Error {
 }
 
 pub fn Kernel.begin(edit self, task: Task) fails Error {
+  claim succeeds == (old self).is_in(task, :plain)
+  claim if succeeds { @is_in(task, :open) }
+  claim @objects.has_lost_only_garbage(old @objects)
+
   caller = @enter_plain(task)
   @objects.store.begin(caller)
   @process(caller).descriptors.begin()
@@ -84,6 +91,7 @@ pub fn Kernel.begin(edit self, task: Task) fails Error {
 // Makes all of the transaction's changes visible at once.
 pub fn Kernel.commit(edit self, task: Task) fails Error {
   claim succeeds == (old self).is_in(task, :open)
+  claim if succeeds { @objects.has_published(old @objects, Int(task)) }
   claim if succeeds { @has_delivered(old self, Int(task)) }
   claim @keeps_others_pending(old self, task)
   claim if fails { identical(self, old self) } else { @is_in(task, :plain) }
@@ -101,6 +109,9 @@ pub fn Kernel.commit(edit self, task: Task) fails Error {
 // Drops all of the transaction's changes. After a `:conflict`, the task's other system calls keep
 // failing until it makes this one.
 pub fn Kernel.abort(edit self, task: Task) fails Error {
+  claim succeeds == ((old self).is_in(task, :open) or (old self).is_in(task, :lost))
+  claim if fails { identical(self, old self) } else { @is_in(task, :plain) }
+  claim @objects.has_lost_only_garbage(old @objects)
   claim @has_same_signals(old self) and @keeps_others_pending(old self, task)
   claim if succeeds {
     @process(Int(task)).mailbox.unsent.is_empty() and @process(Int(task)).mailbox.received == 0
@@ -177,4 +188,14 @@ fn Kernel.enter_plain(edit self, task: Task) -> Int fails Error {
 // Whether the task is running, and in this phase.
 spec fn Kernel.is_in(self, task: Task, phase: Phase) -> Bool {
   @processes.get(Int(task)) is some(some(_)) and @objects.store.is_in(Int(task), phase)
+}
+
+// Whether a call in a transaction, even one that failed, has left every object's committed value as
+// it was. Each call starts by freeing garbage, so that's left out. A loser's call changes nothing.
+spec fn Kernel.keeps_changes_private(self, before: Kernel, task: Task) -> Bool {
+  if before.is_in(task, :open) {
+    @objects.is_private_step(before.objects.swept(), Int(task), may_lose: true)
+  } else {
+    before.is_in(task, :plain) or identical(self, before)
+  }
 }

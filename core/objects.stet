@@ -34,6 +34,11 @@ pub type Objects {
   vacant: List<Int> = [],
   maybe_garbage: List<Int> = [],
 }
+  // A new object never takes the place of one that's in use.
+  claim every object in @vacant { @headers.get(object)?.kind is some(:vacant) }
+  claim every a, first in @vacant {
+    every b, second in @vacant { a == b or first != second }
+  }
 
 pub fn Objects.new() -> Objects { Objects { store: Store.new() } }
 
@@ -44,6 +49,8 @@ pub fn Objects.kind(self, object: Int) -> read Kind { @headers[object].kind }
 
 // Makes an object that lasts until the next sweep, unless something holds it or refers to it.
 pub fn Objects.make(edit self, take kind: Kind, take value: Value) -> Int {
+  claim @has_all_of(old self)
+
   if owner_of(kind) is some(owner) { @retain(owner) }
   var object = @headers.size
   if @vacant.pop() is some(reused) {
@@ -62,6 +69,8 @@ pub fn Objects.make(edit self, take kind: Kind, take value: Value) -> Int {
 // Makes an object that lasts as long as the task's transaction. Nobody else can reach it until a
 // link to it is committed, so it needs no shadow.
 pub fn Objects.make_for(edit self, task: Int, take kind: Kind, take value: Value) -> Int {
+  claim @is_private_step(old self, task, may_lose: false)
+
   object = @make(kind, value)
   @acquire_own(task, object)
   object
@@ -141,6 +150,7 @@ pub fn Objects.name_in(edit self, folder: Int, text: Str) -> Int {
 // next sweep, since it may be all that a huge transaction had made when it lost.
 pub fn Objects.commit(edit self, task: Int) {
   claim @store.is_in(task, :plain) and @store.keeps_others(old @store, task)
+  claim @has_published(old self, task)
 
   (released, maybe_garbage) = (@store.released_count(), @maybe_garbage.size)
   for at in 0..@store.held_by(task).size {
@@ -158,12 +168,25 @@ pub fn Objects.commit(edit self, task: Int) {
 // only between calls, so that no object vanishes while a call is using it.
 pub fn Objects.sweep(edit self) { @sweep_down_to(0, 0) }
 
+// Returns the objects without their garbage, for claims to compare with.
+pub fn Objects.swept(self) -> Objects {
+  var objects = copy self
+  objects.sweep()
+  objects
+}
+
 fn Objects.sweep_down_to(edit self, released: Size, maybe_garbage: Size) {
+  claim @has_lost_only_garbage(old self)
+
   while @store.pop_released(released) is some(object) {
+    invariant @has_lost_only_garbage(old self)
+
     if @is_garbage(object) { @free(object) }
   }
 
   while @maybe_garbage.size > maybe_garbage and @maybe_garbage.pop() is some(object) {
+    invariant @has_lost_only_garbage(old self)
+
     if @is_garbage(object) { @free(object) }
   }
 }
@@ -176,6 +199,8 @@ fn Objects.is_garbage(self, object: Int) -> Bool {
 }
 
 fn Objects.free(edit self, object: Int) {
+  proved require @headers.get(object)?.kind is not some(:vacant)
+
   kind = replace(edit @headers[object].kind, :vacant)
   if kind is :name(folder, text) { @edit_index(folder).swap_remove(text) }
   if owner_of(kind) is some(owner) { @release(owner) }
@@ -203,4 +228,58 @@ fn owner_of(kind: Kind) -> Int? {
     :open_file(open) => open.file
     :vacant | :folder(_) | :file | :descriptor | :inbox => none
   }
+}
+
+// Whether each object that's in use there is here too, with its kind, its committed value and all
+// of its references.
+pub spec fn Objects.has_all_of(self, other: Objects) -> Bool {
+  every object, header in other.headers {
+    header.kind is :vacant
+      or (@headers.get(object) is some(here)
+        and extends(here.kind, header.kind)
+        and here.references >= header.references
+        and (other.committed(object) is none
+          or identical(@committed(object), other.committed(object))))
+  }
+}
+
+// Whether a step that was taken in an open transaction has left all that's committed alone, and the
+// transaction is still open, or has lost if it may.
+pub spec fn Objects.is_private_step(self, before: Objects, task: Int, may_lose: Bool) -> Bool {
+  if before.store.is_in(task, :open) {
+    @has_all_of(before) and (@store.is_in(task, :open) or (may_lose and @store.is_in(task, :lost)))
+  } else {
+    true
+  }
+}
+
+// Whether every object has the committed value that it had, or was garbage and is gone.
+pub spec fn Objects.has_lost_only_garbage(self, before: Objects) -> Bool {
+  every object, cell in before.store.all_cells() { @has_or_freed(before, object, cell.committed) }
+}
+
+// Whether every object's committed value is the one that the task saw, or it's garbage and is gone.
+pub spec fn Objects.has_published(self, before: Objects, task: Int) -> Bool {
+  every object, cell in before.store.all_cells() {
+    @has_or_freed(before, object, cell.seen_by(task))
+  }
+}
+
+// An object may be freed only if no reference to it is counted, and it isn't a name that exists.
+spec fn Objects.has_or_freed(self, before: Objects, object: Int, value: Value) -> Bool {
+  was = before.headers.get(object) else return true
+  now = @headers.get(object) else return false
+  if now.kind is :vacant and was.kind is not :vacant {
+    now.references <= 0 and not (was.kind is :name(_, _) and value is :link(some(_)))
+  } else {
+    extends(was.kind, now.kind) and @committed(object) == value
+  }
+}
+
+spec fn Objects.committed(self, object: Int) -> Value? { @store.all_cells().get(object)?.committed }
+
+// Whether the kinds are the same, except that a folder's index may have gained names.
+spec fn extends(kind: Kind, other: Kind) -> Bool {
+  :folder(fewer) = other else return identical(kind, other)
+  kind is :folder(more) and every text, name in fewer.value { more.value.get(text) == name }
 }

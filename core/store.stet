@@ -104,6 +104,8 @@ pub fn Store.rank(self, task: Int) -> Rank {
 // Returns the objects that the task's transaction has touched, once each.
 pub fn Store.held_by(self, task: Int) -> [Int] { @parties[task].held }
 
+pub spec fn Store.all_cells(self) -> [Cell<T>] { @cells }
+
 pub fn Store.cell(self, object: Int) -> read Cell<T> { @cells[object] }
 
 // Returns an object that a transaction has let go of, so that its owner can see if it's garbage.
