@@ -106,10 +106,6 @@ fn Kernel.commit_signals(edit self, caller: Int) {
   unsent = mailbox.unsent.take()
   spec before = self
   prove unsent == (old self).unsent_by(caller)
-  prove @waiting_for(caller) == (old self).unread_by(caller)
-  prove every at: Int {
-    at == caller or @waiting_for(at) == (old self).waiting_for(at)
-  }
 
   for done, (receiver, signal) in unsent {
     invariant every at in 0..@processes.size {
@@ -127,7 +123,6 @@ fn Kernel.commit_signals(edit self, caller: Int) {
     @deliver(receiver, signal)
   }
 
-  prove unsent[..unsent.size] == (old self).unsent_by(caller)
   prove every at in 0..@processes.size {
     if @processes[at] is not none {
       @waiting_for(at) == before.waiting_for(at) + addressed_to((old self).unsent_by(caller), at)

@@ -290,6 +290,7 @@ fn Store.settle(edit self, task: Int, wants: [Want]) -> Bool {
   rank = @rank(task)
   var best = rank
   for at, rival in rivals {
+    // `best` stays the task's own rank until a stronger rival is found.
     invariant best == rank or best.outranks(rank)
     invariant (best == rank) == rivals[..at].all(other => not @rank(other).outranks(rank))
     invariant best == rank or rivals[..at].any(other => @rank(other) == best)
