@@ -140,6 +140,12 @@ pub fn Objects.index(self, folder: Int) -> read Map<Text, Int> {
 
 // Returns the object for a name in a folder, whether or not the name exists.
 pub fn Objects.name_in(edit self, folder: Int, text: Str) -> Int {
+  // Looking a name up never makes it exist.
+  claim if old @headers.size == old @store.all_cells().size
+      and not (old self).index(folder).has(text) {
+    @committed(result) == :link(none)
+  }
+
   if @index(folder).get(text) is some(name) { return name }
   name = @make(:name(folder, text), :link(none))
   @edit_index(folder)[text] = name
@@ -166,7 +172,11 @@ pub fn Objects.commit(edit self, task: Int) {
 
 // Frees the garbage among the objects that were made or let go of since the last sweep. It runs
 // only between calls, so that no object vanishes while a call is using it.
-pub fn Objects.sweep(edit self) { @sweep_down_to(0, 0) }
+pub fn Objects.sweep(edit self) {
+  claim @has_lost_only_garbage(old self)
+
+  @sweep_down_to(0, 0)
+}
 
 // Returns the objects without their garbage, for claims to compare with.
 pub fn Objects.swept(self) -> Objects {
