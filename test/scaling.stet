@@ -96,12 +96,12 @@ fn end_of(files: Int, ending: Ending) -> F64 {
   })
 }
 
-// Times the commit of a transaction that has changed a hundred files, and whose last call beat one
+// Times the commit of a transaction that has changed a thousand files, and whose last call beat one
 // that had made this many folders.
 fn commit_after_beating(folders: Int) -> F64 {
   var kernel = Kernel.new()
   (loser, winner) = (kernel.spawn(), kernel.spawn(Int.max_value()))
-  files = 100
+  files = 1000
   best_time(files, () => {
     for task in [loser, winner] { kernel.begin(task) }
     for n in 0..folders { kernel.mkdir(loser, "/{n}") }
