@@ -10,6 +10,8 @@
   of a transaction or none of it, and once it has seen any of it, it sees all of it from then on. A
   commit can still fall between two of its calls. To get one view across several, it opens a
   transaction.
+- **Is it a change to store what was already there?** Yes. `write`, `write_file`, `seek` and `truncate`
+  conflict as changes whatever the old value was.
 - **Does a loser wait?** No. The package has no scheduler, so the call fails, and the program that
   drives the tasks chooses when to try again.
 
@@ -35,7 +37,6 @@
 - A file can't grow past `Kernel.new`'s `max_file_size`, which is 1 GiB unless it's given.
 - A `read` that finds any bytes moves an offset, so it can conflict even outside a transaction if `fork`
   has shared that offset. A `read` or a `write` of zero bytes conflicts with nobody.
-- `write`, `write_file`, `seek` and `truncate` count as changes even if they store what was there.
 - A call settles a conflict over each thing that it looks at as it gets there, and then those over all
   of its changes at once. So a call in a transaction can beat one rival, and then lose to another.
 - A descriptor that was opened to append can't truncate.

@@ -59,30 +59,54 @@ A task with no transaction sees each commit whole, but one can fall between two 
 one view across several calls, use a transaction. NOTES.md has the smaller rules.
 
 ## Cost
-A commit moves each shadow into place. It took 8 to 20 ns for each changed file, and a whole
-transaction of six calls took 0.4 µs, whether beside ten other files and transactions or 100,000.
-test/scaling.stet prints these times. A file is one object, so a transaction's first `write` to it
-copies all of it.
+A commit moves each shadow into place. It took 15 to 70 ns for each changed file, and a whole
+transaction of six calls took 0.7 µs, whether beside ten other files and transactions or 100,000. An
+abort or a loss costs about the same. test/scaling.stet prints these times. A file is one object, so a
+transaction's first `write` to it copies all of it.
+
+A loser is undone during the call in which it loses, and what it had made is freed by the next system
+call, whoever makes it. A commit never does either for another task.
 
 ## What's proved
-These are about the store (core/), which keeps every name, file, descriptor and offset.
-- A commit gives every object the value that its transaction saw, and leaves others' shadows alone.
-- A transaction's changes, its conflicts and its abort alter no committed value, and after an abort
-  it has no hold or shadow left.
-- Only the one task that holds an object for writing can see anything but its committed value.
-- A request for objects is granted exactly when no transaction in its way outranks the task. Then
-  those transactions lose, and every other keeps its holds and shadows.
-- A loss raises the loser's level by one if the winner's is higher, and keeps its seniority. That's
-  proved of the formula, and its use in the store is only tested.
+These hold for every call that returns. It isn't proved that no call panics.
 
-Of the kernel it's proved that sending a signal in a transaction, and aborting, change nobody's
-waiting signals, and that an abort drops the unsent ones.
+**Of the kernel's calls:**
+- No path, descriptor or signal call in a transaction alters the committed value of any name, file,
+  descriptor or offset, even if it fails. Once the transaction has lost, those calls change nothing.
+- `commit` succeeds exactly when the transaction is open. It gives every object the value that the
+  transaction saw, and removes the signals that it received. Each signal that it sent to a task that's
+  still running arrives once and in order, behind those that were waiting.
+- `abort` succeeds exactly when there's a transaction, open or lost. It alters no committed value and
+  nobody's waiting signals, and drops the unsent ones.
+- Sending or receiving in a transaction changes nobody's waiting signals, and `receive_signal` gives the
+  oldest that the task hasn't had. Path and descriptor calls, `begin`, `spawn` and `fork` touch no
+  signal, and `exit` none of another task's.
+- `spawn` and `fork` start a task at the priority that they were given.
+
+The claims about values leave out garbage, which calls free as they go. An object is freed only if its
+count of references has run out and it isn't a name that exists. That the counts are right is only tested.
+
+**Of the store** (core/), which those calls ask for each object:
+- Only the one task that holds an object for writing can see anything but its committed value.
+- A commit or an abort leaves its task no hold or shadow, and leaves everyone else's alone.
+- No conflict is a draw. A request for objects is granted exactly when the task outranks every
+  transaction in its way. Then those lose, and every other keeps its holds and shadows.
+- Each loser keeps its seniority, and rises by one level exactly if it lost to a higher level. No
+  bystander's level or seniority changes, and no level is ever below its task's priority.
+- A task goes back to its priority when it commits, aborts a transaction that hadn't lost, or wins with
+  a call outside a transaction. A loser's `abort` and its next `begin` keep its rank.
 
 ## What's only tested
-- That each system call gives the right answer and asks the store for every object that it depends on,
-  and so that whole transactions are all or nothing, signals included. Random interleavings are
-  compared with a plain kernel that runs each transaction alone, and checked for leaked objects.
-- That competing tasks all get their turn.
-- That a commit's time follows the objects touched, and that unchanged objects aren't copied.
+Random interleavings, and every pair of some 90 calls, are compared with a plain kernel that runs each
+transaction alone, and with a referee that works out conflicts and ranks for itself. That tests:
+- That each call gives the right answer and asks the store for every object that it depends on, and that
+  nobody else can reach what a transaction has made. "All or none" rests on these as well as the proofs.
+- That a call asks for nothing more, so tasks conflict only as described above.
+- That `exit` leaves its transaction's changes undone, and that no object leaks or is freed too soon.
+
+Other tests check:
+- That `transact` commits or aborts as it should, and that competing tasks all get their turn.
+- That the time of a commit, an abort or a loss follows the objects touched.
+- That a transaction copies no file that it leaves unchanged, and no bytes that `write_file` replaces.
 
 Changing an object without the right to is checked at run time, and would panic.
