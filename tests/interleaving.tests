@@ -218,13 +218,13 @@ fn Trial.expect_no_leak(edit self, onlooker: Task) {
   expect @kernel.object_count() == 1
 }
 
-fn run_trial(seed: u64, steps: Int) -> Trial {
+fn run_trial(seed: u64, steps: Int, steps_per_check: Int = 1) -> Trial {
   var trial = Trial { rng: random.new(seed) }
   onlooker = trial.start_onlooker()
   for _ in 0..4 { _ = trial.start_task(any_priority(edit trial.rng)) }
-  for _ in 0..steps {
+  for step in 1..=steps {
     trial.step()
-    trial.check(onlooker)
+    if step % steps_per_check == 0 { trial.check(onlooker) }
   }
 
   trial.expect_no_leak(Task(onlooker))
@@ -234,6 +234,12 @@ fn run_trial(seed: u64, steps: Int) -> Trial {
 test "interleaved transactions look as if each ran alone, at its commit" (seed: u64) {
   set_time_limit(120s)
   _ = run_trial(seed, 300)
+}
+
+// Each of the onlooker's calls frees garbage, which hides any that a commit or a spawn would meet.
+test "so they do when nobody looks between their calls" (seed: u64) {
+  set_time_limit(120s)
+  _ = run_trial(seed, 1000, steps_per_check: 100)
 }
 
 test "so they do in a long run, which has many commits and conflicts" {
