@@ -52,3 +52,8 @@ test "only a transaction's first write copies a file, and its end doesn't" {
 
   expect allocated < big_size / 100
 }
+
+test "cutting a byte off a file outside a transaction doesn't copy the rest" {
+  var (kernel, task) = with_big_file()
+  expect sim.bytes_allocated(() => kernel.truncate(task, 0, big_size - 1)) < big_size / 100
+}
