@@ -1,4 +1,5 @@
 // Counts the bytes that calls allocate, which shows even a copy that's dropped at once.
+import random { Rng }
 import sim
 import systx { Kernel, Task }
 
@@ -56,4 +57,27 @@ test "only a transaction's first write copies a file, and its end doesn't" {
 test "cutting a byte off a file outside a transaction doesn't copy the rest" {
   var (kernel, task) = with_big_file()
   expect sim.bytes_allocated(() => kernel.truncate(task, 0, big_size - 1)) < big_size / 100
+}
+
+// Reads or changes a few bytes near the end of /big.
+fn make_small_call(edit kernel: Kernel, task: Task, edit rng: Rng) {
+  near_end = big_size - 8 + rng.below(16)
+  match rng.below(6) {
+    0 => kernel.truncate(task, 0, near_end)
+    1 => kernel.seek(task, 0, near_end)
+    2 => kernel.write(task, 0, "abc")
+    3 => kernel.write(task, kernel.open(task, "/big", :append), "abc")
+    4 => _ = kernel.read(task, 0, 3)
+    else => _ = kernel.stat(task, "/big")
+  }
+}
+
+test "once a file has been changed and has room to grow, no small call copies it" (seed: u64) {
+  var (kernel, task) = with_big_file()
+  var rng = random.new(seed)
+  if rng.chance(0.5) { kernel.begin(task) }
+  kernel.truncate(task, 0, big_size + 1)
+  for _ in 0..30 {
+    expect sim.bytes_allocated(() => make_small_call(edit kernel, task, edit rng)) < big_size / 100
+  }
 }
