@@ -146,8 +146,13 @@ pub fn Kernel.truncate(edit self, task: Task, descriptor: Int, size: Int) fails 
   if size > @max_file_size { fail :too_large }
   @objects.acquire_one(caller, open.file, :write)
   bytes = @objects.bytes(caller, open.file)
-  if size < bytes.size {
+
+  // Copying what's kept is cheaper than making a whole shadow, and frees the room after a deep cut.
+  if size < bytes.size
+      and (@objects.store.needs_shadow(caller, open.file) or size < bytes.size / 2) {
     @objects.store.set(caller, open.file, :bytes(copy bytes[..size]))
+  } else if size < bytes.size {
+    @objects.edit_bytes(caller, open.file).truncate(size)
   } else if size > bytes.size {
     @objects.edit_bytes(caller, open.file).grow_to(size, 0)
   }

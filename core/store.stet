@@ -226,6 +226,11 @@ pub fn Store.change(edit self, task: Int, object: Int) -> edit T {
   if @phase(task) == :open { @cells[object].shadow(task) } else { @cells[object].in_place() }
 }
 
+// Whether `change` would have to copy the value.
+pub fn Store.needs_shadow(self, task: Int, object: Int) -> Bool {
+  @phase(task) == :open and not @cells[object].has_shadow()
+}
+
 // Does the same as assigning to `change`, but never copies the old value.
 pub fn Store.set(edit self, task: Int, object: Int, take value: T) {
   claim identical(@cells[object].seen_by(task), old value)
