@@ -105,3 +105,12 @@ test "two tasks that share an offset can both find the end of its file" {
   if each(true, false) { kernel.begin(child) }
   expect kernel.read(child, 0, 1) == [] and kernel.phase(ann) == :open
 }
+
+test "an abort frees the descriptors that its transaction added" {
+  var (kernel, ann) = with_log()
+  count = kernel.object_count()
+  kernel.begin(ann)
+  for _ in 0..100 { _ = kernel.dup(ann, 0) }
+  kernel.abort(ann)
+  expect kernel.object_count() == count
+}
