@@ -317,3 +317,17 @@ test "each pair of calls conflicts exactly when it has to, and the higher rank w
     trial.expect_no_leak(Task(onlooker))
   }
 }
+
+test "a transaction that aborts or loses leaves no object behind" (seed: u64, loses: Bool) {
+  var trial = Trial { rng: random.new(seed) }
+  (task, rival) = (trial.start_task(0), trial.start_task(1))
+  for call in scene { trial.call(task, call) }
+  trial.call(rival, :write_file("/prize", []))
+  count = trial.kernel.object_count()
+  trial.begin(task)
+  trial.call(task, :read_file("/prize"))
+  for _ in 0..40 { trial.call(task, any_call(edit trial.rng, 2)) }
+  if loses { trial.call(rival, :write_file("/prize", [])) }
+  trial.end_transaction(task, wants_to_commit: false)
+  expect trial.kernel.object_count() == count
+}
