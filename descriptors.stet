@@ -9,11 +9,23 @@ pub type Creation = existing | if_missing | exclusive
 
 // Each descriptor is an object of its own, so that changing one never copies the table. None below
 // `first_free` is free, which saves `open` from searching them.
-type DescriptorTable { slots: List<Int> = [], first_free: Int = 0, first_free_at_begin: Int = 0 }
+type DescriptorTable {
+  slots: List<Int> = [],
+  first_free: Int = 0,
+  size_at_begin: Size = 0,
+  first_free_at_begin: Int = 0,
+}
 
-fn DescriptorTable.begin(edit self) { @first_free_at_begin = @first_free }
+fn DescriptorTable.begin(edit self) {
+  @size_at_begin = @slots.size
+  @first_free_at_begin = @first_free
+}
 
-fn DescriptorTable.abort(edit self) { @first_free = @first_free_at_begin }
+// Removes the slots that the transaction added, and returns them.
+fn DescriptorTable.abort(edit self) -> List<Int> {
+  @first_free = @first_free_at_begin
+  @slots.split_off(@size_at_begin)
+}
 
 // Returns the lowest descriptor that the task isn't using.
 pub fn Kernel.open(

@@ -118,7 +118,7 @@ pub fn Kernel.abort(edit self, task: Task) fails Error {
   }
 
   if @phase(task) == :plain { fail :no_transaction }
-  @process(Int(task)).descriptors.abort()
+  for slot in @process(Int(task)).descriptors.abort() { @objects.release(slot) }
   @process(Int(task)).mailbox.abort()
   @objects.store.abort(Int(task))
   @objects.sweep()
