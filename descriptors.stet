@@ -24,7 +24,9 @@ fn DescriptorTable.begin(edit self) {
 // Removes the slots that the transaction added, and returns them.
 fn DescriptorTable.abort(edit self) -> List<Int> {
   @first_free = @first_free_at_begin
-  @slots.split_off(@size_at_begin)
+  added = @slots.split_off(@size_at_begin)
+  if added.size > @slots.size { @slots.shrink_to_fit() }
+  added
 }
 
 // Returns the lowest descriptor that the task isn't using.

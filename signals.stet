@@ -17,7 +17,7 @@ type Mailbox {
 
 fn Mailbox.abort(edit self) {
   @received = 0
-  @unsent.clear()
+  @unsent = []
 }
 
 // In a transaction the signal waits for the commit, even if the task sends it to itself. As with a

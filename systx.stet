@@ -6,7 +6,7 @@
 pub module
 
 import ./core/error
-import ./core/objects { Objects, OpenFile }
+import ./core/objects { Objects, OpenFile, empty_folder }
 import ./core/rank
 import ./core/store { Want }
 
@@ -41,7 +41,7 @@ pub type Kernel { objects: Objects, root: Int, max_file_size: Size, processes: L
 // so max_file_size stops one write at a huge offset from using it up.
 pub fn Kernel.new(max_file_size: Size = 1 << 30) -> Kernel {
   var objects = Objects.new()
-  root = objects.make(:folder(Box.of(Map())), :nothing)
+  root = objects.make(empty_folder(), :nothing)
   objects.retain(root)
   Kernel { objects, root, max_file_size }
 }

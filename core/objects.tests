@@ -2,7 +2,7 @@
 fn with_folder() -> Objects {
   var objects = Objects.new()
   _ = objects.store.add_task(0)
-  objects.retain(objects.make(:folder(Box.of(Map())), :nothing))
+  objects.retain(objects.make(empty_folder(), :nothing))
   objects
 }
 

@@ -372,8 +372,7 @@ fn Store.roll_back(edit self, task: Int) {
 fn Store.forget_holds(edit self, task: Int) {
   proved require every cell in @cells { cell.mode_of(task) is none }
 
-  @released.extend(@parties[task].held)
-  @parties[task].held.clear()
+  @released.append(@parties[task].held.take())
 }
 
 fn Store.give_ticket(edit self, task: Int) {
