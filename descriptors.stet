@@ -231,3 +231,18 @@ fn Kernel.close_descriptors(edit self, caller: Int) {
     @objects.release(slot)
   }
 }
+
+// Returns the objects that stand for a task's descriptors. One that isn't running has none.
+spec fn Kernel.slots_of(self, at: Int) -> [Int] {
+  if @processes.get(at) is some(some(process)) { process.descriptors.slots } else { [] }
+}
+
+spec fn Kernel.slot_count_at_begin(self, at: Int) -> Int {
+  if @processes.get(at) is some(some(process)) { process.descriptors.size_at_begin } else { 0 }
+}
+
+// Whether each of the task's slots is where it was, and an abort would keep as many as before.
+spec fn Kernel.keeps_slots(self, before: Kernel, at: Int) -> Bool {
+  @slot_count_at_begin(at) == before.slot_count_at_begin(at)
+    and every descriptor, slot in before.slots_of(at) { @slots_of(at).get(descriptor) == slot }
+}

@@ -32,6 +32,11 @@ pub type Kernel { objects: Objects, root: Int, max_file_size: Size, processes: L
     if @objects.store.is_in(at, :plain) { @unsent_by(at).size == 0 and @received_by(at) == 0 }
   }
 
+  // No other call moves or removes a descriptor's slot, so a descriptor changes only by its value.
+  claim every pub method except [begin, abort, exit, transact] {
+    every at: Int { @keeps_slots(old self, at) }
+  }
+
   // No other call sends, takes or drops a signal.
   claim every pub method except [send_signal, receive_signal, commit, abort, exit, transact] {
     every at: Int { @has_same_mailbox(old self, at) }
@@ -70,6 +75,7 @@ pub fn Kernel.fork(edit self, parent: Task, priority: Int = 0) -> Task fails Err
 // Ends a task. That aborts its transaction if it has one, and closes its descriptors.
 pub fn Kernel.exit(edit self, task: Task) fails Error {
   claim every at: Int { at == Int(task) or @has_same_mailbox(old self, at) }
+  claim every at: Int { at == Int(task) or @keeps_slots(old self, at) }
 
   if @phase(task) != :plain { @abort(task) }
   @close_descriptors(Int(task))
@@ -82,6 +88,9 @@ pub fn Kernel.begin(edit self, task: Task) fails Error {
   claim succeeds == (old self).is_in(task, :plain)
   claim if succeeds { @is_in(task, :open) }
   claim @objects.has_lost_only_garbage(old @objects)
+  claim every at: Int { (at == Int(task) and succeeds) or @keeps_slots(old self, at) }
+  claim @slots_of(Int(task)) == (old self).slots_of(Int(task))
+  claim if succeeds { @slot_count_at_begin(Int(task)) == @slots_of(Int(task)).size }
 
   caller = @enter_plain(task)
   @objects.store.begin(caller)
@@ -115,6 +124,12 @@ pub fn Kernel.abort(edit self, task: Task) fails Error {
   claim @has_same_signals(old self) and @keeps_others_pending(old self, task)
   claim if succeeds {
     @process(Int(task)).mailbox.unsent.is_empty() and @process(Int(task)).mailbox.received == 0
+  }
+
+  claim every at: Int { at == Int(task) or @keeps_slots(old self, at) }
+  claim if succeeds {
+    @slots_of(Int(task))
+      == (old self).slots_of(Int(task)).first_items((old self).slot_count_at_begin(Int(task)))
   }
 
   if @phase(task) == :plain { fail :no_transaction }
