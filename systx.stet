@@ -32,6 +32,13 @@ pub type Kernel { objects: Objects, root: Int, max_file_size: Size, processes: L
     if @objects.store.is_in(at, :plain) { @unsent_by(at).size == 0 and @received_by(at) == 0 }
   }
 
+  // A call that fails, as with `:busy`, has changed no committed value, in a transaction or not.
+  claim every pub method except [transact] {
+    if fails {
+      identical(self, old self) or @objects.has_all_of((old @objects).swept())
+    }
+  }
+
   // No other call moves or removes a descriptor's slot, so a descriptor changes only by its value.
   claim every pub method except [begin, abort, exit, transact] {
     every at: Int { @keeps_slots(old self, at) }

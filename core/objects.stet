@@ -75,7 +75,7 @@ pub fn Objects.make(edit self, take kind: Kind, take value: Value) -> Int {
 // Makes an object that lasts as long as the task's transaction. Nobody else can reach it until a
 // link to it is committed, so it needs no shadow.
 pub fn Objects.make_for(edit self, task: Int, take kind: Kind, take value: Value) -> Int {
-  claim @is_private_step(old self, task, may_lose: false)
+  claim @is_private_step(old self, task, may_lose: false) and @has_all_of(old self)
 
   object = @make(kind, value)
   @acquire_own(task, object)
