@@ -226,7 +226,15 @@ fn Kernel.inherit_descriptors(edit self, parent: Int, child: Int) {
 }
 
 fn Kernel.close_descriptors(edit self, caller: Int) {
-  for slot in @process(caller).descriptors.slots.take() {
+  claim @objects.has_unlinked_only(old @objects, (old self).slots_of(caller))
+  claim every at: Int {
+    at == caller or identical(@processes.get(at), (old @processes).get(at))
+  }
+
+  slots = @process(caller).descriptors.slots.take()
+  for slot in slots {
+    invariant @objects.has_unlinked_only(old @objects, slots)
+
     @objects.set_target(caller, slot, none)
     @objects.release(slot)
   }

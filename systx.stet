@@ -81,6 +81,8 @@ pub fn Kernel.fork(edit self, parent: Task, priority: Int = 0) -> Task fails Err
 
 // Ends a task. That aborts its transaction if it has one, and closes its descriptors.
 pub fn Kernel.exit(edit self, task: Task) fails Error {
+  claim succeeds == (old self).is_running(task) and not @is_running(task)
+  claim @objects.has_changed_only(old @objects, (old self).slots_of(Int(task)))
   claim every at: Int { at == Int(task) or @has_same_mailbox(old self, at) }
   claim every at: Int { at == Int(task) or @keeps_slots(old self, at) }
 
@@ -150,6 +152,10 @@ pub fn Kernel.abort(edit self, task: Task) fails Error {
 // and passes the failure on.
 pub fn Kernel.transact<R: Owned, E>(edit self, task: Task, calls: fn(edit Kernel) -> R fails E) -> R
     fails E | error.Error {
+  claim succeeds == (Kernel.commit returned _)
+  claim if (old self).is_in(task, :plain) { @is_in(task, :plain) or not @is_running(task) }
+  claim if not (old self).is_in(task, :plain) { fails and Kernel.abort never called }
+
   @begin(task)
   {
     answer = calls(edit self)

@@ -181,7 +181,7 @@ pub fn Objects.commit(edit self, task: Int) {
 // Frees the garbage among the objects that were made or let go of since the last sweep. It runs
 // only between calls, so that no object vanishes while a call is using it.
 pub fn Objects.sweep(edit self) {
-  claim @has_lost_only_garbage(old self)
+  claim @has_lost_only_garbage(old self) and @gains_no_reference(old self)
 
   @sweep_down_to(0, 0)
 
@@ -199,16 +199,16 @@ pub fn Objects.swept(self) -> Objects {
 }
 
 fn Objects.sweep_down_to(edit self, released: Size, maybe_garbage: Size) {
-  claim @has_lost_only_garbage(old self)
+  claim @has_lost_only_garbage(old self) and @gains_no_reference(old self)
 
   while @store.pop_released(released) is some(object) {
-    invariant @has_lost_only_garbage(old self)
+    invariant @has_lost_only_garbage(old self) and @gains_no_reference(old self)
 
     if @is_garbage(object) { @free(object) }
   }
 
   while @maybe_garbage.size > maybe_garbage and @maybe_garbage.pop() is some(object) {
-    invariant @has_lost_only_garbage(old self)
+    invariant @has_lost_only_garbage(old self) and @gains_no_reference(old self)
 
     if @is_garbage(object) { @free(object) }
   }
@@ -290,10 +290,31 @@ pub spec fn Objects.has_lost_only_garbage(self, before: Objects) -> Bool {
   every object, cell in before.store.all_cells() { @has_or_freed(before, object, cell.committed) }
 }
 
+// Whether that's true of every object but these.
+pub spec fn Objects.has_changed_only(self, before: Objects, changed: [Int]) -> Bool {
+  every object, cell in before.store.all_cells() {
+    changed.has(object) or @has_or_freed(before, object, cell.committed)
+  }
+}
+
+// Whether no committed value but these links' has changed, and no object has gained a reference.
+pub spec fn Objects.has_unlinked_only(self, before: Objects, links: [Int]) -> Bool {
+  @gains_no_reference(before) and every object, was in before.headers {
+    identical(@headers.get(object)?.kind, some(was.kind))
+      and (links.has(object) or identical(@committed(object), before.committed(object)))
+  }
+}
+
 // Whether every object's committed value is the one that the task saw, or it's garbage and is gone.
 pub spec fn Objects.has_published(self, before: Objects, task: Int) -> Bool {
   every object, cell in before.store.all_cells() {
     @has_or_freed(before, object, cell.seen_by(task))
+  }
+}
+
+spec fn Objects.gains_no_reference(self, before: Objects) -> Bool {
+  every object, was in before.headers {
+    @headers.get(object) is some(now) and now.references <= was.references
   }
 }
 
