@@ -90,6 +90,8 @@ pub fn Kernel.exit(edit self, task: Task) fails Error {
   @close_descriptors(Int(task))
   @objects.release(@process(Int(task)).mailbox.inbox)
   @processes[Int(task)] = none
+  prove @objects.has_changed_only(old @objects, (old self).slots_of(Int(task)))
+
   @objects.sweep()
 }
 
