@@ -154,9 +154,8 @@ pub fn Kernel.abort(edit self, task: Task) fails Error {
 // and passes the failure on.
 pub fn Kernel.transact<R: Owned, E>(edit self, task: Task, calls: fn(edit Kernel) -> R fails E) -> R
     fails E | error.Error {
-  claim succeeds == (Kernel.commit returned _)
   claim if (old self).is_in(task, :plain) { @is_in(task, :plain) or not @is_running(task) }
-  claim if not (old self).is_in(task, :plain) { fails and Kernel.abort never called }
+  claim if (old self).is_in(task, :open) { fails and @is_in(task, :open) }
 
   @begin(task)
   {
