@@ -6,12 +6,27 @@
   pass winners, two equal tasks would take turns aborting each other and neither would commit. The
   price is that a transaction that never ends keeps its objects from every later task that isn't more
   urgent, until it's aborted or its task exits.
+- **When does a loser give up the rank that it gained?** When it commits, aborts a transaction that
+  hadn't lost, or wins a conflict with a call outside a transaction. Rank belongs to the task, since the
+  kernel can't tell a second try from new work. So a task whose `:busy` call later succeeds unopposed
+  keeps its rank, and can beat a more urgent task over something else. And a task that commits other
+  work between its tries starts from its priority each time, and may never get its turn. Ending the
+  gain at any successful change would mend the first, and make the second more common.
 - **What does "all or none" mean for a task that uses no transactions?** Each of its calls sees all
   of a transaction or none of it, and once it has seen any of it, it sees all of it from then on. A
   commit can still fall between two of its calls. To get one view across several, it opens a
   transaction.
 - **Is it a change to store what was already there?** Yes. `write`, `write_file`, `seek` and `truncate`
-  conflict as changes whatever the old value was.
+  conflict as changes whatever the old value was. Likewise a `rename` onto a name that exists conflicts
+  with a listing of that name's folder. Comparing first would mean fewer conflicts.
+- **May a call beat one rival, and then lose to another?** Yes, in a transaction, and the first stays
+  lost. A call settles a conflict over each thing that it looks at as it gets there, and then those over
+  all of its changes at once. To settle them all together, it would have to walk its paths twice.
+- **Who pays for a loser?** Its winner's call undoes it, and the next call that isn't a commit frees all
+  that it made, however urgent that caller is. For a million folders, those took 26 and 111 ms. The
+  freeing could wait for the loser's `abort`, but a loser that never ran again would keep its memory.
+- **Does the cost of a commit have to hold for each one, or on average?** On average, as README.md
+  says. For a bound on each, earlier calls would have to reserve room in every list that it adds to.
 - **Does a loser wait?** No. The package has no scheduler, so the call fails, and the program that
   drives the tasks chooses when to try again.
 
@@ -20,16 +35,21 @@
 2. If my transaction aborts, or loses a conflict, it leaves no changed byte or sent signal behind.
 3. Nothing that my transaction has read changes under it, so nobody's update is lost.
 4. In a conflict, the task with the higher effective rank wins.
-5. If I keep losing and trying again, I get my turn, as long as the winners finish.
-6. My commit takes time in proportion to the objects that I touched, and no object that I didn't
-   change is copied.
+5. If I keep losing and trying again, with no other work between, I get my turn, as long as the winners
+   finish.
+6. My commits take time, on average, in proportion to the objects that I touched and the signals that I
+   sent or received, and no object that I didn't change is copied.
 
 ## Other rules
-- A task keeps the level and seniority that it has gained until it commits, aborts a transaction that
-  hadn't lost, or wins a conflict with a call outside a transaction.
 - A call that fails in any way but `:conflict` leaves its transaction open, and the transaction still
   holds what the call looked at, such as a name that was missing.
-- Transactions don't nest, and `fork` is refused inside one. `spawn` is never part of one.
+- Transactions don't nest, and `fork` is refused inside one. `spawn` is never part of one, so a task
+  number that a transaction found to be `:no_such_task` can become a task before it ends.
+- If `transact`'s closure commits or aborts the transaction itself, its later calls take effect one by
+  one, and `transact` fails with `:no_transaction`.
+- `open` and `dup` search for the lowest free descriptor, which can mean passing every open one.
+- A file keeps its memory when `truncate` cuts off half or less. A running task's signal queue and its
+  table of committed descriptors keep the room that they've grown to.
 - `exit` always succeeds for a running task, and aborts its transaction.
 - Paths are absolute, and have no empty, `.` or `..` parts. There are no links, owners or permissions.
 - `list` sorts names by their bytes. A folder can't be opened.
@@ -37,8 +57,6 @@
 - A file can't grow past `Kernel.new`'s `max_file_size`, which is 1 GiB unless it's given.
 - A `read` that finds any bytes moves an offset, so it can conflict even outside a transaction if `fork`
   has shared that offset. A `read` or a `write` of zero bytes conflicts with nobody.
-- A call settles a conflict over each thing that it looks at as it gets there, and then those over all
-  of its changes at once. So a call in a transaction can beat one rival, and then lose to another.
 - A descriptor that was opened to append can't truncate.
 - A signal is any number, and has no effect but to be received. Signals queue in the order that they
   took effect, and aren't merged.

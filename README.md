@@ -59,13 +59,16 @@ A task with no transaction sees each commit whole, but one can fall between two 
 one view across several calls, use a transaction. NOTES.md has the smaller rules.
 
 ## Cost
-A commit moves each shadow into place. It took 15 to 70 ns for each changed file, and a whole
-transaction of six calls took 0.7 µs, whether beside ten other files and transactions or 100,000. An
+A commit moves each shadow into place. It took 15 to 80 ns for each changed file, and a whole
+transaction of six calls took 0.8 µs, whether beside ten other files and transactions or 100,000. An
 abort or a loss costs about the same. test/scaling.stet prints these times. A file is one object, so a
 transaction's first `write` to it copies all of it.
 
 A loser is undone during the call in which it loses, and what it had made is freed by the next system
 call, whoever makes it. A commit never does either for another task.
+
+Those times are averages. Now and then a commit fills a signal queue or one of the kernel's own lists,
+which then moves to a larger allocation. With four million entries, that took 10 ms.
 
 ## What's proved
 These hold for every call that returns. It isn't proved that no call panics.
@@ -73,11 +76,17 @@ These hold for every call that returns. It isn't proved that no call panics.
 **Of the kernel's calls:**
 - No path, descriptor or signal call in a transaction alters the committed value of any name, file,
   descriptor or offset, even if it fails. Once the transaction has lost, those calls change nothing.
+- A call that fails, as with `:busy`, alters no committed value, even outside a transaction. This leaves
+  out `transact`, whose closure can make any call.
 - `commit` succeeds exactly when the transaction is open. It gives every object the value that the
   transaction saw, and removes the signals that it received. Each signal that it sent to a task that's
   still running arrives once and in order, behind those that were waiting.
 - `abort` succeeds exactly when there's a transaction, open or lost. It alters no committed value and
   nobody's waiting signals, and drops the unsent ones.
+- `exit` succeeds exactly when its task is running, and ends it. It alters no committed value but those
+  of that task's descriptors, so an unfinished transaction's changes to files are never published.
+- No call renumbers a descriptor. Only `exit` and `abort` take entries out of a descriptor table, which
+  is their own task's, and `abort` takes just those that were added since `begin`.
 - Sending or receiving in a transaction changes nobody's waiting signals, and `receive_signal` gives the
   oldest that the task hasn't had. Path and descriptor calls, `begin`, `spawn` and `fork` touch no
   signal, and `exit` none of another task's.
@@ -85,6 +94,7 @@ These hold for every call that returns. It isn't proved that no call panics.
 
 The claims about values leave out garbage, which calls free as they go. An object is freed only if its
 count of references has run out and it isn't a name that exists. That the counts are right is only tested.
+That freeing a name takes no other out of its folder is checked each time, and would panic.
 
 **Of the store** (core/), which those calls ask for each object:
 - Only the one task that holds an object for writing can see anything but its committed value.
@@ -102,11 +112,15 @@ transaction alone, and with a referee that works out conflicts and ranks for its
 - That each call gives the right answer and asks the store for every object that it depends on, and that
   nobody else can reach what a transaction has made. "All or none" rests on these as well as the proofs.
 - That a call asks for nothing more, so tasks conflict only as described above.
-- That `exit` leaves its transaction's changes undone, and that no object leaks or is freed too soon.
+- That no object leaks, is left behind by an abort, or is freed too soon.
 
 Other tests check:
-- That `transact` commits or aborts as it should, and that competing tasks all get their turn.
+- That `transact` commits or aborts as it should. Its claims, that it leaves no transaction of its own
+  unfinished and ends none that was already open, are proved only for this package's closures.
+- That competing tasks all get their turn.
 - That the time of a commit, an abort or a loss follows the objects touched.
 - That a transaction copies no file that it leaves unchanged, and no bytes that `write_file` replaces.
+  After its first change, a small one copies the file only to give it room to grow.
+- That a task or a folder keeps no room for what a finished transaction had in it.
 
 Changing an object without the right to is checked at run time, and would panic.

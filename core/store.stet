@@ -13,7 +13,8 @@ pub type Phase = plain | open | lost
 // One object that a call needs, and how.
 pub data Want { object: Int, mode: Mode }
 
-// A task has a ticket from when it begins a transaction or loses a conflict, until it gets its way.
+// A task has a ticket from when it begins a transaction or loses a conflict, until it ends a
+// transaction that hasn't lost, or wins a conflict outside one.
 type Party {
   priority: Int,
   level: Int,
