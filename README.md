@@ -121,6 +121,6 @@ Other tests check:
 - That the time of a commit, an abort or a loss follows the objects touched.
 - That a transaction copies no file that it leaves unchanged, and no bytes that `write_file` replaces.
   After its first change, a small one copies the file only to give it room to grow.
-- That a task or a folder keeps no room for what a finished transaction had in it.
+- That tasks and folders give back a large transaction's memory once it's aborted or its task exits.
 
 Changing an object without the right to is checked at run time, and would panic.
