@@ -91,7 +91,7 @@ fn Trial.call(edit self, task: Int, call: Call) {
   }
 
   steps = @plain.last_steps(task, (@records.get(task)?.calls else []) + [call])
-  if not @referee.allows(task, steps) {
+  if not @referee.allows(task, call, steps) {
     expect answer == :failed(if phase == :open { :conflict } else { :busy })
     @conflicts += 1
   } else if phase == :plain {
@@ -164,6 +164,8 @@ fn Trial.step(edit self) {
     @begin(task)
   } else if is_inside and @rng.chance(if @phase(task) == :lost { 0.7 } else { 0.15 }) {
     @end_transaction(task, wants_to_commit: @rng.chance(0.75))
+  } else if @referee.players[task].refused is some(refused) and @rng.chance(0.3) {
+    @call(task, refused)
   } else {
     @call(task, any_call(edit @rng, @plain.tasks.size))
   }
@@ -315,6 +317,41 @@ test "each pair of calls conflicts exactly when it has to, and the higher rank w
     for task in trial.records.keys() { trial.end_transaction(task, wants_to_commit: true) }
     trial.check(onlooker)
     trial.expect_no_leak(Task(onlooker))
+  }
+}
+
+// Returns the scene just after task 1's call has lost to task 0's transaction, if that call can.
+fn scene_after_refusing(refused: Call) -> Trial? {
+  var trial = Trial { rng: random.new(0) }
+  winner = trial.start_task(5)
+  for call in scene { trial.call(winner, call) }
+  trial.call(winner, :receive_signal)
+  loser = trial.start_task(0, winner)
+  for first in calls_on_scene() {
+    var contest = copy trial
+    contest.begin(winner)
+    contest.call(winner, first)
+    contest.call(loser, refused)
+    if contest.conflicts > 0 { return contest }
+  }
+
+  none
+}
+
+test "whichever call was refused, just an answer to its repeat uses up the rank that it gained" {
+  set_time_limit(120s)
+  (winner, loser) = (0, 1)
+  (has_finished, is_inside) = (each(true, false), each(true, false))
+  scenes = calls_on_scene().filter_map(refused => scene_after_refusing(refused))
+  expect scenes.size > 20
+  for start in scenes {
+    for next in calls_on_scene() {
+      var trial = copy start
+      if has_finished { trial.end_transaction(winner, wants_to_commit: true) }
+      if is_inside { trial.begin(loser) }
+      trial.call(loser, next)
+      trial.check_ranks()
+    }
   }
 }
 

@@ -1,7 +1,7 @@
 // Works out each conflict and its winner as README.md defines them, from the priorities that the
 // tasks were given and the plain kernel's steps. It never asks the real kernel anything.
 import systx { Phase }
-import ./plain_kernel { Step, Use }
+import ./plain_kernel { Call, Step, Use }
 
 pub data Player {
   priority: Int,
@@ -9,6 +9,8 @@ pub data Player {
   trying_since: Int? = none,
   phase: Phase = :plain,
   used: List<Use> = [],
+  refused: Call? = none,
+  has_lost_transaction: Bool = false,
 }
 
 pub data Referee { players: List<Player> = [], now: Int = 0 }
@@ -31,12 +33,34 @@ pub fn Referee.end(edit self, task: Int) {
 }
 
 // Takes a call's steps until it loses one, and returns whether it took them all.
-pub fn Referee.allows(edit self, task: Int, steps: [Step]) -> Bool {
+pub fn Referee.allows(edit self, task: Int, call: Call, steps: [Step]) -> Bool {
+  is_plain = @players[task].phase == :plain
   for step in steps {
-    if not @allows_step(task, step) { return false }
+    if @allows_step(task, step) { continue }
+    if is_plain { @players[task].refused = call }
+    return false
+  }
+
+  if is_plain and @players[task].refused is some(refused) and gist(refused) == gist(call) {
+    @players[task].refused = none
+    if not @players[task].has_lost_transaction { @start_afresh(task) }
   }
 
   true
+}
+
+// Blanks out each argument that isn't a path, a descriptor or a recipient.
+fn gist(call: Call) -> Call {
+  match call {
+    :write_file(path, _) => :write_file(path, [])
+    :open(path, _, _) => :open(path, :read, :existing)
+    :read(descriptor, _) => :read(descriptor, 0)
+    :write(descriptor, _) => :write(descriptor, [])
+    :seek(descriptor, _) => :seek(descriptor, 0)
+    :truncate(descriptor, _) => :truncate(descriptor, 0)
+    :send_signal(to, _) => :send_signal(to, 0)
+    else => call
+  }
 }
 
 fn Referee.allows_step(edit self, task: Int, step: Step) -> Bool {
@@ -70,7 +94,11 @@ fn clash(a: Use, b: Use) -> Bool {
 fn Referee.lose(edit self, loser: Int, winner: Int) {
   @start_trying(loser)
   if @level(loser) < @level(winner) { @players[loser].gain += 1 }
-  if @players[loser].phase == :open { @players[loser].phase = :lost }
+  if @players[loser].phase == :open {
+    @players[loser].phase = :lost
+    @players[loser].has_lost_transaction = true
+  }
+
   @players[loser].used.clear()
 }
 
