@@ -7,11 +7,9 @@
   price is that a transaction that never ends keeps its objects from every later task that isn't more
   urgent, until it's aborted or its task exits.
 - **When does a loser give up the rank that it gained?** When it commits, aborts a transaction that
-  hadn't lost, or wins a conflict with a call outside a transaction. Rank belongs to the task, since the
-  kernel can't tell a second try from new work. So a task whose `:busy` call later succeeds unopposed
-  keeps its rank, and can beat a more urgent task over something else. And a task that commits other
-  work between its tries starts from its priority each time, and may never get its turn. Ending the
-  gain at any successful change would mend the first, and make the second more common.
+  hadn't lost, wins a conflict with a call outside a transaction, or has its repeat answered. The kernel
+  can't tell a transaction's second try from new work, so a task that commits other work between its
+  tries starts from its priority each time, and may never get its turn.
 - **What does "all or none" mean for a task that uses no transactions?** Each of its calls sees all
   of a transaction or none of it, and once it has seen any of it, it sees all of it from then on. A
   commit can still fall between two of its calls. To get one view across several, it opens a
@@ -39,8 +37,12 @@
    finish.
 6. My commits take time, on average, in proportion to the objects that I touched and the signals that I
    sent or received, and no object that I didn't change is copied.
+7. If all that I lost was a call outside a transaction, then once my repeat of it is answered I rank as
+   if I'd never lost.
 
 ## Other rules
+- A repeat goes by the path's text or the descriptor's number, even if that now leads to another file or
+  to none. A `rename`'s two paths have to be in the same order.
 - A call that fails in any way but `:conflict` leaves its transaction open, and the transaction still
   holds what the call looked at, such as a name that was missing.
 - Transactions don't nest, and `fork` is refused inside one. `spawn` is never part of one, so a task

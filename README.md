@@ -58,6 +58,23 @@ loses to a higher level. At the same level, the task that has been trying longes
 A task with no transaction sees each commit whole, but one can fall between two of its calls. To get
 one view across several calls, use a transaction. NOTES.md has the smaller rules.
 
+## How long a loser keeps its rank
+Rank belongs to the task, and counts in all of its conflicts. It goes back to its priority, with no
+seniority, when it:
+- commits, or aborts a transaction that hadn't lost;
+- wins a conflict with a call outside a transaction; or
+- repeats its refused call and gets any answer but `:busy`, even another failure. But if it has also
+  lost a transaction since it last went back, it's still owed that turn, and an unopposed repeat leaves
+  its rank alone.
+
+The refused call is the task's latest to get `:busy`, and going back to its priority forgets it. A repeat
+is the same system call, outside a transaction, on the same paths, descriptor number or recipient,
+whatever its other arguments are.
+
+There's no time limit. **A task that never repeats its refused call keeps its rank** until it does one of
+the other two, and meanwhile can beat a more urgent task over something else. To give the rank up,
+`begin` and `commit` an empty transaction.
+
 ## Cost
 A commit moves each shadow into place. It took 15 to 80 ns for each changed file, and a whole
 transaction of six calls took 0.8 µs, whether beside ten other files and transactions or 100,000. An

@@ -39,7 +39,22 @@ pub fn Kernel.open(
 ) -> Int fails Error {
   claim @keeps_changes_private(old self, task)
 
-  caller = @enter(task)
+  @attempt(
+    task,
+    () => :open(path),
+    (edit kernel, caller) => kernel.do_open(caller, path, access, create),
+  )
+}
+
+fn Kernel.do_open(edit self, caller: Int, path: Str, access: Access, create: Creation) -> Int
+    fails Error {
+  claim @objects.is_private_step(old @objects, caller, may_lose: fails)
+  claim @objects.store.is_plain_step(old @objects.store, caller, is_refused: fails :busy)
+  claim if fails { @objects.has_all_of(old @objects) }
+  claim @last_busy_of(caller) == (old self).last_busy_of(caller)
+  claim every at: Int { @keeps_slots(old self, at) }
+  claim every at: Int { @has_same_mailbox(old self, at) }
+
   entry = @file_entry(caller, path)
   if entry.target is none and create == :existing { fail :not_found }
   if entry.target is not none and create == :exclusive { fail :exists }
@@ -91,7 +106,14 @@ pub fn Kernel.dup_onto(edit self, task: Task, descriptor: Int, onto: Int) fails 
 pub fn Kernel.read(edit self, task: Task, descriptor: Int, count: Int) -> List<u8> fails Error {
   claim @keeps_changes_private(old self, task)
 
-  caller = @enter(task)
+  @attempt(
+    task,
+    () => :read(descriptor),
+    (edit kernel, caller) => kernel.do_read(caller, descriptor, count),
+  )
+}
+
+fn Kernel.do_read(edit self, caller: Int, descriptor: Int, count: Int) -> List<u8> fails Error {
   (object, open) = @open_file(caller, descriptor)
   if not open.can_read { fail :bad_descriptor }
   if count < 0 { fail :invalid_argument }
@@ -116,7 +138,14 @@ pub fn Kernel.read(edit self, task: Task, descriptor: Int, count: Int) -> List<u
 pub fn Kernel.write(edit self, task: Task, descriptor: Int, bytes: [u8]) fails Error {
   claim @keeps_changes_private(old self, task)
 
-  caller = @enter(task)
+  @attempt(
+    task,
+    () => :write(descriptor),
+    (edit kernel, caller) => kernel.do_write(caller, descriptor, bytes),
+  )
+}
+
+fn Kernel.do_write(edit self, caller: Int, descriptor: Int, bytes: [u8]) fails Error {
   (object, open) = @open_file(caller, descriptor)
   if not open.can_write { fail :bad_descriptor }
   if bytes.is_empty() { return }
@@ -142,7 +171,14 @@ pub fn Kernel.write(edit self, task: Task, descriptor: Int, bytes: [u8]) fails E
 pub fn Kernel.seek(edit self, task: Task, descriptor: Int, offset: Int) fails Error {
   claim @keeps_changes_private(old self, task)
 
-  caller = @enter(task)
+  @attempt(
+    task,
+    () => :seek(descriptor),
+    (edit kernel, caller) => kernel.do_seek(caller, descriptor, offset),
+  )
+}
+
+fn Kernel.do_seek(edit self, caller: Int, descriptor: Int, offset: Int) fails Error {
   (object, _) = @open_file(caller, descriptor)
   if offset < 0 { fail :invalid_argument }
   @objects.acquire_one(caller, object, :write)
@@ -153,7 +189,14 @@ pub fn Kernel.seek(edit self, task: Task, descriptor: Int, offset: Int) fails Er
 pub fn Kernel.truncate(edit self, task: Task, descriptor: Int, size: Int) fails Error {
   claim @keeps_changes_private(old self, task)
 
-  caller = @enter(task)
+  @attempt(
+    task,
+    () => :truncate(descriptor),
+    (edit kernel, caller) => kernel.do_truncate(caller, descriptor, size),
+  )
+}
+
+fn Kernel.do_truncate(edit self, caller: Int, descriptor: Int, size: Int) fails Error {
   (_, open) = @open_file(caller, descriptor)
   if not open.can_write or open.appends { fail :bad_descriptor }
   if size < 0 { fail :invalid_argument }

@@ -20,7 +20,10 @@ pub fn Kernel.stat(edit self, task: Task, path: Str) -> Status fails Error {
 pub fn Kernel.mkdir(edit self, task: Task, path: Str) fails Error {
   claim @keeps_changes_private(old self, task)
 
-  caller = @enter(task)
+  @attempt(task, () => :mkdir(path), (edit kernel, caller) => kernel.do_mkdir(caller, path))
+}
+
+fn Kernel.do_mkdir(edit self, caller: Int, path: Str) fails Error {
   if path == "/" { fail :exists }
   entry = @entry(caller, path)
   if entry.target is not none { fail :exists }
@@ -30,7 +33,10 @@ pub fn Kernel.mkdir(edit self, task: Task, path: Str) fails Error {
 pub fn Kernel.rmdir(edit self, task: Task, path: Str) fails Error {
   claim @keeps_changes_private(old self, task)
 
-  caller = @enter(task)
+  @attempt(task, () => :rmdir(path), (edit kernel, caller) => kernel.do_rmdir(caller, path))
+}
+
+fn Kernel.do_rmdir(edit self, caller: Int, path: Str) fails Error {
   if path == "/" { fail :invalid_argument }
   entry = @entry(caller, path)
   @check_empty_folder(caller, entry.target else fail :not_found)
@@ -70,7 +76,14 @@ pub fn Kernel.read_file(edit self, task: Task, path: Str) -> List<u8> fails Erro
 pub fn Kernel.write_file(edit self, task: Task, path: Str, bytes: [u8]) fails Error {
   claim @keeps_changes_private(old self, task)
 
-  caller = @enter(task)
+  @attempt(
+    task,
+    () => :write_file(path),
+    (edit kernel, caller) => kernel.do_write_file(caller, path, bytes),
+  )
+}
+
+fn Kernel.do_write_file(edit self, caller: Int, path: Str, bytes: [u8]) fails Error {
   entry = @file_entry(caller, path)
   if bytes.size > @max_file_size { fail :too_large }
   if entry.target is some(file) {
@@ -84,7 +97,10 @@ pub fn Kernel.write_file(edit self, task: Task, path: Str, bytes: [u8]) fails Er
 pub fn Kernel.unlink(edit self, task: Task, path: Str) fails Error {
   claim @keeps_changes_private(old self, task)
 
-  caller = @enter(task)
+  @attempt(task, () => :unlink(path), (edit kernel, caller) => kernel.do_unlink(caller, path))
+}
+
+fn Kernel.do_unlink(edit self, caller: Int, path: Str) fails Error {
   entry = @file_entry(caller, path)
   if entry.target is none { fail :not_found }
   @relink(caller, entry, none)
@@ -94,7 +110,14 @@ pub fn Kernel.unlink(edit self, task: Task, path: Str) fails Error {
 pub fn Kernel.rename(edit self, task: Task, from: Str, to: Str) fails Error {
   claim @keeps_changes_private(old self, task)
 
-  caller = @enter(task)
+  @attempt(
+    task,
+    () => :rename(from, to),
+    (edit kernel, caller) => kernel.do_rename(caller, from, to),
+  )
+}
+
+fn Kernel.do_rename(edit self, caller: Int, from: Str, to: Str) fails Error {
   if from == "/" or to == "/" { fail :invalid_argument }
   source = @entry(caller, from)
   moved = source.target else fail :not_found
@@ -138,12 +161,15 @@ fn Kernel.resolve(edit self, caller: Int, path: Str) -> Int fails Error {
 fn Kernel.entry(edit self, caller: Int, path: Str) -> Entry fails Error {
   claim @objects.is_private_step(old @objects, caller, may_lose: fails)
   claim @objects.has_all_of(old @objects)
+  claim @objects.store.is_plain_step(old @objects.store, caller, is_refused: false)
+  claim never fails :busy
 
   check_path(path)
   var folder = @root, rest = path[1..]
   loop {
     invariant @objects.is_private_step(old @objects, caller, may_lose: false)
     invariant @objects.has_all_of(old @objects)
+    invariant @objects.store.is_plain_step(old @objects.store, caller, is_refused: false)
 
     (text, after) = rest.cut('/')
     name = @objects.name_in(folder, text)
@@ -173,6 +199,7 @@ fn Kernel.check_empty_folder(edit self, caller: Int, object: Int) fails Error {
 fn Kernel.relink(edit self, caller: Int, entry: Entry, target: Int?) fails Error {
   claim @objects.is_private_step(old @objects, caller, may_lose: fails)
   claim if fails { @objects.has_all_of(old @objects) }
+  claim @objects.store.is_plain_step(old @objects.store, caller, is_refused: fails :busy)
 
   @objects.acquire(caller, [
     Want { object: entry.name, mode: :write },

@@ -10,7 +10,7 @@ import ./core/objects { Objects, OpenFile, empty_folder }
 import ./core/rank
 import ./core/store { Want }
 
-part descriptors, names, signals
+part descriptors, names, repeats, signals
 
 pub type Error = error.Error
 pub type Phase = store.Phase
@@ -22,7 +22,13 @@ pub type Task = distinct Int
 // What a task's transaction has cost so far.
 pub data Footprint { touched: Size, shadowed: Size }
 
-type Process { mailbox: Mailbox, descriptors: DescriptorTable = DescriptorTable {} }
+// `last_busy` is the task's refused call only while the store says that its loss is `:call`, so
+// whatever takes the task back to its priority forgets that too.
+type Process {
+  mailbox: Mailbox,
+  descriptors: DescriptorTable = DescriptorTable {},
+  last_busy: Call? = none,
+}
 
 pub type Kernel { objects: Objects, root: Int, max_file_size: Size, processes: List<Process?> = [] }
   claim @processes.size == @objects.store.task_count()
@@ -38,6 +44,25 @@ pub type Kernel { objects: Objects, root: Int, max_file_size: Size, processes: L
       identical(self, old self) or @objects.has_all_of((old @objects).swept())
     }
   }
+
+  // Only a call that goes through `attempt` can get `:busy`. Of the last three here, `transact`
+  // passes on its closure's failure, and the others can't fail.
+  claim every pub method except [
+    mkdir,
+    rmdir,
+    write_file,
+    unlink,
+    rename,
+    open,
+    read,
+    write,
+    seek,
+    truncate,
+    send_signal,
+    transact,
+    spawn,
+    object_count,
+  ] { never fails Error.busy }
 
   // No other call moves or removes a descriptor's slot, so a descriptor changes only by its value.
   claim every pub method except [begin, abort, exit, transact] {

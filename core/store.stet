@@ -13,12 +13,17 @@ pub type Phase = plain | open | lost
 // One object that a call needs, and how.
 pub data Want { object: Int, mode: Mode }
 
-// A task has a ticket from when it begins a transaction or loses a conflict, until it ends a
-// transaction that hasn't lost, or wins a conflict outside one.
+// What a task has lost since it last went back to its priority. `call` means nothing but calls
+// outside a transaction.
+pub type Loss = nothing | call | transaction
+
+// A task has a ticket from when it begins a transaction or loses a conflict, until it goes back to
+// its priority.
 type Party {
   priority: Int,
   level: Int,
   ticket: Int? = none,
+  loss: Loss = :nothing,
   phase: Phase = :plain,
   held: List<Int> = [],
 }
@@ -56,6 +61,16 @@ pub type Store<T: Owned + Copy> {
       and (party.ticket is not none or (party.phase == :plain and party.level == party.priority))
   }
 
+  // Only a loss lifts a task above its priority, or gives it seniority outside a transaction.
+  claim every party in @parties {
+    if party.loss == :nothing {
+      party.level == party.priority and (party.phase == :open or party.ticket is none)
+    } else {
+      party.ticket is not none
+    }
+  }
+  claim every party in @parties { party.phase != :lost or party.loss == :transaction }
+
 // Any conflict has an open transaction on one side, so exactly one side outranks the other.
 pub proof fn no_conflict_is_a_draw(store: Store<Int>, other: Int, task: Int, wants: [Want]) {
   claim if store.is_rival(other, task, wants) {
@@ -85,7 +100,11 @@ pub spec fn Store.is_in(self, task: Int, phase: Phase) -> Bool {
   @parties.get(task)?.phase == phase
 }
 
+pub spec fn Store.has_loss(self, task: Int, loss: Loss) -> Bool { @parties.get(task)?.loss == loss }
+
 pub fn Store.phase(self, task: Int) -> Phase { @parties[task].phase }
+
+pub fn Store.loss(self, task: Int) -> Loss { @parties[task].loss }
 
 // A task with no ticket is behind everyone who has one.
 pub fn Store.rank(self, task: Int) -> Rank {
@@ -123,7 +142,7 @@ pub fn Store.begin(edit self, task: Int) {
   claim @phase(task) == :open and identical(@cells, old @cells)
   claim @rank(task) == (old self).rank(task) and @keeps_others(old self, task)
 
-  @give_ticket(task)
+  @parties[task].take_ticket(edit @next_ticket)
   @parties[task].phase = :open
 }
 
@@ -154,8 +173,7 @@ pub fn Store.commit(edit self, task: Int) {
   }
 
   @forget_holds(task)
-  @parties[task].phase = :plain
-  @reset_rank(task)
+  @parties[task].end_transaction()
 }
 
 // A loser keeps the rank that it has gained, for its next try.
@@ -171,10 +189,8 @@ pub fn Store.abort(edit self, task: Int) {
     @is_fresh(task, old @parties[task].priority)
   }
 
-  has_lost = @phase(task) == :lost
-  if not has_lost { @roll_back(task) }
-  @parties[task].phase = :plain
-  if not has_lost { @reset_rank(task) }
+  if @phase(task) == :open { @roll_back(task) }
+  @parties[task].end_transaction()
 }
 
 // Clears the way for a call, and returns whether it may go on. The task has to outrank every
@@ -208,6 +224,7 @@ pub inline fn Store.acquire(edit self, task: Int, wants: [Want]) -> Bool {
   }
 
   claim @keeps_holds(old self, task)
+  claim @is_plain_step(old self, task, is_refused: not result)
 
   is_contested = wants.any(want => @is_contested(task, want))
   if is_contested and not @settle(task, wants) { return false }
@@ -341,11 +358,16 @@ fn Store.lose(edit self, task: Int, winner: Rank) {
   claim @has_lost(old self, task, old @parties[task].level < winner.level)
   claim @keeps_others(old self, task)
 
-  @give_ticket(task)
-  @parties[task].level = @rank(task).after_losing_to(winner).level
-  if @phase(task) == :open {
-    @roll_back(task)
-    @parties[task].phase = :lost
+  if @phase(task) == :open { @roll_back(task) }
+  level = @rank(task).after_losing_to(winner).level
+  edit party = @parties[task]
+  party.level = level
+  party.take_ticket(edit @next_ticket)
+  if party.phase == :open {
+    party.phase = :lost
+    party.loss = :transaction
+  } else if party.loss == :nothing {
+    party.loss = :call
   }
 }
 
@@ -376,18 +398,30 @@ fn Store.forget_holds(edit self, task: Int) {
   @released.append(@parties[task].held.take())
 }
 
-fn Store.give_ticket(edit self, task: Int) {
-  if @parties[task].ticket is not none { return }
-  @parties[task].ticket = @next_ticket
-  @next_ticket += 1
+// Takes a task that has had its turn outside a transaction back to its priority.
+pub fn Store.reset_rank(edit self, task: Int) {
+  proved require @is_in(task, :plain)
+
+  claim @is_fresh(task, old @parties[task].priority) and @keeps_others(old self, task)
+
+  @parties[task].reset_rank()
 }
 
-fn Store.reset_rank(edit self, task: Int) {
-  proved require @parties.get(task)?.phase == :plain
+fn Party.take_ticket(edit self, edit next_ticket: Int) {
+  if @ticket is not none { return }
+  @ticket = next_ticket
+  next_ticket += 1
+}
 
-  edit party = @parties[task]
-  party.level = party.priority
-  party.ticket = none
+fn Party.end_transaction(edit self) {
+  if @phase != :lost { @reset_rank() }
+  @phase = :plain
+}
+
+fn Party.reset_rank(edit self) {
+  @level = @priority
+  @ticket = none
+  @loss = :nothing
 }
 
 // Whether the other task holds something that the call wants, in a way that they can't share.
@@ -450,6 +484,23 @@ pub spec fn Store.is_fresh(self, task: Int, priority: Int) -> Bool {
     and party.priority == priority
     and party.level == priority
     and party.ticket is none
+    and party.loss == :nothing
+}
+
+pub spec fn Store.has_gone_back(self, before: Store<T>, task: Int) -> Bool {
+  before.parties.get(task) is some(was) and @is_fresh(task, was.priority)
+}
+
+// Whether a step outside a transaction has noted a lost call if it was refused, and otherwise has
+// left the task's rank alone or used it up.
+pub spec fn Store.is_plain_step(self, before: Store<T>, task: Int, is_refused: Bool) -> Bool {
+  if not before.is_in(task, :plain) { return true }
+  @is_in(task, :plain)
+    and if is_refused {
+      @has_loss(task, :call) or before.has_loss(task, :transaction)
+    } else {
+      @has_same_rank(before, task) or @has_gone_back(before, task)
+    }
 }
 
 // Whether every other task has the rank, the phase and the list of holds that it had.
@@ -464,6 +515,7 @@ pub spec fn Store.has_same_rank(self, before: Store<T>, task: Int) -> Bool {
     and now.priority == was.priority
     and now.level == was.level
     and now.ticket == was.ticket
+    and now.loss == was.loss
 }
 
 // Whether the task has kept its seniority, or begun to gain it, and risen a level if it climbs.
@@ -473,6 +525,8 @@ pub spec fn Store.has_lost(self, before: Store<T>, task: Int, climbs: Bool) -> B
     and now.priority == was.priority
     and now.level == was.level + (if climbs { 1 } else { 0 })
     and now.ticket == (was.ticket else before.next_ticket)
+    and now.loss
+      == if was.phase == :open or was.loss == :transaction { :transaction } else { :call }
 }
 
 // Whether each rival has lost once, however many objects it lost over, and no bystander's rank has
