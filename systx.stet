@@ -120,7 +120,7 @@ pub fn Kernel.exit(edit self, task: Task) fails Error {
   @objects.sweep()
 }
 
-pub fn Kernel.begin(edit self, task: Task) fails Error {
+pub fn Kernel.begin(edit self, task: Task, side_work: Bool = false) fails Error {
   claim succeeds == (old self).is_in(task, :plain)
   claim if succeeds { @is_in(task, :open) }
   claim @objects.has_lost_only_garbage(old @objects)
@@ -129,6 +129,7 @@ pub fn Kernel.begin(edit self, task: Task) fails Error {
   claim if succeeds { @slot_count_at_begin(Int(task)) == @slots_of(Int(task)).size }
 
   caller = @enter_plain(task)
+  _ = side_work
   @objects.store.begin(caller)
   @process(caller).descriptors.begin()
 }
@@ -177,12 +178,16 @@ pub fn Kernel.abort(edit self, task: Task) fails Error {
 
 // Runs the calls as one transaction, and commits it. If anything fails, it aborts the transaction
 // and passes the failure on.
-pub fn Kernel.transact<R: Owned, E>(edit self, task: Task, calls: fn(edit Kernel) -> R fails E) -> R
-    fails E | error.Error {
+pub fn Kernel.transact<R: Owned, E>(
+  edit self,
+  task: Task,
+  calls: fn(edit Kernel) -> R fails E,
+  side_work: Bool = false,
+) -> R fails E | error.Error {
   claim if (old self).is_in(task, :plain) { @is_in(task, :plain) or not @is_running(task) }
   claim if (old self).is_in(task, :open) { fails and @is_in(task, :open) }
 
-  @begin(task)
+  @begin(task, side_work)
   {
     answer = calls(edit self)
     @commit(task)

@@ -63,3 +63,63 @@ test "a task that has also lost a transaction is still owed that turn after a re
   kernel.commit(low)
   expect kernel.rank(low).level == 0
 }
+
+fn transact_write(edit kernel: Kernel, task: Task, path: Str, side_work: Bool = false) {
+  kernel.transact(task, (edit inside) => inside.write_file(task, path, "a"), side_work)
+}
+
+// Low tries for /p while High holds it, and logs a loss. Returns whether Low got through.
+fn play_round(edit kernel: Kernel, low: Task, high: Task, side_work: Bool) -> Bool {
+  start_writing(edit kernel, high, "/p")
+  transact_write(edit kernel, low, "/p") catch :conflict {
+    transact_write(edit kernel, low, "/log", side_work)
+    kernel.commit(high)
+    return false
+  }
+
+  true
+}
+
+test "an installer that logs its retries as side work gets its turn" {
+  var (kernel, low, high) = low_and_high(2)
+  for level in 1..=2 {
+    expect not play_round(edit kernel, low, high, side_work: true)
+    expect kernel.rank(low).level == level
+  }
+
+  expect play_round(edit kernel, low, high, side_work: true)
+  expect kernel.rank(low).level == 0
+  expect kernel.commit(high) fails :conflict
+}
+
+test "a log that isn't marked as side work uses up the installer's rank" {
+  var (kernel, low, high) = low_and_high(2)
+  for _ in 0..1000 {
+    expect not play_round(edit kernel, low, high, side_work: false)
+    expect kernel.rank(low).level == 0
+  }
+}
+
+test "side work that fails or is aborted leaves a loser's rank alone" {
+  var (kernel, low, high) = low_and_high(2)
+  expect not play_round(edit kernel, low, high, side_work: true)
+  rank = kernel.rank(low)
+  expect rank.level == 1
+  expect kernel.transact(
+    low,
+    (edit inside) => inside.unlink(low, "/missing"),
+    side_work: true,
+  ) fails :not_found
+
+  expect kernel.rank(low) == rank
+  kernel.begin(low, side_work: true)
+  kernel.abort(low)
+  expect kernel.rank(low) == rank
+}
+
+test "side work gives no seniority to a task that has never lost" {
+  var (kernel, low, other) = low_and_high(0)
+  transact_write(edit kernel, low, "/log", side_work: true)
+  start_writing(edit kernel, other, "/p")
+  expect start_writing(edit kernel, low, "/p") fails :conflict
+}
