@@ -102,9 +102,9 @@ fn Trial.call(edit self, task: Int, call: Call) {
   }
 }
 
-fn Trial.begin(edit self, task: Int) {
-  @kernel.begin(Task(task))
-  @referee.begin(task)
+fn Trial.begin(edit self, task: Int, side_work: Bool = false) {
+  @kernel.begin(Task(task), side_work)
+  @referee.begin(task, side_work)
   @records[task] = Record {}
 }
 
@@ -161,7 +161,7 @@ fn Trial.step(edit self) {
   if @rng.chance(0.02) {
     @replace_task(at)
   } else if not is_inside and @rng.chance(0.25) {
-    @begin(task)
+    @begin(task, side_work: @rng.chance(0.3))
   } else if is_inside and @rng.chance(if @phase(task) == :lost { 0.7 } else { 0.15 }) {
     @end_transaction(task, wants_to_commit: @rng.chance(0.75))
   } else if @referee.players[task].refused is some(refused) and @rng.chance(0.3) {

@@ -1,17 +1,30 @@
-// Tasks that all want the same two counters, and try again the moment that they lose.
+// Tasks that all want the same two counters, and try again when they lose, either at once or after
+// some side work.
 import random
 import systx { Kernel, Task }
 
 const counters: List<Text> = ["/a", "/b"]
 
 // A worker makes one call at each turn. Half of them take the counters in the opposite order.
-data Worker { task: Task, order: List<Text>, turn: Int = 0, seen: Int = 0, commits: Int = 0 }
+data Worker {
+  task: Task,
+  order: List<Text>,
+  chores: List<Chore>,
+  chores_left: Int = 0,
+  turn: Int = 0,
+  seen: Int = 0,
+  commits: Int = 0,
+}
+
+// Side work that a worker does after each try that it loses. Every worker's chores use one log.
+data Chore { reads_counter: Bool, commits: Bool }
 
 fn read_counter(edit kernel: Kernel, task: Task, path: Str) -> Int {
   kernel.read_file(task, path).to_int() else panic("a counter holds a number")
 }
 
 fn Worker.take_turn(edit self, edit kernel: Kernel) {
+  if @chores_left > 0 { return @work_on(edit kernel, @chores[@chores_left - 1]) }
   {
     match @turn {
       0 => kernel.begin(@task)
@@ -27,17 +40,39 @@ fn Worker.take_turn(edit self, edit kernel: Kernel) {
   } catch :conflict {
     kernel.abort(@task)
     @turn = 0
+    @chores_left = @chores.size
+  }
+}
+
+fn Worker.work_on(edit self, edit kernel: Kernel, chore: Chore) {
+  {
+    match @turn {
+      0 => kernel.begin(@task, side_work: true)
+      1 => {
+        if chore.reads_counter { _ = read_counter(edit kernel, @task, @order[0]) }
+        kernel.write_file(@task, "/log", "retrying")
+      }
+      else => {
+        if chore.commits { kernel.commit(@task) } else { kernel.abort(@task) }
+        @chores_left -= 1
+      }
+    }
+
+    @turn = (@turn + 1) % 3
+  } catch :conflict {
+    kernel.abort(@task)
+    @turn = 0
   }
 }
 
 // Nobody ever stops, so even the least urgent worker has to get through while the others compete.
-fn expect_everyone_commits(priorities: [Int], next_worker: fn(Int) -> Int) {
+fn expect_everyone_commits(priorities: [Int], next_worker: fn(Int) -> Int, chores: [Chore] = []) {
   var kernel = Kernel.new(), workers = List<Worker>()
   onlooker = kernel.spawn()
   for path in counters { kernel.write_file(onlooker, path, "0") }
   for at, priority in priorities {
     order = if at % 2 == 0 { counters.list() } else { counters.reversed() }
-    workers.push(Worker { task: kernel.spawn(priority), order })
+    workers.push(Worker { task: kernel.spawn(priority), order, chores })
   }
 
   for turn in 0..2000 {
@@ -60,4 +95,20 @@ test "nobody starves, and no update is lost, in a random schedule" (seed: u64) {
   var rng = random.new(seed)
   priorities = List.filled_by(4, _ => rng.below(6))
   expect_everyone_commits(priorities, _ => rng.below(4))
+}
+
+test "nobody starves, whatever side work they commit or abort between their tries" (seed: u64) {
+  set_time_limit(120s)
+  var rng = random.new(seed)
+  priorities = List.filled_by(4, _ => rng.below(6))
+  chores = List.filled_by(1 + rng.below(5), _ => {
+    Chore { reads_counter: rng.chance(0.3), commits: rng.chance(0.5) }
+  })
+
+  is_lockstep = rng.chance(0.5)
+  expect_everyone_commits(
+    priorities,
+    turn => if is_lockstep { turn % 4 } else { rng.below(4) },
+    chores,
+  )
 }

@@ -123,3 +123,14 @@ test "side work gives no seniority to a task that has never lost" {
   start_writing(edit kernel, other, "/p")
   expect start_writing(edit kernel, low, "/p") fails :conflict
 }
+
+test "side work leaves a refused call to be repeated, even if it makes that call itself" {
+  var (kernel, low, high) = low_and_high(2)
+  start_writing(edit kernel, high, "/p")
+  expect kernel.write_file(low, "/p", "a") fails :busy
+  kernel.commit(high)
+  transact_write(edit kernel, low, each("/log", "/p"), side_work: true)
+  expect kernel.rank(low).level == 1
+  kernel.write_file(low, "/p", "a")
+  expect kernel.rank(low).level == 0
+}

@@ -10,7 +10,9 @@ pub data Player {
   phase: Phase = :plain,
   used: List<Use> = [],
   refused: Call? = none,
+  has_lost: Bool = false,
   has_lost_transaction: Bool = false,
+  is_on_side_work: Bool = false,
 }
 
 pub data Referee { players: List<Player> = [], now: Int = 0 }
@@ -22,14 +24,21 @@ pub fn Referee.standing(self, task: Int) -> (Int, Int) {
   (@level(task), -(@players[task].trying_since else @now))
 }
 
-pub fn Referee.begin(edit self, task: Int) {
+pub fn Referee.begin(edit self, task: Int, side_work: Bool) {
   @start_trying(task)
   @players[task].phase = :open
+  @players[task].is_on_side_work = side_work
 }
 
-// Ends a transaction, by a commit or an abort. Only a loser keeps what it has gained.
+// Ends a transaction, by a commit or an abort. The task keeps what it has gained only if this one
+// lost, or was side work after an earlier loss.
 pub fn Referee.end(edit self, task: Int) {
-  if @players[task].phase == :lost { @players[task].phase = :plain } else { @start_afresh(task) }
+  player = @players[task]
+  if player.phase == :lost or (player.is_on_side_work and player.has_lost) {
+    @players[task] = Player { ..player, phase: :plain, used: [] }
+  } else {
+    @start_afresh(task)
+  }
 }
 
 // Takes a call's steps until it loses one, and returns whether it took them all.
@@ -93,6 +102,7 @@ fn clash(a: Use, b: Use) -> Bool {
 
 fn Referee.lose(edit self, loser: Int, winner: Int) {
   @start_trying(loser)
+  @players[loser].has_lost = true
   if @level(loser) < @level(winner) { @players[loser].gain += 1 }
   if @players[loser].phase == :open {
     @players[loser].phase = :lost
