@@ -6,10 +6,11 @@
   pass winners, two equal tasks would take turns aborting each other and neither would commit. The
   price is that a transaction that never ends keeps its objects from every later task that isn't more
   urgent, until it's aborted or its task exits.
-- **When does a loser give up the rank that it gained?** When it commits, aborts a transaction that
-  hadn't lost, wins a conflict with a call outside a transaction, or has its repeat answered. The kernel
-  can't tell a transaction's second try from new work, so a task that commits other work between its
-  tries starts from its priority each time, and may never get its turn.
+- **Should a loser that does only side work keep its rank for good?** It does, since side work's end
+  leaves rank alone. A priority 0 logger that lost once to a priority 1 task beats that task every time
+  from then on, though each of its own transactions ends. So rule 5 takes a winner to have finished when
+  it goes back to its priority or exits. Ending the gain when side work wins would stop this, but then an
+  installer whose log is contested could starve.
 - **What does "all or none" mean for a task that uses no transactions?** Each of its calls sees all
   of a transaction or none of it, and once it has seen any of it, it sees all of it from then on. A
   commit can still fall between two of its calls. To get one view across several, it opens a
@@ -32,9 +33,9 @@
 1. Other tasks see all of my transaction's changes or none of them, even if they use no transactions.
 2. If my transaction aborts, or loses a conflict, it leaves no changed byte or sent signal behind.
 3. Nothing that my transaction has read changes under it, so nobody's update is lost.
-4. In a conflict, the task with the higher effective rank wins.
-5. If I keep losing and trying again, with no other work between, I get my turn, as long as the winners
-   finish.
+4. In a conflict, the task with the higher effective rank wins, and `rank` reports that rank.
+5. If I keep losing and trying again, I get my turn as long as the winners finish, however much side work
+   I commit or abort between my tries.
 6. My commits take time, on average, in proportion to the objects that I touched and the signals that I
    sent or received, and no object that I didn't change is copied.
 7. If all that I lost was a call outside a transaction, then once my repeat of it is answered I rank as

@@ -61,7 +61,7 @@ one view across several calls, use a transaction. NOTES.md has the smaller rules
 ## How long a loser keeps its rank
 Rank belongs to the task, and counts in all of its conflicts. It goes back to its priority, with no
 seniority, when it:
-- commits, or aborts a transaction that hadn't lost;
+- commits, or aborts a transaction that hadn't lost, unless that's side work;
 - wins a conflict with a call outside a transaction; or
 - repeats its refused call and gets any answer but `:busy`, even another failure. But if it has also
   lost a transaction since it last went back, it's still owed that turn, and an unopposed repeat leaves
@@ -73,7 +73,19 @@ whatever its other arguments are.
 
 There's no time limit. **A task that never repeats its refused call keeps its rank** until it does one of
 the other two, and meanwhile can beat a more urgent task over something else. To give the rank up,
-`begin` and `commit` an empty transaction.
+`begin` and `commit` an empty transaction that isn't side work.
+
+The kernel can't tell a second try from other work, so mark a transaction between tries as *side work*,
+by passing `side_work: true` to `begin` or `transact`:
+
+```stet
+kernel.transact(installer, (edit inside) => inside.write(installer, log, "retrying\n"), side_work: true)
+```
+
+Its commit or abort leaves a loser's level, seniority and refused call as they are. A task that hasn't
+lost since it last went back to its priority ends it there, with no seniority. In every other way it's
+an ordinary transaction: it has its task's rank, and if it loses, the task climbs and has lost a
+transaction. So a loser that goes on to do nothing but side work should give its rank up too.
 
 ## Cost
 A commit moves each shadow into place. It took 15 to 80 ns for each changed file, and a whole
@@ -108,6 +120,13 @@ These hold for every call that returns. It isn't proved that no call panics.
   oldest that the task hasn't had. Path and descriptor calls, `begin`, `spawn` and `fork` touch no
   signal, and `exit` none of another task's.
 - `spawn` and `fork` start a task at the priority that they were given.
+- `begin` keeps a task's level, seniority and refused call. So do `commit` and `abort`, if the
+  transaction had lost or was side work after an earlier loss. Otherwise they take the task back to its
+  priority.
+- If a task has lost only calls outside a transaction, the one that gets `:busy` is remembered, and any
+  other answer to that call takes the task back to its priority. This is proved of the one function
+  that eleven calls run through, and no other call but `transact` can get `:busy`. That each of the
+  eleven uses it, and names the right paths, descriptor or recipient, is only tested.
 
 The claims about values leave out garbage, which calls free as they go. An object is freed only if its
 count of references has run out and it isn't a name that exists. That the counts are right is only tested.
@@ -120,8 +139,8 @@ That freeing a name takes no other out of its folder is checked each time, and w
   transaction in its way. Then those lose, and every other keeps its holds and shadows.
 - Each loser keeps its seniority, and rises by one level exactly if it lost to a higher level. No
   bystander's level or seniority changes, and no level is ever below its task's priority.
-- A task goes back to its priority when it commits, aborts a transaction that hadn't lost, or wins with
-  a call outside a transaction. A loser's `abort` and its next `begin` keep its rank.
+- A task goes back to its priority when it wins with a call outside a transaction. One that hasn't lost
+  since it last went back is at its priority, and has no seniority outside a transaction.
 
 ## What's only tested
 Random interleavings, and every pair of some 90 calls, are compared with a plain kernel that runs each
@@ -129,12 +148,14 @@ transaction alone, and with a referee that works out conflicts and ranks for its
 - That each call gives the right answer and asks the store for every object that it depends on, and that
   nobody else can reach what a transaction has made. "All or none" rests on these as well as the proofs.
 - That a call asks for nothing more, so tasks conflict only as described above.
+- That an unopposed call that isn't a repeat leaves its task's rank and refused call alone.
 - That no object leaks, is left behind by an abort, or is freed too soon.
 
 Other tests check:
-- That `transact` commits or aborts as it should. Its claims, that it leaves no transaction of its own
-  unfinished and ends none that was already open, are proved only for this package's closures.
-- That competing tasks all get their turn.
+- That `transact` commits or aborts as it should, and passes `side_work` on. Its claims, that it leaves
+  no transaction of its own unfinished and ends none that was already open, are proved only for this
+  package's closures.
+- That competing tasks all get their turn, with or without side work between their tries.
 - That the time of a commit, an abort or a loss follows the objects touched.
 - That a transaction copies no file that it leaves unchanged, and no bytes that `write_file` replaces.
   After its first change, a small one copies the file only to give it room to grow.

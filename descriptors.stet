@@ -51,7 +51,7 @@ fn Kernel.do_open(edit self, caller: Int, path: Str, access: Access, create: Cre
   claim @objects.is_private_step(old @objects, caller, may_lose: fails)
   claim @objects.store.is_plain_step(old @objects.store, caller, is_refused: fails :busy)
   claim if fails { @objects.has_all_of(old @objects) }
-  claim @last_busy_of(caller) == (old self).last_busy_of(caller)
+  claim @keeps_last_busy(old self, caller)
   claim every at: Int { @keeps_slots(old self, at) }
   claim every at: Int { @has_same_mailbox(old self, at) }
 

@@ -102,6 +102,7 @@ fn Kernel.commit_signals(edit self, caller: Int) {
   claim @has_delivered(old self, caller) and @keeps_others_pending(old self, Task(caller))
   claim @unsent_by(caller).size == 0 and @received_by(caller) == 0
   claim every at: Int { @keeps_slots(old self, at) }
+  claim @keeps_last_busy(old self, caller)
 
   edit mailbox = @process(caller).mailbox
   spec waiting = mailbox.queue.items()
@@ -129,6 +130,7 @@ fn Kernel.commit_signals(edit self, caller: Int) {
     }
 
     invariant every at: Int { @keeps_slots(old self, at) }
+    invariant @keeps_last_busy(old self, caller)
 
     @deliver(receiver, signal)
   }

@@ -120,6 +120,8 @@ pub fn Kernel.exit(edit self, task: Task) fails Error {
   @objects.sweep()
 }
 
+// Opens a transaction. Mark it as `side_work` if it isn't what the task is trying to get through,
+// such as a line in a log of retries. Its end then leaves the rank that the task gained by losing.
 pub fn Kernel.begin(edit self, task: Task, side_work: Bool = false) fails Error {
   claim succeeds == (old self).is_in(task, :plain)
   claim if succeeds { @is_in(task, :open) }
@@ -127,10 +129,14 @@ pub fn Kernel.begin(edit self, task: Task, side_work: Bool = false) fails Error 
   claim every at: Int { (at == Int(task) and succeeds) or @keeps_slots(old self, at) }
   claim @slots_of(Int(task)) == (old self).slots_of(Int(task))
   claim if succeeds { @slot_count_at_begin(Int(task)) == @slots_of(Int(task)).size }
+  claim if succeeds {
+    @objects.store.has_begun(old @objects.store, Int(task), side_work)
+  }
+
+  claim @keeps_last_busy(old self, Int(task))
 
   caller = @enter_plain(task)
-  _ = side_work
-  @objects.store.begin(caller)
+  @objects.store.begin(caller, side_work)
   @process(caller).descriptors.begin()
 }
 
@@ -141,6 +147,11 @@ pub fn Kernel.commit(edit self, task: Task) fails Error {
   claim if succeeds { @has_delivered(old self, Int(task)) }
   claim @keeps_others_pending(old self, task)
   claim if fails { identical(self, old self) } else { @is_in(task, :plain) }
+  claim if succeeds {
+    @objects.store.has_rank_after_end(old @objects.store, Int(task))
+  }
+
+  claim @keeps_last_busy(old self, Int(task))
 
   match @phase(task) {
     :plain => fail :no_transaction
@@ -157,6 +168,11 @@ pub fn Kernel.commit(edit self, task: Task) fails Error {
 pub fn Kernel.abort(edit self, task: Task) fails Error {
   claim succeeds == ((old self).is_in(task, :open) or (old self).is_in(task, :lost))
   claim if fails { identical(self, old self) } else { @is_in(task, :plain) }
+  claim if succeeds {
+    @objects.store.has_rank_after_end(old @objects.store, Int(task))
+  }
+
+  claim @keeps_last_busy(old self, Int(task))
   claim @objects.has_lost_only_garbage(old @objects)
   claim @has_same_signals(old self) and @keeps_others_pending(old self, task)
   claim if succeeds {
@@ -177,7 +193,7 @@ pub fn Kernel.abort(edit self, task: Task) fails Error {
 }
 
 // Runs the calls as one transaction, and commits it. If anything fails, it aborts the transaction
-// and passes the failure on.
+// and passes the failure on. `side_work` is as for `begin`.
 pub fn Kernel.transact<R: Owned, E>(
   edit self,
   task: Task,

@@ -165,6 +165,7 @@ pub fn Objects.name_in(edit self, folder: Int, text: Str) -> Int {
 pub fn Objects.commit(edit self, task: Int) {
   claim @store.is_in(task, :plain) and @store.keeps_others(old @store, task)
   claim @has_published(old self, task)
+  claim @store.has_rank_after_end(old @store, task)
 
   (released, maybe_garbage) = (@store.released_count(), @maybe_garbage.size)
   for at in 0..@store.held_by(task).size {

@@ -18,13 +18,14 @@ pub data Want { object: Int, mode: Mode }
 pub type Loss = nothing | call | transaction
 
 // A task has a ticket from when it begins a transaction or loses a conflict, until it goes back to
-// its priority.
+// its priority. `is_side_work` is about the transaction that it began last.
 type Party {
   priority: Int,
   level: Int,
   ticket: Int? = none,
   loss: Loss = :nothing,
   phase: Phase = :plain,
+  is_side_work: Bool = false,
   held: List<Int> = [],
 }
 
@@ -136,14 +137,16 @@ pub fn Store.pop_released(edit self, keep: Size) -> Int? {
 
 pub fn Store.released_count(self) -> Size { @released.size }
 
-pub fn Store.begin(edit self, task: Int) {
+pub fn Store.begin(edit self, task: Int, side_work: Bool = false) {
   require @phase(task) == :plain
 
   claim @phase(task) == :open and identical(@cells, old @cells)
   claim @rank(task) == (old self).rank(task) and @keeps_others(old self, task)
+  claim @has_begun(old self, task, side_work)
 
   @parties[task].take_ticket(edit @next_ticket)
   @parties[task].phase = :open
+  @parties[task].is_side_work = side_work
 }
 
 pub fn Store.commit(edit self, task: Int) {
@@ -156,7 +159,7 @@ pub fn Store.commit(edit self, task: Int) {
       and @cells[object].has_lost_only(cell, task)
   }
 
-  claim @is_fresh(task, old @parties[task].priority) and @keeps_others(old self, task)
+  claim @has_rank_after_end(old self, task) and @keeps_others(old self, task)
 
   spec before = @cells
   for at, object in @parties[task].held {
@@ -183,11 +186,7 @@ pub fn Store.abort(edit self, task: Int) {
   claim @has_same_values(old self) and @phase(task) == :plain
   claim every object, cell in old @cells { @cells[object].has_lost_only(cell, task) }
   claim @keeps_others(old self, task)
-  claim if (old self).phase(task) == :lost {
-    @rank(task) == (old self).rank(task)
-  } else {
-    @is_fresh(task, old @parties[task].priority)
-  }
+  claim @has_rank_after_end(old self, task)
 
   if @phase(task) == :open { @roll_back(task) }
   @parties[task].end_transaction()
@@ -414,7 +413,8 @@ fn Party.take_ticket(edit self, edit next_ticket: Int) {
 }
 
 fn Party.end_transaction(edit self) {
-  if @phase != :lost { @reset_rank() }
+  is_owed_a_turn = @phase == :lost or (@is_side_work and @loss != :nothing)
+  if not is_owed_a_turn { @reset_rank() }
   @phase = :plain
 }
 
@@ -489,6 +489,27 @@ pub spec fn Store.is_fresh(self, task: Int, priority: Int) -> Bool {
 
 pub spec fn Store.has_gone_back(self, before: Store<T>, task: Int) -> Bool {
   before.parties.get(task) is some(was) and @is_fresh(task, was.priority)
+}
+
+// Whether the task's transaction is marked as asked, and it has kept all that it had gained.
+pub spec fn Store.has_begun(self, before: Store<T>, task: Int, side_work: Bool) -> Bool {
+  @parties.get(task) is some(now)
+    and before.parties.get(task) is some(was)
+    and now.is_side_work == side_work
+    and now.level == was.level
+    and now.ticket == (was.ticket else before.next_ticket)
+    and now.loss == was.loss
+}
+
+// Whether the task has kept its rank if its transaction had lost, or was side work after an earlier
+// loss, and otherwise has gone back to its priority.
+pub spec fn Store.has_rank_after_end(self, before: Store<T>, task: Int) -> Bool {
+  was = before.parties.get(task) else return false
+  if was.phase == :lost or (was.is_side_work and was.loss != :nothing) {
+    @has_same_rank(before, task)
+  } else {
+    @has_gone_back(before, task)
+  }
 }
 
 // Whether a step outside a transaction has noted a lost call if it was refused, and otherwise has

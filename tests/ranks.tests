@@ -134,3 +134,20 @@ test "side work leaves a refused call to be repeated, even if it makes that call
   kernel.write_file(low, "/p", "a")
   expect kernel.rank(low).level == 0
 }
+
+test "side work climbs when it loses, and keeps that rank until the task gives it up" {
+  var (kernel, low, high) = low_and_high(1)
+  start_writing(edit kernel, high, "/log")
+  expect transact_write(edit kernel, low, "/log", side_work: true) fails :conflict
+  kernel.commit(high)
+  for _ in 0..3 {
+    start_writing(edit kernel, high, "/log")
+    transact_write(edit kernel, low, "/log", side_work: true)
+    expect kernel.phase(high) == :lost and kernel.rank(low).level == 1
+    kernel.abort(high)
+  }
+
+  kernel.begin(low)
+  kernel.commit(low)
+  expect kernel.rank(low).level == 0
+}
