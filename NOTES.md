@@ -1,33 +1,11 @@
 # Notes
 
 ## Open questions about the spec
-- **How far does a loser's rank rise?** By one level for each loss, but never past the winner's
-  level, and at the same level the task that has been trying longest ranks higher. If losers could
-  pass winners, two equal tasks would take turns aborting each other and neither would commit. The
-  price is that a transaction that never ends keeps its objects from every later task that isn't more
-  urgent, until it's aborted or its task exits.
 - **Should a loser that does only side work keep its rank for good?** It does, since side work's end
   leaves rank alone. A priority 0 logger that lost once to a priority 1 task beats that task every time
   from then on, though each of its own transactions ends. So rule 5 takes a winner to have finished when
   it goes back to its priority or exits. Ending the gain when side work wins would stop this, but then an
   installer whose log is contested could starve.
-- **What does "all or none" mean for a task that uses no transactions?** Each of its calls sees all
-  of a transaction or none of it, and once it has seen any of it, it sees all of it from then on. A
-  commit can still fall between two of its calls. To get one view across several, it opens a
-  transaction.
-- **Is it a change to store what was already there?** Yes. `write`, `write_file`, `seek` and `truncate`
-  conflict as changes whatever the old value was. Likewise a `rename` onto a name that exists conflicts
-  with a listing of that name's folder. Comparing first would mean fewer conflicts.
-- **May a call beat one rival, and then lose to another?** Yes, in a transaction, and the first stays
-  lost. A call settles a conflict over each thing that it looks at as it gets there, and then those over
-  all of its changes at once. To settle them all together, it would have to walk its paths twice.
-- **Who pays for a loser?** Its winner's call undoes it, and the next call that isn't a commit frees all
-  that it made, however urgent that caller is. For a million folders, those took 26 and 111 ms. The
-  freeing could wait for the loser's `abort`, but a loser that never ran again would keep its memory.
-- **Does the cost of a commit have to hold for each one, or on average?** On average, as README.md
-  says. For a bound on each, earlier calls would have to reserve room in every list that it adds to.
-- **Does a loser wait?** No. The package has no scheduler, so the call fails, and the program that
-  drives the tasks chooses when to try again.
 
 ## Rules that always hold
 1. Other tasks see all of my transaction's changes or none of them, even if they use no transactions.
@@ -42,6 +20,21 @@
    if I'd never lost.
 
 ## Other rules
+- A loser rises by one level for each loss, but never past the winner's level, since two equal tasks would
+  then take turns aborting each other. So a transaction that never ends keeps its objects from every
+  later task that isn't more urgent, until it's aborted or its task exits.
+- A loser doesn't wait. Its call fails, and the program that drives the tasks chooses when to try again.
+- Each call of a task that uses no transactions sees all of a transaction or none of it, and once the task
+  has seen any of it, it sees all of it from then on. A commit can still fall between two of its calls.
+- Storing what was already there is a change. `write`, `write_file`, `seek` and `truncate` conflict
+  whatever the old value was, and a `rename` onto a name that exists conflicts with a listing of that
+  name's folder.
+- A call in a transaction may beat one rival and then lose to another, and the first stays lost. It
+  settles a conflict over each thing that it looks at as it gets there, and then those over all of its
+  changes at once.
+- A winner's call undoes its loser, and the next call that isn't a commit frees all that the loser made,
+  however urgent that caller is. For a million folders, those took 26 and 111 ms.
+- The cost of a commit holds on average, and not for each one.
 - A repeat goes by the path's text or the descriptor's number, even if that now leads to another file or
   to none. A `rename`'s two paths have to be in the same order.
 - A call that fails in any way but `:conflict` leaves its transaction open, and the transaction still
