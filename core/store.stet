@@ -72,6 +72,11 @@ pub type Store<T: Owned + Copy> {
   }
   claim every party in @parties { party.phase != :lost or party.loss == :transaction }
 
+  // A transaction stays marked as it began. `change` only lends an object's value.
+  claim every method except [begin, change] {
+    every at, party in old @parties { @parties.get(at)?.is_side_work == party.is_side_work }
+  }
+
 // Any conflict has an open transaction on one side, so exactly one side outranks the other.
 pub proof fn no_conflict_is_a_draw(store: Store<Int>, other: Int, task: Int, wants: [Want]) {
   claim if store.is_rival(other, task, wants) {
