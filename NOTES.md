@@ -2,9 +2,9 @@
 
 ## Open questions about the spec
 - **Should a loser that does only side work keep its rank for good?** It does, since side work's end
-  leaves rank alone. A priority 0 logger that lost once to a priority 1 task beats that task every time
-  from then on, though each of its own transactions ends. So rule 5 takes a winner to have finished when
-  it goes back to its priority or exits. Ending the gain when side work wins would stop this, but then an
+  leaves rank alone. A priority 0 logger that lost once to a priority 1 task beats all of that task's
+  later transactions, though each of its own ends. So rule 5 takes a winner to have finished when it goes
+  back to its priority or exits. Ending the gain when side work wins would stop this, but then an
   installer whose log is contested could starve.
 
 ## Rules that always hold

@@ -79,7 +79,9 @@ The kernel can't tell a second try from other work, so mark a transaction betwee
 by passing `side_work: true` to `begin` or `transact`:
 
 ```stet
-kernel.transact(installer, (edit inside) => inside.write(installer, log, "retrying\n"), side_work: true)
+kernel.transact(installer, (edit inside) => {
+  inside.write_file(installer, "/log", "retrying")
+}, side_work: true)
 ```
 
 Its commit or abort leaves a loser's level, seniority and refused call as they are. A task that hasn't
