@@ -1,11 +1,7 @@
 # Notes
 
 ## Open questions about the spec
-- **Should a loser that does only side work keep its rank for good?** It does, since side work's end
-  leaves rank alone. A priority 0 logger that lost once to a priority 1 task beats all of that task's
-  later transactions, though each of its own ends. So rule 5 takes a winner to have finished when it goes
-  back to its priority or exits. Ending the gain when side work wins would stop this, but then an
-  installer whose log is contested could starve.
+None.
 
 ## Rules that always hold
 1. Other tasks see all of my transaction's changes or none of them, even if they use no transactions.
@@ -13,11 +9,15 @@
 3. Nothing that my transaction has read changes under it, so nobody's update is lost.
 4. In a conflict, the task with the higher effective rank wins, and `rank` reports that rank.
 5. If I keep losing and trying again, I get my turn as long as the winners finish, however much side work
-   I commit or abort between my tries.
+   I commit or abort between my tries. A winner has finished once its transaction ends.
 6. My commits take time, on average, in proportion to the objects that I touched and the signals that I
-   sent or received, and no object that I didn't change is copied.
+   sent or received, however many views are open, and no object that I didn't change is copied.
 7. If all that I lost was a call outside a transaction, then once my repeat of it is answered I rank as
    if I'd never lost.
+8. In a view, I see exactly what was committed when it began, apart from my own descriptor calls,
+   whatever other tasks do.
+9. My view changes no answer to another task's system call, and leaves nothing behind.
+10. Old bytes and objects are kept for views only while some open view began when they were current.
 
 ## Other rules
 - A loser rises by one level for each loss, but never past the winner's level, since two equal tasks would
@@ -43,10 +43,14 @@
   number that a transaction found to be `:no_such_task` can become a task before it ends.
 - If `transact`'s closure commits or aborts the transaction itself, its later calls take effect one by
   one, and `transact` fails with `:no_transaction`.
+- If `view`'s closure ends the view itself, its later calls are outside it, and `view` fails with
+  `:no_view`. `view` never ends a transaction that its closure began, nor `transact` a view.
+- A view keeps all that was current when it began, even what its task has no way to reach, such as
+  another task's offset. `object_count` counts each old value that's kept as one object.
 - `open` and `dup` search for the lowest free descriptor, which can mean passing every open one.
 - A file keeps its memory when `truncate` cuts off half or less. A running task's signal queue and its
   table of committed descriptors keep the room that they've grown to.
-- `exit` always succeeds for a running task, and aborts its transaction.
+- `exit` always succeeds for a running task, and aborts its transaction or ends its view.
 - Paths are absolute, and have no empty, `.` or `..` parts. There are no links, owners or permissions.
 - `list` sorts names by their bytes. A folder can't be opened.
 - A file that's unlinked or replaced lives on for the descriptors that have it open.
