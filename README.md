@@ -59,13 +59,13 @@ A task with no transaction sees each commit whole, but one can fall between two 
 one view across several calls, use a transaction. NOTES.md has the smaller rules.
 
 ## How long a loser keeps its rank
-Rank belongs to the task, and counts in all of its conflicts. It goes back to its priority, with no
-seniority, when it:
+A task's main rank counts in all of its conflicts but those of side work. It goes back to its priority,
+with no seniority, when it:
 - commits, or aborts a transaction that hadn't lost, unless that's side work;
 - wins a conflict with a call outside a transaction; or
 - repeats its refused call and gets any answer but `:busy`, even another failure. But if it has also
-  lost a transaction since it last went back, it's still owed that turn, and an unopposed repeat leaves
-  its rank alone.
+  lost a transaction that wasn't side work since it last went back, it's still owed that turn, and an
+  unopposed repeat leaves its rank alone.
 
 The refused call is the task's latest to get `:busy`, and going back to its priority forgets it. A repeat
 is the same system call, outside a transaction, on the same paths, descriptor number or recipient,
@@ -84,10 +84,10 @@ kernel.transact(installer, (edit inside) => {
 }, side_work: true)
 ```
 
-Its commit or abort leaves a loser's level, seniority and refused call as they are. A task that hasn't
-lost since it last went back to its priority ends it there, with no seniority. In every other way it's
-an ordinary transaction: it has its task's rank, and if it loses, the task climbs and has lost a
-transaction. So a loser that goes on to do nothing but side work should give its rank up too.
+Side work has the task's second rank, which `rank` reports from that `begin` until the commit or abort.
+That rank starts at the task's priority, and gains level and seniority as the main one does. It goes back
+when side work commits, or aborts without having lost, and at no other time. Even if it loses, side work
+leaves the main level, seniority and refused call as they are.
 
 ## Cost
 A commit moves each shadow into place. It took 15 to 80 ns for each changed file, and a whole

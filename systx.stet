@@ -85,7 +85,7 @@ pub fn Kernel.new(max_file_size: Size = 1 << 30) -> Kernel {
 
 // Starts a task. One with a higher priority is more urgent.
 pub fn Kernel.spawn(edit self, priority: Int = 0) -> Task {
-  claim @objects.store.is_fresh(Int(result), priority)
+  claim @objects.store.is_new(Int(result), priority)
 
   inbox = @objects.make(:inbox, :nothing)
   @objects.retain(inbox)
@@ -95,7 +95,7 @@ pub fn Kernel.spawn(edit self, priority: Int = 0) -> Task {
 
 // Starts a task that shares the parent's open files, under the same descriptors.
 pub fn Kernel.fork(edit self, parent: Task, priority: Int = 0) -> Task fails Error {
-  claim if succeeds { @objects.store.is_fresh(Int(result), priority) }
+  claim if succeeds { @objects.store.is_new(Int(result), priority) }
   claim @keeps_changes_private(old self, parent)
 
   caller = @enter_plain(parent)
@@ -121,7 +121,7 @@ pub fn Kernel.exit(edit self, task: Task) fails Error {
 }
 
 // Opens a transaction. Mark it as `side_work` if it isn't what the task is trying to get through,
-// such as a line in a log of retries. Its end then leaves the rank that the task gained by losing.
+// such as a line in a log of retries. It then has a rank of its own, and leaves the main one alone.
 pub fn Kernel.begin(edit self, task: Task, side_work: Bool = false) fails Error {
   claim succeeds == (old self).is_in(task, :plain)
   claim if succeeds { @is_in(task, :open) }

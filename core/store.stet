@@ -17,13 +17,15 @@ pub data Want { object: Int, mode: Mode }
 // outside a transaction.
 pub type Loss = nothing | call | transaction
 
-// A task has a ticket from when it begins a transaction or loses a conflict, until it goes back to
-// its priority. `is_side_work` is about the transaction that it began last.
+// One of a task's two ranks. It has a ticket from when it's used to begin a transaction or it loses
+// a conflict, until it goes back to the task's priority.
+data Standing { level: Int, ticket: Int? = none, loss: Loss = :nothing }
+
+// `side` is the task's rank while it's in side work, and `main` is its rank at all other times.
 type Party {
   priority: Int,
-  level: Int,
-  ticket: Int? = none,
-  loss: Loss = :nothing,
+  main: Standing,
+  side: Standing,
   phase: Phase = :plain,
   is_side_work: Bool = false,
   held: List<Int> = [],
@@ -46,34 +48,39 @@ pub type Store<T: Owned + Copy> {
     }
   }
 
-  // No two tasks have the same ticket, and a task with none is behind all who have one.
-  claim every party in @parties {
-    if party.ticket is some(ticket) { ticket < @next_ticket }
-  }
+  // No two tasks have the same ticket, in either of their ranks.
   claim every a, first in @parties {
     every b, second in @parties {
-      a == b or first.ticket is none or first.ticket != second.ticket
+      a == b or not (second.has_ticket_of(first.main) or second.has_ticket_of(first.side))
     }
   }
 
-  // Every transaction has a ticket, and no task ranks below its priority.
+  // Each rank is sound, whether or not it's the one in force.
   claim every party in @parties {
-    party.level >= party.priority
-      and (party.ticket is not none or (party.phase == :plain and party.level == party.priority))
+    party.main.is_sound(
+      party.priority,
+      @next_ticket,
+      party.phase == :open and not party.is_side_work,
+    )
+      and party.side.is_sound(
+        party.priority,
+        @next_ticket,
+        party.phase == :open and party.is_side_work,
+      )
   }
-
-  // Only a loss lifts a task above its priority, or gives it seniority outside a transaction.
   claim every party in @parties {
-    if party.loss == :nothing {
-      party.level == party.priority and (party.phase == :open or party.ticket is none)
-    } else {
-      party.ticket is not none
-    }
+    party.phase != :lost or party.standing().loss == :transaction
   }
-  claim every party in @parties { party.phase != :lost or party.loss == :transaction }
+  claim every party in @parties { party.phase is :open | :lost or not party.is_side_work }
 
-  // A transaction stays marked as it began. `change` only lends an object's value.
+  // Side work never alters a task's main rank, and nothing else alters its second. `change` only
+  // lends an object's value.
   claim every method except [begin, change] {
+    every at, party in old @parties { @parties.get(at) is some(now) and now.keeps_idle_rank(party) }
+  }
+
+  // A transaction stays marked as it began, until it ends.
+  claim every method except [begin, commit, abort, change] {
     every at, party in old @parties { @parties.get(at)?.is_side_work == party.is_side_work }
   }
 
@@ -89,9 +96,10 @@ pub fn Store.new() -> Store<T> {
 }
 
 pub fn Store.add_task(edit self, priority: Int) -> Int {
-  claim result == old @parties.size and @is_fresh(result, priority)
+  claim result == old @parties.size and @is_new(result, priority)
 
-  @parties.push(Party { priority, level: priority })
+  fresh = Standing { level: priority }
+  @parties.push(Party { priority, main: fresh, side: fresh })
   @parties.size - 1
 }
 
@@ -106,25 +114,30 @@ pub spec fn Store.is_in(self, task: Int, phase: Phase) -> Bool {
   @parties.get(task)?.phase == phase
 }
 
-pub spec fn Store.has_loss(self, task: Int, loss: Loss) -> Bool { @parties.get(task)?.loss == loss }
+pub spec fn Store.has_loss(self, task: Int, loss: Loss) -> Bool {
+  @parties.get(task)?.main.loss == loss
+}
 
 pub fn Store.phase(self, task: Int) -> Phase { @parties[task].phase }
 
-pub fn Store.loss(self, task: Int) -> Loss { @parties[task].loss }
+// Returns what the task has lost, apart from side work.
+pub fn Store.loss(self, task: Int) -> Loss { @parties[task].main.loss }
 
 // A task with no ticket is behind everyone who has one.
 pub fn Store.rank(self, task: Int) -> Rank {
-  claim result.level == @parties[task].level
-  claim if @parties[task].ticket is some(ticket) {
+  spec used = if @parties[task].is_side_work { @parties[task].side } else { @parties[task].main }
+
+  claim result.level == used.level
+  claim if used.ticket is some(ticket) {
     result.ticket == ticket
   } else {
     every party in @parties {
-      if party.ticket is some(earlier) { earlier < result.ticket }
+      if party.standing().ticket is some(earlier) { earlier < result.ticket }
     }
   }
 
-  party = @parties[task]
-  Rank { level: party.level, ticket: party.ticket else @next_ticket }
+  standing = @parties[task].standing()
+  Rank { level: standing.level, ticket: standing.ticket else @next_ticket }
 }
 
 // Returns the objects that the task's transaction has touched, once each.
@@ -146,12 +159,12 @@ pub fn Store.begin(edit self, task: Int, side_work: Bool = false) {
   require @phase(task) == :plain
 
   claim @phase(task) == :open and identical(@cells, old @cells)
-  claim @rank(task) == (old self).rank(task) and @keeps_others(old self, task)
+  claim (side_work or @rank(task) == (old self).rank(task)) and @keeps_others(old self, task)
   claim @has_begun(old self, task, side_work)
 
-  @parties[task].take_ticket(edit @next_ticket)
   @parties[task].phase = :open
   @parties[task].is_side_work = side_work
+  @parties[task].standing().take_ticket(edit @next_ticket)
 }
 
 pub fn Store.commit(edit self, task: Int) {
@@ -321,7 +334,7 @@ fn Store.settle(edit self, task: Int, wants: [Want]) -> Bool {
     invariant best == rank or best.outranks(rank)
     invariant (best == rank) == rivals[..at].all(other => not @rank(other).outranks(rank))
     invariant best == rank or rivals[..at].any(other => @rank(other) == best)
-    invariant rivals[..at].all(other => @parties[other].level <= best.level)
+    invariant rivals[..at].all(other => @parties[other].standing().level <= best.level)
 
     if @rank(rival).outranks(best) { best = @rank(rival) }
   }
@@ -339,7 +352,7 @@ fn Store.settle(edit self, task: Int, wants: [Want]) -> Bool {
 
     invariant every other, party in before.parties {
       if rivals[..at].has(other) {
-        @has_lost(before, other, party.level < rank.level)
+        @has_lost(before, other, party.standing().level < rank.level)
       } else {
         @has_same_rank(before, other)
       }
@@ -359,19 +372,19 @@ fn Store.lose(edit self, task: Int, winner: Rank) {
     @phase(other) == if other == task and party.phase == :open { :lost } else { party.phase }
   }
 
-  claim @has_lost(old self, task, old @parties[task].level < winner.level)
+  claim @has_lost(old self, task, (old @parties[task]).standing().level < winner.level)
   claim @keeps_others(old self, task)
 
   if @phase(task) == :open { @roll_back(task) }
   level = @rank(task).after_losing_to(winner).level
   edit party = @parties[task]
-  party.level = level
-  party.take_ticket(edit @next_ticket)
+  party.standing().level = level
+  party.standing().take_ticket(edit @next_ticket)
   if party.phase == :open {
     party.phase = :lost
-    party.loss = :transaction
-  } else if party.loss == :nothing {
-    party.loss = :call
+    party.standing().loss = :transaction
+  } else if party.standing().loss == :nothing {
+    party.standing().loss = :call
   }
 }
 
@@ -411,22 +424,49 @@ pub fn Store.reset_rank(edit self, task: Int) {
   @parties[task].reset_rank()
 }
 
-fn Party.take_ticket(edit self, edit next_ticket: Int) {
+// Returns the rank that's in force.
+fn Party.standing(self) -> edit Standing {
+  if @is_side_work { @side } else { @main }
+}
+
+fn Party.end_transaction(edit self) {
+  if @phase != :lost { @reset_rank() }
+  @phase = :plain
+  @is_side_work = false
+}
+
+fn Party.reset_rank(edit self) {
+  fresh = Standing { level: @priority }
+  edit standing = @standing()
+  standing = fresh
+}
+
+fn Standing.take_ticket(edit self, edit next_ticket: Int) {
   if @ticket is not none { return }
   @ticket = next_ticket
   next_ticket += 1
 }
 
-fn Party.end_transaction(edit self) {
-  is_owed_a_turn = @phase == :lost or (@is_side_work and @loss != :nothing)
-  if not is_owed_a_turn { @reset_rank() }
-  @phase = :plain
+// No rank is below its task's priority, and only a loss lifts one above it, or gives it seniority
+// while no open transaction is using it. One with no ticket is behind all that have one.
+spec fn Standing.is_sound(self, priority: Int, next_ticket: Int, is_in_use: Bool) -> Bool {
+  @level >= priority
+    and (@loss != :nothing or @level == priority)
+    and (@ticket is not none) == (is_in_use or @loss != :nothing)
+    and (@ticket is not some(ticket) or ticket < next_ticket)
 }
 
-fn Party.reset_rank(edit self) {
-  @level = @priority
-  @ticket = none
-  @loss = :nothing
+spec fn Standing.is_fresh(self, priority: Int) -> Bool {
+  @level == priority and @ticket is none and @loss == :nothing
+}
+
+spec fn Party.has_ticket_of(self, other: Standing) -> Bool {
+  other.ticket is not none and (other.ticket == @main.ticket or other.ticket == @side.ticket)
+}
+
+// Whether the rank that wasn't in force is as it was.
+spec fn Party.keeps_idle_rank(self, before: Party) -> Bool {
+  if before.is_side_work { @main == before.main } else { @side == before.side }
 }
 
 // Whether the other task holds something that the call wants, in a way that they can't share.
@@ -483,38 +523,43 @@ pub spec fn Store.keeps_holds(self, before: Store<T>, task: Int) -> Bool {
   }
 }
 
-// Whether the task has just its priority, with no level or seniority gained.
+// Whether the task's main rank is just its priority, with no level or seniority gained.
 pub spec fn Store.is_fresh(self, task: Int, priority: Int) -> Bool {
-  @parties.get(task) is some(party)
-    and party.priority == priority
-    and party.level == priority
-    and party.ticket is none
-    and party.loss == :nothing
+  @parties.get(task) is some(party) and party.priority == priority and party.main.is_fresh(priority)
+}
+
+// Whether that's true of its second rank too.
+pub spec fn Store.is_new(self, task: Int, priority: Int) -> Bool {
+  @is_fresh(task, priority) and @parties[task].side.is_fresh(priority)
 }
 
 pub spec fn Store.has_gone_back(self, before: Store<T>, task: Int) -> Bool {
   before.parties.get(task) is some(was) and @is_fresh(task, was.priority)
 }
 
-// Whether the task's transaction is marked as asked, and it has kept all that it had gained.
+// Whether the task's transaction is marked as asked, the rank that it uses has kept all that it had
+// gained, and the other is as it was.
 pub spec fn Store.has_begun(self, before: Store<T>, task: Int, side_work: Bool) -> Bool {
-  @parties.get(task) is some(now)
-    and before.parties.get(task) is some(was)
-    and now.is_side_work == side_work
-    and now.level == was.level
-    and now.ticket == (was.ticket else before.next_ticket)
-    and now.loss == was.loss
+  now = @parties.get(task) else return false
+  was = before.parties.get(task) else return false
+  used = if side_work { was.side } else { was.main }
+  now.is_side_work == side_work
+    and was.keeps_idle_rank(now)
+    and now.standing().level == used.level
+    and now.standing().ticket == (used.ticket else before.next_ticket)
+    and now.standing().loss == used.loss
 }
 
-// Whether the task has kept its rank if its transaction had lost, or was side work after an earlier
-// loss, and otherwise has gone back to its priority.
+// Whether the rank that the transaction used has been kept if it had lost, and otherwise has gone
+// back to the task's priority. The other rank is as it was, and the main one is in force.
 pub spec fn Store.has_rank_after_end(self, before: Store<T>, task: Int) -> Bool {
+  now = @parties.get(task) else return false
   was = before.parties.get(task) else return false
-  if was.phase == :lost or (was.is_side_work and was.loss != :nothing) {
-    @has_same_rank(before, task)
-  } else {
-    @has_gone_back(before, task)
-  }
+  used = if was.is_side_work { now.side } else { now.main }
+  now.priority == was.priority
+    and not now.is_side_work
+    and now.keeps_idle_rank(was)
+    and if was.phase == :lost { used == was.standing() } else { used.is_fresh(was.priority) }
 }
 
 // Whether a step outside a transaction has noted a lost call if it was refused, and otherwise has
@@ -539,9 +584,9 @@ pub spec fn Store.has_same_rank(self, before: Store<T>, task: Int) -> Bool {
   @parties.get(task) is some(now)
     and before.parties.get(task) is some(was)
     and now.priority == was.priority
-    and now.level == was.level
-    and now.ticket == was.ticket
-    and now.loss == was.loss
+    and now.is_side_work == was.is_side_work
+    and now.main == was.main
+    and now.side == was.side
 }
 
 // Whether the task has kept its seniority, or begun to gain it, and risen a level if it climbs.
@@ -549,10 +594,14 @@ pub spec fn Store.has_lost(self, before: Store<T>, task: Int, climbs: Bool) -> B
   @parties.get(task) is some(now)
     and before.parties.get(task) is some(was)
     and now.priority == was.priority
-    and now.level == was.level + (if climbs { 1 } else { 0 })
-    and now.ticket == (was.ticket else before.next_ticket)
-    and now.loss
-      == if was.phase == :open or was.loss == :transaction { :transaction } else { :call }
+    and now.standing().level == was.standing().level + (if climbs { 1 } else { 0 })
+    and now.standing().ticket == (was.standing().ticket else before.next_ticket)
+    and now.standing().loss
+      == if was.phase == :open or was.standing().loss == :transaction {
+        :transaction
+      } else {
+        :call
+      }
 }
 
 // Whether each rival has lost once, however many objects it lost over, and no bystander's rank has
@@ -560,7 +609,7 @@ pub spec fn Store.has_lost(self, before: Store<T>, task: Int, climbs: Bool) -> B
 pub spec fn Store.has_ranks_after_win(self, before: Store<T>, task: Int, wants: [Want]) -> Bool {
   before.parties.get(task) is some(winner) and every other, party in before.parties {
     if before.is_rival(other, task, wants) {
-      @has_lost(before, other, party.level < winner.level)
+      @has_lost(before, other, party.standing().level < winner.standing().level)
     } else if other == task
         and party.phase == :plain
         and any rival: Int { before.is_rival(rival, task, wants) } {
@@ -575,7 +624,7 @@ pub spec fn Store.has_ranks_after_win(self, before: Store<T>, task: Int, wants: 
 pub spec fn Store.has_ranks_after_loss(self, before: Store<T>, task: Int, wants: [Want]) -> Bool {
   loser = before.parties.get(task) else return false
   climbs = any other, party in before.parties {
-    before.is_rival(other, task, wants) and party.level > loser.level
+    before.is_rival(other, task, wants) and party.standing().level > loser.standing().level
   }
 
   @has_lost(before, task, climbs) and @keeps_others(before, task)

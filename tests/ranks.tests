@@ -135,19 +135,53 @@ test "side work leaves a refused call to be repeated, even if it makes that call
   expect kernel.rank(low).level == 0
 }
 
-test "side work climbs when it loses, and keeps that rank until the task gives it up" {
-  var (kernel, low, high) = low_and_high(1)
-  start_writing(edit kernel, high, "/log")
-  expect transact_write(edit kernel, low, "/log", side_work: true) fails :conflict
-  kernel.commit(high)
-  for _ in 0..3 {
+test "a logger that only does side work takes turns with a more urgent task" {
+  var (kernel, logger, high) = low_and_high(1)
+  for round in 1..=1000 {
     start_writing(edit kernel, high, "/log")
-    transact_write(edit kernel, low, "/log", side_work: true)
-    expect kernel.phase(high) == :lost and kernel.rank(low).level == 1
-    kernel.abort(high)
+    if round % 2 == 1 {
+      expect transact_write(edit kernel, logger, "/log", side_work: true) fails :conflict
+      kernel.commit(high)
+    } else {
+      transact_write(edit kernel, logger, "/log", side_work: true)
+      expect kernel.commit(high) fails :conflict
+      kernel.abort(high)
+    }
+
+    expect kernel.rank(logger).level == 0
+  }
+}
+
+test "the second rank shows only during side work, and nothing else takes it back" {
+  var (kernel, low, high) = low_and_high(5)
+  start_writing(edit kernel, high, "/log")
+  for level in 0..3 {
+    kernel.begin(low, side_work: true)
+    expect kernel.rank(low).level == level
+    expect kernel.write_file(low, "/log", "a") fails :conflict
+    expect kernel.rank(low).level == level + 1
+    kernel.abort(low)
+    expect kernel.rank(low).level == 0
+    transact_write(edit kernel, low, "/p")
   }
 
-  kernel.begin(low)
-  kernel.commit(low)
+  kernel.begin(low, side_work: true)
+  if each(true, false) { kernel.commit(low) } else { kernel.abort(low) }
+  kernel.begin(low, side_work: true)
+  expect kernel.rank(low).level == 0
+}
+
+test "side work that loses doesn't use the main rank, alter it, or stand in a repeat's way" {
+  var (kernel, low, high) = low_and_high(5)
+  start_writing(edit kernel, high, "/p")
+  for _ in 0..5 { expect kernel.write_file(low, "/p", "a") fails :busy }
+  kernel.commit(high)
+  start_writing(edit kernel, high, "/p")
+  rank = kernel.rank(low)
+  expect rank.outranks(kernel.rank(high))
+  expect transact_write(edit kernel, low, "/p", side_work: true) fails :conflict
+  expect kernel.rank(low) == rank
+  kernel.commit(high)
+  kernel.write_file(low, "/p", "a")
   expect kernel.rank(low).level == 0
 }

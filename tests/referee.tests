@@ -3,40 +3,52 @@
 import systx { Phase }
 import ./plain_kernel { Call, Step, Use }
 
+pub data Gains { levels: Int = 0, trying_since: Int? = none }
+
+// During side work, `gains` are those of the second rank, and the main one's are set aside.
 pub data Player {
   priority: Int,
-  gain: Int = 0,
-  trying_since: Int? = none,
+  gains: Gains = Gains {},
+  set_aside: Gains = Gains {},
   phase: Phase = :plain,
   used: List<Use> = [],
   refused: Call? = none,
-  has_lost: Bool = false,
   has_lost_transaction: Bool = false,
   is_on_side_work: Bool = false,
 }
 
+fn Player.change_ranks(edit self) {
+  swap(edit @gains, edit @set_aside)
+  @is_on_side_work = not @is_on_side_work
+}
+
 pub data Referee { players: List<Player> = [], now: Int = 0 }
 
-pub fn Referee.level(self, task: Int) -> Int { @players[task].priority + @players[task].gain }
+pub fn Referee.level(self, task: Int) -> Int {
+  @players[task].priority + @players[task].gains.levels
+}
 
 // The task with the greater standing wins.
 pub fn Referee.standing(self, task: Int) -> (Int, Int) {
-  (@level(task), -(@players[task].trying_since else @now))
+  (@level(task), -(@players[task].gains.trying_since else @now))
 }
 
 pub fn Referee.begin(edit self, task: Int, side_work: Bool) {
+  if side_work { @players[task].change_ranks() }
   @start_trying(task)
   @players[task].phase = :open
-  @players[task].is_on_side_work = side_work
 }
 
-// Ends a transaction, by a commit or an abort. The task keeps what it has gained only if this one
-// lost, or was side work after an earlier loss.
+// Ends a transaction, by a commit or an abort. The rank that it used goes back, unless it lost.
 pub fn Referee.end(edit self, task: Int) {
-  player = @players[task]
-  if player.phase == :lost or (player.is_on_side_work and player.has_lost) {
-    @players[task] = Player { ..player, phase: :plain, used: [] }
-  } else {
+  edit player = @players[task]
+  has_lost = player.phase == :lost
+  player.phase = :plain
+  player.used.clear()
+  if player.is_on_side_work {
+    if not has_lost { player.gains = Gains {} }
+    player.change_ranks()
+  } else if not has_lost {
     @start_afresh(task)
   }
 }
@@ -102,21 +114,20 @@ fn clash(a: Use, b: Use) -> Bool {
 
 fn Referee.lose(edit self, loser: Int, winner: Int) {
   @start_trying(loser)
-  @players[loser].has_lost = true
-  if @level(loser) < @level(winner) { @players[loser].gain += 1 }
+  if @level(loser) < @level(winner) { @players[loser].gains.levels += 1 }
   if @players[loser].phase == :open {
     @players[loser].phase = :lost
-    @players[loser].has_lost_transaction = true
+    if not @players[loser].is_on_side_work { @players[loser].has_lost_transaction = true }
   }
 
   @players[loser].used.clear()
 }
 
 fn Referee.start_trying(edit self, task: Int) {
-  @players[task].trying_since = @players[task].trying_since else @now
+  @players[task].gains.trying_since = @players[task].gains.trying_since else @now
   @now += 1
 }
 
 fn Referee.start_afresh(edit self, task: Int) {
-  @players[task] = Player { priority: @players[task].priority }
+  @players[task] = Player { priority: @players[task].priority, set_aside: @players[task].set_aside }
 }
