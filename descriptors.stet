@@ -130,7 +130,7 @@ fn Kernel.do_read(edit self, caller: Int, descriptor: Int, count: Int) -> List<u
 
   if is_at_end { return [] }
   found = copy @objects.bytes(caller, open.file)[offset..].first_items(count)
-  @objects.store.set(caller, object, :offset(offset + found.size))
+  @objects.set(caller, object, :offset(offset + found.size))
   found
 }
 
@@ -164,7 +164,7 @@ fn Kernel.do_write(edit self, caller: Int, descriptor: Int, bytes: [u8]) fails E
     Want { object: open.file, mode: :write },
   ])
   write_at(edit @objects.edit_bytes(caller, open.file), start, bytes)
-  @objects.store.set(caller, object, :offset(start + bytes.size))
+  @objects.set(caller, object, :offset(start + bytes.size))
 }
 
 // Sets the offset, counting from the start of the file. It may be past the end.
@@ -182,7 +182,7 @@ fn Kernel.do_seek(edit self, caller: Int, descriptor: Int, offset: Int) fails Er
   (object, _) = @open_file(caller, descriptor)
   if offset < 0 { fail :invalid_argument }
   @objects.acquire_one(caller, object, :write)
-  @objects.store.set(caller, object, :offset(offset))
+  @objects.set(caller, object, :offset(offset))
 }
 
 // Cuts the file to this size, or pads it with zeros.
@@ -207,7 +207,7 @@ fn Kernel.do_truncate(edit self, caller: Int, descriptor: Int, size: Int) fails 
   // Copying what's kept is cheaper than making a whole shadow, and frees the room after a deep cut.
   if size < bytes.size
       and (@objects.store.needs_shadow(caller, open.file) or size < bytes.size / 2) {
-    @objects.store.set(caller, open.file, :bytes(copy bytes[..size]))
+    @objects.set(caller, open.file, :bytes(copy bytes[..size]))
   } else if size < bytes.size {
     @objects.edit_bytes(caller, open.file).truncate(size)
   } else if size > bytes.size {

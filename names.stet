@@ -88,7 +88,7 @@ fn Kernel.do_write_file(edit self, caller: Int, path: Str, bytes: [u8]) fails Er
   if bytes.size > @max_file_size { fail :too_large }
   if entry.target is some(file) {
     @objects.acquire_one(caller, file, :write)
-    @objects.store.set(caller, file, :bytes(copy bytes))
+    @objects.set(caller, file, :bytes(copy bytes))
   } else {
     @relink(caller, entry, @objects.make_for(caller, :file, :bytes(copy bytes)))
   }

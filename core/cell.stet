@@ -121,16 +121,22 @@ pub fn Cell.in_place(edit self) -> edit T {
   @committed
 }
 
-// Ends the task's hold, and moves its shadow, if any, into the committed value's place.
-pub fn Cell.publish(edit self, task: Int) {
+// Ends the task's hold, and moves its shadow, if any, into the committed value's place. Returns the
+// value that this replaces.
+pub fn Cell.publish(edit self, task: Int) -> ignorable T? {
+  claim identical(result else @committed, old @committed)
   claim identical(@committed, (old self).seen_by(task))
   claim @has_lost_only(old self, task)
 
   if @hold is :shadowed(holder, _) and holder == task {
-    if replace(edit @hold, :free) is :shadowed(_, shadow) { @committed = shadow }
+    if replace(edit @hold, :free) is :shadowed(_, shadow) {
+      return replace(edit @committed, shadow)
+    }
   } else {
     @release(task)
   }
+
+  none
 }
 
 // Ends the task's hold, and drops its shadow, if any.

@@ -4,6 +4,7 @@
 // name that doesn't exist is an object too while a transaction relies on its absence.
 import ./cell { Mode }
 import ./error { Error }
+import ./history { History }
 import ./store { Store, Want }
 
 // The part of an object that a transaction can change. A name or a descriptor holds a link, a file
@@ -35,6 +36,7 @@ type Header { kind: Kind, references: Int = 0 }
 
 pub type Objects {
   pub store: Store<Value>,
+  history: History<Value>,
   headers: List<Header> = [],
   vacant: List<Int> = [],
   maybe_garbage: List<Int> = [],
@@ -46,10 +48,11 @@ pub type Objects {
     every b, second in @vacant { a == b or first != second }
   }
 
-pub fn Objects.new() -> Objects { Objects { store: Store.new() } }
+pub fn Objects.new() -> Objects { Objects { store: Store.new(), history: History.new() } }
 
-// Returns how many objects are in use, or are garbage that the next sweep will free.
-pub fn Objects.count(self) -> Int { @headers.size - @vacant.size }
+// Returns how many objects are in use, or are garbage that the next sweep will free. Each old
+// value that's kept for a view counts as one.
+pub fn Objects.count(self) -> Int { @headers.size - @vacant.size + @history.size }
 
 pub fn Objects.kind(self, object: Int) -> read Kind { @headers[object].kind }
 
@@ -68,6 +71,7 @@ pub fn Objects.make(edit self, take kind: Kind, take value: Value) -> Int {
     @headers.push(Header { kind })
   }
 
+  @history.renew(object)
   @maybe_garbage.push(object)
   object
 }
@@ -79,6 +83,7 @@ pub fn Objects.make_for(edit self, task: Int, take kind: Kind, take value: Value
 
   object = @make(kind, value)
   @acquire_own(task, object)
+  if @store.phase(task) == :open { @history.hide(object) }
   object
 }
 
@@ -122,7 +127,17 @@ pub fn Objects.set_target(edit self, task: Int, link: Int, target: Int?) {
     if target is none { @maybe_garbage.push(link) }
   }
 
-  @store.set(task, link, :link(target))
+  @set(task, link, :link(target))
+}
+
+// Calls use this and `edit_bytes` in place of the store's own, so that views keep what's replaced.
+pub fn Objects.set(edit self, task: Int, object: Int, take value: Value) {
+  if @is_change_in_view(task, object) {
+    was = @store.reset(object, value)
+    retire(edit @history, object, @headers[object].kind, was)
+  } else {
+    @store.set(task, object, value)
+  }
 }
 
 pub fn Objects.bytes(self, task: Int, file: Int) -> [u8] {
@@ -131,6 +146,7 @@ pub fn Objects.bytes(self, task: Int, file: Int) -> [u8] {
 }
 
 pub fn Objects.edit_bytes(edit self, task: Int, file: Int) -> edit List<u8> {
+  if @is_change_in_view(task, file) { @history.keep_value(file, copy @store.cell(file).committed) }
   if edit @store.change(task, file) is :bytes(bytes) { bytes } else { panic("a file holds bytes") }
 }
 
@@ -175,8 +191,50 @@ pub fn Objects.commit(edit self, task: Int) {
     @move_reference(before, after)
   }
 
-  @store.commit(task)
+  @store.commit(task, (object, take replaced) => {
+    @history.publish(object)
+    if @history.is_in_view(object) and take replaced is some(was) {
+      retire(edit @history, object, @headers[object].kind, was)
+    }
+  })
+
   @sweep_down_to(released, maybe_garbage)
+}
+
+// Returns the new view's moment. Sweep first, or the view would keep the garbage that's waiting.
+pub fn Objects.begin_view(edit self) -> Int { @history.begin_view() }
+
+pub fn Objects.end_view(edit self, moment: Int) { @history.end_view(moment) }
+
+// Returns what a file, a folder or an open file held at an open view's moment.
+pub fn Objects.value_at(self, moment: Int, object: Int) -> read Value {
+  if @history.is_current(object, moment) { return @store.cell(object).committed }
+  @history.old_value(object, moment) else panic("a view keeps each object that it can reach")
+}
+
+// Returns what a name led to at an open view's moment. By now the folder may be gone, and its
+// number may be another object's.
+pub fn Objects.target_at(self, moment: Int, folder: Int, text: Str) -> Int? {
+  if @kind(folder) is :folder(index)
+      and index.value.names.get(text) is some(name)
+      and @history.is_current(name, moment) {
+    return target_of(@store.cell(name).committed)
+  }
+
+  @history.old_target(folder, text, moment)
+}
+
+// Returns the names that a folder had at an open view's moment, in no order.
+pub fn Objects.names_at(self, moment: Int, folder: Int) -> List<Text> {
+  var names = @history.old_names(folder, moment)
+  :folder(index) = @kind(folder) else return names
+  for text, name in index.value.names {
+    if @history.is_current(name, moment) and target_of(@store.cell(name).committed) is not none {
+      names.push(text)
+    }
+  }
+
+  names
 }
 
 // Frees the garbage among the objects that were made or let go of since the last sweep. It runs
@@ -228,7 +286,8 @@ fn Objects.free(edit self, object: Int) {
   kind = replace(edit @headers[object].kind, :vacant)
   if kind is :name(folder, text) { @forget_name(folder, text, object) }
   if owner_of(kind) is some(owner) { @release(owner) }
-  @store.reset(object, :nothing)
+  was = @store.reset(object, :nothing)
+  if @history.is_in_view(object) { retire(edit @history, object, kind, was) }
   @vacant.push(object)
 }
 
@@ -238,6 +297,22 @@ fn Objects.forget_name(edit self, folder: Int, text: Str, name: Int) {
   if index.names.size < index.room / 4 {
     index.room = index.names.size
     @sparse_folders.push(folder)
+  }
+}
+
+// Whether the task's change would replace a committed value that an open view can see.
+inline fn Objects.is_change_in_view(self, task: Int, object: Int) -> Bool {
+  @store.phase(task) == :plain and @history.is_in_view(object)
+}
+
+// Keeps a value that was in view until now. A view takes a name that it can't find to be absent. It
+// never looks at an inbox, or at any descriptors but its task's, which can't change meanwhile.
+fn retire(edit history: History<Value>, object: Int, kind: Kind, take was: Value) {
+  match kind {
+    :name(folder, text) if was is :link(some(target)) =>
+      history.keep_target(object, folder, text, target)
+    :folder(_) | :file | :open_file(_) => history.keep_value(object, was)
+    :name(_, _) | :descriptor | :inbox | :vacant => history.renew(object)
   }
 }
 

@@ -42,3 +42,28 @@ test "a file is freed with its last link, and its place is used again" {
 
   expect objects.headers.size == 4
 }
+
+test "a view keeps a file's bytes through any kind of change, in a transaction or not" {
+  var objects = with_folder()
+  file = objects.make_for(0, :file, :bytes([1]))
+  link_file(edit objects, "a", file)
+  moment = objects.begin_view()
+  is_inside = each(true, false)
+  if is_inside { objects.store.begin(0) }
+  objects.acquire_one(0, file, :write)
+  match each(0..3) {
+    0 => objects.set(0, file, :bytes([2]))
+    1 => objects.edit_bytes(0, file).push(2)
+    else => link_file(edit objects, "a", none)
+  }
+
+  if is_inside { objects.commit(0) }
+  objects.sweep()
+
+  // These take the numbers of any objects that were just freed.
+  link_file(edit objects, "b", objects.make_for(0, :file, :bytes([3])))
+  expect objects.names_at(moment, 0) == ["a"] and objects.target_at(moment, 0, "b") is none
+  expect objects.target_at(moment, 0, "a") == file and objects.value_at(moment, file) == :bytes([1])
+  objects.end_view(moment)
+  expect swept_count(edit objects) == 1 + 2 * objects.index(0).size
+}

@@ -7,7 +7,9 @@ pub fn SnugMap.new() -> SnugMap<K, V> { SnugMap { entries: Map(), room: 0 } }
 
 pub fn SnugMap.remove(edit self, key: K) -> V {
   claim identical(some(result), (old @entries).get(key)) and not @entries.has(key)
-  claim every other: K { other == key or identical(@entries.get(other), (old @entries).get(other)) }
+  claim every other: K {
+    other == key or identical(@entries.get(other), (old @entries).get(other))
+  }
 
   @room = max(@room, @entries.size)
   value = @entries.swap_remove(key) else panic("only a key that's there is removed")

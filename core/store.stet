@@ -167,7 +167,8 @@ pub fn Store.begin(edit self, task: Int, side_work: Bool = false) {
   @parties[task].standing().take_ticket(edit @next_ticket)
 }
 
-pub fn Store.commit(edit self, task: Int) {
+// Gives `retire` each object that the task held, and its old value if the commit replaced that.
+pub fn Store.commit(edit self, task: Int, retire: fn(Int, take T?)) {
   require @phase(task) == :open
 
   // Every object now has the value that the task saw, and no other transaction is disturbed.
@@ -190,7 +191,7 @@ pub fn Store.commit(edit self, task: Int) {
       }
     }
 
-    @cells[object].publish(task)
+    retire(object, @cells[object].publish(task))
   }
 
   @forget_holds(task)
@@ -274,10 +275,9 @@ pub fn Store.set(edit self, task: Int, object: Int, take value: T) {
   if @phase(task) == :open { @cells[object].set_shadow(task, value) } else { @reset(object, value) }
 }
 
-// Sets the committed value of an object that nobody holds.
-pub fn Store.reset(edit self, object: Int, take value: T) {
-  edit committed = @cells[object].in_place()
-  committed = value
+// Sets the committed value of an object that nobody holds, and returns the old one.
+pub fn Store.reset(edit self, object: Int, take value: T) -> ignorable T {
+  replace(edit @cells[object].in_place(), value)
 }
 
 inline fn Store.is_contested(self, task: Int, want: Want) -> Bool {

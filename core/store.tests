@@ -24,7 +24,12 @@ test "changes are private until the commit, and an abort drops them" {
   expect try_add(edit store, 0, 0, 5) and try_add(edit store, 0, 2, 7)
   expect values(store, 0) == [5, 0, 7] and values(store, 1) == [0, 0, 0]
   commits = each(true, false)
-  if commits { store.commit(0) } else { store.abort(0) }
+  if commits {
+    store.commit(0, (_, _) => {})
+  } else {
+    store.abort(0)
+  }
+
   expect values(store, each(0, 1)) == if commits { [5, 0, 7] } else { [0, 0, 0] }
   expect store.cells.all(cell => cell.is_free())
 }
@@ -64,13 +69,13 @@ test "a loser keeps what it gains across its tries, and gives it up when it comm
     for task in [1, 0] { store.begin(task) }
     expect try_add(edit store, 1, 0, 1) and not try_add(edit store, 0, 0, 100)
     store.abort(0)
-    store.commit(1)
+    store.commit(1, (_, _) => {})
     expect store.rank(0).level == level
   }
 
   for task in [1, 0] { store.begin(task) }
   expect try_add(edit store, 1, 0, 1) and try_add(edit store, 0, 0, 100)
-  store.commit(0)
+  store.commit(0, (_, _) => {})
   expect values(store, 0)[0] == 103 and store.rank(0).level == 0
 }
 
@@ -79,7 +84,7 @@ test "a refused plain call gains rank too, until it wins" {
   for _ in 0..2 {
     store.begin(1)
     expect store.try_read(1, 0) and not try_add(edit store, 0, 0, 1)
-    store.commit(1)
+    store.commit(1, (_, _) => {})
   }
 
   store.begin(1)

@@ -73,7 +73,7 @@ fn end_transaction(edit store: Store<Int>, edit model: PlainStore, task: Int, co
   }
 
   if commits {
-    store.commit(task)
+    store.commit(task, (_, _) => {})
     for object, value in model.tasks[task].written { model.values[object] = value }
   } else {
     store.abort(task)
