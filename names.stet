@@ -10,6 +10,7 @@ data Entry { folder: Int, name: Int, target: Int? }
 pub fn Kernel.stat(edit self, task: Task, path: Str) -> Status fails Error {
   claim @keeps_changes_private(old self, task)
 
+  if @phase(task) == :viewing { return @stat_at(@view_of(task).moment, path) }
   caller = @enter(task)
   object = @resolve(caller, path)
   if @is_folder(object) { return :folder }
@@ -47,6 +48,7 @@ fn Kernel.do_rmdir(edit self, caller: Int, path: Str) fails Error {
 pub fn Kernel.list(edit self, task: Task, path: Str) -> List<Text> fails Error {
   claim @keeps_changes_private(old self, task)
 
+  if @phase(task) == :viewing { return @list_at(@view_of(task).moment, path) }
   caller = @enter(task)
   folder = @resolve(caller, path)
   if not @is_folder(folder) { fail :not_a_folder }
@@ -65,6 +67,7 @@ pub fn Kernel.list(edit self, task: Task, path: Str) -> List<Text> fails Error {
 pub fn Kernel.read_file(edit self, task: Task, path: Str) -> List<u8> fails Error {
   claim @keeps_changes_private(old self, task)
 
+  if @phase(task) == :viewing { return @read_file_at(@view_of(task).moment, path) }
   caller = @enter(task)
   file = @resolve(caller, path)
   if @is_folder(file) { fail :is_a_folder }

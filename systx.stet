@@ -2,6 +2,7 @@
 //
 // Each call names the task that makes it. Between `begin` and `commit`, a task's changes go to
 // private shadow copies. Outside a transaction, each call takes effect at once and as a whole.
+// Between `begin_view` and `end_view`, a task only reads, and sees one moment.
 
 pub module
 
@@ -10,7 +11,7 @@ import ./core/objects { Objects, OpenFile, empty_folder }
 import ./core/rank
 import ./core/store { Want }
 
-part descriptors, names, repeats, signals
+part descriptors, names, repeats, signals, views
 
 pub type Error = error.Error
 pub type Phase = store.Phase
@@ -23,11 +24,13 @@ pub type Task = distinct Int
 pub data Footprint { touched: Size, shadowed: Size }
 
 // `last_busy` is the task's refused call only while the store says that its loss is `:call`, so
-// whatever takes the task back to its priority forgets that too.
+// whatever takes the task back to its priority forgets that too. It has a `view` just while the
+// store says that it's `:viewing`.
 type Process {
   mailbox: Mailbox,
   descriptors: DescriptorTable = DescriptorTable {},
   last_busy: Call? = none,
+  view: Box<View>? = none,
 }
 
 pub type Kernel { objects: Objects, root: Int, max_file_size: Size, processes: List<Process?> = [] }
@@ -39,14 +42,14 @@ pub type Kernel { objects: Objects, root: Int, max_file_size: Size, processes: L
   }
 
   // A call that fails, as with `:busy`, has changed no committed value, in a transaction or not.
-  claim every pub method except [transact] {
+  claim every pub method except [transact, view] {
     if fails {
       identical(self, old self) or @objects.has_all_of((old @objects).swept())
     }
   }
 
-  // Only a call that goes through `attempt` can get `:busy`. Of the last three here, `transact`
-  // passes on its closure's failure, and the others can't fail.
+  // Only a call that goes through `attempt` can get `:busy`. Of the last four here, `transact` and
+  // `view` pass on their closures' failures, and the others can't fail.
   claim every pub method except [
     mkdir,
     rmdir,
@@ -60,17 +63,18 @@ pub type Kernel { objects: Objects, root: Int, max_file_size: Size, processes: L
     truncate,
     send_signal,
     transact,
+    view,
     spawn,
     object_count,
   ] { never fails Error.busy }
 
   // No other call moves or removes a descriptor's slot, so a descriptor changes only by its value.
-  claim every pub method except [begin, abort, exit, transact] {
+  claim every pub method except [begin, abort, exit, transact, view] {
     every at: Int { @keeps_slots(old self, at) }
   }
 
   // No other call sends, takes or drops a signal.
-  claim every pub method except [send_signal, receive_signal, commit, abort, exit, transact] {
+  claim every pub method except [send_signal, receive_signal, commit, abort, exit, transact, view] {
     every at: Int { @has_same_mailbox(old self, at) }
   }
 
@@ -104,14 +108,20 @@ pub fn Kernel.fork(edit self, parent: Task, priority: Int = 0) -> Task fails Err
   child
 }
 
-// Ends a task. That aborts its transaction if it has one, and closes its descriptors.
+// Ends a task. That aborts its transaction or ends its view, if it has one, and closes its
+// descriptors.
 pub fn Kernel.exit(edit self, task: Task) fails Error {
   claim succeeds == (old self).is_running(task) and not @is_running(task)
   claim @objects.has_changed_only(old @objects, (old self).slots_of(Int(task)))
   claim every at: Int { at == Int(task) or @has_same_mailbox(old self, at) }
   claim every at: Int { at == Int(task) or @keeps_slots(old self, at) }
 
-  if @phase(task) != :plain { @abort(task) }
+  match @phase(task) {
+    :plain => {}
+    :open | :lost => @abort(task)
+    :viewing => @end_view(task)
+  }
+
   @close_descriptors(Int(task))
   @objects.release(@process(Int(task)).mailbox.inbox)
   @processes[Int(task)] = none
@@ -154,7 +164,7 @@ pub fn Kernel.commit(edit self, task: Task) fails Error {
   claim @keeps_last_busy(old self, Int(task))
 
   match @phase(task) {
-    :plain => fail :no_transaction
+    :plain | :viewing => fail :no_transaction
     :lost => fail :conflict
     :open => {
       @commit_signals(Int(task))
@@ -185,7 +195,7 @@ pub fn Kernel.abort(edit self, task: Task) fails Error {
       == (old self).slots_of(Int(task)).first_items((old self).slot_count_at_begin(Int(task)))
   }
 
-  if @phase(task) == :plain { fail :no_transaction }
+  if @phase(task) is :plain | :viewing { fail :no_transaction }
   for slot in @process(Int(task)).descriptors.abort() { @objects.release(slot) }
   @process(Int(task)).mailbox.abort()
   @objects.store.abort(Int(task))
@@ -209,14 +219,14 @@ pub fn Kernel.transact<R: Owned, E>(
     @commit(task)
     answer
   } catch failure {
-    if @is_running(task) and @phase(task) != :plain { @abort(task) }
+    if @is_running(task) and @phase(task) is :open | :lost { @abort(task) }
     fail failure
   }
 }
 
 pub fn Kernel.is_running(self, task: Task) -> Bool { @processes.get(Int(task)) is some(some(_)) }
 
-// Says whether the task is outside a transaction, in one, or in one that has lost a conflict.
+// Says whether the task is outside a transaction, in one, in one that has lost, or in a view.
 pub fn Kernel.phase(self, task: Task) -> Phase fails Error {
   @objects.store.phase(@number_of(task))
 }
@@ -246,15 +256,20 @@ fn Kernel.process(self, caller: Int) -> edit Process {
   @processes[caller] else panic("a task that makes a call is running")
 }
 
-// Every system call starts here, unless it ends a transaction. It returns the caller's number in
-// the store.
+// Every path, descriptor or signal call starts here, unless a view has answered it. It returns the
+// caller's number in the store.
 fn Kernel.enter(edit self, task: Task) -> Int fails Error {
-  if @phase(task) == :lost { fail :conflict }
-  @objects.sweep()
+  match @phase(task) {
+    :lost => fail :conflict
+    :viewing => fail :read_only
+    :plain | :open => @objects.sweep()
+  }
+
   Int(task)
 }
 
 fn Kernel.enter_plain(edit self, task: Task) -> Int fails Error {
+  if @phase(task) == :viewing { fail :in_transaction }
   caller = @enter(task)
   if @objects.store.phase(caller) != :plain { fail :in_transaction }
   caller

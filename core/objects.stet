@@ -206,8 +206,12 @@ pub fn Objects.begin_view(edit self) -> Int { @history.begin_view() }
 
 pub fn Objects.end_view(edit self, moment: Int) { @history.end_view(moment) }
 
-// Returns what a file, a folder or an open file held at an open view's moment.
-pub fn Objects.value_at(self, moment: Int, object: Int) -> read Value {
+// Returns what a file held at an open view's moment, or none if the object was a folder.
+pub fn Objects.bytes_at(self, moment: Int, object: Int) -> [u8]? {
+  if @value_at(moment, object) is :bytes(bytes) { bytes } else { none }
+}
+
+fn Objects.value_at(self, moment: Int, object: Int) -> read Value {
   if @history.is_current(object, moment) { return @store.cell(object).committed }
   @history.old_value(object, moment) else panic("a view keeps each object that it can reach")
 }
@@ -349,6 +353,11 @@ pub spec fn Objects.has_all_of(self, other: Objects) -> Bool {
         and (other.committed(object) is none
           or identical(@committed(object), other.committed(object))))
   }
+}
+
+// Whether every object is just as it was, with its holds and its shadow.
+pub spec fn Objects.has_same_objects(self, before: Objects) -> Bool {
+  identical(@headers, before.headers) and identical(@store.all_cells(), before.store.all_cells())
 }
 
 // Whether a step that was taken in an open transaction has left all that's committed alone, and the

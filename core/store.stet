@@ -7,8 +7,9 @@ import ./cell { Cell, Mode }
 import ./rank { Rank }
 
 // A task stays `lost` until it aborts. If it went straight back to `plain`, the rest of what it
-// meant as a transaction would take effect piece by piece.
-pub type Phase = plain | open | lost
+// meant as a transaction would take effect piece by piece. One that's `viewing` asks the store for
+// nothing.
+pub type Phase = plain | open | lost | viewing
 
 // One object that a call needs, and how.
 pub data Want { object: Int, mode: Mode }
@@ -200,7 +201,7 @@ pub fn Store.commit(edit self, task: Int, retire: fn(Int, take T?)) {
 
 // A loser keeps the rank that it has gained, for its next try.
 pub fn Store.abort(edit self, task: Int) {
-  require @phase(task) != :plain
+  require @phase(task) is :open | :lost
 
   claim @has_same_values(old self) and @phase(task) == :plain
   claim every object, cell in old @cells { @cells[object].has_lost_only(cell, task) }
@@ -209,6 +210,18 @@ pub fn Store.abort(edit self, task: Int) {
 
   if @phase(task) == :open { @roll_back(task) }
   @parties[task].end_transaction()
+}
+
+pub fn Store.begin_view(edit self, task: Int) {
+  require @phase(task) == :plain
+
+  @parties[task].phase = :viewing
+}
+
+pub fn Store.end_view(edit self, task: Int) {
+  require @phase(task) == :viewing
+
+  @parties[task].phase = :plain
 }
 
 // Clears the way for a call, and returns whether it may go on. The task has to outrank every

@@ -1,0 +1,129 @@
+// What a view sees, what it refuses, and how it starts and ends.
+import systx { Footprint, Kernel, Task }
+
+// Returns a kernel, a reader of the given priority, and an installer of priority 5.
+fn reader_and_installer(priority: Int = 0) -> (Kernel, Task, Task) {
+  var kernel = Kernel.new()
+  (reader, installer) = (kernel.spawn(priority), kernel.spawn(5))
+  (kernel, reader, installer)
+}
+
+fn text(edit kernel: Kernel, task: Task, path: Str) -> Text {
+  kernel.read_file(task, path).into_text_lossy()
+}
+
+test "a view neither sees an upgrade nor gets in its way" {
+  var (kernel, reader, installer) = reader_and_installer(each(0, 9))
+  paths = ["/program", "/settings"]
+  for path in paths { kernel.write_file(installer, path, "1") }
+  kernel.begin(installer)
+  kernel.write_file(installer, "/program", "2")
+  kernel.begin_view(reader)
+  expect text(edit kernel, reader, "/program") == "1"
+  expect kernel.footprint(reader) == Footprint { touched: 0, shadowed: 0 }
+  kernel.write_file(installer, "/settings", "2")
+  kernel.commit(installer)
+  for path in paths { expect text(edit kernel, reader, path) == "1" }
+  kernel.end_view(reader)
+  for path in paths { expect text(edit kernel, reader, path) == "2" }
+}
+
+test "views of three moments end in any order, and leave no object behind" {
+  var counts = List<Int>()
+  for has_views in [true, false] {
+    var (kernel, a, installer) = reader_and_installer()
+    (b, c) = (kernel.spawn(), kernel.spawn())
+    for at, reader in [a, b, c] {
+      kernel.write_file(installer, "/f", "{at + 1}")
+      if has_views { kernel.begin_view(reader) }
+    }
+
+    kernel.unlink(installer, "/f")
+    for (reader, seen) in [(b, "2"), (a, "1"), (c, "3")] {
+      if has_views { expect text(edit kernel, reader, "/f") == seen }
+      if reader == a { kernel.exit(a) } else if has_views { kernel.end_view(reader) }
+    }
+
+    counts.push(kernel.object_count())
+  }
+
+  expect counts[0] == counts[1]
+}
+
+test "a view refuses changes and stays open, and its task's signals wait" {
+  var (kernel, reader, installer) = reader_and_installer()
+  kernel.write_file(installer, "/f", "")
+  kernel.begin_view(reader)
+  expect kernel.write_file(reader, "/f", "a") fails :read_only
+  expect kernel.mkdir(reader, "x") fails :read_only
+  expect kernel.open(reader, "/f", :read, :if_missing) fails :read_only
+  expect kernel.write(reader, 99, "a") fails :read_only
+  expect kernel.send_signal(reader, each(installer, Task(99)), 1) fails :read_only
+  expect kernel.receive_signal(reader) fails :read_only
+  expect kernel.begin_view(reader) fails :in_transaction
+  expect kernel.commit(reader) fails :no_transaction
+  expect kernel.phase(reader) == :viewing
+  kernel.send_signal(installer, reader, 7)
+  kernel.end_view(reader)
+  expect kernel.receive_signal(reader)?.number == 7
+  expect kernel.end_view(reader) fails :no_view
+  expect kernel.view(reader, (edit inside) => inside.read_file(reader, "/missing")) fails :not_found
+  expect kernel.phase(reader) == :plain
+}
+
+test "nothing nests in a view, and trying leaves it open" {
+  var (kernel, reader, _) = reader_and_installer()
+  kernel.begin_view(reader)
+  expect kernel.begin(reader) fails :in_transaction
+  expect kernel.transact(reader, (edit inside) => inside.list(reader, "/")) fails :in_transaction
+  expect kernel.view(reader, (edit inside) => inside.list(reader, "/")) fails :in_transaction
+  expect kernel.fork(reader) fails :in_transaction
+  expect kernel.abort(reader) fails :no_transaction
+  expect kernel.phase(reader) == :viewing
+}
+
+test "begin_view fails as begin would, and end_view ends no transaction" {
+  var (kernel, reader, installer) = reader_and_installer()
+  kernel.begin(reader)
+  _ = kernel.list(reader, "/")
+  expect kernel.begin_view(reader) fails :in_transaction
+  expect kernel.end_view(reader) fails :no_view
+  kernel.mkdir(installer, "/app")
+  expect kernel.begin_view(reader) fails :conflict
+  expect kernel.end_view(reader) fails :no_view
+  kernel.exit(reader)
+  expect kernel.begin_view(reader) fails :no_such_task
+  expect kernel.end_view(reader) fails :no_such_task
+}
+
+test "view returns its closure's answer, and other tasks can run meanwhile" {
+  var (kernel, reader, installer) = reader_and_installer()
+  names = kernel.view(reader, (edit inside) => {
+    inside.begin(installer)
+    inside.mkdir(installer, "/app")
+    inside.commit(installer)
+    inside.list(reader, "/")
+  })
+
+  expect names == [] and kernel.list(reader, "/") == ["app"]
+}
+
+data GaveUp {}
+
+test "a closure's own failure is passed on, even if it has left its view or transaction" {
+  var (kernel, reader, _) = reader_and_installer()
+  expect kernel.view(reader, (edit inside) => inside.end_view(reader)) fails :no_view
+  expect kernel.transact(reader, (edit inside) => {
+    inside.commit(reader)
+    inside.begin_view(reader)
+    if inside.list(reader, "/") == [] { fail GaveUp {} }
+  }) fails GaveUp {}
+
+  kernel.end_view(reader)
+  exits = each(true, false)
+  expect kernel.view(reader, (edit inside) => {
+    names = inside.list(reader, "/")
+    if exits { inside.exit(reader) } else { inside.end_view(reader) }
+    if names == [] { fail GaveUp {} }
+  }) fails GaveUp {}
+}

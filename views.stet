@@ -1,0 +1,92 @@
+// Views, in which a task reads what was committed at one moment. A view holds no object, so it
+// conflicts with nobody.
+part of systx
+
+type View { moment: Int }
+
+// Until `end_view`, the task sees just what's committed now, and can change none of it.
+pub fn Kernel.begin_view(edit self, task: Task) fails Error {
+  claim succeeds == (old self).is_in(task, :plain)
+  claim if succeeds { @is_in(task, :viewing) }
+  claim @objects.has_lost_only_garbage(old @objects)
+  claim @keeps_ranks(old self, task)
+
+  caller = @enter_plain(task)
+  @objects.store.begin_view(caller)
+  moment = @objects.begin_view()
+  @process(caller).view = Box.of(View { moment })
+}
+
+// Frees what was kept for this view alone.
+pub fn Kernel.end_view(edit self, task: Task) fails Error {
+  claim succeeds == (old self).is_in(task, :viewing)
+  claim if fails { identical(self, old self) } else { @is_in(task, :plain) }
+  claim @objects.has_same_objects(old @objects)
+  claim @keeps_ranks(old self, task)
+  claim @slots_of(Int(task)) == (old self).slots_of(Int(task))
+
+  if @phase(task) != :viewing { fail :no_view }
+  @objects.end_view(@view_of(task).moment)
+  @objects.store.end_view(Int(task))
+  @process(Int(task)).view = none
+}
+
+// Runs the calls in a view, and ends it even if they fail.
+pub fn Kernel.view<R: Owned, E>(edit self, task: Task, calls: fn(edit Kernel) -> R fails E) -> R
+    fails E | error.Error {
+  @begin_view(task)
+  answer = calls(edit self) catch failure {
+    if @is_running(task) and @phase(task) == :viewing { @end_view(task) }
+    fail failure
+  }
+
+  @end_view(task)
+  answer
+}
+
+fn Kernel.view_of(self, task: Task) -> edit View {
+  (@process(Int(task)).view else panic("a task that's viewing has a view")).value
+}
+
+fn Kernel.stat_at(self, moment: Int, path: Str) -> Status fails Error {
+  bytes = @objects.bytes_at(moment, @resolve_at(moment, path)) else return :folder
+  :file(bytes.size)
+}
+
+fn Kernel.list_at(self, moment: Int, path: Str) -> List<Text> fails Error {
+  folder = @resolve_at(moment, path)
+  if not @is_folder_at(moment, folder) { fail :not_a_folder }
+  var names = @objects.names_at(moment, folder)
+  names.sort()
+  names
+}
+
+fn Kernel.read_file_at(self, moment: Int, path: Str) -> List<u8> fails Error {
+  bytes = @objects.bytes_at(moment, @resolve_at(moment, path)) else fail :is_a_folder
+  copy bytes
+}
+
+fn Kernel.is_folder_at(self, moment: Int, object: Int) -> Bool {
+  @objects.bytes_at(moment, object) is none
+}
+
+fn Kernel.resolve_at(self, moment: Int, path: Str) -> Int fails Error {
+  if path == "/" { return @root }
+  check_path(path)
+  var object = @root
+  for text in path[1..].split('/') {
+    if not @is_folder_at(moment, object) { fail :not_a_folder }
+    object = @objects.target_at(moment, object, text) else fail :not_found
+  }
+
+  object
+}
+
+// Whether the task has the ranks and the refused call that it had, and the store has the same
+// record of every other task.
+spec fn Kernel.keeps_ranks(self, before: Kernel, task: Task) -> Bool {
+  @objects.store.keeps_others(before.objects.store, Int(task))
+    and (not before.is_running(task)
+      or @objects.store.has_same_rank(before.objects.store, Int(task)))
+    and @keeps_last_busy(before, Int(task))
+}
