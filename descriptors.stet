@@ -39,6 +39,7 @@ pub fn Kernel.open(
 ) -> Int fails Error {
   claim @keeps_changes_private(old self, task)
 
+  if @phase(task) == :viewing { return @open_in_view(task, path, access, create) }
   @attempt(
     task,
     () => :open(path),
@@ -77,6 +78,7 @@ fn Kernel.do_open(edit self, caller: Int, path: Str, access: Access, create: Cre
 pub fn Kernel.close(edit self, task: Task, descriptor: Int) fails Error {
   claim @keeps_changes_private(old self, task)
 
+  if @phase(task) == :viewing { return @close_in_view(task, descriptor) }
   caller = @enter(task)
   _ = @open_file(caller, descriptor)
   @set_descriptor(caller, descriptor, none)
@@ -88,6 +90,7 @@ pub fn Kernel.close(edit self, task: Task, descriptor: Int) fails Error {
 pub fn Kernel.dup(edit self, task: Task, descriptor: Int) -> Int fails Error {
   claim @keeps_changes_private(old self, task)
 
+  if @phase(task) == :viewing { return @add_in_view(task, @opening(task, descriptor)) }
   caller = @enter(task)
   @add_descriptor(caller, @open_file(caller, descriptor).0)
 }
@@ -96,6 +99,7 @@ pub fn Kernel.dup(edit self, task: Task, descriptor: Int) -> Int fails Error {
 pub fn Kernel.dup_onto(edit self, task: Task, descriptor: Int, onto: Int) fails Error {
   claim @keeps_changes_private(old self, task)
 
+  if @phase(task) == :viewing { return @dup_onto_in_view(task, descriptor, onto) }
   caller = @enter(task)
   (object, _) = @open_file(caller, descriptor)
   _ = @open_file(caller, onto)
@@ -106,6 +110,7 @@ pub fn Kernel.dup_onto(edit self, task: Task, descriptor: Int, onto: Int) fails 
 pub fn Kernel.read(edit self, task: Task, descriptor: Int, count: Int) -> List<u8> fails Error {
   claim @keeps_changes_private(old self, task)
 
+  if @phase(task) == :viewing { return @read_in_view(task, descriptor, count) }
   @attempt(
     task,
     () => :read(descriptor),
@@ -171,6 +176,7 @@ fn Kernel.do_write(edit self, caller: Int, descriptor: Int, bytes: [u8]) fails E
 pub fn Kernel.seek(edit self, task: Task, descriptor: Int, offset: Int) fails Error {
   claim @keeps_changes_private(old self, task)
 
+  if @phase(task) == :viewing { return @seek_in_view(task, descriptor, offset) }
   @attempt(
     task,
     () => :seek(descriptor),

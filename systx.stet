@@ -11,7 +11,7 @@ import ./core/objects { Objects, OpenFile, empty_folder }
 import ./core/rank
 import ./core/store { Want }
 
-part descriptors, names, repeats, signals, views
+part descriptors, names, repeats, signals, view_descriptors, views
 
 pub type Error = error.Error
 pub type Phase = store.Phase
@@ -281,10 +281,13 @@ spec fn Kernel.is_in(self, task: Task, phase: Phase) -> Bool {
 }
 
 // Whether a call in a transaction, even one that failed, has left every object's committed value as
-// it was. Each call starts by freeing garbage, so that's left out. A loser's call changes nothing.
+// it was. Each call starts by freeing garbage, so that's left out. A loser's call changes nothing,
+// and a call in a view changes nothing but that view's descriptors.
 spec fn Kernel.keeps_changes_private(self, before: Kernel, task: Task) -> Bool {
   if before.is_in(task, :open) {
     @objects.is_private_step(before.objects.swept(), Int(task), may_lose: true)
+  } else if before.is_in(task, :viewing) {
+    @has_changed_only_view(before, Int(task))
   } else {
     before.is_in(task, :plain) or identical(self, before)
   }

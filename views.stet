@@ -2,7 +2,7 @@
 // conflicts with nobody.
 part of systx
 
-type View { moment: Int }
+type View { moment: Int, descriptors: ViewTable }
 
 // Until `end_view`, the task sees just what's committed now, and can change none of it.
 pub fn Kernel.begin_view(edit self, task: Task) fails Error {
@@ -14,7 +14,8 @@ pub fn Kernel.begin_view(edit self, task: Task) fails Error {
   caller = @enter_plain(task)
   @objects.store.begin_view(caller)
   moment = @objects.begin_view()
-  @process(caller).view = Box.of(View { moment })
+  descriptors = ViewTable { first_free: @process(caller).descriptors.first_free }
+  @process(caller).view = Box.of(View { moment, descriptors })
 }
 
 // Frees what was kept for this view alone.
@@ -89,4 +90,17 @@ spec fn Kernel.keeps_ranks(self, before: Kernel, task: Task) -> Bool {
     and (not before.is_running(task)
       or @objects.store.has_same_rank(before.objects.store, Int(task)))
     and @keeps_last_busy(before, Int(task))
+}
+
+// Whether the whole kernel is as it was, apart from the descriptors in this task's view.
+spec fn Kernel.has_changed_only_view(self, before: Kernel, at: Int) -> Bool {
+  identical(@objects, before.objects)
+    and @processes.size == before.processes.size
+    and (every other, process in before.processes {
+      other == at or identical(@processes[other], process)
+    })
+    and @processes.get(at) is some(some(now))
+    and before.processes.get(at) is some(some(was))
+    and identical(now, Process { ..was, view: now.view })
+    and now.view?.moment == was.view?.moment
 }

@@ -211,6 +211,11 @@ pub fn Objects.bytes_at(self, moment: Int, object: Int) -> [u8]? {
   if @value_at(moment, object) is :bytes(bytes) { bytes } else { none }
 }
 
+pub fn Objects.offset_at(self, moment: Int, open_file: Int) -> Int {
+  :offset(offset) = @value_at(moment, open_file) else panic("an open file has an offset")
+  offset
+}
+
 fn Objects.value_at(self, moment: Int, object: Int) -> read Value {
   if @history.is_current(object, moment) { return @store.cell(object).committed }
   @history.old_value(object, moment) else panic("a view keeps each object that it can reach")

@@ -28,6 +28,55 @@ test "a view neither sees an upgrade nor gets in its way" {
   for path in paths { expect text(edit kernel, reader, path) == "2" }
 }
 
+test "a view finds names that have since been removed, moved or replaced" {
+  var (kernel, reader, installer) = reader_and_installer()
+  kernel.mkdir(installer, "/app")
+  kernel.write_file(installer, "/app/a", "old")
+  kernel.begin_view(reader)
+  kernel.unlink(installer, "/app/a")
+  kernel.write_file(installer, "/app/b", "new")
+  kernel.rename(installer, "/app", "/gone")
+  kernel.write_file(installer, "/app", "new")
+  expect kernel.list(reader, "/") == ["app"] and kernel.list(reader, "/app") == ["a"]
+  expect kernel.stat(reader, "/gone") fails :not_found
+  expect kernel.open(reader, "/app/a") == 0 and kernel.read(reader, 0, 9) == "old"
+  kernel.end_view(reader)
+  expect kernel.list(reader, "/") == ["app", "gone"]
+  expect kernel.read(reader, 0, 1) fails :bad_descriptor
+}
+
+test "a view has its own copy of a shared offset, and its close is dropped" {
+  var (kernel, reader, installer) = reader_and_installer()
+  kernel.write_file(installer, "/f", "abcdef")
+  expect kernel.open(reader, "/f") == 0 and kernel.read(reader, 0, 1) == "a"
+  child = kernel.fork(reader)
+  kernel.begin_view(reader)
+  expect kernel.read(child, 0, 2) == "bc"
+  kernel.write_file(installer, "/f", "UVWXYZ")
+  expect kernel.read(reader, 0, 4) == "bcde"
+  kernel.close(reader, 0)
+  kernel.end_view(reader)
+  expect kernel.read(reader, 0, 1) == "X"
+}
+
+test "a call in a view isn't a repeat" {
+  var (kernel, reader, installer) = reader_and_installer()
+  kernel.write_file(installer, "/f", "abc")
+  expect kernel.open(reader, "/f") == 0
+  high = kernel.fork(reader, 2)
+  kernel.begin(high)
+  kernel.seek(high, 0, 1)
+  expect kernel.seek(reader, 0, 2) fails :busy
+  expect kernel.rank(reader).level == 1
+  kernel.begin_view(reader)
+  kernel.seek(reader, 0, 2)
+  kernel.commit(high)
+  kernel.end_view(reader)
+  expect kernel.rank(reader).level == 1
+  kernel.seek(reader, 0, 2)
+  expect kernel.rank(reader).level == 0
+}
+
 test "views of three moments end in any order, and leave no object behind" {
   var counts = List<Int>()
   for has_views in [true, false] {
