@@ -1,7 +1,8 @@
 // Interleaves several tasks' calls at random. The plain version runs each transaction all at once,
 // at its commit, and has to give the same answers. The referee says who has to lose, and when.
+// A view is a whole copy of the plain version, and the referee never hears of it.
 import random { Rng }
-import systx { Access, Creation, Error, Kernel, Phase, Task }
+import systx { Access, Creation, Error, Footprint, Kernel, Phase, Task }
 import ./plain_kernel { Answer, Call, PlainKernel, PlainTask, max_file_size }
 import ./referee { Player, Referee }
 
@@ -15,6 +16,9 @@ data Trial {
   referee: Referee = Referee {},
   running: List<Int> = [],
   records: Map<Int, Record> = Map(),
+  uses_views: Bool = false,
+  views: Map<Int, PlainKernel> = Map(),
+  stale_answers: Int = 0,
   commits: Int = 0,
   conflicts: Int = 0,
 }
@@ -80,13 +84,35 @@ fn make_call(edit kernel: Kernel, task: Task, call: Call) -> Answer fails Error 
   :done
 }
 
-fn Trial.phase(self, task: Int) -> Phase { @referee.players[task].phase }
+fn Trial.phase(self, task: Int) -> Phase {
+  if @views.has(task) { :viewing } else { @referee.players[task].phase }
+}
+
+fn is_allowed_in_view(call: Call) -> Bool {
+  match call {
+    :stat(_) | :list(_) | :read_file(_) | :open(_, :read, :existing) => true
+    :close(_) | :dup(_) | :dup_onto(_, _) | :read(_, _) | :seek(_, _) => true
+    else => false
+  }
+}
 
 fn Trial.call(edit self, task: Int, call: Call) {
   answer = make_call(edit @kernel, Task(task), call) catch reason { :failed(reason) }
   phase = @phase(task)
   if phase == :lost {
     expect answer == :failed(:conflict)
+    return
+  }
+
+  if edit @views.get(task) is some(view) {
+    if not is_allowed_in_view(call) {
+      expect answer == :failed(:read_only)
+      return
+    }
+
+    expect view.run(task, [call]) == [answer]
+    var present = copy @plain
+    if present.run(task, [call]) != [answer] { @stale_answers += 1 }
     return
   }
 
@@ -121,6 +147,16 @@ fn Trial.end_transaction(edit self, task: Int, wants_to_commit: Bool) {
   @referee.end(task)
 }
 
+fn Trial.begin_view(edit self, task: Int) {
+  @kernel.begin_view(Task(task))
+  @views[task] = @plain
+}
+
+fn Trial.end_view(edit self, task: Int) {
+  @kernel.end_view(Task(task))
+  @views.swap_remove(task)
+}
+
 // One task exits, and another forks if it can, so that tasks come to share open files.
 fn Trial.replace_task(edit self, at: Int) {
   task = @running.remove(at)
@@ -128,8 +164,9 @@ fn Trial.replace_task(edit self, at: Int) {
   @plain.tasks[task].has_exited = true
   @referee.end(task)
   @records.swap_remove(task)
+  @views.swap_remove(task)
   priority = any_priority(edit @rng)
-  _ = @start_task(priority, parent: @running.first_where(other => not @records.has(other)))
+  _ = @start_task(priority, parent: @running.first_where(other => @phase(other) == :plain))
 }
 
 fn Trial.start_task(edit self, priority: Int, parent: Int? = none) -> Int {
@@ -160,6 +197,14 @@ fn Trial.step(edit self) {
   is_inside = @records.has(task)
   if @rng.chance(0.02) {
     @replace_task(at)
+  } else if @views.has(task) {
+    if @rng.chance(0.05) {
+      @end_view(task)
+    } else {
+      @call(task, any_call(edit @rng, @plain.tasks.size))
+    }
+  } else if @uses_views and not is_inside and @rng.chance(0.1) {
+    @begin_view(task)
   } else if not is_inside and @rng.chance(0.25) {
     @begin(task, side_work: @rng.chance(0.3))
   } else if is_inside and @rng.chance(if @phase(task) == :lost { 0.7 } else { 0.15 }) {
@@ -178,6 +223,7 @@ fn Trial.check(edit self, onlooker: Int) {
     expect @plain.run(onlooker, [call]) == [make_call(edit @kernel, Task(onlooker), call)]
   }
 
+  for task in @views.keys() { @check_view(task) }
   @check_ranks()
   for task, record in @records {
     if @phase(task) == :lost { continue }
@@ -192,6 +238,16 @@ fn Trial.check(edit self, onlooker: Int) {
     expect footprint.touched == Set.of(uses.map(use => use.object)).size
     expect footprint.shadowed <= Set.of(copies.map(use => use.object)).size
   }
+}
+
+// A view still has every file and folder of its moment.
+fn Trial.check_view(edit self, task: Int) {
+  for path, node in copy @views[task].nodes {
+    call: Call = if node is :folder(_) { :list(path) } else { :read_file(path) }
+    expect @views[task].run(task, [call]) == [make_call(edit @kernel, Task(task), call)]
+  }
+
+  expect @kernel.footprint(Task(task)) == Footprint { touched: 0, shadowed: 0 }
 }
 
 // Nobody has lost who didn't have to, and each task stands where it should for its next conflict.
@@ -220,10 +276,11 @@ fn Trial.expect_no_leak(edit self, onlooker: Task) {
   expect @kernel.object_count() == 1
 }
 
-fn run_trial(seed: u64, steps: Int, steps_per_check: Int = 1) -> Trial {
-  var trial = Trial { rng: random.new(seed) }
+fn run_trial(seed: u64, steps: Int, steps_per_check: Int = 1, uses_views: Bool = false) -> Trial {
+  var trial = Trial { rng: random.new(seed), uses_views }
   onlooker = trial.start_onlooker()
-  for _ in 0..4 { _ = trial.start_task(any_priority(edit trial.rng)) }
+  task_count = if uses_views { 7 } else { 4 }
+  for _ in 0..task_count { _ = trial.start_task(any_priority(edit trial.rng)) }
   for step in 1..=steps {
     trial.step()
     if step % steps_per_check == 0 { trial.check(onlooker) }
@@ -248,6 +305,17 @@ test "so they do in a long run, which has many commits and conflicts" {
   set_time_limit(120s)
   trial = run_trial(1, 60_000)
   expect trial.commits > 500 and trial.conflicts > 500
+}
+
+test "each view keeps to its moment, and changes nothing for anyone else" (seed: u64) {
+  set_time_limit(120s)
+  _ = run_trial(seed, 1000, steps_per_check: 25, uses_views: true)
+}
+
+test "so it does in a long run, in which views often differ from the present" {
+  set_time_limit(120s)
+  trial = run_trial(1, 100_000, steps_per_check: 5, uses_views: true)
+  expect trial.commits > 500 and trial.conflicts > 500 and trial.stale_answers > 500
 }
 
 // These leave /a/f open as 0 and, to append, as 1, and /f open as 2 with its offset at its end.
@@ -367,4 +435,81 @@ test "a transaction that aborts or loses leaves no object behind" (seed: u64, lo
   if loses { trial.call(rival, :write_file("/prize", [])) }
   trial.end_transaction(task, wants_to_commit: false)
   expect trial.kernel.object_count() == count
+}
+
+test "no call shows in a view, whichever call the view makes next" {
+  set_time_limit(120s)
+  calls = calls_on_scene()
+  (is_inside, first) = (each(true, false), calls[each(0..calls.size)])
+  var start = Trial { rng: random.new(0) }
+  parent = start.start_task(0)
+  for call in scene { start.call(parent, call) }
+  viewer = start.start_task(0, parent)
+  start.begin_view(viewer)
+  if is_inside { start.begin(parent) }
+  start.call(parent, first)
+  if is_inside { start.end_transaction(parent, wants_to_commit: true) }
+  for second in calls {
+    var trial = copy start
+    trial.call(viewer, second)
+    for descriptor in 0..4 { trial.call(viewer, :read(descriptor, 1)) }
+    trial.end_view(viewer)
+    for descriptor in 0..4 { trial.call(viewer, :read(descriptor, 1)) }
+  }
+}
+
+// The steps at which an onlooker's view begins and ends.
+data Watch { begins: Int, ends: Int }
+
+// Returns the count of objects after a random run, whose calls don't depend on the watches.
+fn count_after(seed: u64, steps: Int, watches: [Watch?]) -> Int {
+  var trial = Trial { rng: random.new(seed) }
+  parent = trial.start_task(0)
+  for call in scene { trial.call(parent, call) }
+  for priority in 0..2 { _ = trial.start_task(priority, parent) }
+  onlookers = watches.map(_ => trial.start_onlooker())
+  for step in 0..steps {
+    for at, watch in watches {
+      if watch?.begins == step { trial.begin_view(onlookers[at]) }
+      if watch?.ends == step { trial.end_view(onlookers[at]) }
+    }
+
+    trial.step()
+  }
+
+  trial.kernel.object_count()
+}
+
+test "the kernel keeps just what it would if the views that ended had never begun" (seed: u64) {
+  set_time_limit(120s)
+  var rng = random.new(seed)
+  steps = 300
+  watches = List.filled_by(12, _ => {
+    begins = rng.below(steps)
+    Watch { begins, ends: begins + rng.below(steps / 2) }
+  })
+
+  unfinished = watches.map(watch => if watch.ends >= steps { some(watch) } else { none })
+  expect count_after(seed, steps, watches.map(watch => some(watch)))
+    == count_after(seed, steps, unfinished)
+}
+
+test "a view keeps nothing that was uncommitted, garbage or unmade when it began" (
+  seed: u64,
+  loses: Bool,
+) {
+  set_time_limit(120s)
+  var trial = Trial { rng: random.new(seed) }
+  (task, rival, viewer) = (trial.start_task(0), trial.start_task(1), trial.start_onlooker())
+  trial.begin(task)
+  for call in scene { trial.call(task, call) }
+  trial.begin(rival)
+  if loses { trial.call(rival, :list("/")) }
+  var unwatched = copy trial
+  trial.begin_view(viewer)
+  for _ in 0..100 {
+    trial.step()
+    unwatched.step()
+    expect trial.kernel.object_count() == unwatched.kernel.object_count()
+  }
 }
