@@ -1,6 +1,6 @@
-// Times commits, aborts and losses as the kernel grows, and as the transaction does. It exits with
-// 1 if the cost for each object grows with either, which is how a scan or a copy of something
-// untouched shows.
+// Times commits, aborts, losses and views as the kernel grows, and as the transaction does. It
+// exits with 1 if the cost for each object grows with either, which is how a scan or a copy of
+// something untouched shows.
 import systx { Kernel, Task }
 
 // Cache misses alone make the large cases a few times slower. A scan makes them thousands of times.
@@ -138,6 +138,63 @@ fn use_of(file_size: Int) -> F64 {
   )
 }
 
+// Times a whole small view, whose task has this many files open.
+fn small_view(files: Int) -> F64 {
+  var kernel = Kernel.new()
+  task = kernel.spawn()
+  for n in 0..files { _ = kernel.open(task, "/{n}", :read, :exclusive) }
+  rounds = 20_000
+  best_time(rounds, () => timed(() => {
+    for _ in 0..rounds {
+      kernel.begin_view(task)
+      _ = kernel.read(task, kernel.open(task, "/0"), 1)
+      kernel.end_view(task)
+    }
+  }))
+}
+
+// Returns this many tasks, whose views each keep a different value of /clock.
+fn start_views(edit kernel: Kernel, writer: Task, count: Int) -> List<Task> {
+  readers = List.filled_by(count, _ => kernel.spawn())
+  for reader in readers {
+    kernel.begin_view(reader)
+    kernel.write_file(writer, "/clock", "tick")
+  }
+
+  readers
+}
+
+// Times a transaction that replaces what a new view sees, beside this many older views.
+fn commit_beside(views: Int) -> F64 {
+  var kernel = Kernel.new()
+  (task, reader) = (kernel.spawn(), kernel.spawn())
+  kernel.mkdir(task, "/app")
+  _ = start_views(edit kernel, task, views)
+  rounds = 20_000
+  best_time(rounds, () => timed(() => {
+    for _ in 0..rounds {
+      kernel.begin_view(reader)
+      start_upgrade(edit kernel, task)
+      kernel.write_file(task, "/clock", "tock")
+      kernel.commit(task)
+      kernel.end_view(reader)
+    }
+  }))
+}
+
+// Times the ends of this many views, which share the old bytes of as many files.
+fn end_of_views(views: Int, is_oldest_first: Bool) -> F64 {
+  var kernel = Kernel.new()
+  task = kernel.spawn()
+  for n in 0..views { kernel.write_file(task, "/{n}", "old") }
+  best_time(views, () => {
+    var readers = start_views(edit kernel, task, views)
+    for n in 0..views { kernel.write_file(task, "/{n}", "new") }
+    if not is_oldest_first { readers.reverse() }
+    timed(() => for reader in readers { kernel.end_view(reader) })
+  })
+}
+
 // It stops at the first size that's too slow, since a scan would take minutes at the next.
 fn stays_flat<E>(title: Str, sizes: [Int], time_at: fn(Int) -> F64 fails E) -> Bool fails E {
   Console.print(title)
@@ -163,5 +220,13 @@ fn main() -> u8 {
   winning = "A winner's commit, for each file, by its loser's folders"
   results.push(stays_flat(winning, [10, 100_000], n => commit_after_beating(n)))
   results.push(stays_flat("Using a file, by its size", [64, 64 << 20], n => use_of(n)))
+  sizes = [100, 10_000, 100_000]
+  results.push(stays_flat("A view, by files and descriptors", sizes, n => small_view(n)))
+  results.push(stays_flat("A view and a transaction, by other views", sizes, n => commit_beside(n)))
+  for first in ["oldest", "newest"] {
+    title = "Ending a view, {first} first, by views"
+    results.push(stays_flat(title, sizes, n => end_of_views(n, first == "oldest")))
+  }
+
   if results.has(false) { 1 } else { 0 }
 }

@@ -81,3 +81,29 @@ test "once a file has been changed and has room to grow, no small call copies it
     expect sim.bytes_allocated(() => make_small_call(edit kernel, task, edit rng)) < big_size / 100
   }
 }
+
+test "a view makes nobody copy the bytes that they replace, drop or leave alone" {
+  var (kernel, task) = with_big_file()
+  (action, is_inside, reader) = (each(Action.all), each(true, false), kernel.fork(task))
+  allocated = sim.bytes_allocated(() => {
+    kernel.begin_view(reader)
+    if is_inside { kernel.begin(task) }
+    action.run(edit kernel, task)
+    if is_inside { kernel.commit(task) }
+    expect kernel.stat(reader, "/big") == :file(big_size) and kernel.read(reader, 0, 1) == [0]
+    kernel.end_view(reader)
+  })
+
+  expect allocated < big_size / 100
+}
+
+test "after any number of views begin, only the first small write copies a file" (seed: u64) {
+  var (kernel, task) = with_big_file()
+  var rng = random.new(seed)
+  kernel.truncate(task, 0, big_size + 1)
+  for _ in 0..3 { kernel.begin_view(kernel.spawn()) }
+  expect sim.bytes_allocated(() => kernel.write(task, 0, "a")) < big_size * 2
+  for _ in 0..30 {
+    expect sim.bytes_allocated(() => make_small_call(edit kernel, task, edit rng)) < big_size / 100
+  }
+}

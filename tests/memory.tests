@@ -1,4 +1,5 @@
-// Runs many large transactions, one at a time, in the memory that a few of them would take.
+// Runs many large transactions or views, one at a time, in the memory that a few of them would
+// take.
 import systx { Kernel, Task }
 import tasks
 
@@ -84,6 +85,78 @@ test "no task or folder keeps room for what a transaction had in it" {
       for n in 0..calls_per_round { load.add(edit kernel, task, "{folder}/{n}") }
       ending.run(edit kernel, task, rival, folder)
       expect kernel.list(rival, folder) == if ending == :commits_and_exits { [] } else { ["kept"] }
+    }
+  })
+}
+
+test "an old view keeps none of the bytes that only later views needed" {
+  set_time_limit(120s)
+  size = 1 << 20
+  tasks.isolated(tasks.Limits { memory: 6 << 20 }, () => {
+    var kernel = Kernel.new()
+    (reader, other, installer) = (kernel.spawn(), kernel.spawn(), kernel.spawn(5))
+    kernel.write_file(installer, "/big", List.filled(size, u8(255)))
+    kernel.begin_view(reader)
+    for round in 0..1000 {
+      kernel.begin_view(other)
+      kernel.write_file(installer, "/big", List.filled(size, u8(round % 255)))
+      kernel.end_view(other)
+    }
+
+    expect kernel.read_file(reader, "/big") == List.filled(size, u8(255))
+  })
+}
+
+test "a view of a file that's gone doesn't keep the bytes that it had later" {
+  set_time_limit(120s)
+  tasks.isolated(limits, () => {
+    var kernel = Kernel.new()
+    (reader, installer) = (kernel.spawn(), kernel.spawn())
+    for round in 0..rounds { kernel.write_file(installer, "/{round}", "old") }
+    kernel.begin_view(reader)
+    for round in 0..rounds {
+      kernel.write_file(installer, "/{round}", List.filled(100_000, u8(0)))
+      kernel.unlink(installer, "/{round}")
+      expect kernel.read_file(reader, "/{round}") == "old"
+    }
+  })
+}
+
+test "a view keeps no room for the files that it has closed" {
+  set_time_limit(120s)
+  tasks.isolated(limits, () => {
+    var kernel = Kernel.new()
+    task = kernel.spawn()
+    _ = kernel.open(task, "/f", :read, :exclusive)
+    kernel.begin_view(task)
+    for _ in 0..rounds * calls_per_round {
+      expect kernel.open(task, "/f") == 1
+      kernel.dup_onto(task, 1, 0)
+      kernel.close(task, 1)
+    }
+  })
+}
+
+test "a kernel keeps no room for views that have ended" {
+  set_time_limit(120s)
+  is_oldest_first = each(true, false)
+  tasks.isolated(limits, () => {
+    var kernel = Kernel.new()
+    installer = kernel.spawn()
+    var readers = List.filled_by(calls_per_round / 2, _ => kernel.spawn())
+    for round in 0..rounds {
+      // This view stays open, so that the file's old values never all go.
+      kernel.write_file(installer, "/{round}", "")
+      kernel.begin_view(kernel.spawn())
+      count = kernel.object_count()
+      for reader in readers {
+        kernel.begin_view(reader)
+        kernel.write_file(installer, "/{round}", "")
+      }
+
+      if not is_oldest_first { readers.reverse() }
+      for reader in readers { kernel.end_view(reader) }
+      expect kernel.object_count() == count + 1
     }
   })
 }
