@@ -38,7 +38,9 @@ pub type Kernel { objects: Objects, root: Int, max_file_size: Size, processes: L
 
   // A task outside a transaction has no signal left over from one.
   claim every at in 0..@processes.size {
-    if @objects.store.is_in(at, :plain) { @unsent_by(at).size == 0 and @received_by(at) == 0 }
+    if @objects.store.is_in(at, :plain) or @objects.store.is_in(at, :viewing) {
+      @unsent_by(at).size == 0 and @received_by(at) == 0
+    }
   }
 
   // A call that fails, as with `:busy`, has changed no committed value, in a transaction or not.
@@ -210,7 +212,7 @@ pub fn Kernel.transact<R: Owned, E>(
   calls: fn(edit Kernel) -> R fails E,
   side_work: Bool = false,
 ) -> R fails E | error.Error {
-  claim if (old self).is_in(task, :plain) { @is_in(task, :plain) or not @is_running(task) }
+  claim if (old self).is_in(task, :plain) { not @is_in(task, :open) and not @is_in(task, :lost) }
   claim if (old self).is_in(task, :open) { fails and @is_in(task, :open) }
 
   @begin(task, side_work)

@@ -227,7 +227,7 @@ pub fn Store.end_view(edit self, task: Int) {
 // Clears the way for a call, and returns whether it may go on. The task has to outrank every
 // transaction in its way, and then they all lose. Otherwise it loses, and they are left alone.
 pub inline fn Store.acquire(edit self, task: Int, wants: [Want]) -> Bool {
-  require @phase(task) != :lost
+  require @phase(task) is :plain | :open
 
   claim @has_same_values(old self)
 
