@@ -260,7 +260,7 @@ fn Kernel.process(self, caller: Int) -> edit Process {
 
 // Every path, descriptor or signal call starts here, unless a view has answered it. It returns the
 // caller's number in the store.
-fn Kernel.enter(edit self, task: Task) -> Int fails Error {
+inline fn Kernel.enter(edit self, task: Task) -> Int fails Error {
   match @phase(task) {
     :lost => fail :conflict
     :viewing => fail :read_only

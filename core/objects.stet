@@ -100,7 +100,7 @@ pub inline fn Objects.acquire(edit self, task: Int, wants: [Want]) fails Error {
   fail if @store.phase(task) == :lost { Error.conflict } else { Error.busy }
 }
 
-pub fn Objects.acquire_one(edit self, task: Int, object: Int, mode: Mode) fails Error {
+pub inline fn Objects.acquire_one(edit self, task: Int, object: Int, mode: Mode) fails Error {
   @acquire(task, [Want { object, mode }])
 }
 
@@ -131,7 +131,7 @@ pub fn Objects.set_target(edit self, task: Int, link: Int, target: Int?) {
 }
 
 // Calls use this and `edit_bytes` in place of the store's own, so that views keep what's replaced.
-pub fn Objects.set(edit self, task: Int, object: Int, take value: Value) {
+pub inline fn Objects.set(edit self, task: Int, object: Int, take value: Value) {
   if @is_change_in_view(task, object) {
     was = @store.reset(object, value)
     retire(edit @history, object, @headers[object].kind, was)
@@ -251,7 +251,7 @@ pub fn Objects.names_at(self, moment: Int, folder: Int) -> List<Text> {
 pub fn Objects.sweep(edit self) {
   claim @has_lost_only_garbage(old self) and @revives_nothing(old self)
 
-  @sweep_down_to(0, 0)
+  if @store.released_count() > 0 or @maybe_garbage.size > 0 { @sweep_down_to(0, 0) }
 
   // This moves names that nobody touched, so it's no job for a commit. A folder may be gone by now.
   for folder in @sparse_folders.take() {
