@@ -38,6 +38,9 @@ pub fn Kernel.open(
   create: Creation = :existing,
 ) -> Int fails Error {
   claim @keeps_changes_private(old self, task)
+  claim if (old self).is_in(task, :viewing) {
+    (fails :read_only) == (access != :read or create != :existing)
+  }
 
   if @phase(task) == :viewing { return @open_in_view(task, path, access, create) }
   @attempt(
@@ -142,6 +145,7 @@ fn Kernel.do_read(edit self, caller: Int, descriptor: Int, count: Int) -> List<u
 // Writes all of the bytes or none. A gap between the end of the file and the offset reads as zeros.
 pub fn Kernel.write(edit self, task: Task, descriptor: Int, bytes: [u8]) fails Error {
   claim @keeps_changes_private(old self, task)
+  claim if (old self).is_in(task, :viewing) { fails :read_only }
 
   @attempt(
     task,
@@ -194,6 +198,7 @@ fn Kernel.do_seek(edit self, caller: Int, descriptor: Int, offset: Int) fails Er
 // Cuts the file to this size, or pads it with zeros.
 pub fn Kernel.truncate(edit self, task: Task, descriptor: Int, size: Int) fails Error {
   claim @keeps_changes_private(old self, task)
+  claim if (old self).is_in(task, :viewing) { fails :read_only }
 
   @attempt(
     task,
@@ -240,6 +245,9 @@ fn Kernel.open_file(self, caller: Int, descriptor: Int) -> (Int, OpenFile) fails
 
 fn Kernel.add_descriptor(edit self, caller: Int, open_file: Int) -> Int {
   claim @objects.is_private_step(old @objects, caller, may_lose: false)
+  claim @objects.store.is_plain_step(old @objects.store, caller, is_refused: false)
+  claim @keeps_last_busy(old self, caller)
+  claim every at: Int { @keeps_slots(old self, at) }
   claim every at: Int { @has_same_mailbox(old self, at) }
 
   table = @process(caller).descriptors

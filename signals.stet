@@ -25,6 +25,7 @@ fn Mailbox.abort(edit self) {
 // conflict.
 pub fn Kernel.send_signal(edit self, task: Task, to: Task, number: Int) fails Error {
   claim @keeps_changes_private(old self, task)
+  claim if (old self).is_in(task, :viewing) { fails :read_only }
 
   claim if (old self).is_running(task) and (old self).objects.store.phase(Int(task)) != :plain {
     @has_same_signals(old self)
@@ -70,6 +71,7 @@ fn Kernel.do_send_signal(edit self, caller: Int, to: Task, number: Int) fails Er
 // Takes the task's oldest signal, if it has one.
 pub fn Kernel.receive_signal(edit self, task: Task) -> Signal? fails Error {
   claim @keeps_changes_private(old self, task)
+  claim if (old self).is_in(task, :viewing) { fails :read_only }
 
   spec unread = (old self).unread_by(Int(task))
 
