@@ -10,6 +10,7 @@ data Worker {
   task: Task,
   order: List<Text>,
   chores: List<Chore>,
+  is_all_side_work: Bool,
   chores_left: Int = 0,
   turn: Int = 0,
   seen: Int = 0,
@@ -27,7 +28,7 @@ fn Worker.take_turn(edit self, edit kernel: Kernel) {
   if @chores_left > 0 { return @work_on(edit kernel, @chores[@chores_left - 1]) }
   {
     match @turn {
-      0 => kernel.begin(@task)
+      0 => kernel.begin(@task, @is_all_side_work)
       1 | 3 => @seen = read_counter(edit kernel, @task, @order[@turn / 3])
       2 | 4 => kernel.write_file(@task, @order[@turn / 3], "{@seen + 1}")
       else => {
@@ -66,13 +67,23 @@ fn Worker.work_on(edit self, edit kernel: Kernel, chore: Chore) {
 }
 
 // Nobody ever stops, so even the least urgent worker has to get through while the others compete.
-fn expect_everyone_commits(priorities: [Int], next_worker: fn(Int) -> Int, chores: [Chore] = []) {
+fn expect_everyone_commits(
+  priorities: [Int],
+  next_worker: fn(Int) -> Int,
+  chores: [Chore] = [],
+  side_workers: Int = 0,
+) {
   var kernel = Kernel.new(), workers = List<Worker>()
   onlooker = kernel.spawn()
   for path in counters { kernel.write_file(onlooker, path, "0") }
   for at, priority in priorities {
     order = if at % 2 == 0 { counters.list() } else { counters.reversed() }
-    workers.push(Worker { task: kernel.spawn(priority), order, chores })
+    workers.push(Worker {
+      task: kernel.spawn(priority),
+      order,
+      chores,
+      is_all_side_work: at < side_workers,
+    })
   }
 
   for turn in 0..2000 {
@@ -110,5 +121,17 @@ test "nobody starves, whatever side work they commit or abort between their trie
     priorities,
     turn => if is_lockstep { turn % 4 } else { rng.below(4) },
     chores,
+  )
+}
+
+test "nobody starves beside tasks that do nothing but side work" (seed: u64) {
+  set_time_limit(120s)
+  var rng = random.new(seed)
+  priorities = List.filled_by(4, _ => rng.below(6))
+  (side_workers, is_lockstep) = (1 + rng.below(4), rng.chance(0.5))
+  expect_everyone_commits(
+    priorities,
+    turn => if is_lockstep { turn % 4 } else { rng.below(4) },
+    side_workers: side_workers,
   )
 }
