@@ -23,6 +23,8 @@ None.
 - A loser rises by one level for each loss, but never past the winner's level, since two equal tasks would
   then take turns aborting each other. So a transaction that never ends keeps its objects from every
   later task that isn't more urgent, until it's aborted or its task exits.
+- All of a task's side work shares its second rank. So rule 5 doesn't cover tries that are themselves side
+  work, if other side work gets through between them.
 - A loser doesn't wait. Its call fails, and the program that drives the tasks chooses when to try again.
 - Each call of a task that uses no transactions sees all of a transaction or none of it, and once the task
   has seen any of it, it sees all of it from then on. A commit can still fall between two of its calls.
@@ -32,8 +34,9 @@ None.
 - A call in a transaction may beat one rival and then lose to another, and the first stays lost. It
   settles a conflict over each thing that it looks at as it gets there, and then those over all of its
   changes at once.
-- A winner's call undoes its loser, and the next call that isn't a commit frees all that the loser made,
-  however urgent that caller is. For a million folders, those took 26 and 111 ms.
+- A winner's call undoes its loser, and the next call frees all that the loser made, however urgent that
+  caller is. For a million folders, those took 26 and 111 ms. A commit, `end_view` or a call in a view
+  leaves the freeing to a later call.
 - The cost of a commit holds on average, and not for each one.
 - A repeat goes by the path's text or the descriptor's number, even if that now leads to another file or
   to none. A `rename`'s two paths have to be in the same order.

@@ -35,6 +35,7 @@ the scheduler: nothing waits, and tasks interleave in the order that you make th
 | For | Calls |
 |-|-|
 | Transactions | `begin`, `commit` and `abort`, or `transact`, which commits or, on any failure, aborts |
+| Views | `begin_view` and `end_view`, or `view`, which ends its view even on a failure |
 | Paths | `stat`, `list`, `mkdir`, `rmdir`, `unlink`, `rename`, `read_file`, `write_file` |
 | Descriptors | `open`, `close`, `dup`, `dup_onto`, `read`, `write`, `seek`, `truncate` |
 | Signals | `send_signal`, `receive_signal` |
@@ -55,8 +56,34 @@ loses to a higher level. At the same level, the task that has been trying longes
   same way until you `abort`, which `transact` does for you. Let other tasks run, and try again.
 - **`:busy`** means that a call outside a transaction lost, and did nothing. Try it again later.
 
-A task with no transaction sees each commit whole, but one can fall between two of its calls. To get
-one view across several calls, use a transaction. NOTES.md has the smaller rules.
+A task with no transaction sees each commit whole, but one can fall between two of its calls. To read
+one moment across several calls, use a view. NOTES.md has the smaller rules.
+
+## Views
+In a view, a task sees what was committed when the view began, whatever other tasks do. A view never
+wins or loses a conflict, and leaves its task's rank and refused call alone. Any number of tasks may have
+one, and end them in any order.
+
+```stet
+auditor = kernel.spawn()
+version = kernel.view(auditor, (edit inside) => {
+  inside.write_file(installer, "/app/program", "3.0")  // The installer isn't held up.
+  inside.read_file(auditor, "/app/program")
+})
+
+Console.print(version.utf8_lossy())  // 2.0
+```
+
+- `stat`, `list`, `read_file`, `open` and `read` answer from the view's moment.
+- A view starts with its task's descriptors and their offsets. `open`, `close`, `dup`, `dup_onto`, `read`
+  and `seek` work as usual, but their effects are the view's alone, and are dropped when it ends.
+- Any other path, descriptor or signal call fails with **`:read_only`**, as does an `open` that asks to
+  write or create. A failure leaves the view open. Signals that are sent to the task queue as usual.
+- The task's `phase` is `:viewing`. `begin`, `begin_view`, `transact`, `view` and `fork` fail with
+  `:in_transaction`, and `commit` and `abort` with `:no_transaction`.
+- `end_view` fails with **`:no_view`** if there's none. `exit` ends a view too.
+
+An old value is kept only while some open view began when it was current, so end a view when you're done.
 
 ## How long a loser keeps its rank
 A task's main rank counts in all of its conflicts but those of side work. It goes back to its priority,
@@ -96,7 +123,13 @@ abort or a loss costs about the same. test/scaling.stet prints these times. A fi
 transaction's first `write` to it copies all of it.
 
 A loser is undone during the call in which it loses, and what it had made is freed by the next system
-call, whoever makes it. A commit never does either for another task.
+call, whoever makes it. A commit, `end_view` or a call in a view never does either for another task.
+
+A view copies nothing when it begins. One that opened a file and read it took about 130 ns, whether its
+task had 100 files open or 100,000. A commit moves aside each old value that a view can see, which adds
+some 100 to 300 ns for each, however many views are open. Outside a transaction, the first `write` or
+`truncate` after a view begins may copy the file. `end_view` frees what only its view needed, in about
+150 ns for each value. A `list` in a view also passes the folder's names from other views' moments.
 
 Those times are averages. Now and then a commit fills a signal queue or one of the kernel's own lists,
 which then moves to a larger allocation. With four million entries, that took 10 ms.
@@ -121,14 +154,18 @@ These hold for every call that returns. It isn't proved that no call panics.
 - Sending or receiving in a transaction changes nobody's waiting signals, and `receive_signal` gives the
   oldest that the task hasn't had. Path and descriptor calls, `begin`, `spawn` and `fork` touch no
   signal, and `exit` none of another task's.
-- `spawn` and `fork` start a task at the priority that they were given.
-- `begin` keeps a task's level, seniority and refused call. So do `commit` and `abort`, if the
-  transaction had lost or was side work after an earlier loss. Otherwise they take the task back to its
-  priority.
+- `spawn` and `fork` start both of a task's ranks at the priority that they were given.
+- `begin` keeps the level and seniority of both ranks, and the refused call. `commit` and `abort` take the
+  rank that the transaction used back to the task's priority, unless it had lost, and leave the other
+  alone.
 - If a task has lost only calls outside a transaction, the one that gets `:busy` is remembered, and any
   other answer to that call takes the task back to its priority. This is proved of the one function
-  that eleven calls run through, and no other call but `transact` can get `:busy`. That each of the
-  eleven uses it, and names the right paths, descriptor or recipient, is only tested.
+  that eleven calls run through, and no other but `transact` and `view` can get `:busy`. That each of
+  the eleven uses it, and names the right paths, descriptor or recipient, is only tested.
+- `begin_view` succeeds exactly when `begin` would, and `end_view` exactly when there's a view. Neither
+  alters a committed value, a signal or anyone's rank.
+- A path, descriptor or signal call in a view changes nothing in the kernel but that view's own
+  descriptors and offsets. Those that a view refuses fail with `:read_only`, whatever their arguments.
 
 The claims about values leave out garbage, which calls free as they go. An object is freed only if its
 count of references has run out and it isn't a name that exists. That the counts are right is only tested.
@@ -143,6 +180,12 @@ That freeing a name takes no other out of its folder is checked each time, and w
   bystander's level or seniority changes, and no level is ever below its task's priority.
 - A task goes back to its priority when it wins with a call outside a transaction. One that hasn't lost
   since it last went back is at its priority, and has no seniority outside a transaction.
+- Side work enters conflicts with its task's second rank, and everything else with the main one. No
+  conflict alters the rank that isn't in use.
+
+**Of the old values** that are kept for views:
+- A value counts as in view exactly when some open view began after it was noted as current.
+- Once it's kept, each of those views finds it. One view's end takes no value or name from another.
 
 ## What's only tested
 Random interleavings, and every pair of some 90 calls, are compared with a plain kernel that runs each
@@ -152,13 +195,20 @@ transaction alone, and with a referee that works out conflicts and ranks for its
 - That a call asks for nothing more, so tasks conflict only as described above.
 - That an unopposed call that isn't a repeat leaves its task's rank and refused call alone.
 - That no object leaks, is left behind by an abort, or is freed too soon.
+- That a view answers as a whole copy of the plain kernel from its moment does, and so that every change
+  keeps what it has to. That it changes no other task's answers.
+- That nothing stays kept for a view that has ended, and that no view keeps what was uncommitted,
+  garbage or not yet made when it began.
 
 Other tests check:
 - That `transact` commits or aborts as it should, and passes `side_work` on. Its claims, that it leaves
   no transaction of its own unfinished and ends none that was already open, are proved only for this
   package's closures.
+- That `view` and `exit` end a view.
 - That competing tasks all get their turn, with or without side work between their tries.
-- That the time of a commit, an abort or a loss follows the objects touched.
+- That the time of a commit, an abort or a loss follows the objects touched, and that neither a commit
+  nor the start of a view slows down with the number of files, descriptors or views.
+- That views make small writes copy a file just once, and give back the memory of what they kept.
 - That a transaction copies no file that it leaves unchanged, and no bytes that `write_file` replaces.
   After its first change, a small one copies the file only to give it room to grow.
 - That tasks and folders give back a large transaction's memory once it's aborted or its task exits.
