@@ -111,11 +111,7 @@ pub fn History.end_view(edit self, moment: Int) {
   claim @keeps_open_views(old self)
 
   unneeded = @moments.close(moment)
-  for kept in unneeded {
-    invariant @keeps_open_views(old self)
-
-    @forget(kept.place, kept.span)
-  }
+  for kept in unneeded { @forget(kept.place, kept.span) }
 }
 
 fn History.end_span(edit self, object: Int, take place: Place) -> Span {

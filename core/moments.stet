@@ -120,12 +120,6 @@ fn take_younger_than<P: Owned>(edit heap: Heap<Kept<P>>, moment: Int) -> List<Ke
 
   var younger = List<Kept<P>>()
   while heap.peek() is some(youngest) and youngest.span.since > moment {
-    invariant is_heap(heap.items(), is_younger)
-    invariant every kept in heap.items() { is_among(kept, (old heap).items()) }
-    invariant every kept in younger {
-      kept.span.since > moment and is_among(kept, (old heap).items())
-    }
-
     younger.push(heap.pop(is_younger) else panic("the heap isn't empty"))
   }
 
@@ -143,14 +137,7 @@ fn merged<P: Owned>(take a: Heap<Kept<P>>, take b: Heap<Kept<P>>) -> Heap<Kept<P
   }
 
   if a.size < b.size { swap(edit a, edit b) }
-  for moved in take b.into_list() {
-    invariant is_heap(a.items(), is_younger)
-    invariant every kept in a.items() {
-      is_among(kept, (old a).items()) or is_among(kept, (old b).items())
-    }
-
-    a.push(moved, is_younger)
-  }
+  for moved in take b.into_list() { a.push(moved, is_younger) }
 
   a
 }

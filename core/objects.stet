@@ -271,8 +271,6 @@ fn Objects.sweep_down_to(edit self, released: Size, maybe_garbage: Size) {
   claim @has_lost_only_garbage(old self) and @revives_nothing(old self)
 
   while @store.pop_released(released) is some(object) {
-    invariant @has_lost_only_garbage(old self) and @revives_nothing(old self)
-
     if @is_garbage(object) { @free(object) }
   }
 

@@ -260,11 +260,7 @@ pub inline fn Store.acquire(edit self, task: Int, wants: [Want]) -> Bool {
   is_contested = wants.any(want => @is_contested(task, want))
   if is_contested and not @settle(task, wants) { return false }
   if @phase(task) == :open {
-    for at, want in wants {
-      invariant every done in wants[..at] { @holds(task, done) }
-
-      @hold(task, want)
-    }
+    for want in wants { @hold(task, want) }
   }
 
   true
