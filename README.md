@@ -114,7 +114,8 @@ kernel.transact(installer, (edit inside) => {
 Side work has the task's second rank, which `rank` reports from that `begin` until the commit or abort.
 That rank starts at the task's priority, and gains level and seniority as the main one does. It goes back
 when side work commits, or aborts without having lost, and at no other time. Even if it loses, side work
-leaves the main level, seniority and refused call as they are.
+leaves the main level, seniority and refused call as they are. It gets no help from them either, so each
+piece that's contested has to climb for itself.
 
 ## Cost
 A commit moves each shadow into place. It took 15 to 80 ns for each changed file, and a whole

@@ -86,7 +86,8 @@ fn expect_everyone_commits(
     })
   }
 
-  for turn in 0..2000 {
+  // Each chore takes turns of its own, since its rank has to climb from its task's priority.
+  for turn in 0..2000 + 500 * chores.size {
     workers[next_worker(turn)].take_turn(edit kernel)
     commits = workers.sum(worker => worker.commits)
     for path in counters { expect read_counter(edit kernel, onlooker, path) == commits }
@@ -122,6 +123,11 @@ test "nobody starves, whatever side work they commit or abort between their trie
     turn => if is_lockstep { turn % 4 } else { rng.below(4) },
     chores,
   )
+}
+
+test "the least urgent tasks get through even if each of their chores has to climb five levels" {
+  chores = List.filled_by(5, n => Chore { reads_counter: n % 2 == 1, commits: true })
+  expect_everyone_commits([5, 0, 0, 4], turn => turn % 4, chores)
 }
 
 test "nobody starves beside tasks that do nothing but side work" (seed: u64) {
