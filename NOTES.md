@@ -18,6 +18,8 @@ None.
    whatever other tasks do.
 9. My view changes no answer to another task's system call, and leaves nothing behind.
 10. Old bytes and objects are kept for views only while some open view began when they were current.
+11. If I ask to hear of my child's exit, and I keep running, I get exactly one signal for it, and never
+    before the child has exited.
 
 ## Other rules
 - A loser rises by one level for each loss, but never past the winner's level, since two equal tasks would
@@ -36,7 +38,7 @@ None.
   changes at once.
 - A winner's call undoes its loser, and the next call frees all that the loser made, however urgent that
   caller is. For a million folders, those took 26 and 111 ms. A commit, `end_view` or a call in a view
-  leaves the freeing to a later call.
+  leaves the freeing to a later call, and an `exit` that wins does it at once.
 - The cost of a commit holds on average, and not for each one.
 - A repeat goes by the path's text or the descriptor's number, even if that now leads to another file or
   to none. A `rename`'s two paths have to be in the same order.
@@ -64,6 +66,10 @@ None.
 - A signal is any number, and has no effect but to be received. Signals queue in the order that they
   took effect, and aren't merged.
 - A signal that a transaction sends to its own task also waits for the commit.
-- A transaction that finds it has no signal conflicts with anyone who sends it one.
+- A transaction that finds it has no signal conflicts with anyone who sends it one, even by exiting. An
+  exiting child has the rank that `rank` reported just before its `exit`.
+- If the child loses that conflict, it still exits, and its signal counts as sent just after the parent's
+  transaction ends. So that transaction keeps finding no signal, and any that it commits to its own task
+  come first.
 - A signal to a task that has exited is dropped, with no failure.
 - Task numbers aren't reused, so each task that has exited keeps a small record for the kernel's life.
