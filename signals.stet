@@ -4,6 +4,9 @@ part of systx
 // The kernel gives no number a meaning. That's up to the task that receives it.
 pub data Signal { number: Int, sender: Task }
 
+// What a task's parent asked to be sent when the task exits.
+data ExitSignal { parent: Task, number: Int }
+
 // A transaction never copies or changes a queue before it commits. It counts the signals that it
 // has received, and keeps those that it has sent. The inbox object stands for the queue in
 // conflicts.
@@ -96,6 +99,12 @@ pub fn Kernel.receive_signal(edit self, task: Task) -> Signal? fails Error {
   none
 }
 
+// This is no part of the child's transaction, so the signal outlives the abort.
+fn Kernel.send_exit_signal(edit self, child: Int) {
+  ExitSignal { parent, number } = @process(child).exit_signal else return
+  @deliver(Int(parent), Signal { number, sender: Task(child) })
+}
+
 fn Kernel.deliver(edit self, receiver: Int, signal: Signal) {
   if edit @processes[receiver] is some(process) { process.mailbox.queue.push_back(signal) }
 }
@@ -153,6 +162,20 @@ spec fn Kernel.unread_by(self, at: Int) -> [Signal] { @waiting_for(at)[@received
 
 spec fn Kernel.unsent_by(self, at: Int) -> [(Int, Signal)] {
   if @processes.get(at) is some(some(process)) { process.mailbox.unsent } else { [] }
+}
+
+spec fn Kernel.exit_signal_of(self, at: Int) -> ExitSignal? {
+  if @processes.get(at) is some(some(process)) { process.exit_signal } else { none }
+}
+
+// Returns the signals that a task is due if the child exits now.
+spec fn Kernel.due_on_exit(self, child: Task, at: Int) -> [Signal] {
+  asked = @exit_signal_of(Int(child)) else return []
+  if asked.parent == Task(at) and @is_running(asked.parent) {
+    [Signal { number: asked.number, sender: child }]
+  } else {
+    []
+  }
 }
 
 // Whether each signal that the sender's transaction sent has arrived once and in order, behind

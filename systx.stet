@@ -31,6 +31,7 @@ type Process {
   descriptors: DescriptorTable = DescriptorTable {},
   last_busy: Call? = none,
   view: Box<View>? = none,
+  exit_signal: ExitSignal? = none,
 }
 
 pub type Kernel { objects: Objects, root: Int, max_file_size: Size, processes: List<Process?> = [] }
@@ -99,25 +100,35 @@ pub fn Kernel.spawn(edit self, priority: Int = 0) -> Task {
   Task(@objects.store.add_task(priority))
 }
 
-// Starts a task that shares the parent's open files, under the same descriptors.
-pub fn Kernel.fork(edit self, parent: Task, priority: Int = 0) -> Task fails Error {
+// Starts a task that shares the parent's open files, under the same descriptors. With an
+// `exit_signal`, the parent gets that signal from the child when the child exits.
+pub fn Kernel.fork(edit self, parent: Task, priority: Int = 0, exit_signal: Int? = none) -> Task
+    fails Error {
   claim if succeeds { @objects.store.is_new(Int(result), priority) }
   claim @keeps_changes_private(old self, parent)
 
   caller = @enter_plain(parent)
   child = @spawn(priority)
   @inherit_descriptors(caller, Int(child))
+  @process(Int(child)).exit_signal = exit_signal.map(number => ExitSignal { parent, number })
   child
 }
 
-// Ends a task. That aborts its transaction or ends its view, if it has one, and closes its
-// descriptors.
+// Ends a task. That aborts its transaction or ends its view, if it has one, closes its
+// descriptors, and sends its exit signal, if it was forked with one.
 pub fn Kernel.exit(edit self, task: Task) fails Error {
   claim succeeds == (old self).is_running(task) and not @is_running(task)
   claim @objects.has_changed_only(old @objects, (old self).slots_of(Int(task)))
-  claim every at: Int { at == Int(task) or @has_same_mailbox(old self, at) }
   claim every at: Int { at == Int(task) or @keeps_slots(old self, at) }
 
+  // Its parent gets the one signal that it asked for, and nobody else gets or loses any.
+  claim every at: Int {
+    at == Int(task)
+      or (@has_same_pending(old self, at)
+        and @waiting_for(at) == (old self).waiting_for(at) + (old self).due_on_exit(task, at))
+  }
+
+  @send_exit_signal(@number_of(task))
   match @phase(task) {
     :plain => {}
     :open | :lost => @abort(task)

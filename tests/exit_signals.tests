@@ -1,0 +1,85 @@
+// The signal that a parent can ask for when it forks a child.
+import systx { Kernel, Signal, Task }
+
+fn lone_parent() -> (Kernel, Task) {
+  var kernel = Kernel.new()
+  parent = kernel.spawn()
+  (kernel, parent)
+}
+
+// Receives until there's none, and returns each signal's number and sender.
+fn drain(edit kernel: Kernel, task: Task) -> List<(Int, Task)> {
+  var signals = List<(Int, Task)>()
+  while kernel.receive_signal(task) is some(signal) { signals.push((signal.number, signal.sender)) }
+  signals
+}
+
+test "an exit signal comes once, after the exit, and behind what the child sent" {
+  var (kernel, parent) = lone_parent()
+  child = kernel.fork(parent, exit_signal: 17)
+  expect kernel.receive_signal(parent) is none
+  kernel.send_signal(child, parent, 1)
+  kernel.exit(child)
+  expect drain(edit kernel, parent) == [(1, child), (17, child)]
+  expect kernel.exit(child) fails :no_such_task
+  expect kernel.receive_signal(parent) is none
+}
+
+test "it outlives the transaction that the exit undoes" {
+  var (kernel, parent) = lone_parent()
+  child = kernel.fork(parent, exit_signal: 17)
+  kernel.begin(child)
+  kernel.write_file(child, "/program", "2.0")
+  kernel.send_signal(child, parent, 1)
+  kernel.exit(child)
+  expect drain(edit kernel, parent) == [(17, child)]
+  expect kernel.stat(parent, "/program") fails :not_found
+}
+
+test "it can be any number, and comes in the order of the exits" {
+  var (kernel, parent) = lone_parent()
+  a = kernel.fork(parent, exit_signal: 0)
+  b = kernel.fork(parent, exit_signal: -4)
+  c = kernel.fork(parent)
+  for child in [b, c, a] { kernel.exit(child) }
+  expect drain(edit kernel, parent) == [(-4, b), (0, a)]
+}
+
+test "it isn't inherited, and is dropped if the parent has exited" {
+  var (kernel, parent) = lone_parent()
+  child = kernel.fork(parent, exit_signal: 17)
+  x = kernel.fork(child)
+  y = kernel.fork(child, exit_signal: 18)
+  kernel.exit(x)
+  expect kernel.receive_signal(child) is none and kernel.receive_signal(parent) is none
+  kernel.exit(child)
+  kernel.exit(y)
+  expect drain(edit kernel, parent) == [(17, child)]
+}
+
+test "it's sent from a lost transaction or a view, and to a parent in a view" {
+  var (kernel, parent) = lone_parent()
+  a = kernel.fork(parent, exit_signal: 5)
+  b = kernel.fork(parent, exit_signal: 6)
+  kernel.begin(a)
+  kernel.write_file(a, "/f", "a")
+  kernel.write_file(kernel.spawn(3), "/f", "urgent")
+  expect kernel.phase(a) == :lost
+  for task in [b, parent] { kernel.begin_view(task) }
+  for child in [a, b] { kernel.exit(child) }
+  kernel.end_view(parent)
+  expect drain(edit kernel, parent) == [(5, a), (6, b)]
+}
+
+test "the parent's abort puts it back, and its commit takes it" {
+  var (kernel, parent) = lone_parent()
+  child = kernel.fork(parent, exit_signal: 17)
+  kernel.exit(child)
+  for commits in [false, true] {
+    kernel.begin(parent)
+    expect kernel.receive_signal(parent) == Signal { number: 17, sender: child }
+    if commits { kernel.commit(parent) } else { kernel.abort(parent) }
+  }
+
+  expect kernel.receive_signal(parent) is none
+}
