@@ -9,18 +9,28 @@ data ExitSignal { parent: Task, number: Int }
 
 // A transaction never copies or changes a queue before it commits. It counts the signals that it
 // has received, and keeps those that it has sent. The inbox object stands for the queue in
-// conflicts.
+// conflicts. Once the transaction has `found_none`, it receives nothing more, though a child's exit
+// can still add to the queue.
 type Mailbox {
   inbox: Int,
   queue: Deque<Signal> = Deque(),
   received: Size = 0,
+  found_none: Bool = false,
   unsent: List<(Int, Signal)> = [],
 }
   claim @received <= @queue.size
 
 fn Mailbox.abort(edit self) {
   @received = 0
+  @found_none = false
   @unsent = []
+}
+
+// Moves the newest signals to the front, in their order, without touching the others.
+fn Mailbox.bring_forward(edit self, count: Int) {
+  for _ in 0..count {
+    @queue.push_front(@queue.pop_back() else panic("the queue has that many signals"))
+  }
 }
 
 // In a transaction the signal waits for the commit, even if the task sends it to itself. As with a
@@ -49,6 +59,7 @@ pub fn Kernel.send_signal(edit self, task: Task, to: Task, number: Int) fails Er
   }
 
   claim @received_by(Int(task)) == (old self).received_by(Int(task))
+  claim @has_found_none(Int(task)) == (old self).has_found_none(Int(task))
   claim @keeps_others_pending(old self, task)
 
   @attempt(
@@ -77,9 +88,18 @@ pub fn Kernel.receive_signal(edit self, task: Task) -> Signal? fails Error {
   claim if (old self).is_in(task, :viewing) { fails :read_only }
 
   spec unread = (old self).unread_by(Int(task))
+  spec had_found_none = (old self).has_found_none(Int(task))
 
-  claim if succeeds { result == unread.first() }
-  claim @unread_by(Int(task)) == if succeeds and unread.size > 0 { unread[1..] } else { unread }
+  // It gives the oldest that the task hasn't had, unless its transaction has been told there's
+  // none.
+  claim if succeeds {
+    result == if had_found_none { none } else { unread.first() }
+  }
+
+  claim @unread_by(Int(task)) == if succeeds and result is not none { unread[1..] } else { unread }
+  claim @has_found_none(Int(task))
+    == (had_found_none or (succeeds and result is none and (old self).is_in(task, :open)))
+
   claim if not (old self).is_in(task, :plain) { @has_same_signals(old self) }
   claim @unsent_by(Int(task)) == (old self).unsent_by(Int(task))
   claim every at: Int { at == Int(task) or @has_same_mailbox(old self, at) }
@@ -88,6 +108,7 @@ pub fn Kernel.receive_signal(edit self, task: Task) -> Signal? fails Error {
   is_plain = @objects.store.phase(caller) == :plain
   edit mailbox = @process(caller).mailbox
   if is_plain { return mailbox.queue.pop_front() }
+  if mailbox.found_none { return none }
   if mailbox.received < mailbox.queue.size {
     mailbox.received += 1
     return mailbox.queue[mailbox.received - 1]
@@ -96,12 +117,17 @@ pub fn Kernel.receive_signal(edit self, task: Task) -> Signal? fails Error {
   // Senders only add to the back, so the one answer that they could make stale is "none".
   inbox = mailbox.inbox
   @objects.acquire_one(caller, inbox, :read)
+  @process(caller).mailbox.found_none = true
   none
 }
 
-// This is no part of the child's transaction, so the signal outlives the abort.
+// This is no part of the child's transaction, so the signal outlives the abort. An exit can't be
+// tried again, so the signal is queued even if the child loses to its parent's transaction. That
+// has `found_none`, and so won't see it.
 fn Kernel.send_exit_signal(edit self, child: Int) {
   ExitSignal { parent, number } = @process(child).exit_signal else return
+  if not @is_running(parent) { return }
+  @objects.store.contest(child, Want { object: @process(Int(parent)).mailbox.inbox, mode: :amend })
   @deliver(Int(parent), Signal { number, sender: Task(child) })
 }
 
@@ -111,7 +137,7 @@ fn Kernel.deliver(edit self, receiver: Int, signal: Signal) {
 
 fn Kernel.commit_signals(edit self, caller: Int) {
   claim @has_delivered(old self, caller) and @keeps_others_pending(old self, Task(caller))
-  claim @unsent_by(caller).size == 0 and @received_by(caller) == 0
+  claim @unsent_by(caller).size == 0 and @received_by(caller) == 0 and not @has_found_none(caller)
   claim every at: Int { @keeps_slots(old self, at) }
   claim @keeps_last_busy(old self, caller)
 
@@ -123,6 +149,7 @@ fn Kernel.commit_signals(edit self, caller: Int) {
     mailbox.queue.pop_front()
   }
 
+  late = if replace(edit mailbox.found_none, false) { mailbox.queue.size } else { 0 }
   unsent = mailbox.unsent.take()
   spec before = self
   prove unsent == (old self).unsent_by(caller)
@@ -131,6 +158,7 @@ fn Kernel.commit_signals(edit self, caller: Int) {
     invariant every at in 0..@processes.size {
       @unsent_by(at) == before.unsent_by(at)
         and @received_by(at) == before.received_by(at)
+        and @has_found_none(at) == before.has_found_none(at)
         and (@processes[at] is none) == (before.processes[at] is none)
     }
 
@@ -144,6 +172,12 @@ fn Kernel.commit_signals(edit self, caller: Int) {
     invariant @keeps_last_busy(old self, caller)
 
     @deliver(receiver, signal)
+  }
+
+  // Exit signals that the transaction was kept from seeing count as sent after it.
+  if late > 0 {
+    edit own = @process(caller).mailbox
+    own.bring_forward(own.queue.size - late)
   }
 }
 
@@ -159,6 +193,10 @@ spec fn Kernel.received_by(self, at: Int) -> Int {
 
 // Returns the rest of them.
 spec fn Kernel.unread_by(self, at: Int) -> [Signal] { @waiting_for(at)[@received_by(at)..] }
+
+spec fn Kernel.has_found_none(self, at: Int) -> Bool {
+  @processes.get(at) is some(some(process)) and process.mailbox.found_none
+}
 
 spec fn Kernel.unsent_by(self, at: Int) -> [(Int, Signal)] {
   if @processes.get(at) is some(some(process)) { process.mailbox.unsent } else { [] }
@@ -179,13 +217,16 @@ spec fn Kernel.due_on_exit(self, child: Task, at: Int) -> [Signal] {
 }
 
 // Whether each signal that the sender's transaction sent has arrived once and in order, behind
-// those that were waiting, and those that it received are gone.
+// those that were waiting, and those that it received are gone. Its own go ahead of those that came
+// after it had found none.
 spec fn Kernel.has_delivered(self, before: Kernel, sender: Int) -> Bool {
   every at, process in before.processes {
     if process is not none {
       kept = if at == sender { before.unread_by(at) } else { before.waiting_for(at) }
+      sent = addressed_to(before.unsent_by(sender), at)
       @processes.get(at) is some(some(_))
-        and @waiting_for(at) == kept + addressed_to(before.unsent_by(sender), at)
+        and @waiting_for(at)
+          == if at == sender and before.has_found_none(at) { sent + kept } else { kept + sent }
     }
   }
 }
@@ -198,9 +239,11 @@ spec fn Kernel.has_same_mailbox(self, before: Kernel, at: Int) -> Bool {
   @waiting_for(at) == before.waiting_for(at) and @has_same_pending(before, at)
 }
 
-// Whether the task's transaction has still sent and received what it had.
+// Whether the task's transaction has still sent, received and found what it had.
 spec fn Kernel.has_same_pending(self, before: Kernel, at: Int) -> Bool {
-  @unsent_by(at) == before.unsent_by(at) and @received_by(at) == before.received_by(at)
+  @unsent_by(at) == before.unsent_by(at)
+    and @received_by(at) == before.received_by(at)
+    and @has_found_none(at) == before.has_found_none(at)
 }
 
 spec fn Kernel.keeps_others_pending(self, before: Kernel, task: Task) -> Bool {

@@ -40,7 +40,7 @@ pub type Kernel { objects: Objects, root: Int, max_file_size: Size, processes: L
   // A task outside a transaction has no signal left over from one.
   claim every at in 0..@processes.size {
     if @objects.store.is_in(at, :plain) or @objects.store.is_in(at, :viewing) {
-      @unsent_by(at).size == 0 and @received_by(at) == 0
+      @unsent_by(at).size == 0 and @received_by(at) == 0 and not @has_found_none(at)
     }
   }
 

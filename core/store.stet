@@ -266,6 +266,27 @@ pub inline fn Store.acquire(edit self, task: Int, wants: [Want]) -> Bool {
   true
 }
 
+// Settles a conflict just as `acquire` does, but for a task in any phase, which gets no hold. It's
+// for a task's last act, so that it has the rank that's in force as it exits.
+pub fn Store.contest(edit self, task: Int, want: Want) {
+  require 0 <= task < @parties.size
+
+  spec wins = (old self).has_no_stronger_rival(task, [want])
+
+  claim @has_same_values(old self) and @keeps_holds(old self, task)
+  claim @only_rivals_lost(old self, task, [want], wins)
+  claim @phase(task)
+    == if not wins and (old self).phase(task) == :open { :lost } else { (old self).phase(task) }
+
+  claim if wins {
+    @has_ranks_after_win(old self, task, [want])
+  } else {
+    @has_ranks_after_loss(old self, task, [want])
+  }
+
+  if @is_contested(task, want) { _ = @settle(task, [want]) }
+}
+
 // Returns the value for a task that has acquired it for writing to change.
 pub fn Store.change(edit self, task: Int, object: Int) -> edit T {
   if @phase(task) == :open { @cells[object].shadow(task) } else { @cells[object].in_place() }

@@ -83,3 +83,71 @@ test "the parent's abort puts it back, and its commit takes it" {
 
   expect kernel.receive_signal(parent) is none
 }
+
+fn begin_and_find_none(edit kernel: Kernel, task: Task) {
+  kernel.begin(task)
+  expect kernel.receive_signal(task) is none
+}
+
+test "a transaction that hasn't found its queue empty gets it at once, and doesn't lose" {
+  var (kernel, parent) = lone_parent()
+  child = kernel.fork(parent, priority: each(-1, 1), exit_signal: 17)
+  kernel.send_signal(child, parent, 1)
+  kernel.begin(parent)
+  expect kernel.receive_signal(parent)?.number == 1
+  kernel.exit(child)
+  expect drain(edit kernel, parent) == [(17, child)]
+  kernel.commit(parent)
+  expect kernel.receive_signal(parent) is none
+}
+
+test "a parent that has found no signal, and outranks its child, gets it after the transaction" {
+  var (kernel, parent) = lone_parent()
+  child = kernel.fork(parent, priority: each(-1, 0), exit_signal: 17)
+  begin_and_find_none(edit kernel, parent)
+  kernel.exit(child)
+  expect not kernel.is_running(child) and kernel.phase(parent) == :open
+  expect kernel.receive_signal(parent) is none
+  if each(true, false) { kernel.commit(parent) } else { kernel.abort(parent) }
+  if each(true, false) { kernel.begin(parent) }
+  expect drain(edit kernel, parent) == [(17, child)]
+}
+
+test "one that its child outranks loses, and gets it behind those that it was kept from" {
+  var (kernel, parent) = lone_parent()
+  low = kernel.fork(parent, priority: -1, exit_signal: 5)
+  high = kernel.fork(parent, priority: 3, exit_signal: 6)
+  begin_and_find_none(edit kernel, parent)
+  kernel.exit(low)
+  if each(true, false) { kernel.begin_view(high) }
+  kernel.exit(high)
+  expect kernel.commit(parent) fails :conflict
+  kernel.abort(parent)
+  expect kernel.rank(parent).level == 1
+  expect drain(edit kernel, parent) == [(5, low), (6, high)]
+}
+
+test "a child exits with the rank that its transaction had, even if that's side work or lost" {
+  var (kernel, parent) = lone_parent()
+  child = kernel.fork(parent, exit_signal: 17)
+  kernel.begin(child, side_work: each(true, false))
+  kernel.write_file(child, "/f", "child")
+  if each(true, false) { kernel.write_file(kernel.spawn(3), "/f", "urgent") }
+  begin_and_find_none(edit kernel, parent)
+  expect kernel.rank(child).outranks(kernel.rank(parent))
+  kernel.exit(child)
+  expect kernel.phase(parent) == :lost
+}
+
+test "a transaction that was kept from exit signals commits its own ahead of them" {
+  var (kernel, parent) = lone_parent()
+  (a, b) = (kernel.fork(parent, exit_signal: 5), kernel.fork(parent, exit_signal: 6))
+  kernel.send_signal(a, parent, 9)
+  kernel.begin(parent)
+  expect drain(edit kernel, parent) == [(9, a)]
+  kernel.send_signal(parent, parent, 1)
+  for child in [a, b] { kernel.exit(child) }
+  kernel.send_signal(parent, parent, 2)
+  kernel.commit(parent)
+  expect drain(edit kernel, parent) == [(1, parent), (2, parent), (5, a), (6, b)]
+}
