@@ -18,6 +18,9 @@ data Trial {
   records: Map<Int, Record> = Map(),
   uses_views: Bool = false,
   views: Map<Int, PlainKernel> = Map(),
+  exit_signals: List<(Int, Answer)> = [],
+  exits_won: Int = 0,
+  exits_lost: Int = 0,
   stale_answers: Int = 0,
   commits: Int = 0,
   conflicts: Int = 0,
@@ -117,7 +120,9 @@ fn Trial.call(edit self, task: Int, call: Call) {
   }
 
   steps = @plain.last_steps(task, (@records.get(task)?.calls else []) + [call])
-  if not @referee.allows(task, call, steps) {
+  is_allowed = @referee.allows(task, call, steps)
+  @deliver_exit_signals()
+  if not is_allowed {
     expect answer == :failed(if phase == :open { :conflict } else { :busy })
     @conflicts += 1
   } else if phase == :plain {
@@ -145,6 +150,7 @@ fn Trial.end_transaction(edit self, task: Int, wants_to_commit: Bool) {
   }
 
   @referee.end(task)
+  @deliver_exit_signals()
 }
 
 fn Trial.begin_view(edit self, task: Int) {
@@ -161,19 +167,51 @@ fn Trial.end_view(edit self, task: Int) {
 fn Trial.replace_task(edit self, at: Int) {
   task = @running.remove(at)
   @kernel.exit(Task(task))
-  @plain.tasks[task].has_exited = true
+  @signal_exit(task)
+  @plain.tasks[task] = PlainTask { has_exited: true }
   @referee.end(task)
+  @deliver_exit_signals()
   @records.swap_remove(task)
   @views.swap_remove(task)
   priority = any_priority(edit @rng)
-  _ = @start_task(priority, parent: @running.first_where(other => @phase(other) == :plain))
+  exit_signal = if @rng.chance(0.8) { some(@rng.below(99) - 9) } else { none }
+  _ = @start_task(priority, @running.first_where(other => @phase(other) == :plain), exit_signal)
 }
 
-fn Trial.start_task(edit self, priority: Int, parent: Int? = none) -> Int {
+fn Trial.signal_exit(edit self, task: Int) {
+  (parent, number) = @plain.tasks[task].exit_signal else return
+  if @plain.tasks[parent].has_exited { return }
+  is_contested = @referee.has_read_inbox(parent)
+  @referee.signal_exit(task, parent)
+  if is_contested and @phase(parent) == :lost { @exits_won += 1 }
+  if is_contested and @phase(parent) == :open { @exits_lost += 1 }
+  @exit_signals.push((parent, :signal(number, task)))
+}
+
+// The plain version gets an exit signal as soon as no transaction relies on its absence.
+fn Trial.deliver_exit_signals(edit self) {
+  for (parent, signal) in @exit_signals.take() {
+    if @referee.has_read_inbox(parent) {
+      @exit_signals.push((parent, signal))
+    } else {
+      @plain.tasks[parent].signals.push(signal)
+    }
+  }
+}
+
+fn Trial.start_task(
+  edit self,
+  priority: Int,
+  parent: Int? = none,
+  exit_signal: Int? = none,
+) -> Int {
   task = @plain.tasks.size
   if parent is some(forker) {
-    expect @kernel.fork(Task(forker), priority) == Task(task)
-    @plain.tasks.push(PlainTask { descriptors: @plain.tasks[forker].descriptors })
+    expect @kernel.fork(Task(forker), priority, exit_signal) == Task(task)
+    @plain.tasks.push(PlainTask {
+      descriptors: @plain.tasks[forker].descriptors,
+      exit_signal: exit_signal.map(number => (forker, number)),
+    })
   } else {
     expect @kernel.spawn(priority) == Task(task)
     @plain.tasks.push(PlainTask {})
@@ -316,6 +354,50 @@ test "so it does in a long run, in which views often differ from the present" {
   set_time_limit(120s)
   trial = run_trial(1, 100_000, steps_per_check: 5, uses_views: true)
   expect trial.commits > 500 and trial.conflicts > 500 and trial.stale_answers > 500
+}
+
+// In the runs above, a child seldom exits just when its parent has found no signal. Here the oldest
+// task does most of the forking, and keeps looking for signals.
+fn run_supervisors(seed: u64, steps: Int) -> Trial {
+  var trial = Trial { rng: random.new(seed), uses_views: true }
+  onlooker = trial.start_onlooker()
+  for _ in 0..5 { _ = trial.start_task(any_priority(edit trial.rng)) }
+  for step in 0..steps {
+    (at, oldest) = (trial.rng.below(trial.running.size), trial.running[0])
+    match trial.rng.below(12) {
+      0 => if at > 0 { trial.replace_task(at) }
+      1 => trial.call(trial.running[at], :send_signal(oldest, 100 + step))
+      2 | 3 | 4 => trial.call(oldest, :receive_signal)
+      5 => match trial.phase(oldest) {
+        :plain => trial.begin(oldest)
+        :open | :lost => trial.end_transaction(oldest, wants_to_commit: true)
+        :viewing => trial.end_view(oldest)
+      }
+      else => trial.step()
+    }
+
+    trial.check(onlooker)
+  }
+
+  for task in trial.records.keys() { trial.end_transaction(task, wants_to_commit: true) }
+  for task in trial.views.keys() { trial.end_view(task) }
+  for task in copy trial.running {
+    for _ in 0..=trial.plain.tasks[task].signals.size { trial.call(task, :receive_signal) }
+  }
+
+  trial.expect_no_leak(Task(onlooker))
+  trial
+}
+
+test "each exit signal arrives once, and changes nothing that a transaction has read" (seed: u64) {
+  set_time_limit(120s)
+  _ = run_supervisors(seed, 400)
+}
+
+test "so it does over many runs, in which exits often win and lose conflicts" {
+  set_time_limit(120s)
+  trials = List.filled_by(200, seed => run_supervisors(u64(seed), 400))
+  expect trials.sum(trial => trial.exits_won) > 50 and trials.sum(trial => trial.exits_lost) > 50
 }
 
 // These leave /a/f open as 0 and, to append, as 1, and /f open as 2 with its offset at its end.

@@ -61,6 +61,9 @@ pub data PlainTask {
   descriptors: Map<Int, Int> = Map(),
   signals: List<Answer> = [],
   has_exited: Bool = false,
+
+  // The parent that asked to hear of this task's exit, and the signal's number.
+  exit_signal: (Int, Int)? = none,
 }
 
 pub data PlainKernel {

@@ -70,6 +70,16 @@ pub fn Referee.allows(edit self, task: Int, call: Call, steps: [Step]) -> Bool {
   true
 }
 
+// An exiting task contests its parent's inbox as any sender does, with the rank that it has now.
+pub fn Referee.signal_exit(edit self, task: Int, parent: Int) {
+  _ = @allows_step(task, [Use { object: :inbox(parent), is_change: true }])
+}
+
+// Whether the task's open transaction relies on its having no signal.
+pub fn Referee.has_read_inbox(self, task: Int) -> Bool {
+  @players[task].used.has(Use { object: :inbox(task), is_change: false })
+}
+
 // Blanks out each argument that isn't a path, a descriptor or a recipient.
 fn gist(call: Call) -> Call {
   match call {
