@@ -195,6 +195,27 @@ fn end_of_views(views: Int, is_oldest_first: Bool) -> F64 {
   })
 }
 
+// Times each of this many children's exits, while their parent's transaction has found no signal.
+// Or else it times that transaction's commit, for each signal that it has sent its own task.
+fn exits_of(children: Int, times_commit: Bool) -> F64 {
+  var kernel = Kernel.new()
+  parent = kernel.spawn()
+  own_signals = 100
+  best_time(if times_commit { own_signals } else { children }, () => {
+    forked = List.filled_by(children, n => kernel.fork(parent, exit_signal: own_signals + n))
+    kernel.begin(parent)
+    _ = kernel.receive_signal(parent)
+    for n in 0..own_signals { kernel.send_signal(parent, parent, n) }
+    exits = timed(() => for child in forked { kernel.exit(child) })
+    commit = timed(() => kernel.commit(parent))
+    for n in 0..own_signals + children {
+      if kernel.receive_signal(parent)?.number != n { panic("each signal arrives in its turn") }
+    }
+
+    if times_commit { commit } else { exits }
+  })
+}
+
 // It stops at the first size that's too slow, since a scan would take minutes at the next.
 fn stays_flat<E>(title: Str, sizes: [Int], time_at: fn(Int) -> F64 fails E) -> Bool fails E {
   Console.print(title)
@@ -226,6 +247,10 @@ fn main() -> u8 {
   for first in ["oldest", "newest"] {
     title = "Ending a view, {first} first, by views"
     results.push(stays_flat(title, sizes, n => end_of_views(n, first == "oldest")))
+  }
+
+  for timing in ["An exit", "Its parent's commit, for each signal"] {
+    results.push(stays_flat("{timing}, by children", sizes, n => exits_of(n, timing != "An exit")))
   }
 
   if results.has(false) { 1 } else { 0 }
