@@ -55,7 +55,7 @@ fn Kernel.do_open(edit self, caller: Int, path: Str, access: Access, create: Cre
   claim @objects.is_private_step(old @objects, caller, may_lose: fails)
   claim @objects.store.is_plain_step(old @objects.store, caller, is_refused: fails :busy)
   claim if fails { @objects.has_all_of(old @objects) }
-  claim @keeps_last_busy(old self, caller)
+  claim @keeps_last_busy(old self, caller) and @keeps_exit_signals(old self)
   claim every at: Int { @keeps_slots(old self, at) }
   claim every at: Int { @has_same_mailbox(old self, at) }
 
@@ -246,7 +246,7 @@ fn Kernel.open_file(self, caller: Int, descriptor: Int) -> (Int, OpenFile) fails
 fn Kernel.add_descriptor(edit self, caller: Int, open_file: Int) -> Int {
   claim @objects.is_private_step(old @objects, caller, may_lose: false)
   claim @objects.store.is_plain_step(old @objects.store, caller, is_refused: false)
-  claim @keeps_last_busy(old self, caller)
+  claim @keeps_last_busy(old self, caller) and @keeps_exit_signals(old self)
   claim every at: Int { @keeps_slots(old self, at) }
   claim every at: Int { @has_same_mailbox(old self, at) }
 

@@ -28,7 +28,16 @@ fn Mailbox.abort(edit self) {
 
 // Moves the newest signals to the front, in their order, without touching the others.
 fn Mailbox.bring_forward(edit self, count: Int) {
-  for _ in 0..count {
+  require 0 <= count <= @queue.size
+
+  spec was = (old @queue).items()
+
+  claim @queue.items() == was[was.size - count..] + was[..was.size - count]
+  claim identical(self, Mailbox { ..old self, queue: @queue })
+
+  for done in 0..count {
+    invariant @queue.items() == was[was.size - done..] + was[..was.size - done]
+
     @queue.push_front(@queue.pop_back() else panic("the queue has that many signals"))
   }
 }
@@ -139,45 +148,66 @@ fn Kernel.commit_signals(edit self, caller: Int) {
   claim @has_delivered(old self, caller) and @keeps_others_pending(old self, Task(caller))
   claim @unsent_by(caller).size == 0 and @received_by(caller) == 0 and not @has_found_none(caller)
   claim every at: Int { @keeps_slots(old self, at) }
-  claim @keeps_last_busy(old self, caller)
+  claim @keeps_last_busy(old self, caller) and @keeps_exit_signals(old self)
 
   edit mailbox = @process(caller).mailbox
   spec waiting = mailbox.queue.items()
   for done in 0..replace(edit mailbox.received, 0) {
     invariant mailbox.queue.items() == waiting[done..]
+    invariant mailbox.found_none == (old self).has_found_none(caller)
 
     mailbox.queue.pop_front()
   }
 
   late = if replace(edit mailbox.found_none, false) { mailbox.queue.size } else { 0 }
   unsent = mailbox.unsent.take()
-  spec before = self
   prove unsent == (old self).unsent_by(caller)
+  prove @waiting_for(caller) == (old self).unread_by(caller)
 
-  for done, (receiver, signal) in unsent {
-    invariant every at in 0..@processes.size {
-      @unsent_by(at) == before.unsent_by(at)
-        and @received_by(at) == before.received_by(at)
-        and @has_found_none(at) == before.has_found_none(at)
-        and (@processes[at] is none) == (before.processes[at] is none)
-    }
-
-    invariant every at in 0..@processes.size {
-      if @processes[at] is not none {
-        @waiting_for(at) == before.waiting_for(at) + addressed_to(unsent[..done], at)
-      }
-    }
-
-    invariant every at: Int { @keeps_slots(old self, at) }
-    invariant @keeps_last_busy(old self, caller)
-
-    @deliver(receiver, signal)
+  prove every at: Int {
+    at == caller or @waiting_for(at) == (old self).waiting_for(at)
   }
+
+  @deliver_all(unsent)
+  prove every at, process in old @processes {
+    if at != caller and process is not none {
+      @waiting_for(at) == (old self).waiting_for(at) + addressed_to(unsent, at)
+    }
+  }
+
+  prove @waiting_for(caller) == (old self).unread_by(caller) + addressed_to(unsent, caller)
 
   // Exit signals that the transaction was kept from seeing count as sent after it.
   if late > 0 {
     edit own = @process(caller).mailbox
     own.bring_forward(own.queue.size - late)
+    prove @waiting_for(caller) == addressed_to(unsent, caller) + (old self).unread_by(caller)
+  }
+}
+
+fn Kernel.deliver_all(edit self, unsent: [(Int, Signal)]) {
+  claim @has_gained(old self, unsent)
+
+  for done, (receiver, signal) in unsent {
+    invariant @has_gained(old self, unsent[..done])
+
+    @deliver(receiver, signal)
+  }
+}
+
+// Whether each running task has these signals behind those it had, and is otherwise as it was.
+spec fn Kernel.has_gained(self, before: Kernel, signals: [(Int, Signal)]) -> Bool {
+  @processes.size == before.processes.size and every at, process in before.processes {
+    if process is some(was) {
+      @processes[at] is some(now)
+        and identical(now, Process {
+          ..was,
+          mailbox: Mailbox { ..was.mailbox, queue: now.mailbox.queue },
+        })
+        and @waiting_for(at) == before.waiting_for(at) + addressed_to(signals, at)
+    } else {
+      @processes[at] is none
+    }
   }
 }
 
@@ -206,6 +236,14 @@ spec fn Kernel.exit_signal_of(self, at: Int) -> ExitSignal? {
   if @processes.get(at) is some(some(process)) { process.exit_signal } else { none }
 }
 
+// Whether no task that had exited is running again, and each that still runs has the exit signal
+// that it had.
+spec fn Kernel.keeps_exit_signals(self, before: Kernel) -> Bool {
+  @processes.size >= before.processes.size and every at, process in before.processes {
+    @processes[at] is not some(now) or (process is some(was) and now.exit_signal == was.exit_signal)
+  }
+}
+
 // Returns the signals that a task is due if the child exits now.
 spec fn Kernel.due_on_exit(self, child: Task, at: Int) -> [Signal] {
   asked = @exit_signal_of(Int(child)) else return []
@@ -225,8 +263,11 @@ spec fn Kernel.has_delivered(self, before: Kernel, sender: Int) -> Bool {
       kept = if at == sender { before.unread_by(at) } else { before.waiting_for(at) }
       sent = addressed_to(before.unsent_by(sender), at)
       @processes.get(at) is some(some(_))
-        and @waiting_for(at)
-          == if at == sender and before.has_found_none(at) { sent + kept } else { kept + sent }
+        and if at == sender and before.has_found_none(at) {
+          @waiting_for(at) == sent + kept
+        } else {
+          @waiting_for(at) == kept + sent
+        }
     }
   }
 }

@@ -76,6 +76,9 @@ pub type Kernel { objects: Objects, root: Int, max_file_size: Size, processes: L
     every at: Int { @keeps_slots(old self, at) }
   }
 
+  // A task keeps the exit signal that it started with, or its lack of one, for as long as it runs.
+  claim every pub method except [transact, view] { @keeps_exit_signals(old self) }
+
   // No other call sends, takes or drops a signal.
   claim every pub method except [send_signal, receive_signal, commit, abort, exit, transact, view] {
     every at: Int { @has_same_mailbox(old self, at) }
@@ -93,6 +96,7 @@ pub fn Kernel.new(max_file_size: Size = 1 << 30) -> Kernel {
 // Starts a task. One with a higher priority is more urgent.
 pub fn Kernel.spawn(edit self, priority: Int = 0) -> Task {
   claim @objects.store.is_new(Int(result), priority)
+  claim @exit_signal_of(Int(result)) is none
 
   inbox = @objects.make(:inbox, :nothing)
   @objects.retain(inbox)
@@ -106,6 +110,9 @@ pub fn Kernel.fork(edit self, parent: Task, priority: Int = 0, exit_signal: Int?
     fails Error {
   claim if succeeds { @objects.store.is_new(Int(result), priority) }
   claim @keeps_changes_private(old self, parent)
+  claim if succeeds {
+    @exit_signal_of(Int(result)) == exit_signal.map(number => ExitSignal { parent, number })
+  }
 
   caller = @enter_plain(parent)
   child = @spawn(priority)
