@@ -85,6 +85,30 @@ Console.print(version.utf8_lossy())  // 2.0
 
 An old value is kept only while some open view began when it was current, so end a view when you're done.
 
+## Exit signals
+Give `fork` an `exit_signal`, which can be any number, and the parent gets one signal with that number
+from the child when it exits. It's sent whatever the child was doing, so a supervisor hears even of an
+installer that exits partway through its transaction.
+
+```stet
+supervisor = kernel.spawn()
+child = kernel.fork(supervisor, exit_signal: 17)
+kernel.begin(child)
+kernel.write_file(child, "/app/program", "4.0")
+kernel.send_signal(child, supervisor, 1)  // This says "done", but waits for the commit.
+kernel.exit(child)
+
+while kernel.receive_signal(supervisor) is some(signal) {
+  if signal.sender == child { Console.print("signal {signal.number}") }  // Just "signal 17".
+}
+```
+
+- The signal joins the back of the parent's queue, or is dropped if the parent has exited.
+- The child's own children don't inherit the setting.
+- `exit` still always succeeds. If the parent's open transaction has found that it has no signal, the two
+  conflict. A child of higher rank makes that transaction lose. Otherwise the parent gets the signal once
+  the transaction ends, so **wait for a child outside a transaction**, or begin a new one for each look.
+
 ## How long a loser keeps its rank
 A task's main rank counts in all of its conflicts but those of side work. It goes back to its priority,
 with no seniority, when it:
@@ -145,7 +169,8 @@ These hold for every call that returns. It isn't proved that no call panics.
   out `transact`, whose closure can make any call.
 - `commit` succeeds exactly when the transaction is open. It gives every object the value that the
   transaction saw, and removes the signals that it received. Each signal that it sent to a task that's
-  still running arrives once and in order, behind those that were waiting.
+  still running arrives once and in order, behind those that were waiting. If it had found no signal,
+  those to its own task go ahead of any that came since.
 - `abort` succeeds exactly when there's a transaction, open or lost. It alters no committed value and
   nobody's waiting signals, and drops the unsent ones.
 - `exit` succeeds exactly when its task is running, and ends it. It alters no committed value but those
@@ -153,8 +178,11 @@ These hold for every call that returns. It isn't proved that no call panics.
 - No call renumbers a descriptor. Only `exit` and `abort` take entries out of a descriptor table, which
   is their own task's, and `abort` takes just those that were added since `begin`.
 - Sending or receiving in a transaction changes nobody's waiting signals, and `receive_signal` gives the
-  oldest that the task hasn't had. Path and descriptor calls, `begin`, `spawn` and `fork` touch no
-  signal, and `exit` none of another task's.
+  oldest that the task hasn't had. But once it has told a transaction that there's none, it gives none
+  until that transaction ends. Path and descriptor calls, `begin`, `spawn` and `fork` touch no signal.
+- A task's exit signal is just the one that `fork` was given, and `spawn` gives it none. No call alters
+  it, leaving out `transact` and `view`, whose closures can make any call. `exit` adds that signal once to
+  the back of the parent's queue, if the parent is running, and touches no other signal of another task.
 - `spawn` and `fork` start both of a task's ranks at the priority that they were given.
 - `begin` keeps the level and seniority of both ranks, and the refused call. `commit` and `abort` take the
   rank that the transaction used back to the task's priority, unless it had lost, and leave the other
@@ -194,6 +222,7 @@ transaction alone, and with a referee that works out conflicts and ranks for its
 - That each call gives the right answer and asks the store for every object that it depends on, and that
   nobody else can reach what a transaction has made. "All or none" rests on these as well as the proofs.
 - That a call asks for nothing more, so tasks conflict only as described above.
+- That an exiting child conflicts with its parent just when it should, and with the rank that it had.
 - That an unopposed call that isn't a repeat leaves its task's rank and refused call alone.
 - That no object leaks, is left behind by an abort, or is freed too soon.
 - That a view answers as a whole copy of the plain kernel from its moment does, and so that every change
@@ -209,6 +238,7 @@ Other tests check:
 - That competing tasks all get their turn, with or without side work between their tries.
 - That the time of a commit, an abort or a loss follows the objects touched, and that neither a commit
   nor the start of a view slows down with the number of files, descriptors or views.
+- That neither an exit nor its parent's commit slows down with the number of children.
 - That views make small writes copy a file just once, and give back the memory of what they kept.
 - That a transaction copies no file that it leaves unchanged, and no bytes that `write_file` replaces.
   After its first change, a small one copies the file only to give it room to grow.
