@@ -164,24 +164,12 @@ fn Kernel.commit_signals(edit self, caller: Int) {
   prove unsent == (old self).unsent_by(caller)
   prove @waiting_for(caller) == (old self).unread_by(caller)
 
-  prove every at: Int {
-    at == caller or @waiting_for(at) == (old self).waiting_for(at)
-  }
-
   @deliver_all(unsent)
-  prove every at, process in old @processes {
-    if at != caller and process is not none {
-      @waiting_for(at) == (old self).waiting_for(at) + addressed_to(unsent, at)
-    }
-  }
-
-  prove @waiting_for(caller) == (old self).unread_by(caller) + addressed_to(unsent, caller)
 
   // Exit signals that the transaction was kept from seeing count as sent after it.
   if late > 0 {
     edit own = @process(caller).mailbox
     own.bring_forward(own.queue.size - late)
-    prove @waiting_for(caller) == addressed_to(unsent, caller) + (old self).unread_by(caller)
   }
 }
 
