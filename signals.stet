@@ -43,8 +43,8 @@ fn Mailbox.bring_forward(edit self, count: Int) {
 }
 
 // In a transaction the signal waits for the commit, even if the task sends it to itself. As with a
-// Unix zombie, a task that has exited takes signals and does nothing, so an exit is never a
-// conflict.
+// Unix zombie, a task that has exited takes signals and does nothing, so its exit never conflicts
+// with a sender.
 pub fn Kernel.send_signal(edit self, task: Task, to: Task, number: Int) fails Error {
   claim @keeps_changes_private(old self, task)
   claim if (old self).is_in(task, :viewing) { fails :read_only }
