@@ -160,48 +160,51 @@ Those times are averages. Now and then a commit fills a signal queue or one of t
 which then moves to a larger allocation. With four million entries, that took 10 ms.
 
 ## What's proved
-These hold for every call that returns. It isn't proved that no call panics.
+The proofs cover parts of "all or none" and of "the higher rank wins", and tests cover the rest. These
+limits apply to every rule below:
+- It isn't proved that no call panics, or that `fork` or a path, descriptor or signal call succeeds when it
+  should. What a path or descriptor call answers is only tested, in a view too.
+- "Call" leaves out `transact` and `view`, whose closures can make any call.
+- A *committed value* is what a name, file, descriptor or offset holds outside any transaction. It leaves
+  out garbage, which calls free as they go. An object is freed only if its count of references has run
+  out and it isn't a name that exists. That the counts are right is only tested.
 
-**Of the kernel's calls:**
-- No path, descriptor or signal call in a transaction alters the committed value of any name, file,
-  descriptor or offset, even if it fails. Once the transaction has lost, those calls change nothing.
-- A call that fails, as with `:busy`, alters no committed value, even outside a transaction. This leaves
-  out `transact`, whose closure can make any call.
+**Transactions**
+- No path, descriptor or signal call in a transaction alters a committed value. Once the transaction has
+  lost, those calls change nothing.
+- A call that fails, as with `:busy`, alters no committed value, even outside a transaction.
 - `commit` succeeds exactly when the transaction is open. It gives every object the value that the
-  transaction saw, and removes the signals that it received. Each signal that it sent to a task that's
-  still running arrives once and in order, behind those that were waiting. If it had found no signal,
-  those to its own task go ahead of any that came since.
-- `abort` succeeds exactly when there's a transaction, open or lost. It alters no committed value and
-  nobody's waiting signals, and drops the unsent ones.
+  transaction saw.
+- `abort` succeeds exactly when there's a transaction, open or lost. It alters no committed value.
 - `exit` succeeds exactly when its task is running, and ends it. It alters no committed value but those
   of that task's descriptors, so an unfinished transaction's changes to files are never published.
-- No call renumbers a descriptor. Only `exit` and `abort` take entries out of a descriptor table, which
-  is their own task's, and `abort` takes just those that were added since `begin`.
-- Sending or receiving in a transaction changes nobody's waiting signals, and `receive_signal` gives the
-  oldest that the task hasn't had. But once it has told a transaction that there's none, it gives none
-  until that transaction ends. Path and descriptor calls, `begin`, `spawn` and `fork` touch no signal.
-- A task's exit signal is just the one that `fork` was given, and `spawn` gives it none. No call alters
-  it, leaving out `transact` and `view`, whose closures can make any call. `exit` adds that signal once to
-  the back of the parent's queue, if the parent is running, and touches no other signal of another task.
+- No call renumbers a descriptor. Only `exit` and `abort` shorten a table of descriptors, and only their
+  own task's. `abort` removes just the entries that were added since `begin`.
+
+**Signals**
+- Sending or receiving in a transaction changes nobody's queue until the commit. `abort` changes no queue,
+  and drops the unsent signals.
+- `commit` removes the signals that the transaction received. Each one that it sent to a task that's still
+  running arrives once and in order, at the back of the queue. But if it had been told that it had no
+  signal, those to its own task go ahead of any that came since.
+- `receive_signal` gives the oldest signal that the task hasn't had. But once it has told a transaction
+  that there's none, it gives none until that transaction ends.
+- Path and descriptor calls, `begin`, `spawn` and `fork` touch no signal.
+- A task's exit signal is the one that `fork` was given, and no call alters it. `spawn` gives none.
+- `exit` adds that signal once to the back of the parent's queue, if the parent is running. It touches no
+  other signal but the exiting task's own.
+
+**Ranks**
 - `spawn` and `fork` start both of a task's ranks at the priority that they were given.
-- `begin` keeps the level and seniority of both ranks, and the refused call. `commit` and `abort` take the
-  rank that the transaction used back to the task's priority, unless it had lost, and leave the other
-  alone.
+- `begin` keeps all that either rank has gained, and the refused call. `commit` and `abort` take the rank
+  that the transaction used back to the task's priority, unless it had lost, and leave the other alone.
 - If a task has lost only calls outside a transaction, the one that gets `:busy` is remembered, and any
-  other answer to that call takes the task back to its priority. This is proved of the one function
-  that eleven calls run through, and no other but `transact` and `view` can get `:busy`. That each of
-  the eleven uses it, and names the right paths, descriptor or recipient, is only tested.
-- `begin_view` succeeds exactly when `begin` would, and `end_view` exactly when there's a view. Neither
-  alters a committed value, a signal or anyone's rank.
-- A path, descriptor or signal call in a view changes nothing in the kernel but that view's own
-  descriptors and offsets. Those that a view refuses fail with `:read_only`, whatever their arguments.
+  other answer to its repeat takes the task back to its priority. That's proved of a helper which these
+  calls share. That each one uses it, with the right paths, descriptor or recipient, is only tested.
 
-The claims about values leave out garbage, which calls free as they go. An object is freed only if its
-count of references has run out and it isn't a name that exists. That the counts are right is only tested.
-That freeing a name takes no other out of its folder is checked each time, and would panic.
-
-**Of the store** (core/), which those calls ask for each object:
-- Only the one task that holds an object for writing can see anything but its committed value.
+**Conflicts.** These are proved of the store (core/), which calls ask for the objects that they need. That
+each call asks for the right ones, and disturbs no other task's transaction or rank, is only tested.
+- Only the one task that holds an object for writing can see its shadow copy.
 - A commit or an abort leaves its task no hold or shadow, and leaves everyone else's alone.
 - No conflict is a draw. A request for objects is granted exactly when the task outranks every
   transaction in its way. Then those lose, and every other keeps its holds and shadows.
@@ -212,9 +215,14 @@ That freeing a name takes no other out of its folder is checked each time, and w
 - Side work enters conflicts with its task's second rank, and everything else with the main one. No
   conflict alters the rank that isn't in use.
 
-**Of the old values** that are kept for views:
-- A value counts as in view exactly when some open view began after it was noted as current.
-- Once it's kept, each of those views finds it. One view's end takes no value or name from another.
+**Views**
+- `begin_view` succeeds exactly when `begin` would, and `end_view` exactly when there's a view. Neither
+  alters a committed value, a signal or anyone's rank.
+- A path, descriptor or signal call in a view changes nothing in the kernel but that view's own
+  descriptors and offsets. Those that a view refuses fail with `:read_only`, whatever their arguments.
+- When an old value is set aside, it's filed for each open view that could see it. Freeing one view's old
+  values takes none from another. That every change sets aside what it should, and that a view still
+  finds it later, is only tested.
 
 ## What's only tested
 Random interleavings, and every pair of some 90 calls, are compared with a plain kernel that runs each
@@ -244,4 +252,5 @@ Other tests check:
   After its first change, a small one copies the file only to give it room to grow.
 - That tasks and folders give back a large transaction's memory once it's aborted or its task exits.
 
-Changing an object without the right to is checked at run time, and would panic.
+Two rules are checked at run time, and breaking one would panic: that no task changes an object without
+the right to, and that freeing a name takes no other out of its folder.
