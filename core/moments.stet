@@ -96,7 +96,22 @@ pub fn Moments.close(edit self, moment: Int) -> List<Kept<P>> {
   if newer is some(next) { @keepers.entries[next].older = older } else { @newest = older }
   var left = merged(passed_on, Heap.of(recent, is_younger))
   heir = older else return left.into_list()
+
+  // A caller's release has to find this proof with no help from proofs/found/, so it's spelled out.
+  spec until = newer else @now
+  prove are_last_seen_at(left.items(), moment, until)
+
   unneeded = take_younger_than(edit left, heir)
+
+  // The heir is now the last view to see what's left.
+  prove are_last_seen_at(left.items(), heir, until)
+
+  // The rest was current only between this view's neighbors,
+  prove every kept in unneeded { heir < kept.span.since and kept.span.until <= until }
+
+  // and no open view began between them.
+  prove every other, _ in @keepers.entries { other <= heir or other >= until }
+
   edit keeper = @keepers.entries[heir]
   keeper.newer = newer
   keeper.passed_on = merged(replace(edit keeper.passed_on, Heap()), left)
