@@ -1,0 +1,37 @@
+// How `transact` and `view` end, whatever their closures do.
+import systx { Kernel }
+
+data GaveUp {}
+
+test "a caller can catch a conflict on transact, and gets through by trying again" {
+  var kernel = Kernel.new(), conflicts = List<Int>()
+  (low, high) = (kernel.spawn(), kernel.spawn(2))
+  for round in 1..=3 {
+    kernel.begin(high)
+    kernel.write_file(high, "/p", "h")
+    kernel.transact(low, (edit inside) => inside.write_file(low, "/p", "l")) catch :conflict {
+      conflicts.push(round)
+    }
+
+    if round < 3 { kernel.commit(high) } else { expect kernel.commit(high) fails :conflict }
+  }
+
+  expect conflicts == [1, 2] and kernel.read_file(low, "/p") == "l"
+}
+
+test "a caller can catch a missing file on view, and its own failure on transact" {
+  var kernel = Kernel.new(), caught = List<Text>()
+  task = kernel.spawn()
+  _ = kernel.view(task, (edit inside) => inside.read_file(task, "/none")) catch :not_found {
+    caught.push("not found")
+  }
+
+  expect kernel.phase(task) == :plain
+  kernel.transact(task, (edit inside) => {
+    inside.write_file(task, "/a", "")
+    fail GaveUp {}
+  }) catch GaveUp { caught.push("gave up") }
+
+  expect caught == ["not found", "gave up"]
+  expect kernel.stat(task, "/a") fails :not_found
+}
