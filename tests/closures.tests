@@ -1,5 +1,5 @@
 // How `transact` and `view` end, whatever their closures do.
-import systx { Kernel }
+import systx { Error, Kernel }
 
 data GaveUp {}
 
@@ -34,4 +34,30 @@ test "a caller can catch a missing file on view, and its own failure on transact
 
   expect caught == ["not found", "gave up"]
   expect kernel.stat(task, "/a") fails :not_found
+}
+
+type Outcome = succeeded | failed(Error) | gave_up
+
+fn Outcome.happen(self) fails Error | GaveUp {
+  match self {
+    :succeeded => {}
+    :failed(error) => fail error
+    :gave_up => fail GaveUp {}
+  }
+}
+
+test "any failure can be caught directly on either call, whichever type it has" {
+  var kernel = Kernel.new()
+  task = kernel.spawn()
+  outcome = each(Outcome.succeeded, Outcome.gave_up, Outcome.failed(each(Error.all)))
+  var caught = List<Outcome>()
+  (kernel.transact(task, (edit _) => outcome.happen()) catch Error(error) {
+    caught.push(:failed(error))
+  }) catch GaveUp { caught.push(:gave_up) }
+
+  (kernel.view(task, (edit _) => outcome.happen()) catch Error(error) {
+    caught.push(:failed(error))
+  }) catch GaveUp { caught.push(:gave_up) }
+
+  expect caught == if outcome == :succeeded { [] } else { [outcome, outcome] }
 }
