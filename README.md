@@ -56,6 +56,26 @@ loses to a higher level. At the same level, the task that has been trying longes
   same way until you `abort`, which `transact` does for you. Let other tasks run, and try again.
 - **`:busy`** means that a call outside a transaction lost, and did nothing. Try it again later.
 
+You can catch any of the kernel's failures by name on `transact` or `view`, and a closure may also fail
+with a type of your own. This loop tries again until it gets through:
+
+```stet
+hotfix = kernel.spawn(priority: 5)
+kernel.begin(hotfix)
+kernel.write_file(hotfix, "/app/settings", "safe")
+
+loop {
+  kernel.transact(installer, (edit inside) => {
+    inside.write_file(installer, "/app/settings", "fast")
+  }) catch :conflict {
+    kernel.commit(hotfix)  // Run your other tasks here, so that the winner can finish.
+    continue
+  }
+
+  break
+}
+```
+
 A task with no transaction sees each commit whole, but one can fall between two of its calls. To read
 one moment across several calls, use a view. NOTES.md has the smaller rules.
 

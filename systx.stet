@@ -227,9 +227,9 @@ pub fn Kernel.abort(edit self, task: Task) fails Error {
 pub fn Kernel.transact<R: Owned, E>(
   edit self,
   task: Task,
-  calls: fn(edit Kernel) -> R fails E,
+  calls: fn(edit Kernel) -> R fails E | Error,
   side_work: Bool = false,
-) -> R fails E | error.Error {
+) -> R fails E | Error {
   claim if (old self).is_in(task, :plain) { not @is_in(task, :open) and not @is_in(task, :lost) }
   claim if (old self).is_in(task, :open) { fails and @is_in(task, :open) }
 

@@ -33,8 +33,11 @@ pub fn Kernel.end_view(edit self, task: Task) fails Error {
 }
 
 // Runs the calls in a view, and ends it even if they fail.
-pub fn Kernel.view<R: Owned, E>(edit self, task: Task, calls: fn(edit Kernel) -> R fails E) -> R
-    fails E | error.Error {
+pub fn Kernel.view<R: Owned, E>(
+  edit self,
+  task: Task,
+  calls: fn(edit Kernel) -> R fails E | Error,
+) -> R fails E | Error {
   @begin_view(task)
   answer = calls(edit self) catch failure {
     if @is_running(task) and @phase(task) == :viewing { @end_view(task) }

@@ -30,7 +30,9 @@ test "a caller can catch a missing file on view, and its own failure on transact
   kernel.transact(task, (edit inside) => {
     inside.write_file(task, "/a", "")
     fail GaveUp {}
-  }) catch GaveUp { caught.push("gave up") }
+  }) catch GaveUp {
+    caught.push("gave up")
+  }
 
   expect caught == ["not found", "gave up"]
   expect kernel.stat(task, "/a") fails :not_found
@@ -53,11 +55,15 @@ test "any failure can be caught directly on either call, whichever type it has" 
   var caught = List<Outcome>()
   (kernel.transact(task, (edit _) => outcome.happen()) catch Error(error) {
     caught.push(:failed(error))
-  }) catch GaveUp { caught.push(:gave_up) }
+  }) catch GaveUp {
+    caught.push(:gave_up)
+  }
 
   (kernel.view(task, (edit _) => outcome.happen()) catch Error(error) {
     caught.push(:failed(error))
-  }) catch GaveUp { caught.push(:gave_up) }
+  }) catch GaveUp {
+    caught.push(:gave_up)
+  }
 
   expect caught == if outcome == :succeeded { [] } else { [outcome, outcome] }
 }
