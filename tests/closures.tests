@@ -67,3 +67,34 @@ test "any failure can be caught directly on either call, whichever type it has" 
 
   expect caught == if outcome == :succeeded { [] } else { [outcome, outcome] }
 }
+
+test "transact doesn't commit a later transaction in place of its own" {
+  var kernel = Kernel.new()
+  (task, other) = (kernel.spawn(), kernel.spawn())
+  commits = each(false, true)
+  expect kernel.transact(task, (edit inside) => {
+    inside.write_file(task, "/one", "")
+    if commits { inside.commit(task) } else { inside.abort(task) }
+    inside.begin(task)
+    inside.write_file(task, "/two", "")
+    inside.send_signal(task, other, 1)
+  }) fails :no_transaction
+
+  expect kernel.phase(task) == :plain and kernel.receive_signal(other) is none
+  expect kernel.list(other, "/") == if commits { ["one"] } else { [] }
+}
+
+test "view gives no answer that mixes two moments" {
+  var kernel = Kernel.new()
+  (reader, other) = (kernel.spawn(), kernel.spawn())
+  kernel.write_file(other, "/p", "1")
+  expect kernel.view(reader, (edit inside) => {
+    expect inside.read_file(reader, "/p") == "1"
+    inside.end_view(reader)
+    inside.write_file(other, "/p", "2")
+    inside.begin_view(reader)
+    expect inside.read_file(reader, "/p") == "2"
+  }) fails :no_view
+
+  expect kernel.phase(reader) == :plain
+}
