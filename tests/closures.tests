@@ -1,5 +1,5 @@
 // How `transact` and `view` end, whatever their closures do.
-import systx { Error, Kernel }
+import systx { Error, Kernel, Phase, Task }
 
 data GaveUp {}
 
@@ -97,4 +97,96 @@ test "view gives no answer that mixes two moments" {
   }) fails :no_view
 
   expect kernel.phase(reader) == :plain
+}
+
+// Each way in which a closure can change its task's phase, or another task's.
+type Step = begin | commit | abort | lose | transact | begin_view | end_view | view | exit | other
+
+fn Step.run(self, edit kernel: Kernel, task: Task, rival: Task) {
+  match self {
+    :begin => kernel.begin(task)
+    :commit => kernel.commit(task)
+    :abort => kernel.abort(task)
+    :lose => {
+      _ = kernel.stat(task, "/prize")
+      kernel.write_file(rival, "/prize", "")
+    }
+    :transact => kernel.transact(task, (edit _) => {})
+    :begin_view => kernel.begin_view(task)
+    :end_view => kernel.end_view(task)
+    :view => kernel.view(task, (edit _) => {})
+    :exit => kernel.exit(task)
+    :other => {
+      kernel.transact(rival, (edit _) => {})
+      kernel.view(rival, (edit _) => {})
+    }
+  }
+}
+
+fn with_rival() -> (Kernel, Task, Task) {
+  var kernel = Kernel.new()
+  (task, rival) = (kernel.spawn(), kernel.spawn(9))
+  kernel.write_file(rival, "/prize", "")
+  (kernel, task, rival)
+}
+
+fn phase_of(kernel: Kernel, task: Task) -> Phase? {
+  if kernel.is_running(task) { kernel.phase(task) } else { none }
+}
+
+// Takes the steps, carrying on past any that's refused, and then tries to make /last. Returns the
+// task's phase at the start and after each step.
+fn take_steps(edit kernel: Kernel, task: Task, rival: Task, steps: [Step]) -> List<Phase?> {
+  var phases: List<Phase?> = [phase_of(kernel, task)]
+  for step in steps {
+    step.run(edit kernel, task, rival) catch _ {}
+    phases.push(phase_of(kernel, task))
+  }
+
+  kernel.mkdir(task, "/last") catch _ {}
+  phases
+}
+
+fn outcome_of(call: fn() fails Error | GaveUp) -> Outcome {
+  (call() catch Error(error) { return :failed(error) }) catch GaveUp { return :gave_up }
+  :succeeded
+}
+
+// A task that was ever `:plain` has left the transaction or view that it started in.
+fn expected_after(phases: [Phase?], gives_up: Bool, if_left: Error) -> Outcome {
+  if gives_up { return :gave_up }
+  if phases.has(none) { return :failed(:no_such_task) }
+  if phases.has(:plain) { return :failed(if_left) }
+  if phases.has(:lost) { :failed(:conflict) } else { :succeeded }
+}
+
+test "transact commits just if its task never left the transaction, and leaves none open" {
+  set_time_limit(120s)
+  var (kernel, task, rival) = with_rival()
+  (steps, gives_up) = (List.filled_by(each(0..=4), _ => each(Step.all)), each(false, true))
+  var phases = List<Phase?>()
+  outcome = outcome_of(() => kernel.transact(task, (edit inside) => {
+    phases = take_steps(edit inside, task, rival, steps)
+    if gives_up { fail GaveUp {} }
+  }))
+
+  expect outcome == expected_after(phases, gives_up, if_left: :no_transaction)
+  last = phases[steps.size]
+  expect phase_of(kernel, task) == if last is some(:open | :lost) { :plain } else { last }
+  expect kernel.list(rival, "/").has("last") == (outcome == :succeeded or last == :plain)
+}
+
+test "view succeeds just if its task never left the view, and leaves none open" {
+  set_time_limit(120s)
+  var (kernel, task, rival) = with_rival()
+  (steps, gives_up) = (List.filled_by(each(0..=4), _ => each(Step.all)), each(false, true))
+  var phases = List<Phase?>()
+  outcome = outcome_of(() => kernel.view(task, (edit inside) => {
+    phases = take_steps(edit inside, task, rival, steps)
+    if gives_up { fail GaveUp {} }
+  }))
+
+  expect outcome == expected_after(phases, gives_up, if_left: :no_view)
+  last = phases[steps.size]
+  expect phase_of(kernel, task) == if last == :viewing { :plain } else { last }
 }
