@@ -20,6 +20,9 @@ None.
 10. Old bytes and objects are kept for views only while some open view began when they were current.
 11. If I ask to hear of my child's exit, and I keep running, I get exactly one signal for it, and never
     before the child has exited.
+12. If `transact` succeeds, it has committed the very transaction that it began. If `view` succeeds, my
+    task was in that one view throughout.
+13. I can release a program that makes any of the package's calls, with no proof of my own.
 
 ## Other rules
 - A loser rises by one level for each loss, but never past the winner's level, since two equal tasks would
@@ -47,9 +50,14 @@ None.
 - Transactions don't nest, and `fork` is refused inside one. `spawn` is never part of one, so a task
   number that a transaction found to be `:no_such_task` can become a task before it ends.
 - If `transact`'s closure commits or aborts the transaction itself, its later calls take effect one by
-  one, and `transact` fails with `:no_transaction`.
+  one, and `transact` fails with `:no_transaction`. So it can fail and still leave half of its work:
+  what the closure committed, or did outside a transaction, stays. A later transaction that the closure
+  leaves open or lost is aborted.
 - If `view`'s closure ends the view itself, its later calls are outside it, and `view` fails with
-  `:no_view`. `view` never ends a transaction that its closure began, nor `transact` a view.
+  `:no_view`. A later view that the closure leaves open is ended. `view` never ends a transaction that its
+  closure began, nor `transact` a view.
+- In both cases, a closure's own failure is passed on instead. If a closure exits its task and returns,
+  the failure is `:no_such_task`.
 - A view keeps all that was current when it began, even what its task has no way to reach, such as
   another task's offset. `object_count` counts each old value that's kept as one object.
 - `open` and `dup` search for the lowest free descriptor, which can mean passing every open one.

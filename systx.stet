@@ -223,7 +223,8 @@ pub fn Kernel.abort(edit self, task: Task) fails Error {
 }
 
 // Runs the calls as one transaction, and commits it. If anything fails, it aborts the transaction
-// and passes the failure on. `side_work` is as for `begin`.
+// and passes the failure on. If the calls end that transaction themselves, it aborts any that they
+// began later, and fails with `:no_transaction`. `side_work` is as for `begin`.
 pub fn Kernel.transact<R: Owned, E>(
   edit self,
   task: Task,
@@ -234,8 +235,10 @@ pub fn Kernel.transact<R: Owned, E>(
   claim if (old self).is_in(task, :open) { fails and @is_in(task, :open) }
 
   @begin(task, side_work)
+  begun = @begun_by(task)
   {
     answer = calls(edit self)
+    if @begun_by(task) != begun { fail Error.no_transaction }
     @commit(task)
     answer
   } catch failure {
@@ -270,6 +273,10 @@ pub fn Kernel.object_count(edit self) -> Int {
 fn Kernel.number_of(self, task: Task) -> Int fails Error {
   if not @is_running(task) { fail :no_such_task }
   Int(task)
+}
+
+fn Kernel.begun_by(self, task: Task) -> Int fails Error {
+  @objects.store.begun_by(@number_of(task))
 }
 
 fn Kernel.process(self, caller: Int) -> edit Process {

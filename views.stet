@@ -32,19 +32,22 @@ pub fn Kernel.end_view(edit self, task: Task) fails Error {
   @process(Int(task)).view = none
 }
 
-// Runs the calls in a view, and ends it even if they fail.
+// Runs the calls in a view, and ends it even if they fail. If they end that view themselves, it
+// ends any that they began later, and fails with `:no_view`.
 pub fn Kernel.view<R: Owned, E>(
   edit self,
   task: Task,
   calls: fn(edit Kernel) -> R fails E | Error,
 ) -> R fails E | Error {
   @begin_view(task)
+  begun = @begun_by(task)
   answer = calls(edit self) catch failure {
     if @is_running(task) and @phase(task) == :viewing { @end_view(task) }
     fail failure
   }
 
   @end_view(task)
+  if @begun_by(task) != begun { fail Error.no_view }
   answer
 }
 

@@ -29,6 +29,7 @@ type Party {
   side: Standing,
   phase: Phase = :plain,
   is_side_work: Bool = false,
+  begun: Int = 0,
   held: List<Int> = [],
 }
 
@@ -85,6 +86,11 @@ pub type Store<T: Owned + Copy> {
     every at, party in old @parties { @parties.get(at)?.is_side_work == party.is_side_work }
   }
 
+  // A task's count goes up just when it begins a transaction or a view, so each has its own number.
+  claim every method except [change] {
+    every at, party in old @parties { @parties.get(at) is some(now) and now.counts_begin(party) }
+  }
+
 // Any conflict has an open transaction on one side, so exactly one side outranks the other.
 pub proof fn no_conflict_is_a_draw(store: Store<Int>, other: Int, task: Int, wants: [Want]) {
   claim if store.is_rival(other, task, wants) {
@@ -120,6 +126,10 @@ pub spec fn Store.has_loss(self, task: Int, loss: Loss) -> Bool {
 }
 
 pub fn Store.phase(self, task: Int) -> Phase { @parties[task].phase }
+
+// Returns how many transactions and views the task has begun. A ticket can't tell them apart, since
+// a loser keeps it for its next try.
+pub fn Store.begun_by(self, task: Int) -> Int { @parties[task].begun }
 
 // Returns what the task has lost, apart from side work.
 pub fn Store.loss(self, task: Int) -> Loss { @parties[task].main.loss }
@@ -164,6 +174,7 @@ pub fn Store.begin(edit self, task: Int, side_work: Bool = false) {
   claim @has_begun(old self, task, side_work)
 
   @parties[task].phase = :open
+  @parties[task].begun += 1
   @parties[task].is_side_work = side_work
   @parties[task].standing().take_ticket(edit @next_ticket)
 }
@@ -216,6 +227,7 @@ pub fn Store.begin_view(edit self, task: Int) {
   require @phase(task) == :plain
 
   @parties[task].phase = :viewing
+  @parties[task].begun += 1
 }
 
 pub fn Store.end_view(edit self, task: Int) {
@@ -492,6 +504,10 @@ spec fn Standing.is_fresh(self, priority: Int) -> Bool {
 
 spec fn Party.has_ticket_of(self, other: Standing) -> Bool {
   other.ticket is not none and (other.ticket == @main.ticket or other.ticket == @side.ticket)
+}
+
+spec fn Party.counts_begin(self, before: Party) -> Bool {
+  @begun == before.begun + if before.phase == :plain and @phase != :plain { 1 } else { 0 }
 }
 
 // Whether the rank that wasn't in force is as it was.
