@@ -1,6 +1,6 @@
-// Times commits, aborts, losses and views as the kernel grows, and as the transaction does. It
-// exits with 1 if the cost for each object grows with either, which is how a scan or a copy of
-// something untouched shows.
+// Times commits, aborts, losses, views and looks at a folder as the kernel grows, and as the
+// transaction does. It exits with 1 if the cost for each object grows with either, which is how a
+// scan or a copy of something untouched shows.
 import systx { Kernel, Task }
 
 // Cache misses alone make the large cases a few times slower. A scan makes them thousands of times.
@@ -216,6 +216,53 @@ fn exits_of(children: Int, times_commit: Bool) -> F64 {
   })
 }
 
+// Each way in which a transaction can use a name that nobody else sees.
+type Work = writes | moves_in | writes_and_unlinks | finds_missing
+
+fn Work.run(self, edit kernel: Kernel, task: Task, path: Str) {
+  match self {
+    :writes => kernel.write_file(task, path, "")
+    :moves_in => {
+      kernel.mkdir(task, "/staged")
+      kernel.rename(task, "/staged", path)
+    }
+    :writes_and_unlinks => {
+      kernel.write_file(task, path, "")
+      kernel.unlink(task, path)
+    }
+    :finds_missing => _ = kernel.stat(task, path) catch :not_found {}
+  }
+}
+
+// An `old_view` is still open after the work is committed. A `writer` is a transaction that has a
+// file of its own in the folder.
+type Watcher = plain_task | view | old_view | transaction | writer
+
+// A transaction's listing conflicts with any change to the folder.
+fn Watcher.can_watch(self, work: Work) -> Bool {
+  self is :plain_task | :view | :old_view or work == :finds_missing
+}
+
+// Times a listing of one name, beside another task's work on this many in the same folder.
+fn list_beside(names: Int, work: Work, watcher: Watcher) -> F64 {
+  var kernel = Kernel.new()
+  (installer, task) = (kernel.spawn(), kernel.spawn())
+  kernel.mkdir(task, "/app")
+  if watcher == :writer { kernel.begin(task) }
+  kernel.write_file(task, "/app/seen", "")
+  if watcher == :transaction { kernel.begin(task) }
+  if watcher is :view | :old_view { kernel.begin_view(task) }
+  kernel.begin(installer)
+  for n in 0..names { work.run(edit kernel, installer, "/app/{n}") }
+  if watcher == :old_view { kernel.commit(installer) }
+  rounds = 2000
+  best_time(rounds, () => timed(() => {
+    for _ in 0..rounds {
+      if kernel.list(task, "/app") != ["seen"] { panic("the watcher sees none of the work") }
+    }
+  }))
+}
+
 // It stops at the first size that's too slow, since a scan would take minutes at the next.
 fn stays_flat<E>(title: Str, sizes: [Int], time_at: fn(Int) -> F64 fails E) -> Bool fails E {
   Console.print(title)
@@ -251,6 +298,13 @@ fn main() -> u8 {
 
   for timing in ["An exit", "Its parent's commit, for each signal"] {
     results.push(stays_flat("{timing}, by children", sizes, n => exits_of(n, timing != "An exit")))
+  }
+
+  for work in Work.all {
+    for watcher in Watcher.all.filter(each => each.can_watch(work)) {
+      title = "A listing ({watcher}), by the names that another task {work}".replace("_", " ")
+      results.push(stays_flat(title, [10, 10_000, 100_000], n => list_beside(n, work, watcher)))
+    }
   }
 
   if results.has(false) { 1 } else { 0 }
