@@ -218,7 +218,7 @@ pub fn Kernel.abort(edit self, task: Task) fails Error {
   if @phase(task) is :plain | :viewing { fail :no_transaction }
   for slot in @process(Int(task)).descriptors.abort() { @objects.release(slot) }
   @process(Int(task)).mailbox.abort()
-  @objects.store.abort(Int(task))
+  @objects.abort(Int(task))
   @objects.sweep()
 }
 

@@ -5,6 +5,7 @@
 import ./cell { Mode }
 import ./error { Error }
 import ./history { History }
+import ./listings { Listings }
 import ./store { Store, Want }
 
 // The part of an object that a transaction can change. A name or a descriptor holds a link, a file
@@ -37,6 +38,7 @@ type Header { kind: Kind, references: Int = 0 }
 pub type Objects {
   pub store: Store<Value>,
   history: History<Value>,
+  listings: Listings,
   headers: List<Header> = [],
   vacant: List<Int> = [],
   maybe_garbage: List<Int> = [],
@@ -48,7 +50,9 @@ pub type Objects {
     every b, second in @vacant { a == b or first != second }
   }
 
-pub fn Objects.new() -> Objects { Objects { store: Store.new(), history: History.new() } }
+pub fn Objects.new() -> Objects {
+  Objects { store: Store.new(), history: History.new(), listings: Listings.new() }
+}
 
 // Returns how many objects are in use, or are garbage that the next sweep will free. Each old
 // value that's kept for a view counts as one.
@@ -124,8 +128,10 @@ pub fn Objects.target(self, task: Int, link: Int) -> Int? {
 
 pub fn Objects.set_target(edit self, task: Int, link: Int, target: Int?) {
   if @store.phase(task) == :plain {
-    @move_reference(@target(task, link), target)
+    @note_commit(link, @target(task, link), target)
     if target is none { @maybe_garbage.push(link) }
+  } else {
+    @note_draft(task, link, target)
   }
 
   @set(task, link, :link(target))
@@ -156,6 +162,23 @@ pub fn Objects.offset(self, task: Int, open_file: Int) -> Int {
   offset
 }
 
+// Returns the names that the task sees in a folder, in no order.
+pub fn Objects.names(self, task: Int, folder: Int) -> List<Text> {
+  var names = List<Text>()
+  for name in @listings.committed(folder) {
+    if @target(task, name) is not none { names.push(@text_of(name)) }
+  }
+
+  for name in @listings.added_by(task, folder) { names.push(@text_of(name)) }
+
+  names
+}
+
+fn Objects.text_of(self, name: Int) -> Str {
+  :name(_, text) = @headers[name].kind else panic("only names are listed")
+  text
+}
+
 pub fn Objects.index(self, folder: Int) -> read Map<Text, Int> {
   :folder(index) = @headers[folder].kind else panic("only a folder has an index")
   index.value.names
@@ -171,6 +194,7 @@ pub fn Objects.name_in(edit self, folder: Int, text: Str) -> Int {
 
   if @index(folder).get(text) is some(name) { return name }
   name = @make(:name(folder, text), :link(none))
+  @listings.make_room(folder, name)
   edit index = @edit_index(folder)
   index.names[text] = name
   index.room = max(index.room, index.names.size)
@@ -185,11 +209,13 @@ pub fn Objects.commit(edit self, task: Int) {
   claim @store.has_rank_after_end(old @store, task)
 
   (released, maybe_garbage) = (@store.released_count(), @maybe_garbage.size)
+  @listings.drop_drafts(task)
   for at in 0..@store.held_by(task).size {
-    cell = @store.cell(@store.held_by(task)[at])
+    held = @store.held_by(task)[at]
+    cell = @store.cell(held)
     if not cell.has_shadow() { continue }
     (before, after) = (target_of(cell.committed), target_of(cell.seen_by(task)))
-    @move_reference(before, after)
+    @note_commit(held, before, after)
   }
 
   @store.commit(task, (object, take replaced) => {
@@ -200,6 +226,12 @@ pub fn Objects.commit(edit self, task: Int) {
   })
 
   @sweep_down_to(released, maybe_garbage)
+}
+
+// Drops the task's changes, and leaves what it had made to the next sweep.
+pub fn Objects.abort(edit self, task: Int) {
+  @listings.drop_drafts(task)
+  @store.abort(task)
 }
 
 // Returns the new view's moment. Sweep first, or the view would keep the garbage that's waiting.
@@ -237,11 +269,10 @@ pub fn Objects.target_at(self, moment: Int, folder: Int, text: Str) -> Int? {
 // Returns the names that a folder had at an open view's moment, in no order.
 pub fn Objects.names_at(self, moment: Int, folder: Int) -> List<Text> {
   var names = @history.old_names(folder, moment)
-  :folder(index) = @kind(folder) else return names
-  for text, name in index.value.names {
-    if @history.is_current(name, moment) and target_of(@store.cell(name).committed) is not none {
-      names.push(text)
-    }
+  for name in @listings.committed(folder) {
+    // If this one has changed since that moment, so have all that follow it.
+    if not @history.is_current(name, moment) { break }
+    names.push(@text_of(name))
   }
 
   names
@@ -324,9 +355,23 @@ fn retire(edit history: History<Value>, object: Int, kind: Kind, take was: Value
   }
 }
 
-fn Objects.move_reference(edit self, from: Int?, to: Int?) {
+// Keeps the counts of references and the listings in step with a link's committed target.
+fn Objects.note_commit(edit self, link: Int, from: Int?, to: Int?) {
   if to is some(object) { @retain(object) }
   if from is some(object) { @release(object) }
+  if @kind(link) is :name(folder, _) {
+    @listings.change(folder, link, existed: from is not none, exists: to is not none)
+  }
+}
+
+// Keeps a transaction's own listings in step with a link that it's about to change.
+fn Objects.note_draft(edit self, task: Int, link: Int, to: Int?) {
+  :name(folder, _) = @kind(link) else return
+  exists = to is not none
+  if exists == (@target(task, link) is not none) { return }
+  if target_of(@store.cell(link).committed) is none {
+    @listings.draft_new_name(task, folder, link, exists)
+  }
 }
 
 fn Objects.edit_index(edit self, folder: Int) -> edit Index {

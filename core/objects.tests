@@ -24,7 +24,7 @@ test "a new file and its name outlive their transaction only if it commits" {
   link_file(edit objects, "a", file)
   expect swept_count(edit objects) == 3
   commits = each(true, false)
-  if commits { objects.commit(0) } else { objects.store.abort(0) }
+  if commits { objects.commit(0) } else { objects.abort(0) }
   expect swept_count(edit objects) == if commits { 3 } else { 1 }
   expect objects.index(0).has("a") == commits
 }

@@ -400,6 +400,39 @@ test "so it does over many runs, in which exits often win and lose conflicts" {
   expect trials.sum(trial => trial.exits_won) > 50 and trials.sum(trial => trial.exits_lost) > 50
 }
 
+// In the runs above, a folder seldom has more than two names. Here the tasks keep listing, adding,
+// removing and moving them.
+fn run_in_crowded_folders(seed: u64, steps: Int) {
+  var trial = Trial { rng: random.new(seed), uses_views: true }
+  onlooker = trial.start_onlooker()
+  for _ in 0..=trial.rng.below(5) { _ = trial.start_task(any_priority(edit trial.rng)) }
+  (folders, names) = (["/a", "/b"], 1 + trial.rng.below(8))
+  for _ in 0..steps {
+    task = trial.running[trial.rng.below(trial.running.size)]
+    (folder, other) = (folders[trial.rng.below(2)], folders[trial.rng.below(2)])
+    path = "{folder}/{trial.rng.below(names)}"
+    if trial.rng.chance(0.3) { trial.call(task, :list(folder)) }
+    match trial.rng.below(12) {
+      0 | 1 => trial.call(task, :write_file(path, []))
+      2 | 3 => trial.call(task, :unlink(path))
+      4 => trial.call(task, :rename(path, "{other}/{trial.rng.below(names)}"))
+      5 => trial.call(task, :mkdir(folder))
+      6 => trial.call(task, :rmdir(folder))
+      7 => trial.call(task, :rename(other, folder))
+      else => trial.step()
+    }
+
+    if trial.rng.chance(0.3) { trial.check(onlooker) }
+  }
+
+  trial.expect_no_leak(Task(onlooker))
+}
+
+test "each task finds just its own names in a folder that many are changing" (seed: u64) {
+  set_time_limit(120s)
+  run_in_crowded_folders(seed, 1000)
+}
+
 // These leave /a/f open as 0 and, to append, as 1, and /f open as 2 with its offset at its end.
 const scene: List<Call> = [
   :mkdir("/a"),

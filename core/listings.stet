@@ -1,0 +1,47 @@
+// The names that exist in each folder, kept apart from those that only a transaction is using, so
+// that a listing needn't pass another task's work. Names and folders go by their objects' numbers.
+import ./ring { Link, Members, Ring }
+
+// What one transaction has done to one folder.
+data Draft { added: Ring = Ring.new() }
+
+// A committed name is in its folder's ring, and one that a transaction has added is in that
+// transaction's draft. Only one task at a time can change a name, so none is in two rings.
+pub type Listings { links: List<Link>, folders: List<Ring>, drafts: Map<Int, Map<Int, Draft>> }
+
+pub fn Listings.new() -> Listings { Listings { links: [], folders: [], drafts: Map() } }
+
+// Call this for each new name, so that a commit has nothing to allocate.
+pub fn Listings.make_room(edit self, folder: Int, name: Int) {
+  @folders.grow_to(folder + 1, Ring.new())
+  @links.grow_to(name + 1, Link { previous: 0, next: 0 })
+}
+
+// Returns the folder's committed names, in the order that they last changed.
+pub fn Listings.committed(self, folder: Int) -> Members {
+  (@folders.get(folder) else Ring.new()).members(@links)
+}
+
+// Returns the names that exist in the folder only for the task's transaction.
+pub fn Listings.added_by(self, task: Int, folder: Int) -> Members {
+  @draft(task, folder).added.members(@links)
+}
+
+// Notes a committed change to a name.
+pub fn Listings.change(edit self, folder: Int, name: Int, existed: Bool, exists: Bool) {
+  if existed { @folders[folder].remove(edit @links, name) }
+  if exists { @folders[folder].push(edit @links, name) }
+}
+
+// Notes that a transaction has added a name that isn't committed, or has removed it again.
+pub fn Listings.draft_new_name(edit self, task: Int, folder: Int, name: Int, exists: Bool) {
+  edit draft = @drafts.get_or_insert(task, Map()).get_or_insert(folder, Draft {})
+  if exists { draft.added.push(edit @links, name) } else { draft.added.remove(edit @links, name) }
+}
+
+pub fn Listings.drop_drafts(edit self, task: Int) { @drafts.swap_remove(task) }
+
+fn Listings.draft(self, task: Int, folder: Int) -> Draft {
+  drafts = @drafts.get(task) else return Draft {}
+  drafts.get(folder) else Draft {}
+}
