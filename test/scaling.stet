@@ -6,11 +6,14 @@ import systx { Kernel, Task }
 // Cache misses alone make the large cases a few times slower. A scan makes them thousands of times.
 const allowed_growth = 30.0
 
+// A run that's shorter than this can seem to take no time.
+const clock_tick = 1us
+
 // Returns the best of five runs, in nanoseconds for each item.
 fn best_time<E>(items: Int, run: fn() -> Duration fails E) -> F64 fails E {
   var best = run()
   for _ in 0..4 { best = min(best, run()) }
-  best.float_seconds() * 1e9 / F64(items)
+  max(best, clock_tick).float_seconds() * 1e9 / F64(items)
 }
 
 fn timed<E>(work: fn() fails E) -> Duration fails E {
