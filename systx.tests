@@ -69,6 +69,25 @@ test "a folder can't be removed from under a transaction that's filling it" {
   expect kernel.rmdir(bob, "/lib") fails :busy
 }
 
+test "whether a folder is empty depends on who is looking, and an abort refills it" {
+  var kernel = Kernel.new()
+  (installer, server) = (kernel.spawn(), kernel.spawn())
+  kernel.mkdir(installer, "/app")
+  kernel.write_file(installer, "/app/old", "")
+  kernel.begin(installer)
+  kernel.unlink(installer, "/app/old")
+  kernel.write_file(installer, "/app/new", "")
+  expect kernel.list(installer, "/app") == ["new"] and kernel.list(server, "/app") == ["old"]
+  expect kernel.rmdir(installer, "/app") fails :not_empty
+  kernel.unlink(installer, "/app/new")
+  kernel.rmdir(installer, "/app")
+  expect kernel.list(server, "/app") == ["old"]
+  kernel.abort(installer)
+  if each(false, true) { kernel.begin(installer) }
+  expect kernel.list(installer, "/app") == ["old"]
+  expect kernel.rmdir(installer, "/app") fails :not_empty
+}
+
 test "only what's changed is shadowed" {
   var (kernel, ann, _) = installed()
   kernel.begin(ann)

@@ -1,4 +1,5 @@
-// Runs a large install in one folder, and exits with 1 if it's slow.
+// Runs large installs and uninstalls in one folder, and exits with 1 if any is slow.
+import random
 import systx { Kernel }
 
 const files = 200_000
@@ -37,7 +38,28 @@ fn watch_install(title: Str, in_view: Bool) {
   if kernel.list(server, "/app").size != expected { panic("only a view misses the install") }
 }
 
+fn uninstall(title: Str, order: [Int]) {
+  var kernel = Kernel.new(), refusals = 0
+  task = kernel.spawn()
+  kernel.mkdir(task, "/app")
+  for file in 0..files { kernel.write_file(task, path_of(file), "") }
+  kernel.begin(task)
+  run(title, at => {
+    kernel.unlink(task, path_of(order[at]))
+    kernel.rmdir(task, "/app") catch :not_empty { refusals += 1 }
+    if at == files - 1 { kernel.commit(task) }
+  })
+
+  if refusals != files - 1 or kernel.list(task, "/") != [] { panic("just the last rmdir succeeds") }
+}
+
 fn main() {
   watch_install("Watching an install", in_view: false)
   watch_install("Watching it from a view", in_view: true)
+  var order = List.filled_by(files, file => file)
+  uninstall("An uninstall in order", order)
+  uninstall("In reverse", order.reversed())
+  var rng = random.new(1)
+  rng.shuffle(edit order)
+  uninstall("Shuffled", order)
 }
