@@ -219,8 +219,8 @@ fn exits_of(children: Int, times_commit: Bool) -> F64 {
   })
 }
 
-// Each way in which a transaction can use a name that nobody else sees.
-type Work = writes | moves_in | writes_and_unlinks | finds_missing
+// Each way in which a transaction can use a name that it or the other tasks don't see.
+type Work = writes | moves_in | writes_and_unlinks | finds_missing | unlinks
 
 fn Work.run(self, edit kernel: Kernel, task: Task, path: Str) {
   match self {
@@ -234,6 +234,7 @@ fn Work.run(self, edit kernel: Kernel, task: Task, path: Str) {
       kernel.unlink(task, path)
     }
     :finds_missing => _ = kernel.stat(task, path) catch :not_found {}
+    :unlinks => kernel.unlink(task, path)
   }
 }
 
@@ -241,9 +242,10 @@ fn Work.run(self, edit kernel: Kernel, task: Task, path: Str) {
 // file of its own in the folder.
 type Watcher = plain_task | view | old_view | transaction | writer
 
-// A transaction's listing conflicts with any change to the folder.
+// A transaction's listing conflicts with any change to the folder, and any other listing has to
+// give each name whose unlink isn't committed.
 fn Watcher.can_watch(self, work: Work) -> Bool {
-  self is :plain_task | :view | :old_view or work == :finds_missing
+  if self is :transaction | :writer { work == :finds_missing } else { work != :unlinks }
 }
 
 // Times a listing of one name, beside another task's work on this many in the same folder.
@@ -262,6 +264,29 @@ fn list_beside(names: Int, work: Work, watcher: Watcher) -> F64 {
   best_time(rounds, () => timed(() => {
     for _ in 0..rounds {
       if kernel.list(task, "/app") != ["seen"] { panic("the watcher sees none of the work") }
+    }
+  }))
+}
+
+// Times both of the calls that ask whether a folder is empty, during a transaction's work on this
+// many of its names. The one file that's sure to be there is the folder's newest.
+fn removal_during(names: Int, work: Work, is_own: Bool) -> F64 {
+  var kernel = Kernel.new()
+  (installer, other) = (kernel.spawn(), kernel.spawn())
+  for folder in ["/app", "/next"] { kernel.mkdir(other, folder) }
+  if work == :unlinks {
+    for n in 0..names { kernel.write_file(other, "/app/{n}", "") }
+  }
+
+  kernel.begin(installer)
+  for n in 0..names { work.run(edit kernel, installer, "/app/{n}") }
+  kernel.write_file(other, "/app/kept", "")
+  task = if is_own { installer } else { other }
+  rounds = 2000
+  best_time(rounds, () => timed(() => {
+    for _ in 0..rounds {
+      kernel.rmdir(task, "/app") catch :not_empty {}
+      kernel.rename(task, "/next", "/app") catch :not_empty {}
     }
   }))
 }
@@ -307,6 +332,12 @@ fn main() -> u8 {
     for watcher in Watcher.all.filter(each => each.can_watch(work)) {
       title = "A listing ({watcher}), by the names that another task {work}".replace("_", " ")
       results.push(stays_flat(title, [10, 10_000, 100_000], n => list_beside(n, work, watcher)))
+    }
+
+    for who in ["the same task", "another task"] {
+      title = "Trying to remove a folder, by the names that {who} {work}".replace("_", " ")
+      is_own = who == "the same task"
+      results.push(stays_flat(title, [10, 10_000, 100_000], n => removal_during(n, work, is_own)))
     }
   }
 
