@@ -197,9 +197,7 @@ fn Kernel.file_entry(edit self, caller: Int, path: Str) -> Entry fails Error {
 fn Kernel.check_empty_folder(edit self, caller: Int, object: Int) fails Error {
   if not @is_folder(object) { fail :not_a_folder }
   @objects.acquire_one(caller, object, :read)
-  if @objects.index(object).any((_, name) => @objects.target(caller, name) is not none) {
-    fail :not_empty
-  }
+  if not @objects.is_empty(caller, object) { fail :not_empty }
 }
 
 fn Kernel.relink(edit self, caller: Int, entry: Entry, target: Int?) fails Error {

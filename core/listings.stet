@@ -2,8 +2,9 @@
 // that a listing needn't pass another task's work. Names and folders go by their objects' numbers.
 import ./ring { Link, Members, Ring }
 
-// What one transaction has done to one folder.
-data Draft { added: Ring = Ring.new() }
+// What one transaction has done to one folder. `removed` counts the committed names that are gone
+// for it.
+data Draft { added: Ring = Ring.new(), removed: Size = 0 }
 
 // A committed name is in its folder's ring, and one that a transaction has added is in that
 // transaction's draft. Only one task at a time can change a name, so none is in two rings.
@@ -18,13 +19,17 @@ pub fn Listings.make_room(edit self, folder: Int, name: Int) {
 }
 
 // Returns the folder's committed names, in the order that they last changed.
-pub fn Listings.committed(self, folder: Int) -> Members {
-  (@folders.get(folder) else Ring.new()).members(@links)
-}
+pub fn Listings.committed(self, folder: Int) -> Members { @ring(folder).members(@links) }
 
 // Returns the names that exist in the folder only for the task's transaction.
 pub fn Listings.added_by(self, task: Int, folder: Int) -> Members {
   @draft(task, folder).added.members(@links)
+}
+
+// Whether the task sees no name in the folder.
+pub fn Listings.is_empty(self, task: Int, folder: Int) -> Bool {
+  draft = @draft(task, folder)
+  draft.added.size == 0 and draft.removed == @ring(folder).size
 }
 
 // Notes a committed change to a name.
@@ -33,13 +38,29 @@ pub fn Listings.change(edit self, folder: Int, name: Int, existed: Bool, exists:
   if exists { @folders[folder].push(edit @links, name) }
 }
 
-// Notes that a transaction has added a name that isn't committed, or has removed it again.
-pub fn Listings.draft_new_name(edit self, task: Int, folder: Int, name: Int, exists: Bool) {
+// Notes that a name has just come to exist for the task's transaction, or has ceased to.
+pub fn Listings.change_draft(
+  edit self,
+  task: Int,
+  folder: Int,
+  name: Int,
+  is_committed: Bool,
+  exists: Bool,
+) {
   edit draft = @drafts.get_or_insert(task, Map()).get_or_insert(folder, Draft {})
-  if exists { draft.added.push(edit @links, name) } else { draft.added.remove(edit @links, name) }
+  if is_committed {
+    draft.removed += if exists { -1 } else { 1 }
+  } else if exists {
+    draft.added.push(edit @links, name)
+  } else {
+    draft.added.remove(edit @links, name)
+  }
 }
 
 pub fn Listings.drop_drafts(edit self, task: Int) { @drafts.swap_remove(task) }
+
+// A folder that has never had a name may have no ring yet.
+fn Listings.ring(self, folder: Int) -> Ring { @folders.get(folder) else Ring.new() }
 
 fn Listings.draft(self, task: Int, folder: Int) -> Draft {
   drafts = @drafts.get(task) else return Draft {}

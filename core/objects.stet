@@ -174,12 +174,14 @@ pub fn Objects.names(self, task: Int, folder: Int) -> List<Text> {
   names
 }
 
+pub fn Objects.is_empty(self, task: Int, folder: Int) -> Bool { @listings.is_empty(task, folder) }
+
 fn Objects.text_of(self, name: Int) -> Str {
   :name(_, text) = @headers[name].kind else panic("only names are listed")
   text
 }
 
-pub fn Objects.index(self, folder: Int) -> read Map<Text, Int> {
+fn Objects.index(self, folder: Int) -> read Map<Text, Int> {
   :folder(index) = @headers[folder].kind else panic("only a folder has an index")
   index.value.names
 }
@@ -369,9 +371,8 @@ fn Objects.note_draft(edit self, task: Int, link: Int, to: Int?) {
   :name(folder, _) = @kind(link) else return
   exists = to is not none
   if exists == (@target(task, link) is not none) { return }
-  if target_of(@store.cell(link).committed) is none {
-    @listings.draft_new_name(task, folder, link, exists)
-  }
+  is_committed = target_of(@store.cell(link).committed) is not none
+  @listings.change_draft(task, folder, link, is_committed, exists)
 }
 
 fn Objects.edit_index(edit self, folder: Int) -> edit Index {
