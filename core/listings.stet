@@ -26,6 +26,9 @@ pub fn Listings.added_by(self, task: Int, folder: Int) -> Members {
   @draft(task, folder).added.members(@links)
 }
 
+// Returns how many of the folder's committed names are gone for the task's transaction.
+pub fn Listings.removed_by(self, task: Int, folder: Int) -> Size { @draft(task, folder).removed }
+
 // Whether the task sees no name in the folder.
 pub fn Listings.is_empty(self, task: Int, folder: Int) -> Bool {
   draft = @draft(task, folder)

@@ -165,8 +165,9 @@ pub fn Objects.offset(self, task: Int, open_file: Int) -> Int {
 // Returns the names that the task sees in a folder, in no order.
 pub fn Objects.names(self, task: Int, folder: Int) -> List<Text> {
   var names = List<Text>()
+  sees_all = @listings.removed_by(task, folder) == 0
   for name in @listings.committed(folder) {
-    if @target(task, name) is not none { names.push(@text_of(name)) }
+    if sees_all or @target(task, name) is not none { names.push(@text_of(name)) }
   }
 
   for name in @listings.added_by(task, folder) { names.push(@text_of(name)) }
