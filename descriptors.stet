@@ -275,6 +275,13 @@ fn Kernel.set_descriptor(edit self, caller: Int, descriptor: Int, open_file: Int
 }
 
 fn Kernel.inherit_descriptors(edit self, parent: Int, child: Int) {
+  claim @keeps_exit_signals(old self)
+  claim every at: Int { @keeps_slots(old self, at) }
+  claim every at: Int { @has_same_mailbox(old self, at) }
+  claim every priority: Int {
+    if (old @objects.store).is_new(child, priority) { @objects.store.is_new(child, priority) }
+  }
+
   for descriptor in 0..@process(parent).descriptors.slots.size {
     open_file = @objects.target(parent, @process(parent).descriptors.slots[descriptor])
     @add_slot(child)

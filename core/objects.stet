@@ -111,6 +111,10 @@ pub inline fn Objects.acquire_one(edit self, task: Int, object: Int, mode: Mode)
 
 // Gets an object that no other task can reach, for writing.
 pub fn Objects.acquire_own(edit self, task: Int, object: Int) {
+  claim every priority: Int {
+    if (old @store).is_new(task, priority) { @store.is_new(task, priority) }
+  }
+
   is_won = @store.acquire(task, [Want { object, mode: :write }])
   if not is_won { panic("no other task can hold this object") }
 }
