@@ -9,7 +9,8 @@ None.
 3. Nothing that my transaction has read changes under it, so nobody's update is lost.
 4. In a conflict, the task with the higher effective rank wins, and `rank` reports that rank.
 5. If I keep losing and trying again, I get my turn as long as the winners finish, however much side work
-   I commit or abort between my tries. A winner has finished once its transaction ends.
+   I commit or abort between my tries. A winner has finished once its transaction ends. This doesn't
+   cover a task whose own calls take it back to its priority before it gets through.
 6. My commits take time, on average, in proportion to the objects that I touched and the signals that I
    sent or received, however many views are open, and no object that I didn't change is copied.
 7. If all that I lost was a call outside a transaction, then once my repeat of it is answered I rank as

@@ -146,8 +146,14 @@ There's no time limit. **A task that never repeats its refused call keeps its ra
 the other two, and meanwhile can beat a more urgent task over something else. To give the rank up,
 `begin` and `commit` an empty transaction that isn't side work.
 
-The kernel can't tell a second try from other work, so mark a transaction between tries as *side work*,
-by passing `side_work: true` to `begin` or `transact`:
+The kernel can't tell a second try from other work, so a task whose own calls keep taking it back to its
+priority may never get through. That can happen if it opens a file and creates it on `:not_found`, since
+each try's first `open` is a repeat. It can also happen if it logs each loss, whether in an ordinary
+transaction, by a call that wins a conflict, or through the descriptor number that was refused.
+
+**To be sure of a turn, make each try a transaction, and do anything between tries as side work.** The
+winners still have to finish, and the tries mustn't be side work themselves. To mark a transaction as
+*side work*, pass `side_work: true` to `begin` or `transact`:
 
 ```stet
 kernel.transact(installer, (edit inside) => {
@@ -263,7 +269,8 @@ Other tests check:
   no transaction of its own unfinished and ends none that was already open, are proved only for this
   package's closures.
 - That `view` and `exit` end a view.
-- That competing tasks all get their turn, with or without side work between their tries.
+- That competing tasks whose tries are transactions all get their turn, with or without side work between
+  those tries.
 - That the time of a commit, an abort or a loss follows the objects touched, and that neither a commit
   nor the start of a view slows down with the number of files, descriptors or views.
 - That neither an exit nor its parent's commit slows down with the number of children.

@@ -141,3 +141,33 @@ test "nobody starves beside tasks that do nothing but side work" (seed: u64) {
     side_workers: side_workers,
   )
 }
+
+// Outside a transaction, each try's first `open` would repeat the last one's refused `open`, and a
+// `write` to the log would repeat a refused `write` to /p, since both files get descriptor 0.
+fn append_to(edit kernel: Kernel, task: Task, path: Str) {
+  descriptor = kernel.open(task, path, :append) catch :not_found {
+    kernel.open(task, path, :append, :exclusive)
+  }
+
+  kernel.write(task, descriptor, "line")
+  kernel.close(task, descriptor)
+}
+
+test "tries that are transactions get through, though their calls look like repeats" {
+  var kernel = Kernel.new(), losses = 0
+  low = kernel.spawn()
+  kernel.write_file(low, "/log", "")
+  rivals_list = each(true, false)
+  for _ in 0..3 {
+    high = kernel.spawn(2)
+    kernel.begin(high)
+    if rivals_list { _ = kernel.list(high, "/") } else { kernel.write_file(high, "/p", "") }
+    kernel.transact(low, (edit inside) => append_to(edit inside, low, "/p")) catch :conflict {
+      losses += 1
+      kernel.transact(low, (edit inside) => append_to(edit inside, low, "/log"), side_work: true)
+      kernel.commit(high)
+    }
+  }
+
+  expect losses == 2 and kernel.read_file(low, "/p") == "line"
+}
