@@ -6,7 +6,8 @@ None.
 ## Rules that always hold
 1. Other tasks see all of my transaction's changes or none of them, even if they use no transactions.
 2. If my transaction aborts, or loses a conflict, it leaves no changed byte or sent signal behind.
-3. Nothing that my transaction has read changes under it, so nobody's update is lost.
+3. Nothing that my transaction has read changes under it, so nobody's update is lost. This leaves out
+   whether a task number is in use yet, which `spawn` or another task's `fork` can change.
 4. In a conflict, the task with the higher effective rank wins, and `rank` reports that rank.
 5. If I keep losing and trying again, I get my turn as long as the winners finish, however much side work
    I commit or abort between my tries. A winner has finished once its transaction ends. This doesn't
@@ -24,6 +25,8 @@ None.
 12. If `transact` succeeds, it has committed the very transaction that it began. If `view` succeeds, my
     task was in that one view throughout.
 13. I can release a program that makes any of the package's calls, with no proof of my own.
+14. My `list` beside another task's install, and my `rmdir` during my own uninstall, get no slower as
+    that work grows.
 
 ## Other rules
 - A loser rises by one level for each loss, but never past the winner's level, since two equal tasks would
@@ -31,6 +34,8 @@ None.
   later task that isn't more urgent, until it's aborted or its task exits.
 - All of a task's side work shares its second rank. So rule 5 doesn't cover tries that are themselves side
   work, if other side work gets through between them.
+- An urgent task can lose once to each task that climbed to its level while waiting for its last
+  transaction, since those have been trying longer.
 - A loser doesn't wait. Its call fails, and the program that drives the tasks chooses when to try again.
 - Each call of a task that uses no transactions sees all of a transaction or none of it, and once the task
   has seen any of it, it sees all of it from then on. A commit can still fall between two of its calls.
@@ -62,8 +67,9 @@ None.
 - A view keeps all that was current when it began, even what its task has no way to reach, such as
   another task's offset. `object_count` counts each old value that's kept as one object.
 - `open` and `dup` search for the lowest free descriptor, which can mean passing every open one.
-- A file keeps its memory when `truncate` cuts off half or less. A running task's signal queue and its
-  table of committed descriptors keep the room that they've grown to.
+- A file keeps its memory when `truncate` cuts off half or less, so one that's cut down in small steps
+  keeps all of it. A running task's signal queue and its table of committed descriptors keep the room that
+  they've grown to.
 - `exit` always succeeds for a running task, and aborts its transaction or ends its view.
 - Paths are absolute, and have no empty, `.` or `..` parts. There are no links, owners or permissions.
 - `list` sorts names by their bytes. A folder can't be opened.
@@ -81,4 +87,5 @@ None.
   transaction ends. So that transaction keeps finding no signal, and any that it commits to its own task
   come first.
 - A signal to a task that has exited is dropped, with no failure.
+- A `Task` is just a number, so a kernel takes another kernel's task for its own task of that number.
 - Task numbers aren't reused, so each task that has exited keeps a small record for the kernel's life.

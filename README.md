@@ -170,8 +170,12 @@ piece that's contested has to climb for itself.
 ## Cost
 A commit moves each shadow into place. It took 15 to 80 ns for each changed file, and a whole
 transaction of six calls took 0.8 µs, whether beside ten other files and transactions or 100,000. An
-abort or a loss costs about the same. test/scaling.stet prints these times. A file is one object, so a
-transaction's first `write` to it copies all of it.
+abort, or a loss to one rival, costs about the same. test/scaling.stet prints these times.
+
+`list` doesn't slow down with names that another task hasn't committed, or in a view with those that were
+added after it began. `rmdir` and `rename` tell whether a folder is empty without looking through it.
+With a `list` after each write, or an `rmdir` after each unlink, a transaction of 200,000 files took 0.1 to
+0.3 s. test/folders.stet prints those.
 
 A loser is undone during the call in which it loses, and what it had made is freed by the next system
 call, whoever makes it. A commit, `end_view` or a call in a view never does either for another task.
@@ -180,10 +184,22 @@ A view copies nothing when it begins. One that opened a file and read it took ab
 task had 100 files open or 100,000. A commit moves aside each old value that a view can see, which adds
 some 100 to 300 ns for each, however many views are open. Outside a transaction, the first `write` or
 `truncate` after a view begins may copy the file. `end_view` frees what only its view needed, in about
-150 ns for each value. A `list` in a view also passes the folder's names from other views' moments.
+150 ns for each value.
 
 Those times are averages. Now and then a commit fills a signal queue or one of the kernel's own lists,
 which then moves to a larger allocation. With four million entries, that took 10 ms.
+
+These costs do grow, so keep them out of long loops:
+- `footprint` passes every object that the transaction holds. Calling it after each of 200,000 writes took
+  two minutes.
+- A conflict passes every transaction in the call's way, even if the call loses. Among 100,000 readers of
+  one file, a loss took 250 µs.
+- A file is one object, so a transaction's first `write` to it copies all of it. A log that gets one line
+  from each transaction is copied for each line.
+- `fork` copies a slot for each descriptor that the parent's table has grown to, even if it's closed.
+- `open` and `dup` may pass every open descriptor. In a forked child, each new view may do so again.
+- `list` in a transaction also passes the committed names that it has removed. In a view, it also passes
+  the folder's old names that are kept for other views.
 
 ## What's proved
 The proofs cover parts of "all or none" and of "the higher rank wins", and tests cover the rest. These
@@ -204,6 +220,8 @@ limits apply to every rule below:
 - `abort` succeeds exactly when there's a transaction, open or lost. It alters no committed value.
 - `exit` succeeds exactly when its task is running, and ends it. It alters no committed value but those
   of that task's descriptors, so an unfinished transaction's changes to files are never published.
+- The store gives each of a task's transactions and views a number of its own. On every call, `transact`
+  and `view` check that number before they succeed.
 - No call renumbers a descriptor. Only `exit` and `abort` shorten a table of descriptors, and only their
   own task's. `abort` removes just the entries that were added since `begin`.
 
@@ -269,15 +287,21 @@ Other tests check:
   no transaction of its own unfinished and ends none that was already open, are proved only for this
   package's closures.
 - That `view` and `exit` end a view.
+- That `transact` and `view` succeed only if their task never left the one that they began, for every
+  closure of up to four steps that change its phase.
 - That competing tasks whose tries are transactions all get their turn, with or without side work between
   those tries.
-- That the time of a commit, an abort or a loss follows the objects touched, and that neither a commit
-  nor the start of a view slows down with the number of files, descriptors or views.
+- That the time of a commit, an abort or a loss to one rival follows the objects touched, and that neither
+  a commit nor the start of a view slows down with the number of files, descriptors or views.
+- That `list` doesn't slow down with another task's uncommitted names, nor `rmdir` with anyone's.
 - That neither an exit nor its parent's commit slows down with the number of children.
 - That views make small writes copy a file just once, and give back the memory of what they kept.
 - That a transaction copies no file that it leaves unchanged, and no bytes that `write_file` replaces.
   After its first change, a small one copies the file only to give it room to grow.
 - That tasks and folders give back a large transaction's memory once it's aborted or its task exits.
+- That a separate project can be released with no proof of its own. Its release proves some of this
+  package's claims again, which takes up to a minute or so with an empty cache. test/release.sh tries one
+  program. slow/releases.sh tries each call and this page's examples, and has to be run by hand.
 
 Two rules are checked at run time, and breaking one would panic: that no task changes an object without
 the right to, and that freeing a name takes no other out of its folder.

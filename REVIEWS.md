@@ -1,4 +1,6 @@
 # Reviews
+Nothing in the two reviews of 2027-01-08 is still open. Each point has been fixed, or is given as a limit in
+README.md or NOTES.md.
 
 ## 2027-01-08, at 88f284f
 I found two slowdowns and one call that won't compile, but no wrong answer, lost data or panic. I tried:

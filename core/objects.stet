@@ -15,8 +15,8 @@ pub type Value = link(Int?) | bytes(List<u8>) | offset(Int) | nothing
 // What one call of `open` made, which descriptors share when they're duplicated or inherited.
 pub data OpenFile { file: Int, can_read: Bool, can_write: Bool, appends: Bool }
 
-// A folder's index has every name that's in use, so whether one exists depends on its link, and on
-// who is looking. `room` is the most names that it has had since it was last found to be sparse.
+// A folder's index has every name that's in use, whether or not it exists for anyone, so it's only
+// for lookups. `room` is the most names that it has had since it was last found to be sparse.
 pub type Index { names: Map<Text, Int> = Map(), room: Size = 0 }
 
 // The part of an object that's never shadowed.
