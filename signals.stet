@@ -162,6 +162,8 @@ fn Kernel.commit_signals(edit self, caller: Int) {
   late = if replace(edit mailbox.found_none, false) { mailbox.queue.size } else { 0 }
   unsent = mailbox.unsent.take()
   prove unsent == (old self).unsent_by(caller)
+
+  // What the transaction received is gone before any of its own signals arrive.
   prove @waiting_for(caller) == (old self).unread_by(caller)
 
   @deliver_all(unsent)
