@@ -1,14 +1,11 @@
+import ./tests/support/helpers { kernel_with_tasks, read_text }
+
 // Returns a kernel whose /app has the files a and b, and two tasks.
 fn installed(first: Int = 0, second: Int = 0) -> (Kernel, Task, Task) {
-  var kernel = Kernel.new()
-  (ann, bob) = (kernel.spawn(first), kernel.spawn(second))
+  var (kernel, [ann, bob]) = kernel_with_tasks([first, second])
   kernel.mkdir(ann, "/app")
   for path in ["/app/a", "/app/b"] { kernel.write_file(ann, path, "old") }
   (kernel, ann, bob)
-}
-
-fn Kernel.text(edit self, task: Task, path: Str) -> Text {
-  @read_file(task, path).into_text_lossy()
 }
 
 test "a task with no transaction sees none of an upgrade, and then all of it or none" {
@@ -17,12 +14,12 @@ test "a task with no transaction sees none of an upgrade, and then all of it or 
   kernel.write_file(ann, "/app/a", "new")
   kernel.unlink(ann, "/app/b")
   kernel.mkdir(ann, "/app/c")
-  expect kernel.list(ann, "/app") == ["a", "c"] and kernel.text(ann, "/app/a") == "new"
-  expect kernel.list(bob, "/app") == ["a", "b"] and kernel.text(bob, "/app/a") == "old"
+  expect kernel.list(ann, "/app") == ["a", "c"] and read_text(edit kernel, ann, "/app/a") == "new"
+  expect kernel.list(bob, "/app") == ["a", "b"] and read_text(edit kernel, bob, "/app/a") == "old"
   commits = each(true, false)
   if commits { kernel.commit(ann) } else { kernel.abort(ann) }
   expect kernel.list(bob, "/app") == if commits { ["a", "c"] } else { ["a", "b"] }
-  expect kernel.text(bob, "/app/a") == if commits { "new" } else { "old" }
+  expect read_text(edit kernel, bob, "/app/a") == if commits { "new" } else { "old" }
 }
 
 test "a loser can do nothing until it aborts" {
@@ -34,7 +31,8 @@ test "a loser can do nothing until it aborts" {
   expect kernel.commit(ann) fails :conflict
   expect kernel.begin(ann) fails :conflict
   kernel.abort(ann)
-  expect kernel.text(ann, "/app/a") == "bob" and kernel.text(ann, "/app/b") == "old"
+  expect read_text(edit kernel, ann, "/app/a") == "bob"
+    and read_text(edit kernel, ann, "/app/b") == "old"
   expect kernel.rank(ann).level == 1
 }
 
@@ -104,7 +102,7 @@ test "transact aborts on any failure, and otherwise commits" {
   var (kernel, ann, bob) = installed()
   expect kernel.transact(ann, (edit inside) => {
     inside.unlink(ann, "/app/a")
-    if inside.text(ann, "/app/b") != "new" { fail ChecksumFailed {} }
+    if read_text(edit inside, ann, "/app/b") != "new" { fail ChecksumFailed {} }
   }) fails ChecksumFailed {}
 
   kernel.transact(ann, (edit inside) => inside.unlink(ann, "/app/b"))
@@ -121,7 +119,7 @@ test "other tasks can end their own transactions during a transact, which may lo
     if commits { inside.commit(bob) } else { inside.abort(bob) }
   }) fails :conflict
 
-  expect kernel.text(ann, "/app/a") == if commits { "bob" } else { "old" }
+  expect read_text(edit kernel, ann, "/app/a") == if commits { "bob" } else { "old" }
   expect kernel.phase(ann) == :plain and kernel.rank(ann).level == 1
 }
 
@@ -170,7 +168,7 @@ test "renaming a folder touches nothing inside it" {
   expect kernel.footprint(ann) == Footprint { touched: 3, shadowed: 2 }
   expect kernel.list(bob, "/") == ["app"]
   kernel.commit(ann)
-  expect kernel.list(bob, "/") == ["app2"] and kernel.text(bob, "/app2/a") == "old"
+  expect kernel.list(bob, "/") == ["app2"] and read_text(edit kernel, bob, "/app2/a") == "old"
 }
 
 test "a plain rename that loses either name changes neither" {

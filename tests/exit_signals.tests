@@ -1,21 +1,9 @@
 // The signal that a parent can ask for when it forks a child.
 import systx { Kernel, Signal, Task }
-
-fn lone_parent() -> (Kernel, Task) {
-  var kernel = Kernel.new()
-  parent = kernel.spawn()
-  (kernel, parent)
-}
-
-// Receives until there's none, and returns each signal's number and sender.
-fn drain(edit kernel: Kernel, task: Task) -> List<(Int, Task)> {
-  var signals = List<(Int, Task)>()
-  while kernel.receive_signal(task) is some(signal) { signals.push((signal.number, signal.sender)) }
-  signals
-}
+import ./support/helpers { drain, kernel_with_tasks }
 
 test "an exit signal comes once, after the exit, and behind what the child sent" {
-  var (kernel, parent) = lone_parent()
+  var (kernel, [parent]) = kernel_with_tasks([0])
   child = kernel.fork(parent, exit_signal: 17)
   expect kernel.receive_signal(parent) is none
   kernel.send_signal(child, parent, 1)
@@ -25,8 +13,8 @@ test "an exit signal comes once, after the exit, and behind what the child sent"
   expect kernel.receive_signal(parent) is none
 }
 
-test "it outlives the transaction that the exit undoes" {
-  var (kernel, parent) = lone_parent()
+test "an exit signal outlives the transaction that the exit undoes" {
+  var (kernel, [parent]) = kernel_with_tasks([0])
   child = kernel.fork(parent, exit_signal: 17)
   kernel.begin(child)
   kernel.write_file(child, "/program", "2.0")
@@ -36,8 +24,8 @@ test "it outlives the transaction that the exit undoes" {
   expect kernel.stat(parent, "/program") fails :not_found
 }
 
-test "it can be any number, and comes in the order of the exits" {
-  var (kernel, parent) = lone_parent()
+test "an exit signal can be any number, and comes in the order of the exits" {
+  var (kernel, [parent]) = kernel_with_tasks([0])
   a = kernel.fork(parent, exit_signal: 0)
   b = kernel.fork(parent, exit_signal: -4)
   c = kernel.fork(parent)
@@ -45,8 +33,8 @@ test "it can be any number, and comes in the order of the exits" {
   expect drain(edit kernel, parent) == [(-4, b), (0, a)]
 }
 
-test "it isn't inherited, and is dropped if the parent has exited" {
-  var (kernel, parent) = lone_parent()
+test "an exit signal isn't inherited, and is dropped if the parent has exited" {
+  var (kernel, [parent]) = kernel_with_tasks([0])
   child = kernel.fork(parent, exit_signal: 17)
   x = kernel.fork(child)
   y = kernel.fork(child, exit_signal: 18)
@@ -57,8 +45,8 @@ test "it isn't inherited, and is dropped if the parent has exited" {
   expect drain(edit kernel, parent) == [(17, child)]
 }
 
-test "it's sent from a lost transaction or a view, and to a parent in a view" {
-  var (kernel, parent) = lone_parent()
+test "an exit signal is sent from a lost transaction or a view, and to a parent in a view" {
+  var (kernel, [parent]) = kernel_with_tasks([0])
   a = kernel.fork(parent, exit_signal: 5)
   b = kernel.fork(parent, exit_signal: 6)
   kernel.begin(a)
@@ -71,8 +59,8 @@ test "it's sent from a lost transaction or a view, and to a parent in a view" {
   expect drain(edit kernel, parent) == [(5, a), (6, b)]
 }
 
-test "the parent's abort puts it back, and its commit takes it" {
-  var (kernel, parent) = lone_parent()
+test "the parent's abort puts an exit signal back, and its commit takes it" {
+  var (kernel, [parent]) = kernel_with_tasks([0])
   child = kernel.fork(parent, exit_signal: 17)
   kernel.exit(child)
   for commits in [false, true] {
@@ -89,8 +77,8 @@ fn begin_and_find_none(edit kernel: Kernel, task: Task) {
   expect kernel.receive_signal(task) is none
 }
 
-test "a transaction that hasn't found its queue empty gets it at once, and doesn't lose" {
-  var (kernel, parent) = lone_parent()
+test "a transaction that hasn't found its queue empty gets an exit signal at once, and goes on" {
+  var (kernel, [parent]) = kernel_with_tasks([0])
   child = kernel.fork(parent, priority: each(-1, 1), exit_signal: 17)
   kernel.send_signal(child, parent, 1)
   kernel.begin(parent)
@@ -101,8 +89,8 @@ test "a transaction that hasn't found its queue empty gets it at once, and doesn
   expect kernel.receive_signal(parent) is none
 }
 
-test "a parent that has found no signal, and outranks its child, gets it after the transaction" {
-  var (kernel, parent) = lone_parent()
+test "a parent that found no signal, and outranks its child, hears of the exit afterward" {
+  var (kernel, [parent]) = kernel_with_tasks([0])
   child = kernel.fork(parent, priority: each(-1, 0), exit_signal: 17)
   begin_and_find_none(edit kernel, parent)
   kernel.exit(child)
@@ -113,8 +101,8 @@ test "a parent that has found no signal, and outranks its child, gets it after t
   expect drain(edit kernel, parent) == [(17, child)]
 }
 
-test "one that its child outranks loses, and gets it behind those that it was kept from" {
-  var (kernel, parent) = lone_parent()
+test "a parent that found no signal loses to a stronger child, and hears of the exits in order" {
+  var (kernel, [parent]) = kernel_with_tasks([0])
   low = kernel.fork(parent, priority: -1, exit_signal: 5)
   high = kernel.fork(parent, priority: 3, exit_signal: 6)
   begin_and_find_none(edit kernel, parent)
@@ -128,7 +116,7 @@ test "one that its child outranks loses, and gets it behind those that it was ke
 }
 
 test "a child exits with the rank that its transaction had, even if that's side work or lost" {
-  var (kernel, parent) = lone_parent()
+  var (kernel, [parent]) = kernel_with_tasks([0])
   child = kernel.fork(parent, exit_signal: 17)
   kernel.begin(child, side_work: each(true, false))
   kernel.write_file(child, "/f", "child")
@@ -140,7 +128,7 @@ test "a child exits with the rank that its transaction had, even if that's side 
 }
 
 test "a transaction that was kept from exit signals commits its own ahead of them" {
-  var (kernel, parent) = lone_parent()
+  var (kernel, [parent]) = kernel_with_tasks([0])
   (a, b) = (kernel.fork(parent, exit_signal: 5), kernel.fork(parent, exit_signal: 6))
   kernel.send_signal(a, parent, 9)
   kernel.begin(parent)

@@ -1,12 +1,6 @@
 // How long a loser keeps the rank that it has gained.
 import systx { Kernel, Task }
-
-// Returns a kernel, a task of priority 0, and one of the given priority.
-fn low_and_high(priority: Int) -> (Kernel, Task, Task) {
-  var kernel = Kernel.new()
-  (low, high) = (kernel.spawn(), kernel.spawn(priority))
-  (kernel, low, high)
-}
+import ./support/helpers { kernel_with_tasks }
 
 fn start_writing(edit kernel: Kernel, task: Task, path: Str) {
   kernel.begin(task)
@@ -14,7 +8,7 @@ fn start_writing(edit kernel: Kernel, task: Task, path: Str) {
 }
 
 test "a call that has had its turn leaves no rank for the next one" {
-  var (kernel, low, high) = low_and_high(9)
+  var (kernel, [low, high]) = kernel_with_tasks([0, 9])
   start_writing(edit kernel, high, "/p")
   for _ in 0..9 { expect kernel.write_file(low, "/p", "a") fails :busy }
   expect kernel.rank(low).level == 9
@@ -27,7 +21,7 @@ test "a call that has had its turn leaves no rank for the next one" {
 }
 
 test "a repeat that fails in another way has had its turn too" {
-  var (kernel, low, high) = low_and_high(2)
+  var (kernel, [low, high]) = kernel_with_tasks([0, 2])
   kernel.begin(high)
   kernel.mkdir(high, "/d")
   expect kernel.mkdir(low, "/d") fails :busy
@@ -38,7 +32,7 @@ test "a repeat that fails in another way has had its turn too" {
 }
 
 test "another call, or the same call on another path, isn't a repeat" {
-  var (kernel, low, high) = low_and_high(2)
+  var (kernel, [low, high]) = kernel_with_tasks([0, 2])
   start_writing(edit kernel, high, "/p")
   expect kernel.write_file(low, "/p", "a") fails :busy
   kernel.commit(high)
@@ -50,7 +44,7 @@ test "another call, or the same call on another path, isn't a repeat" {
 }
 
 test "a task that has also lost a transaction is still owed that turn after a repeat" {
-  var (kernel, low, high) = low_and_high(2)
+  var (kernel, [low, high]) = kernel_with_tasks([0, 2])
   start_writing(edit kernel, high, "/p")
   expect start_writing(edit kernel, low, "/p") fails :conflict
   kernel.abort(low)
@@ -81,7 +75,7 @@ fn play_round(edit kernel: Kernel, low: Task, high: Task, side_work: Bool) -> Bo
 }
 
 test "an installer that logs its retries as side work gets its turn" {
-  var (kernel, low, high) = low_and_high(2)
+  var (kernel, [low, high]) = kernel_with_tasks([0, 2])
   for level in 1..=2 {
     expect not play_round(edit kernel, low, high, side_work: true)
     expect kernel.rank(low).level == level
@@ -93,7 +87,7 @@ test "an installer that logs its retries as side work gets its turn" {
 }
 
 test "a log that isn't marked as side work uses up the installer's rank" {
-  var (kernel, low, high) = low_and_high(2)
+  var (kernel, [low, high]) = kernel_with_tasks([0, 2])
   for _ in 0..1000 {
     expect not play_round(edit kernel, low, high, side_work: false)
     expect kernel.rank(low).level == 0
@@ -101,7 +95,7 @@ test "a log that isn't marked as side work uses up the installer's rank" {
 }
 
 test "side work that fails or is aborted leaves a loser's rank alone" {
-  var (kernel, low, high) = low_and_high(2)
+  var (kernel, [low, high]) = kernel_with_tasks([0, 2])
   expect not play_round(edit kernel, low, high, side_work: true)
   rank = kernel.rank(low)
   expect rank.level == 1
@@ -118,14 +112,14 @@ test "side work that fails or is aborted leaves a loser's rank alone" {
 }
 
 test "side work gives no seniority to a task that has never lost" {
-  var (kernel, low, other) = low_and_high(0)
+  var (kernel, [low, other]) = kernel_with_tasks([0, 0])
   transact_write(edit kernel, low, "/log", side_work: true)
   start_writing(edit kernel, other, "/p")
   expect start_writing(edit kernel, low, "/p") fails :conflict
 }
 
 test "side work leaves a refused call to be repeated, even if it makes that call itself" {
-  var (kernel, low, high) = low_and_high(2)
+  var (kernel, [low, high]) = kernel_with_tasks([0, 2])
   start_writing(edit kernel, high, "/p")
   expect kernel.write_file(low, "/p", "a") fails :busy
   kernel.commit(high)
@@ -136,7 +130,7 @@ test "side work leaves a refused call to be repeated, even if it makes that call
 }
 
 test "a logger that only does side work takes turns with a more urgent task" {
-  var (kernel, logger, high) = low_and_high(1)
+  var (kernel, [logger, high]) = kernel_with_tasks([0, 1])
   for round in 1..=1000 {
     start_writing(edit kernel, high, "/log")
     if round % 2 == 1 {
@@ -153,7 +147,7 @@ test "a logger that only does side work takes turns with a more urgent task" {
 }
 
 test "the second rank shows only during side work, and nothing else takes it back" {
-  var (kernel, low, high) = low_and_high(5)
+  var (kernel, [low, high]) = kernel_with_tasks([0, 5])
   start_writing(edit kernel, high, "/log")
   for level in 0..3 {
     kernel.begin(low, side_work: true)
@@ -172,7 +166,7 @@ test "the second rank shows only during side work, and nothing else takes it bac
 }
 
 test "side work that loses doesn't use the main rank, alter it, or stand in a repeat's way" {
-  var (kernel, low, high) = low_and_high(5)
+  var (kernel, [low, high]) = kernel_with_tasks([0, 5])
   start_writing(edit kernel, high, "/p")
   for _ in 0..5 { expect kernel.write_file(low, "/p", "a") fails :busy }
   kernel.commit(high)

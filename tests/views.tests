@@ -1,35 +1,25 @@
 // What a view sees, what it refuses, and how it starts and ends.
-import systx { Footprint, Kernel, Task }
-
-// Returns a kernel, a reader of the given priority, and an installer of priority 5.
-fn reader_and_installer(priority: Int = 0) -> (Kernel, Task, Task) {
-  var kernel = Kernel.new()
-  (reader, installer) = (kernel.spawn(priority), kernel.spawn(5))
-  (kernel, reader, installer)
-}
-
-fn text(edit kernel: Kernel, task: Task, path: Str) -> Text {
-  kernel.read_file(task, path).into_text_lossy()
-}
+import systx { Footprint, Task }
+import ./support/helpers { kernel_with_tasks, read_text }
 
 test "a view neither sees an upgrade nor gets in its way" {
-  var (kernel, reader, installer) = reader_and_installer(each(0, 9))
+  var (kernel, [reader, installer]) = kernel_with_tasks([each(0, 9), 5])
   paths = ["/program", "/settings"]
   for path in paths { kernel.write_file(installer, path, "1") }
   kernel.begin(installer)
   kernel.write_file(installer, "/program", "2")
   kernel.begin_view(reader)
-  expect text(edit kernel, reader, "/program") == "1"
+  expect read_text(edit kernel, reader, "/program") == "1"
   expect kernel.footprint(reader) == Footprint { touched: 0, shadowed: 0 }
   kernel.write_file(installer, "/settings", "2")
   kernel.commit(installer)
-  for path in paths { expect text(edit kernel, reader, path) == "1" }
+  for path in paths { expect read_text(edit kernel, reader, path) == "1" }
   kernel.end_view(reader)
-  for path in paths { expect text(edit kernel, reader, path) == "2" }
+  for path in paths { expect read_text(edit kernel, reader, path) == "2" }
 }
 
 test "a view finds names that have since been removed, moved or replaced" {
-  var (kernel, reader, installer) = reader_and_installer()
+  var (kernel, [reader, installer]) = kernel_with_tasks([0, 5])
   kernel.mkdir(installer, "/app")
   kernel.write_file(installer, "/app/a", "old")
   kernel.begin_view(reader)
@@ -46,7 +36,7 @@ test "a view finds names that have since been removed, moved or replaced" {
 }
 
 test "a view has its own copy of a shared offset, and its close is dropped" {
-  var (kernel, reader, installer) = reader_and_installer()
+  var (kernel, [reader, installer]) = kernel_with_tasks([0, 5])
   kernel.write_file(installer, "/f", "abcdef")
   expect kernel.open(reader, "/f") == 0 and kernel.read(reader, 0, 1) == "a"
   child = kernel.fork(reader)
@@ -60,7 +50,7 @@ test "a view has its own copy of a shared offset, and its close is dropped" {
 }
 
 test "a call in a view isn't a repeat" {
-  var (kernel, reader, installer) = reader_and_installer()
+  var (kernel, [reader, installer]) = kernel_with_tasks([0, 5])
   kernel.write_file(installer, "/f", "abc")
   expect kernel.open(reader, "/f") == 0
   high = kernel.fork(reader, 2)
@@ -80,7 +70,7 @@ test "a call in a view isn't a repeat" {
 test "views of three moments end in any order, and leave no object behind" {
   var counts = List<Int>()
   for has_views in [true, false] {
-    var (kernel, a, installer) = reader_and_installer()
+    var (kernel, [a, installer]) = kernel_with_tasks([0, 5])
     (b, c) = (kernel.spawn(), kernel.spawn())
     for at, reader in [a, b, c] {
       kernel.write_file(installer, "/f", "{at + 1}")
@@ -89,7 +79,7 @@ test "views of three moments end in any order, and leave no object behind" {
 
     kernel.unlink(installer, "/f")
     for (reader, seen) in [(b, "2"), (a, "1"), (c, "3")] {
-      if has_views { expect text(edit kernel, reader, "/f") == seen }
+      if has_views { expect read_text(edit kernel, reader, "/f") == seen }
       if reader == a { kernel.exit(a) } else if has_views { kernel.end_view(reader) }
     }
 
@@ -100,7 +90,7 @@ test "views of three moments end in any order, and leave no object behind" {
 }
 
 test "a view refuses changes and stays open, and its task's signals wait" {
-  var (kernel, reader, installer) = reader_and_installer()
+  var (kernel, [reader, installer]) = kernel_with_tasks([0, 5])
   kernel.write_file(installer, "/f", "")
   kernel.begin_view(reader)
   expect kernel.write_file(reader, "/f", "a") fails :read_only
@@ -121,7 +111,7 @@ test "a view refuses changes and stays open, and its task's signals wait" {
 }
 
 test "nothing nests in a view, and trying leaves it open" {
-  var (kernel, reader, _) = reader_and_installer()
+  var (kernel, [reader]) = kernel_with_tasks([0])
   kernel.begin_view(reader)
   expect kernel.begin(reader) fails :in_transaction
   expect kernel.transact(reader, (edit inside) => inside.list(reader, "/")) fails :in_transaction
@@ -132,7 +122,7 @@ test "nothing nests in a view, and trying leaves it open" {
 }
 
 test "begin_view fails as begin would, and end_view ends no transaction" {
-  var (kernel, reader, installer) = reader_and_installer()
+  var (kernel, [reader, installer]) = kernel_with_tasks([0, 5])
   kernel.begin(reader)
   _ = kernel.list(reader, "/")
   expect kernel.begin_view(reader) fails :in_transaction
@@ -146,7 +136,7 @@ test "begin_view fails as begin would, and end_view ends no transaction" {
 }
 
 test "view returns its closure's answer, and other tasks can run meanwhile" {
-  var (kernel, reader, installer) = reader_and_installer()
+  var (kernel, [reader, installer]) = kernel_with_tasks([0, 5])
   names = kernel.view(reader, (edit inside) => {
     inside.begin(installer)
     inside.mkdir(installer, "/app")
@@ -160,7 +150,7 @@ test "view returns its closure's answer, and other tasks can run meanwhile" {
 data GaveUp {}
 
 test "a closure's own failure is passed on, even if it has left its view or transaction" {
-  var (kernel, reader, _) = reader_and_installer()
+  var (kernel, [reader]) = kernel_with_tasks([0])
   expect kernel.view(reader, (edit inside) => inside.end_view(reader)) fails :no_view
   expect kernel.transact(reader, (edit inside) => {
     inside.commit(reader)
