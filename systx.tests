@@ -212,3 +212,30 @@ test "a rename conflicts with a listing of either folder" {
   _ = kernel.list(ann, each("/app", "/lib"))
   expect kernel.rename(bob, "/app/a", "/lib/a") fails :busy
 }
+
+test "a rename checks for the root, then its source, and then its destination" {
+  var (kernel, [task]) = kernel_with_tasks([0])
+  kernel.write_file(task, "/f", "")
+  expect kernel.rename(task, "/none", "x") fails :not_found
+  expect kernel.rename(task, "/f", "x") fails :bad_path
+  expect kernel.rename(task, "x", "/") fails :invalid_argument
+  expect kernel.rename(task, "/f", "/f/x") fails :not_a_folder
+  expect kernel.rename(task, "/none", "/none") fails :not_found
+  expect kernel.list(task, "/") == ["f"]
+}
+
+test "a rename can beat one rival and then lose to another, and the first stays lost" {
+  var (kernel, [low, middle, high]) = kernel_with_tasks([0, 1, 2])
+  kernel.mkdir(low, "/d")
+  kernel.write_file(low, "/x", "")
+  kernel.begin(low)
+  kernel.unlink(low, "/x")
+  kernel.begin(high)
+  expect kernel.list(high, "/d") == []
+  kernel.begin(middle)
+  expect kernel.rename(middle, "/x", "/d/x") fails :conflict
+  expect kernel.phase(low) == :lost and kernel.rank(low).level == 1
+  expect kernel.phase(middle) == :lost and kernel.rank(middle).level == 2
+  kernel.commit(high)
+  expect kernel.list(high, "/") == ["d", "x"] and kernel.list(high, "/d") == []
+}

@@ -1,4 +1,5 @@
 import systx { Footprint, Kernel, Task }
+import ./support/helpers { kernel_with_tasks }
 
 // Returns a kernel, and a task whose descriptor 0 reads and writes /log, which says "abcd".
 fn with_log() -> (Kernel, Task) {
@@ -113,4 +114,14 @@ test "an abort frees the descriptors that its transaction added" {
   for _ in 0..100 { _ = kernel.dup(ann, 0) }
   kernel.abort(ann)
   expect kernel.object_count() == count
+}
+
+test "a file can't grow past 1 GiB unless the kernel is given another limit" {
+  var (kernel, [task]) = kernel_with_tasks([0])
+  descriptor = kernel.open(task, "/f", :write, :exclusive)
+  expect kernel.truncate(task, descriptor, 1_073_741_825) fails :too_large
+  kernel.seek(task, descriptor, 1_073_741_824)
+  expect kernel.write(task, descriptor, "x") fails :too_large
+  kernel.write(task, descriptor, "")
+  expect kernel.stat(task, "/f") == :file(0)
 }

@@ -69,3 +69,15 @@ test "a receiver's exit doesn't disturb a sender" {
   kernel.commit(ann)
   expect kernel.receive_signal(newcomer) is none
 }
+
+test "a transaction can signal a task that didn't exist when it first tried" {
+  var (kernel, [first]) = kernel_with_tasks([0])
+  kernel.begin(first)
+  expect kernel.send_signal(first, Task(1), 5) fails :no_such_task
+  second = kernel.spawn()
+  expect first == Task(0) and second == Task(1)
+  kernel.send_signal(first, second, 6)
+  expect kernel.receive_signal(second) is none
+  kernel.commit(first)
+  expect drain(edit kernel, second) == [(6, first)]
+}
