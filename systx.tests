@@ -96,33 +96,6 @@ test "only what's changed is shadowed" {
   expect kernel.footprint(ann) == Footprint { touched: 5, shadowed: 1 }
 }
 
-data ChecksumFailed {}
-
-test "transact aborts on any failure, and otherwise commits" {
-  var (kernel, ann, bob) = installed()
-  expect kernel.transact(ann, (edit inside) => {
-    inside.unlink(ann, "/app/a")
-    if read_text(edit inside, ann, "/app/b") != "new" { fail ChecksumFailed {} }
-  }) fails ChecksumFailed {}
-
-  kernel.transact(ann, (edit inside) => inside.unlink(ann, "/app/b"))
-  expect kernel.list(bob, "/app") == ["a"] and kernel.phase(ann) == :plain
-}
-
-test "other tasks can end their own transactions during a transact, which may lose to them" {
-  var (kernel, ann, bob) = installed(second: 1)
-  commits = each(true, false)
-  expect kernel.transact(ann, (edit inside) => {
-    inside.unlink(ann, "/app/a")
-    inside.begin(bob)
-    inside.write_file(bob, "/app/a", "bob")
-    if commits { inside.commit(bob) } else { inside.abort(bob) }
-  }) fails :conflict
-
-  expect read_text(edit kernel, ann, "/app/a") == if commits { "bob" } else { "old" }
-  expect kernel.phase(ann) == :plain and kernel.rank(ann).level == 1
-}
-
 test "a task that exits leaves its transaction undone and its objects free" {
   var (kernel, ann, bob) = installed(first: 9)
   kernel.begin(ann)

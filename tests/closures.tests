@@ -1,7 +1,71 @@
 // How `transact` and `view` end, whatever their closures do.
 import systx { Error, Kernel, Phase, Task }
+import ./support/helpers { kernel_with_tasks, read_text }
 
 data GaveUp {}
+
+test "transact aborts on any failure, and otherwise commits" {
+  var (kernel, [ann, bob]) = kernel_with_tasks([0, 0])
+  for path in ["/a", "/b"] { kernel.write_file(ann, path, "old") }
+  expect kernel.transact(ann, (edit inside) => {
+    inside.unlink(ann, "/a")
+    if read_text(edit inside, ann, "/b") != "new" { fail GaveUp {} }
+  }) fails GaveUp {}
+
+  kernel.transact(ann, (edit inside) => inside.unlink(ann, "/b"))
+  expect kernel.list(bob, "/") == ["a"] and kernel.phase(ann) == :plain
+}
+
+test "other tasks can end their own transactions during a transact, which may lose to them" {
+  var (kernel, [ann, bob]) = kernel_with_tasks([0, 1])
+  kernel.write_file(ann, "/a", "old")
+  commits = each(true, false)
+  expect kernel.transact(ann, (edit inside) => {
+    inside.unlink(ann, "/a")
+    inside.begin(bob)
+    inside.write_file(bob, "/a", "bob")
+    if commits { inside.commit(bob) } else { inside.abort(bob) }
+  }) fails :conflict
+
+  expect read_text(edit kernel, ann, "/a") == if commits { "bob" } else { "old" }
+  expect kernel.phase(ann) == :plain and kernel.rank(ann).level == 1
+}
+
+test "view returns its closure's answer, and other tasks can run meanwhile" {
+  var (kernel, [reader, installer]) = kernel_with_tasks([0, 5])
+  names = kernel.view(reader, (edit inside) => {
+    inside.begin(installer)
+    inside.mkdir(installer, "/app")
+    inside.commit(installer)
+    inside.list(reader, "/")
+  })
+
+  expect names == [] and kernel.list(reader, "/") == ["app"]
+}
+
+test "view passes on a call's failure, and ends its view" {
+  var (kernel, [reader]) = kernel_with_tasks([0])
+  expect kernel.view(reader, (edit inside) => inside.read_file(reader, "/missing")) fails :not_found
+  expect kernel.phase(reader) == :plain
+}
+
+test "a closure's own failure is passed on, even if it has left its view or transaction" {
+  var (kernel, [reader]) = kernel_with_tasks([0])
+  expect kernel.view(reader, (edit inside) => inside.end_view(reader)) fails :no_view
+  expect kernel.transact(reader, (edit inside) => {
+    inside.commit(reader)
+    inside.begin_view(reader)
+    if inside.list(reader, "/") == [] { fail GaveUp {} }
+  }) fails GaveUp {}
+
+  kernel.end_view(reader)
+  exits = each(true, false)
+  expect kernel.view(reader, (edit inside) => {
+    names = inside.list(reader, "/")
+    if exits { inside.exit(reader) } else { inside.end_view(reader) }
+    if names == [] { fail GaveUp {} }
+  }) fails GaveUp {}
+}
 
 test "a caller can catch a conflict on transact, and gets through by trying again" {
   var kernel = Kernel.new(), conflicts = List<Int>()
@@ -69,8 +133,7 @@ test "any failure can be caught directly on either call, whichever type it has" 
 }
 
 test "transact doesn't commit a later transaction in place of its own" {
-  var kernel = Kernel.new()
-  (task, other) = (kernel.spawn(), kernel.spawn())
+  var (kernel, [task, other]) = kernel_with_tasks([0, 0])
   commits = each(false, true)
   expect kernel.transact(task, (edit inside) => {
     inside.write_file(task, "/one", "")
@@ -85,8 +148,7 @@ test "transact doesn't commit a later transaction in place of its own" {
 }
 
 test "view gives no answer that mixes two moments" {
-  var kernel = Kernel.new()
-  (reader, other) = (kernel.spawn(), kernel.spawn())
+  var (kernel, [reader, other]) = kernel_with_tasks([0, 0])
   kernel.write_file(other, "/p", "1")
   expect kernel.view(reader, (edit inside) => {
     expect inside.read_file(reader, "/p") == "1"
@@ -124,8 +186,7 @@ fn Step.run(self, edit kernel: Kernel, task: Task, rival: Task) {
 }
 
 fn with_rival() -> (Kernel, Task, Task) {
-  var kernel = Kernel.new()
-  (task, rival) = (kernel.spawn(), kernel.spawn(9))
+  var (kernel, [task, rival]) = kernel_with_tasks([0, 9])
   kernel.write_file(rival, "/prize", "")
   (kernel, task, rival)
 }

@@ -106,8 +106,6 @@ test "a view refuses changes and stays open, and its task's signals wait" {
   kernel.end_view(reader)
   expect kernel.receive_signal(reader)?.number == 7
   expect kernel.end_view(reader) fails :no_view
-  expect kernel.view(reader, (edit inside) => inside.read_file(reader, "/missing")) fails :not_found
-  expect kernel.phase(reader) == :plain
 }
 
 test "nothing nests in a view, and trying leaves it open" {
@@ -133,36 +131,4 @@ test "begin_view fails as begin would, and end_view ends no transaction" {
   kernel.exit(reader)
   expect kernel.begin_view(reader) fails :no_such_task
   expect kernel.end_view(reader) fails :no_such_task
-}
-
-test "view returns its closure's answer, and other tasks can run meanwhile" {
-  var (kernel, [reader, installer]) = kernel_with_tasks([0, 5])
-  names = kernel.view(reader, (edit inside) => {
-    inside.begin(installer)
-    inside.mkdir(installer, "/app")
-    inside.commit(installer)
-    inside.list(reader, "/")
-  })
-
-  expect names == [] and kernel.list(reader, "/") == ["app"]
-}
-
-data GaveUp {}
-
-test "a closure's own failure is passed on, even if it has left its view or transaction" {
-  var (kernel, [reader]) = kernel_with_tasks([0])
-  expect kernel.view(reader, (edit inside) => inside.end_view(reader)) fails :no_view
-  expect kernel.transact(reader, (edit inside) => {
-    inside.commit(reader)
-    inside.begin_view(reader)
-    if inside.list(reader, "/") == [] { fail GaveUp {} }
-  }) fails GaveUp {}
-
-  kernel.end_view(reader)
-  exits = each(true, false)
-  expect kernel.view(reader, (edit inside) => {
-    names = inside.list(reader, "/")
-    if exits { inside.exit(reader) } else { inside.end_view(reader) }
-    if names == [] { fail GaveUp {} }
-  }) fails GaveUp {}
 }
