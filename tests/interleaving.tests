@@ -1,318 +1,9 @@
-// Interleaves several tasks' calls at random. The plain version runs each transaction all at once,
-// at its commit, and has to give the same answers. The referee says who has to lose, and when.
-// A view is a whole copy of the plain version, and the referee never hears of it.
-import random { Rng }
-import systx { Access, Creation, Error, Footprint, Kernel, Phase, Task }
-import ./plain_kernel { Answer, Call, PlainKernel, PlainTask, max_file_size }
-import ./referee { Player, Referee }
-
-// The calls that a task's transaction has made so far, and what they answered.
-data Record { calls: List<Call> = [], answers: List<Answer> = [] }
-
-data Trial {
-  rng: Rng,
-  kernel: Kernel = Kernel.new(max_file_size),
-  plain: PlainKernel = PlainKernel {},
-  referee: Referee = Referee {},
-  running: List<Int> = [],
-  records: Map<Int, Record> = Map(),
-  uses_views: Bool = false,
-  views: Map<Int, PlainKernel> = Map(),
-  exit_signals: List<(Int, Answer)> = [],
-  exits_won: Int = 0,
-  exits_lost: Int = 0,
-  stale_answers: Int = 0,
-  commits: Int = 0,
-  conflicts: Int = 0,
-}
-
-const paths: List<Text> = [
-  "/a", "/b", "/f", "/a", "/b", "/f", "/a/a", "/a/f", "/b/f", "/a/a/f", "/",
-]
-
-fn any_priority(edit rng: Rng) -> Int { rng.below(4) - 1 }
-
-fn any_call(edit rng: Rng, task_count: Int) -> Call {
-  (path, other) = (paths[rng.below(paths.size)], paths[rng.below(paths.size)])
-  descriptor = rng.below(3)
-  size = if rng.chance(0.05) { max_file_size + 1 } else { rng.below(5) }
-  bytes = rng.bytes(size)
-  match rng.below(22) {
-    0 => :stat(path)
-    1 => :list(path)
-    2 | 3 => :mkdir(path)
-    4 => :rmdir(path)
-    5 => :unlink(path)
-    6 => :rename(path, other)
-    7 => :read_file(path)
-    8 => :write_file(path, bytes)
-    9 | 10 => :open(path, Access.all[rng.below(4)], Creation.all[rng.below(3)])
-    11 => :close(descriptor)
-    12 => :dup(descriptor)
-    13 => :dup_onto(descriptor, rng.below(3))
-    14 | 15 => :read(descriptor, rng.below(6) - 1)
-    16 | 17 => :write(descriptor, bytes)
-    18 => :seek(descriptor, rng.below(15) - 1)
-    19 => :truncate(descriptor, rng.below(15) - 1)
-    20 => :send_signal(rng.below(task_count), rng.below(99))
-    else => :receive_signal
-  }
-}
-
-fn make_call(edit kernel: Kernel, task: Task, call: Call) -> Answer fails Error {
-  match call {
-    :stat(path) => return :status(kernel.stat(task, path))
-    :list(path) => return :names(kernel.list(task, path))
-    :mkdir(path) => kernel.mkdir(task, path)
-    :rmdir(path) => kernel.rmdir(task, path)
-    :unlink(path) => kernel.unlink(task, path)
-    :rename(from, to) => kernel.rename(task, from, to)
-    :read_file(path) => return :bytes(kernel.read_file(task, path))
-    :write_file(path, bytes) => kernel.write_file(task, path, bytes)
-    :open(path, access, create) => return :descriptor(kernel.open(task, path, access, create))
-    :close(descriptor) => kernel.close(task, descriptor)
-    :dup(descriptor) => return :descriptor(kernel.dup(task, descriptor))
-    :dup_onto(descriptor, onto) => kernel.dup_onto(task, descriptor, onto)
-    :read(descriptor, count) => return :bytes(kernel.read(task, descriptor, count))
-    :write(descriptor, bytes) => kernel.write(task, descriptor, bytes)
-    :seek(descriptor, offset) => kernel.seek(task, descriptor, offset)
-    :truncate(descriptor, size) => kernel.truncate(task, descriptor, size)
-    :send_signal(to, number) => kernel.send_signal(task, Task(to), number)
-    :receive_signal => {
-      signal = kernel.receive_signal(task) else return :no_signal
-      return :signal(signal.number, Int(signal.sender))
-    }
-  }
-
-  :done
-}
-
-fn Trial.phase(self, task: Int) -> Phase {
-  if @views.has(task) { :viewing } else { @referee.players[task].phase }
-}
-
-fn is_allowed_in_view(call: Call) -> Bool {
-  match call {
-    :stat(_) | :list(_) | :read_file(_) | :open(_, :read, :existing) => true
-    :close(_) | :dup(_) | :dup_onto(_, _) | :read(_, _) | :seek(_, _) => true
-    else => false
-  }
-}
-
-fn Trial.call(edit self, task: Int, call: Call) {
-  answer = make_call(edit @kernel, Task(task), call) catch reason { :failed(reason) }
-  phase = @phase(task)
-  if phase == :lost {
-    expect answer == :failed(:conflict)
-    return
-  }
-
-  if edit @views.get(task) is some(view) {
-    if not is_allowed_in_view(call) {
-      expect answer == :failed(:read_only)
-      return
-    }
-
-    expect view.run(task, [call]) == [answer]
-    var present = copy @plain
-    if present.run(task, [call]) != [answer] { @stale_answers += 1 }
-    return
-  }
-
-  steps = @plain.last_steps(task, (@records.get(task)?.calls else []) + [call])
-  is_allowed = @referee.allows(task, call, steps)
-  @deliver_exit_signals()
-  if not is_allowed {
-    expect answer == :failed(if phase == :open { :conflict } else { :busy })
-    @conflicts += 1
-  } else if phase == :plain {
-    expect @plain.run(task, [call]) == [answer]
-  } else {
-    @records[task].calls.push(call)
-    @records[task].answers.push(answer)
-  }
-}
-
-fn Trial.begin(edit self, task: Int, side_work: Bool = false) {
-  @kernel.begin(Task(task), side_work)
-  @referee.begin(task, side_work)
-  @records[task] = Record {}
-}
-
-fn Trial.end_transaction(edit self, task: Int, wants_to_commit: Bool) {
-  record = @records.swap_remove(task) else panic("a transaction has a record")
-  if wants_to_commit and @phase(task) == :open {
-    @kernel.commit(Task(task))
-    expect @plain.run(task, record.calls) == record.answers
-    @commits += 1
-  } else {
-    @kernel.abort(Task(task))
-  }
-
-  @referee.end(task)
-  @deliver_exit_signals()
-}
-
-fn Trial.begin_view(edit self, task: Int) {
-  @kernel.begin_view(Task(task))
-  @views[task] = @plain
-}
-
-fn Trial.end_view(edit self, task: Int) {
-  @kernel.end_view(Task(task))
-  @views.swap_remove(task)
-}
-
-// One task exits, and another forks if it can, so that tasks come to share open files.
-fn Trial.replace_task(edit self, at: Int) {
-  task = @running.remove(at)
-  @kernel.exit(Task(task))
-  @signal_exit(task)
-  @plain.tasks[task] = PlainTask { has_exited: true }
-  @referee.end(task)
-  @deliver_exit_signals()
-  @records.swap_remove(task)
-  @views.swap_remove(task)
-  priority = any_priority(edit @rng)
-  exit_signal = if @rng.chance(0.8) { some(@rng.below(99) - 9) } else { none }
-  _ = @start_task(priority, @running.first_where(other => @phase(other) == :plain), exit_signal)
-}
-
-fn Trial.signal_exit(edit self, task: Int) {
-  (parent, number) = @plain.tasks[task].exit_signal else return
-  if @plain.tasks[parent].has_exited { return }
-  is_contested = @referee.has_read_inbox(parent)
-  @referee.signal_exit(task, parent)
-  if is_contested and @phase(parent) == :lost { @exits_won += 1 }
-  if is_contested and @phase(parent) == :open { @exits_lost += 1 }
-  @exit_signals.push((parent, :signal(number, task)))
-}
-
-// The plain version gets an exit signal as soon as no transaction relies on its absence.
-fn Trial.deliver_exit_signals(edit self) {
-  for (parent, signal) in @exit_signals.take() {
-    if @referee.has_read_inbox(parent) {
-      @exit_signals.push((parent, signal))
-    } else {
-      @plain.tasks[parent].signals.push(signal)
-    }
-  }
-}
-
-fn Trial.start_task(
-  edit self,
-  priority: Int,
-  parent: Int? = none,
-  exit_signal: Int? = none,
-) -> Int {
-  task = @plain.tasks.size
-  if parent is some(forker) {
-    expect @kernel.fork(Task(forker), priority, exit_signal) == Task(task)
-    @plain.tasks.push(PlainTask {
-      descriptors: @plain.tasks[forker].descriptors,
-      exit_signal: exit_signal.map(number => (forker, number)),
-    })
-  } else {
-    expect @kernel.spawn(priority) == Task(task)
-    @plain.tasks.push(PlainTask {})
-  }
-
-  @referee.players.push(Player { priority })
-  @running.push(task)
-  task
-}
-
-// An onlooker takes no steps of its own.
-fn Trial.start_onlooker(edit self) -> Int {
-  onlooker = @start_task(any_priority(edit @rng))
-  @running.pop()
-  onlooker
-}
-
-fn Trial.step(edit self) {
-  at = @rng.below(@running.size)
-  task = @running[at]
-  is_inside = @records.has(task)
-  if @rng.chance(0.02) {
-    @replace_task(at)
-  } else if @views.has(task) {
-    if @rng.chance(0.05) {
-      @end_view(task)
-    } else {
-      @call(task, any_call(edit @rng, @plain.tasks.size))
-    }
-  } else if @uses_views and not is_inside and @rng.chance(0.1) {
-    @begin_view(task)
-  } else if not is_inside and @rng.chance(0.25) {
-    @begin(task, side_work: @rng.chance(0.3))
-  } else if is_inside and @rng.chance(if @phase(task) == :lost { 0.7 } else { 0.15 }) {
-    @end_transaction(task, wants_to_commit: @rng.chance(0.75))
-  } else if @referee.players[task].refused is some(refused) and @rng.chance(0.3) {
-    @call(task, refused)
-  } else {
-    @call(task, any_call(edit @rng, @plain.tasks.size))
-  }
-}
-
-// An onlooker sees just what's committed, and each open transaction's answers are still true.
-fn Trial.check(edit self, onlooker: Int) {
-  for path, node in copy @plain.nodes {
-    call: Call = if node is :folder(_) { :list(path) } else { :read_file(path) }
-    expect @plain.run(onlooker, [call]) == [make_call(edit @kernel, Task(onlooker), call)]
-  }
-
-  for task in @views.keys() { @check_view(task) }
-  @check_ranks()
-  for task, record in @records {
-    if @phase(task) == :lost { continue }
-    var future = copy @plain
-    expect future.run(task, record.calls) == record.answers
-
-    // It holds just what it has used, and has copied nothing that it hasn't changed. Running it
-    // again misses the inbox of a task that has exited since.
-    uses = @referee.players[task].used + future.steps.join([]).join([])
-    copies = uses.filter(use => use.is_change and use.object is not :listing(_) | :inbox(_))
-    footprint = @kernel.footprint(Task(task))
-    expect footprint.touched == Set.of(uses.map(use => use.object)).size
-    expect footprint.shadowed <= Set.of(copies.map(use => use.object)).size
-  }
-}
-
-// A view still has every file and folder of its moment.
-fn Trial.check_view(edit self, task: Int) {
-  for path, node in copy @views[task].nodes {
-    call: Call = if node is :folder(_) { :list(path) } else { :read_file(path) }
-    expect @views[task].run(task, [call]) == [make_call(edit @kernel, Task(task), call)]
-  }
-
-  expect @kernel.footprint(Task(task)) == Footprint { touched: 0, shadowed: 0 }
-}
-
-// Nobody has lost who didn't have to, and each task stands where it should for its next conflict.
-fn Trial.check_ranks(self) {
-  for task in @running {
-    rank = @kernel.rank(Task(task))
-    expect @kernel.phase(Task(task)) == @phase(task) and rank.level == @referee.level(task)
-    for other in @running {
-      expect rank.outranks(@kernel.rank(Task(other)))
-        == (@referee.standing(task) > @referee.standing(other))
-    }
-  }
-}
-
-fn Trial.expect_no_leak(edit self, onlooker: Task) {
-  for task in @running { @kernel.exit(Task(task)) }
-  for path in reverse @plain.nodes.keys().sorted()[1..] {
-    if @plain.nodes[path] is :folder(_) {
-      @kernel.rmdir(onlooker, path)
-    } else {
-      @kernel.unlink(onlooker, path)
-    }
-  }
-
-  @kernel.exit(onlooker)
-  expect @kernel.object_count() == 1
-}
+// Checks the kernel against its models, in random runs and for each pair of calls.
+import random
+import systx { Task }
+import ./support/calls { any_call, any_priority, calls_on_scene, scene }
+import ./support/plain_kernel { Call }
+import ./support/trial { Trial }
 
 fn run_trial(seed: u64, steps: Int, steps_per_check: Int = 1, uses_views: Bool = false) -> Trial {
   var trial = Trial { rng: random.new(seed), uses_views }
@@ -431,53 +122,6 @@ fn run_in_crowded_folders(seed: u64, steps: Int) {
 test "each task finds just its own names in a folder that many are changing" (seed: u64) {
   set_time_limit(120s)
   run_in_crowded_folders(seed, 1000)
-}
-
-// These leave /a/f open as 0 and, to append, as 1, and /f open as 2 with its offset at its end.
-const scene: List<Call> = [
-  :mkdir("/a"),
-  :mkdir("/b"),
-  :write_file("/a/f", [1, 2]),
-  :open("/a/f", :read_write, :existing),
-  :open("/a/f", :append, :existing),
-  :open("/f", :read_write, :exclusive),
-  :send_signal(0, 1),
-]
-
-// Returns calls of every kind on the scene's objects, including those that will be refused.
-fn calls_on_scene() -> List<Call> {
-  too_much = List.filled(max_file_size + 1, u8(0))
-  var calls: List<Call> = [
-    :rename("/a", "/b"),
-    :rename("/b", "/a"),
-    :rename("/a", "/a/a"),
-    :rename("/f", "/f"),
-    :rename("/f", "/a/f"),
-    :rename("/a/f", "/b/f"),
-    :rename("/f", "/b"),
-    :close(0),
-    :dup(0),
-    :dup_onto(2, 0),
-    :send_signal(0, 2),
-    :send_signal(1, 2),
-    :receive_signal,
-    :list("/"),
-  ]
-
-  for path in ["/a", "/b", "/a/f", "/b/f"] {
-    calls.append([:stat(path), :list(path), :mkdir(path), :rmdir(path), :unlink(path)])
-    calls.append([:read_file(path), :write_file(path, [3]), :write_file(path, too_much)])
-    for create in Creation.all { calls.push(:open(path, :write, create)) }
-  }
-
-  for descriptor in 0..3 {
-    for size in [0, 1, too_much.size] { calls.push(:write(descriptor, too_much[..size])) }
-    for size in [-1, 0, too_much.size] {
-      calls.append([:read(descriptor, size), :seek(descriptor, size), :truncate(descriptor, size)])
-    }
-  }
-
-  calls
 }
 
 // Random runs seldom bring two given calls together, least of all on a shared offset.
