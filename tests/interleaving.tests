@@ -1,21 +1,18 @@
 // Checks the kernel against its models, in random runs and for each pair of calls.
 import random
-import systx { Task }
-import ./support/calls { any_call, any_priority, calls_on_scene, scene }
+import ./support/calls { any_call, calls_on_scene, scene }
 import ./support/plain_kernel { Call }
-import ./support/trial { Trial }
+import ./support/trial { Trial, with_random_tasks, with_scene }
 
 fn run_trial(seed: u64, steps: Int, steps_per_check: Int = 1, uses_views: Bool = false) -> Trial {
-  var trial = Trial { rng: random.new(seed), uses_views }
-  onlooker = trial.start_onlooker()
   task_count = if uses_views { 7 } else { 4 }
-  for _ in 0..task_count { _ = trial.start_task(any_priority(edit trial.rng)) }
+  var (trial, onlooker) = with_random_tasks(seed, task_count, uses_views)
   for step in 1..=steps {
     trial.step()
     if step % steps_per_check == 0 { trial.check(onlooker) }
   }
 
-  trial.expect_no_leak(Task(onlooker))
+  trial.expect_no_leak(onlooker)
   trial
 }
 
@@ -25,12 +22,14 @@ test "interleaved transactions look as if each ran alone, at its commit" (seed: 
 }
 
 // Each of the onlooker's calls frees garbage, which hides any that a commit or a spawn would meet.
-test "so they do when nobody looks between their calls" (seed: u64) {
+test "transactions look as if each ran alone, even when nobody looks between their calls" (
+  seed: u64,
+) {
   set_time_limit(120s)
   _ = run_trial(seed, 1000, steps_per_check: 100)
 }
 
-test "so they do in a long run, which has many commits and conflicts" {
+test "transactions look as if each ran alone, in a long run with many commits and conflicts" {
   set_time_limit(120s)
   trial = run_trial(1, 60_000)
   expect trial.commits > 500 and trial.conflicts > 500
@@ -41,7 +40,7 @@ test "each view keeps to its moment, and changes nothing for anyone else" (seed:
   _ = run_trial(seed, 1000, steps_per_check: 25, uses_views: true)
 }
 
-test "so it does in a long run, in which views often differ from the present" {
+test "each view keeps to its moment, in a long run in which views often differ from the present" {
   set_time_limit(120s)
   trial = run_trial(1, 100_000, steps_per_check: 5, uses_views: true)
   expect trial.commits > 500 and trial.conflicts > 500 and trial.stale_answers > 500
@@ -50,9 +49,7 @@ test "so it does in a long run, in which views often differ from the present" {
 // In the runs above, a child seldom exits just when its parent has found no signal. Here the oldest
 // task does most of the forking, and keeps looking for signals.
 fn run_supervisors(seed: u64, steps: Int) -> Trial {
-  var trial = Trial { rng: random.new(seed), uses_views: true }
-  onlooker = trial.start_onlooker()
-  for _ in 0..5 { _ = trial.start_task(any_priority(edit trial.rng)) }
+  var (trial, onlooker) = with_random_tasks(seed, task_count: 5, uses_views: true)
   for step in 0..steps {
     (at, oldest) = (trial.rng.below(trial.running.size), trial.running[0])
     match trial.rng.below(12) {
@@ -76,7 +73,7 @@ fn run_supervisors(seed: u64, steps: Int) -> Trial {
     for _ in 0..=trial.plain.tasks[task].signals.size { trial.call(task, :receive_signal) }
   }
 
-  trial.expect_no_leak(Task(onlooker))
+  trial.expect_no_leak(onlooker)
   trial
 }
 
@@ -85,7 +82,7 @@ test "each exit signal arrives once, and changes nothing that a transaction has 
   _ = run_supervisors(seed, 400)
 }
 
-test "so it does over many runs, in which exits often win and lose conflicts" {
+test "each exit signal arrives once, over many runs in which exits often win and lose conflicts" {
   set_time_limit(120s)
   trials = List.filled_by(200, seed => run_supervisors(u64(seed), 400))
   expect trials.sum(trial => trial.exits_won) > 50 and trials.sum(trial => trial.exits_lost) > 50
@@ -94,9 +91,7 @@ test "so it does over many runs, in which exits often win and lose conflicts" {
 // In the runs above, a folder seldom has more than two names. Here the tasks keep listing, adding,
 // removing and moving them.
 fn run_in_crowded_folders(seed: u64, steps: Int) {
-  var trial = Trial { rng: random.new(seed), uses_views: true }
-  onlooker = trial.start_onlooker()
-  for _ in 0..=trial.rng.below(5) { _ = trial.start_task(any_priority(edit trial.rng)) }
+  var (trial, onlooker) = with_random_tasks(seed, task_count: 1 + Int(seed % 5), uses_views: true)
   (folders, names) = (["/a", "/b"], 1 + trial.rng.below(8))
   for _ in 0..steps {
     task = trial.running[trial.rng.below(trial.running.size)]
@@ -116,7 +111,7 @@ fn run_in_crowded_folders(seed: u64, steps: Int) {
     if trial.rng.chance(0.3) { trial.check(onlooker) }
   }
 
-  trial.expect_no_leak(Task(onlooker))
+  trial.expect_no_leak(onlooker)
 }
 
 test "each task finds just its own names in a folder that many are changing" (seed: u64) {
@@ -131,9 +126,7 @@ test "each pair of calls conflicts exactly when it has to, and the higher rank w
   calls = calls_on_scene()
   first = calls[each(0..calls.size)]
   for second in calls {
-    var trial = Trial { rng: random.new(0) }
-    parent = trial.start_task(0)
-    for call in scene { trial.call(parent, call) }
+    var (trial, parent) = with_scene()
     child = trial.start_task(priority, parent)
     onlooker = trial.start_onlooker()
     trial.begin(parent)
@@ -143,15 +136,13 @@ test "each pair of calls conflicts exactly when it has to, and the higher rank w
     trial.check(onlooker)
     for task in trial.records.keys() { trial.end_transaction(task, wants_to_commit: true) }
     trial.check(onlooker)
-    trial.expect_no_leak(Task(onlooker))
+    trial.expect_no_leak(onlooker)
   }
 }
 
 // Returns the scene just after task 1's call has lost to task 0's transaction, if that call can.
 fn scene_after_refusing(refused: Call) -> Trial? {
-  var trial = Trial { rng: random.new(0) }
-  winner = trial.start_task(5)
-  for call in scene { trial.call(winner, call) }
+  var (trial, winner) = with_scene(priority: 5)
   trial.call(winner, :receive_signal)
   loser = trial.start_task(0, winner)
   for first in calls_on_scene() {
@@ -183,9 +174,8 @@ test "whichever call was refused, just an answer to its repeat uses up the rank 
 }
 
 test "a transaction that aborts or loses leaves no object behind" (seed: u64, loses: Bool) {
-  var trial = Trial { rng: random.new(seed) }
-  (task, rival) = (trial.start_task(0), trial.start_task(1))
-  for call in scene { trial.call(task, call) }
+  var (trial, task) = with_scene(seed)
+  rival = trial.start_task(1)
   trial.call(rival, :write_file("/prize", []))
   count = trial.kernel.object_count()
   trial.begin(task)
@@ -200,9 +190,7 @@ test "no call shows in a view, whichever call the view makes next" {
   set_time_limit(120s)
   calls = calls_on_scene()
   (is_inside, first) = (each(true, false), calls[each(0..calls.size)])
-  var start = Trial { rng: random.new(0) }
-  parent = start.start_task(0)
-  for call in scene { start.call(parent, call) }
+  var (start, parent) = with_scene()
   viewer = start.start_task(0, parent)
   start.begin_view(viewer)
   if is_inside { start.begin(parent) }
@@ -222,9 +210,7 @@ data Watch { begins: Int, ends: Int }
 
 // Returns the count of objects after a random run, whose calls don't depend on the watches.
 fn count_after(seed: u64, steps: Int, watches: [Watch?]) -> Int {
-  var trial = Trial { rng: random.new(seed) }
-  parent = trial.start_task(0)
-  for call in scene { trial.call(parent, call) }
+  var (trial, parent) = with_scene(seed)
   for priority in 0..2 { _ = trial.start_task(priority, parent) }
   onlookers = watches.map(_ => trial.start_onlooker())
   for step in 0..steps {

@@ -119,7 +119,16 @@ fn parent(path: Str) -> Str {
   if folder == "" { "/" } else { folder }
 }
 
+fn is_well_formed(path: Str) -> Bool {
+  path == "/"
+    or (path.starts_with("/") and path[1..].split('/').all(text => text is not "" | "." | ".."))
+}
+
+// The plain kernel has no `:bad_path`, so trials use only well-formed paths. tests/phases.tests
+// tries the others.
 fn PlainKernel.find(edit self, path: Str) -> Node? fails Error {
+  require is_well_formed(path)
+
   if path != "/" {
     folder = @find_folder(parent(path))
     @note([reading(:name(folder, last_part(path)))])

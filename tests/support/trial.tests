@@ -4,7 +4,7 @@
 // referee never hears of it.
 import random { Rng }
 import systx { Error, Footprint, Kernel, Phase, Task }
-import ./calls { any_call, any_priority }
+import ./calls { any_call, any_priority, scene }
 import ./plain_kernel { Answer, Call, PlainKernel, PlainTask, max_file_size }
 import ./referee { Player, Referee }
 
@@ -26,6 +26,22 @@ pub data Trial {
   stale_answers: Int = 0,
   commits: Int = 0,
   conflicts: Int = 0,
+}
+
+// Returns a trial with this many tasks of random priorities, and an onlooker.
+pub fn with_random_tasks(seed: u64, task_count: Int, uses_views: Bool) -> (Trial, Int) {
+  var trial = Trial { rng: random.new(seed), uses_views }
+  onlooker = trial.start_onlooker()
+  for _ in 0..task_count { _ = trial.start_task(any_priority(edit trial.rng)) }
+  (trial, onlooker)
+}
+
+// Returns a trial, and its one task, which has made the scene's calls.
+pub fn with_scene(seed: u64 = 0, priority: Int = 0) -> (Trial, Int) {
+  var trial = Trial { rng: random.new(seed) }
+  task = trial.start_task(priority)
+  for call in scene { trial.call(task, call) }
+  (trial, task)
 }
 
 fn make_call(edit kernel: Kernel, task: Task, call: Call) -> Answer fails Error {
@@ -225,11 +241,7 @@ pub fn Trial.step(edit self) {
 
 // An onlooker sees just what's committed, and each open transaction's answers are still true.
 pub fn Trial.check(edit self, onlooker: Int) {
-  for path, node in copy @plain.nodes {
-    call: Call = if node is :folder(_) { :list(path) } else { :read_file(path) }
-    expect @plain.run(onlooker, [call]) == [make_call(edit @kernel, Task(onlooker), call)]
-  }
-
+  expect_same_tree(edit @kernel, edit @plain, onlooker)
   for task in @views.keys() { @check_view(task) }
   @check_ranks()
   for task, record in @records {
@@ -249,12 +261,16 @@ pub fn Trial.check(edit self, onlooker: Int) {
 
 // A view still has every file and folder of its moment.
 fn Trial.check_view(edit self, task: Int) {
-  for path, node in copy @views[task].nodes {
-    call: Call = if node is :folder(_) { :list(path) } else { :read_file(path) }
-    expect @views[task].run(task, [call]) == [make_call(edit @kernel, Task(task), call)]
-  }
-
+  expect_same_tree(edit @kernel, edit @views[task], task)
   expect @kernel.footprint(Task(task)) == Footprint { touched: 0, shadowed: 0 }
+}
+
+// The task finds each of the plain kernel's folders and files, with the same names and bytes.
+fn expect_same_tree(edit kernel: Kernel, edit plain: PlainKernel, task: Int) {
+  for path, node in copy plain.nodes {
+    call: Call = if node is :folder(_) { :list(path) } else { :read_file(path) }
+    expect plain.run(task, [call]) == [make_call(edit kernel, Task(task), call)]
+  }
 }
 
 // Nobody has lost who didn't have to, and each task stands where it should for its next conflict.
@@ -269,16 +285,16 @@ pub fn Trial.check_ranks(self) {
   }
 }
 
-pub fn Trial.expect_no_leak(edit self, onlooker: Task) {
+pub fn Trial.expect_no_leak(edit self, onlooker: Int) {
   for task in @running { @kernel.exit(Task(task)) }
   for path in reverse @plain.nodes.keys().sorted()[1..] {
     if @plain.nodes[path] is :folder(_) {
-      @kernel.rmdir(onlooker, path)
+      @kernel.rmdir(Task(onlooker), path)
     } else {
-      @kernel.unlink(onlooker, path)
+      @kernel.unlink(Task(onlooker), path)
     }
   }
 
-  @kernel.exit(onlooker)
+  @kernel.exit(Task(onlooker))
   expect @kernel.object_count() == 1
 }
