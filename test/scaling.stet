@@ -185,37 +185,61 @@ fn commit_beside(views: Int) -> F64 {
   }))
 }
 
+type Order = oldest_first | newest_first
+
 // Times the ends of this many views, which share the old bytes of as many files.
-fn end_of_views(views: Int, is_oldest_first: Bool) -> F64 {
+fn end_of_views(views: Int, order: Order) -> F64 {
   var kernel = Kernel.new()
   task = kernel.spawn()
   for n in 0..views { kernel.write_file(task, "/{n}", "old") }
   best_time(views, () => {
     var readers = start_views(edit kernel, task, views)
     for n in 0..views { kernel.write_file(task, "/{n}", "new") }
-    if not is_oldest_first { readers.reverse() }
+    if order == :newest_first { readers.reverse() }
     timed(() => for reader in readers { kernel.end_view(reader) })
   })
 }
 
-// Times each of this many children's exits, while their parent's transaction has found no signal.
-// Or else it times that transaction's commit, for each signal that it has sent its own task.
-fn exits_of(children: Int, times_commit: Bool) -> F64 {
+const own_signals = 100
+
+// Forks this many children. Their parent then begins a transaction, finds no signal, and sends
+// itself some. The signals are numbered in the order that they should arrive.
+fn start_supervising(edit kernel: Kernel, parent: Task, children: Int) -> List<Task> {
+  forked = List.filled_by(children, n => kernel.fork(parent, exit_signal: own_signals + n))
+  kernel.begin(parent)
+  _ = kernel.receive_signal(parent)
+  for n in 0..own_signals { kernel.send_signal(parent, parent, n) }
+  forked
+}
+
+fn receive_in_order(edit kernel: Kernel, parent: Task, children: Int) {
+  for n in 0..own_signals + children {
+    if kernel.receive_signal(parent)?.number != n { panic("each signal arrives in its turn") }
+  }
+}
+
+// Times each of this many children's exits, during their parent's transaction.
+fn exit_among(children: Int) -> F64 {
   var kernel = Kernel.new()
   parent = kernel.spawn()
-  own_signals = 100
-  best_time(if times_commit { own_signals } else { children }, () => {
-    forked = List.filled_by(children, n => kernel.fork(parent, exit_signal: own_signals + n))
-    kernel.begin(parent)
-    _ = kernel.receive_signal(parent)
-    for n in 0..own_signals { kernel.send_signal(parent, parent, n) }
-    exits = timed(() => for child in forked { kernel.exit(child) })
-    commit = timed(() => kernel.commit(parent))
-    for n in 0..own_signals + children {
-      if kernel.receive_signal(parent)?.number != n { panic("each signal arrives in its turn") }
-    }
+  best_time(children, () => {
+    forked = start_supervising(edit kernel, parent, children)
+    time = timed(() => for child in forked { kernel.exit(child) })
+    kernel.commit(parent)
+    receive_in_order(edit kernel, parent, children)
+    time
+  })
+}
 
-    if times_commit { commit } else { exits }
+// Times the parent's commit after those exits, for each signal that it has sent itself.
+fn commit_after_exits(children: Int) -> F64 {
+  var kernel = Kernel.new()
+  parent = kernel.spawn()
+  best_time(own_signals, () => {
+    for child in start_supervising(edit kernel, parent, children) { kernel.exit(child) }
+    time = timed(() => kernel.commit(parent))
+    receive_in_order(edit kernel, parent, children)
+    time
   })
 }
 
@@ -268,9 +292,12 @@ fn list_beside(names: Int, work: Work, watcher: Watcher) -> F64 {
   }))
 }
 
+// Who tries to remove the folder: the task that's working in it, or another.
+type Remover = the_same_task | another_task
+
 // Times both of the calls that ask whether a folder is empty, during a transaction's work on this
 // many of its names. The one file that's sure to be there is the folder's newest.
-fn removal_during(names: Int, work: Work, is_own: Bool) -> F64 {
+fn removal_during(names: Int, work: Work, remover: Remover) -> F64 {
   var kernel = Kernel.new()
   (installer, other) = (kernel.spawn(), kernel.spawn())
   for folder in ["/app", "/next"] { kernel.mkdir(other, folder) }
@@ -281,7 +308,7 @@ fn removal_during(names: Int, work: Work, is_own: Bool) -> F64 {
   kernel.begin(installer)
   for n in 0..names { work.run(edit kernel, installer, "/app/{n}") }
   kernel.write_file(other, "/app/kept", "")
-  task = if is_own { installer } else { other }
+  task = if remover == :the_same_task { installer } else { other }
   rounds = 2000
   best_time(rounds, () => timed(() => {
     for _ in 0..rounds {
@@ -319,25 +346,23 @@ fn main() -> u8 {
   sizes = [100, 10_000, 100_000]
   results.push(stays_flat("A view, by files and descriptors", sizes, n => small_view(n)))
   results.push(stays_flat("A view and a transaction, by other views", sizes, n => commit_beside(n)))
-  for first in ["oldest", "newest"] {
-    title = "Ending a view, {first} first, by views"
-    results.push(stays_flat(title, sizes, n => end_of_views(n, first == "oldest")))
+  for order in Order.all {
+    title = "Ending a view, {order}, by views".replace("_", " ")
+    results.push(stays_flat(title, sizes, n => end_of_views(n, order)))
   }
 
-  for timing in ["An exit", "Its parent's commit, for each signal"] {
-    results.push(stays_flat("{timing}, by children", sizes, n => exits_of(n, timing != "An exit")))
-  }
-
+  results.push(stays_flat("An exit, by children", sizes, n => exit_among(n)))
+  after_exits = "Its parent's commit, for each signal, by children"
+  results.push(stays_flat(after_exits, sizes, n => commit_after_exits(n)))
   for work in Work.all {
     for watcher in Watcher.all.filter(each => each.can_watch(work)) {
       title = "A listing ({watcher}), by the names that another task {work}".replace("_", " ")
       results.push(stays_flat(title, [10, 10_000, 100_000], n => list_beside(n, work, watcher)))
     }
 
-    for who in ["the same task", "another task"] {
-      title = "Trying to remove a folder, by the names that {who} {work}".replace("_", " ")
-      is_own = who == "the same task"
-      results.push(stays_flat(title, [10, 10_000, 100_000], n => removal_during(n, work, is_own)))
+    for remover in Remover.all {
+      title = "Trying to remove a folder, by the names that {remover} {work}".replace("_", " ")
+      results.push(stays_flat(title, [10, 10_000, 100_000], n => removal_during(n, work, remover)))
     }
   }
 
