@@ -55,7 +55,7 @@ fn Kernel.do_open(edit self, caller: Int, path: Str, access: Access, create: Cre
   claim @objects.is_private_step(old @objects, caller, may_lose: fails)
   claim @objects.store.is_plain_step(old @objects.store, caller, is_refused: fails :busy)
   claim if fails { @objects.has_all_of(old @objects) }
-  claim @keeps_last_busy(old self, caller) and @keeps_exit_signals(old self)
+  claim @keeps_refused_call(old self, caller) and @keeps_exit_signals(old self)
   claim every at: Int { @keeps_slots(old self, at) }
   claim every at: Int { @has_same_mailbox(old self, at) }
 
@@ -85,7 +85,7 @@ pub fn Kernel.close(edit self, task: Task, descriptor: Int) fails Error {
   caller = @enter(task)
   _ = @open_file(caller, descriptor)
   @set_descriptor(caller, descriptor, none)
-  edit table = @process(caller).descriptors
+  edit table = @record(caller).descriptors
   table.first_free = min(table.first_free, descriptor)
 }
 
@@ -237,7 +237,7 @@ fn write_at(edit file: List<u8>, start: Int, bytes: [u8]) {
 
 // Only its own task can change a descriptor, so reading one needs no hold.
 fn Kernel.open_file(self, caller: Int, descriptor: Int) -> (Int, OpenFile) fails Error {
-  slot = @process(caller).descriptors.slots.get(descriptor) else fail :bad_descriptor
+  slot = @record(caller).descriptors.slots.get(descriptor) else fail :bad_descriptor
   object = @objects.target(caller, slot) else fail :bad_descriptor
   :open_file(open) = @objects.kind(object) else panic("a descriptor links to an open file")
   (object, open)
@@ -246,11 +246,11 @@ fn Kernel.open_file(self, caller: Int, descriptor: Int) -> (Int, OpenFile) fails
 fn Kernel.add_descriptor(edit self, caller: Int, open_file: Int) -> Int {
   claim @objects.is_private_step(old @objects, caller, may_lose: false)
   claim @objects.store.is_plain_step(old @objects.store, caller, is_refused: false)
-  claim @keeps_last_busy(old self, caller) and @keeps_exit_signals(old self)
+  claim @keeps_refused_call(old self, caller) and @keeps_exit_signals(old self)
   claim every at: Int { @keeps_slots(old self, at) }
   claim every at: Int { @has_same_mailbox(old self, at) }
 
-  table = @process(caller).descriptors
+  table = @record(caller).descriptors
   var descriptor = table.first_free
   while table.slots.get(descriptor) is some(slot) and @objects.target(caller, slot) is not none {
     descriptor += 1
@@ -258,18 +258,18 @@ fn Kernel.add_descriptor(edit self, caller: Int, open_file: Int) -> Int {
 
   if descriptor == table.slots.size { @add_slot(caller) }
   @set_descriptor(caller, descriptor, open_file)
-  @process(caller).descriptors.first_free = descriptor + 1
+  @record(caller).descriptors.first_free = descriptor + 1
   descriptor
 }
 
 fn Kernel.add_slot(edit self, caller: Int) {
   slot = @objects.make(:descriptor, :link(none))
   @objects.retain(slot)
-  @process(caller).descriptors.slots.push(slot)
+  @record(caller).descriptors.slots.push(slot)
 }
 
 fn Kernel.set_descriptor(edit self, caller: Int, descriptor: Int, open_file: Int?) {
-  slot = @process(caller).descriptors.slots[descriptor]
+  slot = @record(caller).descriptors.slots[descriptor]
   @objects.acquire_own(caller, slot)
   @objects.set_target(caller, slot, open_file)
 }
@@ -282,8 +282,8 @@ fn Kernel.inherit_descriptors(edit self, parent: Int, child: Int) {
     if (old @objects.store).is_new(child, priority) { @objects.store.is_new(child, priority) }
   }
 
-  for descriptor in 0..@process(parent).descriptors.slots.size {
-    open_file = @objects.target(parent, @process(parent).descriptors.slots[descriptor])
+  for descriptor in 0..@record(parent).descriptors.slots.size {
+    open_file = @objects.target(parent, @record(parent).descriptors.slots[descriptor])
     @add_slot(child)
     @set_descriptor(child, descriptor, open_file)
   }
@@ -292,10 +292,10 @@ fn Kernel.inherit_descriptors(edit self, parent: Int, child: Int) {
 fn Kernel.close_descriptors(edit self, caller: Int) {
   claim @objects.has_unlinked_only(old @objects, (old self).slots_of(caller))
   claim every at: Int {
-    at == caller or identical(@processes.get(at), (old @processes).get(at))
+    at == caller or identical(@records.get(at), (old @records).get(at))
   }
 
-  slots = @process(caller).descriptors.slots.take()
+  slots = @record(caller).descriptors.slots.take()
   for slot in slots {
     invariant @objects.has_unlinked_only(old @objects, slots)
 
@@ -306,11 +306,11 @@ fn Kernel.close_descriptors(edit self, caller: Int) {
 
 // Returns the objects that stand for a task's descriptors. One that isn't running has none.
 spec fn Kernel.slots_of(self, at: Int) -> [Int] {
-  if @processes.get(at) is some(some(process)) { process.descriptors.slots } else { [] }
+  if @records.get(at) is some(some(record)) { record.descriptors.slots } else { [] }
 }
 
 spec fn Kernel.slot_count_at_begin(self, at: Int) -> Int {
-  if @processes.get(at) is some(some(process)) { process.descriptors.size_at_begin } else { 0 }
+  if @records.get(at) is some(some(record)) { record.descriptors.size_at_begin } else { 0 }
 }
 
 // Whether each of the task's slots is where it was, and an abort would keep as many as before.

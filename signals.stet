@@ -80,12 +80,12 @@ pub fn Kernel.send_signal(edit self, task: Task, to: Task, number: Int) fails Er
 
 fn Kernel.do_send_signal(edit self, caller: Int, to: Task, number: Int) fails Error {
   receiver = Int(to)
-  if not 0 <= receiver < @processes.size { fail :no_such_task }
+  if not 0 <= receiver < @records.size { fail :no_such_task }
   if not @is_running(to) { return }
-  @objects.acquire_one(caller, @process(receiver).mailbox.inbox, :amend)
+  @objects.acquire_one(caller, @record(receiver).mailbox.inbox, :amend)
   signal = Signal { number, sender: Task(caller) }
   if @objects.store.phase(caller) == :open {
-    @process(caller).mailbox.unsent.push((receiver, signal))
+    @record(caller).mailbox.unsent.push((receiver, signal))
   } else {
     @deliver(receiver, signal)
   }
@@ -115,7 +115,7 @@ pub fn Kernel.receive_signal(edit self, task: Task) -> Signal? fails Error {
 
   caller = @enter(task)
   is_plain = @objects.store.phase(caller) == :plain
-  edit mailbox = @process(caller).mailbox
+  edit mailbox = @record(caller).mailbox
   if is_plain { return mailbox.queue.pop_front() }
   if mailbox.found_none { return none }
   if mailbox.received < mailbox.queue.size {
@@ -126,7 +126,7 @@ pub fn Kernel.receive_signal(edit self, task: Task) -> Signal? fails Error {
   // Senders only add to the back, so the one answer that they could make stale is "none".
   inbox = mailbox.inbox
   @objects.acquire_one(caller, inbox, :read)
-  @process(caller).mailbox.found_none = true
+  @record(caller).mailbox.found_none = true
   none
 }
 
@@ -134,23 +134,23 @@ pub fn Kernel.receive_signal(edit self, task: Task) -> Signal? fails Error {
 // tried again, so the signal is queued even if the child loses to its parent's transaction. That
 // has `found_none`, and so won't see it.
 fn Kernel.send_exit_signal(edit self, child: Int) {
-  ExitSignal { parent, number } = @process(child).exit_signal else return
+  ExitSignal { parent, number } = @record(child).exit_signal else return
   if not @is_running(parent) { return }
-  @objects.store.contest(child, Want { object: @process(Int(parent)).mailbox.inbox, mode: :amend })
+  @objects.store.contest(child, Want { object: @record(Int(parent)).mailbox.inbox, mode: :amend })
   @deliver(Int(parent), Signal { number, sender: Task(child) })
 }
 
 fn Kernel.deliver(edit self, receiver: Int, signal: Signal) {
-  if edit @processes[receiver] is some(process) { process.mailbox.queue.push_back(signal) }
+  if edit @records[receiver] is some(record) { record.mailbox.queue.push_back(signal) }
 }
 
 fn Kernel.commit_signals(edit self, caller: Int) {
   claim @has_delivered(old self, caller) and @keeps_others_pending(old self, Task(caller))
   claim @unsent_by(caller).size == 0 and @received_by(caller) == 0 and not @has_found_none(caller)
   claim every at: Int { @keeps_slots(old self, at) }
-  claim @keeps_last_busy(old self, caller) and @keeps_exit_signals(old self)
+  claim @keeps_refused_call(old self, caller) and @keeps_exit_signals(old self)
 
-  edit mailbox = @process(caller).mailbox
+  edit mailbox = @record(caller).mailbox
   spec waiting = mailbox.queue.items()
   for done in 0..replace(edit mailbox.received, 0) {
     invariant mailbox.queue.items() == waiting[done..]
@@ -170,7 +170,7 @@ fn Kernel.commit_signals(edit self, caller: Int) {
 
   // Exit signals that the transaction was kept from seeing count as sent after it.
   if late > 0 {
-    edit own = @process(caller).mailbox
+    edit own = @record(caller).mailbox
     own.bring_forward(own.queue.size - late)
   }
 }
@@ -187,50 +187,50 @@ fn Kernel.deliver_all(edit self, unsent: [(Int, Signal)]) {
 
 // Whether each running task has these signals behind those it had, and is otherwise as it was.
 spec fn Kernel.has_gained(self, before: Kernel, signals: [(Int, Signal)]) -> Bool {
-  @processes.size == before.processes.size and every at, process in before.processes {
-    if process is some(was) {
-      @processes[at] is some(now)
-        and identical(now, Process {
+  @records.size == before.records.size and every at, record in before.records {
+    if record is some(was) {
+      @records[at] is some(now)
+        and identical(now, TaskRecord {
           ..was,
           mailbox: Mailbox { ..was.mailbox, queue: now.mailbox.queue },
         })
         and @waiting_for(at) == before.waiting_for(at) + addressed_to(signals, at)
     } else {
-      @processes[at] is none
+      @records[at] is none
     }
   }
 }
 
 // Returns the signals in a task's queue, oldest first. One that isn't running has none.
 spec fn Kernel.waiting_for(self, at: Int) -> [Signal] {
-  if @processes.get(at) is some(some(process)) { process.mailbox.queue.items() } else { [] }
+  if @records.get(at) is some(some(record)) { record.mailbox.queue.items() } else { [] }
 }
 
 // Returns how many of those its transaction has received.
 spec fn Kernel.received_by(self, at: Int) -> Int {
-  if @processes.get(at) is some(some(process)) { process.mailbox.received } else { 0 }
+  if @records.get(at) is some(some(record)) { record.mailbox.received } else { 0 }
 }
 
 // Returns the rest of them.
 spec fn Kernel.unread_by(self, at: Int) -> [Signal] { @waiting_for(at)[@received_by(at)..] }
 
 spec fn Kernel.has_found_none(self, at: Int) -> Bool {
-  @processes.get(at) is some(some(process)) and process.mailbox.found_none
+  @records.get(at) is some(some(record)) and record.mailbox.found_none
 }
 
 spec fn Kernel.unsent_by(self, at: Int) -> [(Int, Signal)] {
-  if @processes.get(at) is some(some(process)) { process.mailbox.unsent } else { [] }
+  if @records.get(at) is some(some(record)) { record.mailbox.unsent } else { [] }
 }
 
 spec fn Kernel.exit_signal_of(self, at: Int) -> ExitSignal? {
-  if @processes.get(at) is some(some(process)) { process.exit_signal } else { none }
+  if @records.get(at) is some(some(record)) { record.exit_signal } else { none }
 }
 
 // Whether no task that had exited is running again, and each that still runs has the exit signal
 // that it had.
 spec fn Kernel.keeps_exit_signals(self, before: Kernel) -> Bool {
-  @processes.size >= before.processes.size and every at, process in before.processes {
-    @processes[at] is not some(now) or (process is some(was) and now.exit_signal == was.exit_signal)
+  @records.size >= before.records.size and every at, record in before.records {
+    @records[at] is not some(now) or (record is some(was) and now.exit_signal == was.exit_signal)
   }
 }
 
@@ -248,11 +248,11 @@ spec fn Kernel.due_on_exit(self, child: Task, at: Int) -> [Signal] {
 // those that were waiting, and those that it received are gone. Its own go ahead of those that came
 // after it had found none.
 spec fn Kernel.has_delivered(self, before: Kernel, sender: Int) -> Bool {
-  every at, process in before.processes {
-    if process is not none {
+  every at, record in before.records {
+    if record is not none {
       kept = if at == sender { before.unread_by(at) } else { before.waiting_for(at) }
       sent = addressed_to(before.unsent_by(sender), at)
-      @processes.get(at) is some(some(_))
+      @records.get(at) is some(some(_))
         and if at == sender and before.has_found_none(at) {
           @waiting_for(at) == sent + kept
         } else {
@@ -283,11 +283,11 @@ spec fn Kernel.keeps_others_pending(self, before: Kernel, task: Task) -> Bool {
 
 // Whether every task has the signals waiting that it had before.
 spec fn Kernel.has_same_signals(self, before: Kernel) -> Bool {
-  @processes.size == before.processes.size and every at, process in before.processes {
-    if process is some(was) {
-      @processes[at] is some(now) and identical(now.mailbox.queue, was.mailbox.queue)
+  @records.size == before.records.size and every at, record in before.records {
+    if record is some(was) {
+      @records[at] is some(now) and identical(now.mailbox.queue, was.mailbox.queue)
     } else {
-      @processes[at] is none
+      @records[at] is none
     }
   }
 }

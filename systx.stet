@@ -23,22 +23,29 @@ pub type Task = distinct Int
 // What a task's transaction has cost so far.
 pub data Footprint { touched: Size, shadowed: Size }
 
-// `last_busy` is the task's refused call only while the store says that its loss is `:call`, so
-// whatever takes the task back to its priority forgets that too. It has a `view` just while the
-// store says that it's `:viewing`.
-type Process {
+// The kernel's record of a running task. The store's has its phase, ranks and holds.
+//
+// `refused_call` counts only while the store says that the task's loss is `:call`, so whatever
+// takes the task back to its priority forgets that too. It has a `view` just while the store says
+// that it's `:viewing`.
+type TaskRecord {
   mailbox: Mailbox,
   descriptors: DescriptorTable = DescriptorTable {},
-  last_busy: Call? = none,
+  refused_call: Call? = none,
   view: Box<View>? = none,
   exit_signal: ExitSignal? = none,
 }
 
-pub type Kernel { objects: Objects, root: Int, max_file_size: Size, processes: List<Process?> = [] }
-  claim @processes.size == @objects.store.task_count()
+pub type Kernel {
+  objects: Objects,
+  root: Int,
+  max_file_size: Size,
+  records: List<TaskRecord?> = [],
+}
+  claim @records.size == @objects.store.task_count()
 
   // A task outside a transaction has no signal left over from one.
-  claim every at in 0..@processes.size {
+  claim every at in 0..@records.size {
     if @objects.store.is_in(at, :plain) or @objects.store.is_in(at, :viewing) {
       @unsent_by(at).size == 0 and @received_by(at) == 0 and not @has_found_none(at)
     }
@@ -100,7 +107,7 @@ pub fn Kernel.spawn(edit self, priority: Int = 0) -> Task {
 
   inbox = @objects.make(:inbox, :nothing)
   @objects.retain(inbox)
-  @processes.push(Process { mailbox: Mailbox { inbox } })
+  @records.push(TaskRecord { mailbox: Mailbox { inbox } })
   Task(@objects.store.add_task(priority))
 }
 
@@ -117,7 +124,7 @@ pub fn Kernel.fork(edit self, parent: Task, priority: Int = 0, exit_signal: Int?
   caller = @enter_plain(parent)
   child = @spawn(priority)
   @inherit_descriptors(caller, Int(child))
-  @process(Int(child)).exit_signal = exit_signal.map(number => ExitSignal { parent, number })
+  @record(Int(child)).exit_signal = exit_signal.map(number => ExitSignal { parent, number })
   child
 }
 
@@ -143,8 +150,8 @@ pub fn Kernel.exit(edit self, task: Task) fails Error {
   }
 
   @close_descriptors(Int(task))
-  @objects.release(@process(Int(task)).mailbox.inbox)
-  @processes[Int(task)] = none
+  @objects.release(@record(Int(task)).mailbox.inbox)
+  @records[Int(task)] = none
   prove @objects.has_changed_only(old @objects, (old self).slots_of(Int(task)))
 
   @objects.sweep()
@@ -163,11 +170,11 @@ pub fn Kernel.begin(edit self, task: Task, side_work: Bool = false) fails Error 
     @objects.store.has_begun(old @objects.store, Int(task), side_work)
   }
 
-  claim @keeps_last_busy(old self, Int(task))
+  claim @keeps_refused_call(old self, Int(task))
 
   caller = @enter_plain(task)
   @objects.store.begin(caller, side_work)
-  @process(caller).descriptors.begin()
+  @record(caller).descriptors.begin()
 }
 
 // Makes all of the transaction's changes visible at once.
@@ -181,7 +188,7 @@ pub fn Kernel.commit(edit self, task: Task) fails Error {
     @objects.store.has_rank_after_end(old @objects.store, Int(task))
   }
 
-  claim @keeps_last_busy(old self, Int(task))
+  claim @keeps_refused_call(old self, Int(task))
 
   match @phase(task) {
     :plain | :viewing => fail :no_transaction
@@ -202,11 +209,11 @@ pub fn Kernel.abort(edit self, task: Task) fails Error {
     @objects.store.has_rank_after_end(old @objects.store, Int(task))
   }
 
-  claim @keeps_last_busy(old self, Int(task))
+  claim @keeps_refused_call(old self, Int(task))
   claim @objects.has_lost_only_garbage(old @objects)
   claim @has_same_signals(old self) and @keeps_others_pending(old self, task)
   claim if succeeds {
-    @process(Int(task)).mailbox.unsent.is_empty() and @process(Int(task)).mailbox.received == 0
+    @record(Int(task)).mailbox.unsent.is_empty() and @record(Int(task)).mailbox.received == 0
   }
 
   claim every at: Int { at == Int(task) or @keeps_slots(old self, at) }
@@ -216,8 +223,8 @@ pub fn Kernel.abort(edit self, task: Task) fails Error {
   }
 
   if @phase(task) is :plain | :viewing { fail :no_transaction }
-  for slot in @process(Int(task)).descriptors.abort() { @objects.release(slot) }
-  @process(Int(task)).mailbox.abort()
+  for slot in @record(Int(task)).descriptors.abort() { @objects.release(slot) }
+  @record(Int(task)).mailbox.abort()
   @objects.abort(Int(task))
   @objects.sweep()
 }
@@ -247,7 +254,7 @@ pub fn Kernel.transact<R: Owned, E>(
   }
 }
 
-pub fn Kernel.is_running(self, task: Task) -> Bool { @processes.get(Int(task)) is some(some(_)) }
+pub fn Kernel.is_running(self, task: Task) -> Bool { @records.get(Int(task)) is some(some(_)) }
 
 // Says whether the task is outside a transaction, in one, in one that has lost, or in a view.
 pub fn Kernel.phase(self, task: Task) -> Phase fails Error {
@@ -279,8 +286,8 @@ fn Kernel.begun_by(self, task: Task) -> Int fails Error {
   @objects.store.begun_by(@number_of(task))
 }
 
-fn Kernel.process(self, caller: Int) -> edit Process {
-  @processes[caller] else panic("a task that makes a call is running")
+fn Kernel.record(self, caller: Int) -> edit TaskRecord {
+  @records[caller] else panic("a task that makes a call is running")
 }
 
 // Every path, descriptor or signal call starts here, unless a view has answered it. It returns the
@@ -304,7 +311,7 @@ fn Kernel.enter_plain(edit self, task: Task) -> Int fails Error {
 
 // Whether the task is running, and in this phase.
 spec fn Kernel.is_in(self, task: Task, phase: Phase) -> Bool {
-  @processes.get(Int(task)) is some(some(_)) and @objects.store.is_in(Int(task), phase)
+  @records.get(Int(task)) is some(some(_)) and @objects.store.is_in(Int(task), phase)
 }
 
 // Whether a call in a transaction, even one that failed, has left every object's committed value as

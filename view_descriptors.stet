@@ -87,7 +87,7 @@ fn Kernel.opening(self, task: Task, descriptor: Int) -> Opening fails Error {
 
 fn Kernel.find_opening(self, task: Task, descriptor: Int) -> Opening? {
   if @view_of(task).descriptors.changed.get(descriptor) is some(opening) { return opening }
-  slot = try @process(Int(task)).descriptors.slots.get(descriptor)
+  slot = try @record(Int(task)).descriptors.slots.get(descriptor)
   :inherited(try @objects.target(Int(task), slot))
 }
 

@@ -14,8 +14,8 @@ pub fn Kernel.begin_view(edit self, task: Task) fails Error {
   caller = @enter_plain(task)
   @objects.store.begin_view(caller)
   moment = @objects.begin_view()
-  descriptors = ViewTable { first_free: @process(caller).descriptors.first_free }
-  @process(caller).view = Box.of(View { moment, descriptors })
+  descriptors = ViewTable { first_free: @record(caller).descriptors.first_free }
+  @record(caller).view = Box.of(View { moment, descriptors })
 }
 
 // Frees what was kept for this view alone.
@@ -29,7 +29,7 @@ pub fn Kernel.end_view(edit self, task: Task) fails Error {
   if @phase(task) != :viewing { fail :no_view }
   @objects.end_view(@view_of(task).moment)
   @objects.store.end_view(Int(task))
-  @process(Int(task)).view = none
+  @record(Int(task)).view = none
 }
 
 // Runs the calls in a view, and ends it even if they fail. If they end that view themselves, it
@@ -52,7 +52,7 @@ pub fn Kernel.view<R: Owned, E>(
 }
 
 fn Kernel.view_of(self, task: Task) -> edit View {
-  (@process(Int(task)).view else panic("a task that's viewing has a view")).value
+  (@record(Int(task)).view else panic("a task that's viewing has a view")).value
 }
 
 fn Kernel.stat_at(self, moment: Int, path: Str) -> Status fails Error {
@@ -95,18 +95,18 @@ spec fn Kernel.keeps_ranks(self, before: Kernel, task: Task) -> Bool {
   @objects.store.keeps_others(before.objects.store, Int(task))
     and (not before.is_running(task)
       or @objects.store.has_same_rank(before.objects.store, Int(task)))
-    and @keeps_last_busy(before, Int(task))
+    and @keeps_refused_call(before, Int(task))
 }
 
 // Whether the whole kernel is as it was, apart from the descriptors in this task's view.
 spec fn Kernel.has_changed_only_view(self, before: Kernel, at: Int) -> Bool {
   identical(@objects, before.objects)
-    and @processes.size == before.processes.size
-    and (every other, process in before.processes {
-      other == at or identical(@processes[other], process)
+    and @records.size == before.records.size
+    and (every other, record in before.records {
+      other == at or identical(@records[other], record)
     })
-    and @processes.get(at) is some(some(now))
-    and before.processes.get(at) is some(some(was))
-    and identical(now, Process { ..was, view: now.view })
+    and @records.get(at) is some(some(now))
+    and before.records.get(at) is some(some(was))
+    and identical(now, TaskRecord { ..was, view: now.view })
     and now.view?.moment == was.view?.moment
 }

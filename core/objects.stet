@@ -68,7 +68,7 @@ pub fn Objects.make(edit self, take kind: Kind, take value: Value) -> Int {
   var object = @headers.size
   if @vacant.pop() is some(reused) {
     object = reused
-    @store.reset(object, value)
+    @store.replace_committed(object, value)
     @headers[object].kind = kind
   } else {
     _ = @store.add_object(value)
@@ -144,7 +144,7 @@ pub fn Objects.set_target(edit self, task: Int, link: Int, target: Int?) {
 // Calls use this and `edit_bytes` in place of the store's own, so that views keep what's replaced.
 pub inline fn Objects.set(edit self, task: Int, object: Int, take value: Value) {
   if @is_change_in_view(task, object) {
-    was = @store.reset(object, value)
+    was = @store.replace_committed(object, value)
     retire(edit @history, object, @headers[object].kind, was)
   } else {
     @store.set(task, object, value)
@@ -332,7 +332,7 @@ fn Objects.free(edit self, object: Int) {
   kind = replace(edit @headers[object].kind, :vacant)
   if kind is :name(folder, text) { @forget_name(folder, text, object) }
   if owner_of(kind) is some(owner) { @release(owner) }
-  was = @store.reset(object, :nothing)
+  was = @store.replace_committed(object, :nothing)
   if @history.is_in_view(object) { retire(edit @history, object, kind, was) }
   @vacant.push(object)
 }

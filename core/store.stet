@@ -22,8 +22,9 @@ pub type Loss = nothing | call | transaction
 // a conflict, until it goes back to the task's priority.
 data Standing { level: Int, ticket: Int? = none, loss: Loss = :nothing }
 
-// `side` is the task's rank while it's in side work, and `main` is its rank at all other times.
-type Party {
+// The store's record of a task. `side` is its rank while it's in side work, and `main` is its rank
+// at all other times.
+type TaskRecord {
   priority: Int,
   main: Standing,
   side: Standing,
@@ -35,7 +36,7 @@ type Party {
 
 pub type Store<T: Owned + Copy> {
   cells: List<Cell<T>>,
-  parties: List<Party>,
+  records: List<TaskRecord>,
   next_ticket: Int,
   released: List<Int>,
 }
@@ -43,52 +44,54 @@ pub type Store<T: Owned + Copy> {
   claim every object, cell in @cells {
     every task: Int {
       if cell.mode_of(task) is not none {
-        0 <= task < @parties.size
-          and @parties[task].phase == :open
-          and @parties[task].held.has(object)
+        0 <= task < @records.size
+          and @records[task].phase == :open
+          and @records[task].held.has(object)
       }
     }
   }
 
   // No two tasks have the same ticket, in either of their ranks.
-  claim every a, first in @parties {
-    every b, second in @parties {
+  claim every a, first in @records {
+    every b, second in @records {
       a == b or not (second.has_ticket_of(first.main) or second.has_ticket_of(first.side))
     }
   }
 
   // Each rank is sound, whether or not it's the one in force.
-  claim every party in @parties {
-    party.main.is_sound(
-      party.priority,
+  claim every record in @records {
+    record.main.is_sound(
+      record.priority,
       @next_ticket,
-      party.phase == :open and not party.is_side_work,
+      record.phase == :open and not record.is_side_work,
     )
-      and party.side.is_sound(
-        party.priority,
+      and record.side.is_sound(
+        record.priority,
         @next_ticket,
-        party.phase == :open and party.is_side_work,
+        record.phase == :open and record.is_side_work,
       )
   }
-  claim every party in @parties {
-    party.phase != :lost or party.standing().loss == :transaction
+  claim every record in @records {
+    record.phase != :lost or record.standing().loss == :transaction
   }
-  claim every party in @parties { party.phase is :open | :lost or not party.is_side_work }
+  claim every record in @records { record.phase is :open | :lost or not record.is_side_work }
 
   // Side work never alters a task's main rank, and nothing else alters its second. `change` only
   // lends an object's value.
   claim every method except [begin, change] {
-    every at, party in old @parties { @parties.get(at) is some(now) and now.keeps_idle_rank(party) }
+    every at, record in old @records {
+      @records.get(at) is some(now) and now.keeps_idle_rank(record)
+    }
   }
 
   // A transaction stays marked as it began, until it ends.
   claim every method except [begin, commit, abort, change] {
-    every at, party in old @parties { @parties.get(at)?.is_side_work == party.is_side_work }
+    every at, record in old @records { @records.get(at)?.is_side_work == record.is_side_work }
   }
 
   // A task's count goes up just when it begins a transaction or a view, so each has its own number.
   claim every method except [change] {
-    every at, party in old @parties { @parties.get(at) is some(now) and now.counts_begin(party) }
+    every at, record in old @records { @records.get(at) is some(now) and now.counts_begin(record) }
   }
 
 // Any conflict has an open transaction on one side, so exactly one side outranks the other.
@@ -99,15 +102,15 @@ pub proof fn no_conflict_is_a_draw(store: Store<Int>, other: Int, task: Int, wan
 }
 
 pub fn Store.new() -> Store<T> {
-  Store { cells: [], parties: [], next_ticket: 0, released: [] }
+  Store { cells: [], records: [], next_ticket: 0, released: [] }
 }
 
 pub fn Store.add_task(edit self, priority: Int) -> Int {
-  claim result == old @parties.size and @is_new(result, priority)
+  claim result == old @records.size and @is_new(result, priority)
 
   fresh = Standing { level: priority }
-  @parties.push(Party { priority, main: fresh, side: fresh })
-  @parties.size - 1
+  @records.push(TaskRecord { priority, main: fresh, side: fresh })
+  @records.size - 1
 }
 
 pub fn Store.add_object(edit self, take value: T) -> Int {
@@ -115,44 +118,44 @@ pub fn Store.add_object(edit self, take value: T) -> Int {
   @cells.size - 1
 }
 
-pub spec fn Store.task_count(self) -> Int { @parties.size }
+pub spec fn Store.task_count(self) -> Int { @records.size }
 
 pub spec fn Store.is_in(self, task: Int, phase: Phase) -> Bool {
-  @parties.get(task)?.phase == phase
+  @records.get(task)?.phase == phase
 }
 
 pub spec fn Store.has_loss(self, task: Int, loss: Loss) -> Bool {
-  @parties.get(task)?.main.loss == loss
+  @records.get(task)?.main.loss == loss
 }
 
-pub fn Store.phase(self, task: Int) -> Phase { @parties[task].phase }
+pub fn Store.phase(self, task: Int) -> Phase { @records[task].phase }
 
 // Returns how many transactions and views the task has begun. A ticket can't tell them apart, since
 // a loser keeps it for its next try.
-pub fn Store.begun_by(self, task: Int) -> Int { @parties[task].begun }
+pub fn Store.begun_by(self, task: Int) -> Int { @records[task].begun }
 
 // Returns what the task has lost, apart from side work.
-pub fn Store.loss(self, task: Int) -> Loss { @parties[task].main.loss }
+pub fn Store.loss(self, task: Int) -> Loss { @records[task].main.loss }
 
 // A task with no ticket is behind everyone who has one.
 pub fn Store.rank(self, task: Int) -> Rank {
-  spec used = if @parties[task].is_side_work { @parties[task].side } else { @parties[task].main }
+  spec used = if @records[task].is_side_work { @records[task].side } else { @records[task].main }
 
   claim result.level == used.level
   claim if used.ticket is some(ticket) {
     result.ticket == ticket
   } else {
-    every party in @parties {
-      if party.standing().ticket is some(earlier) { earlier < result.ticket }
+    every record in @records {
+      if record.standing().ticket is some(earlier) { earlier < result.ticket }
     }
   }
 
-  standing = @parties[task].standing()
+  standing = @records[task].standing()
   Rank { level: standing.level, ticket: standing.ticket else @next_ticket }
 }
 
 // Returns the objects that the task's transaction has touched, once each.
-pub fn Store.held_by(self, task: Int) -> [Int] { @parties[task].held }
+pub fn Store.held_by(self, task: Int) -> [Int] { @records[task].held }
 
 pub spec fn Store.all_cells(self) -> [Cell<T>] { @cells }
 
@@ -173,10 +176,10 @@ pub fn Store.begin(edit self, task: Int, side_work: Bool = false) {
   claim (side_work or @rank(task) == (old self).rank(task)) and @keeps_others(old self, task)
   claim @has_begun(old self, task, side_work)
 
-  @parties[task].phase = :open
-  @parties[task].begun += 1
-  @parties[task].is_side_work = side_work
-  @parties[task].standing().take_ticket(edit @next_ticket)
+  @records[task].phase = :open
+  @records[task].begun += 1
+  @records[task].is_side_work = side_work
+  @records[task].standing().take_ticket(edit @next_ticket)
 }
 
 // Gives `retire` each object that the task held, and its old value if the commit replaced that.
@@ -193,9 +196,9 @@ pub fn Store.commit(edit self, task: Int, retire: fn(Int, take T?)) {
   claim @has_rank_after_end(old self, task) and @keeps_others(old self, task)
 
   spec before = @cells
-  for at, object in @parties[task].held {
+  for at, object in @records[task].held {
     invariant every other, cell in before {
-      if @parties[task].held[..at].has(other) {
+      if @records[task].held[..at].has(other) {
         identical(@cells[other].committed, cell.seen_by(task))
           and @cells[other].has_lost_only(cell, task)
       } else {
@@ -207,7 +210,7 @@ pub fn Store.commit(edit self, task: Int, retire: fn(Int, take T?)) {
   }
 
   @forget_holds(task)
-  @parties[task].end_transaction()
+  @records[task].end_transaction()
 }
 
 // A loser keeps the rank that it has gained, for its next try.
@@ -220,20 +223,20 @@ pub fn Store.abort(edit self, task: Int) {
   claim @has_rank_after_end(old self, task)
 
   if @phase(task) == :open { @roll_back(task) }
-  @parties[task].end_transaction()
+  @records[task].end_transaction()
 }
 
 pub fn Store.begin_view(edit self, task: Int) {
   require @phase(task) == :plain
 
-  @parties[task].phase = :viewing
-  @parties[task].begun += 1
+  @records[task].phase = :viewing
+  @records[task].begun += 1
 }
 
 pub fn Store.end_view(edit self, task: Int) {
   require @phase(task) == :viewing
 
-  @parties[task].phase = :plain
+  @records[task].phase = :plain
 }
 
 // Clears the way for a call, and returns whether it may go on. The task has to outrank every
@@ -245,7 +248,7 @@ pub inline fn Store.acquire(edit self, task: Int, wants: [Want]) -> Bool {
 
   // The call goes on exactly when no task in its way has a higher rank, and never by a draw.
   claim result == (old self).has_no_stronger_rival(task, wants)
-  claim every other in 0..@parties.size {
+  claim every other in 0..@records.size {
     if result and (old self).is_rival(other, task, wants) {
       (old self).rank(task).outranks((old self).rank(other))
     }
@@ -281,7 +284,7 @@ pub inline fn Store.acquire(edit self, task: Int, wants: [Want]) -> Bool {
 // Settles a conflict just as `acquire` does, but for a task in any phase, which gets no hold. It's
 // for a task's last act, so that it has the rank that's in force as it exits.
 pub fn Store.contest(edit self, task: Int, want: Want) {
-  require 0 <= task < @parties.size
+  require 0 <= task < @records.size
 
   spec wins = (old self).has_no_stronger_rival(task, [want])
 
@@ -314,11 +317,15 @@ pub fn Store.set(edit self, task: Int, object: Int, take value: T) {
   claim identical(@cells[object].seen_by(task), old value)
   claim if @phase(task) == :open { @has_same_values(old self) }
 
-  if @phase(task) == :open { @cells[object].set_shadow(task, value) } else { @reset(object, value) }
+  if @phase(task) == :open {
+    @cells[object].set_shadow(task, value)
+  } else {
+    @replace_committed(object, value)
+  }
 }
 
 // Sets the committed value of an object that nobody holds, and returns the old one.
-pub fn Store.reset(edit self, object: Int, take value: T) -> ignorable T {
+pub fn Store.replace_committed(edit self, object: Int, take value: T) -> ignorable T {
   replace(edit @cells[object].in_place(), value)
 }
 
@@ -330,7 +337,7 @@ inline fn Store.is_contested(self, task: Int, want: Want) -> Bool {
 inline fn Store.hold(edit self, task: Int, want: Want) {
   require @phase(task) == :open
 
-  if @cells[want.object].mode_of(task) is none { @parties[task].held.push(want.object) }
+  if @cells[want.object].mode_of(task) is none { @records[task].held.push(want.object) }
 
   // allow(slow-guard): a search of the holders for any other task stops by the second one.
   @cells[want.object].grant(task, want.mode)
@@ -338,7 +345,7 @@ inline fn Store.hold(edit self, task: Int, want: Want) {
 
 // Returns the transactions in the way of a call. One that's in its way twice is listed twice.
 fn Store.rivals(self, task: Int, wants: [Want]) -> List<Int> {
-  require 0 <= task < @parties.size
+  require 0 <= task < @records.size
 
   claim every other: Int { result.has(other) == @is_rival(other, task, wants) }
 
@@ -352,10 +359,10 @@ fn Store.rivals(self, task: Int, wants: [Want]) -> List<Int> {
 
 // Settles a call's conflicts, and returns whether the task won them.
 fn Store.settle(edit self, task: Int, wants: [Want]) -> Bool {
-  require 0 <= task < @parties.size
+  require 0 <= task < @records.size
   proved require any other: Int { @is_rival(other, task, wants) }
 
-  claim @has_same_values(old self) and @parties.size == old @parties.size
+  claim @has_same_values(old self) and @records.size == old @records.size
   claim result == (old self).has_no_stronger_rival(task, wants)
   claim @only_rivals_lost(old self, task, wants, result)
   claim @phase(task)
@@ -376,7 +383,7 @@ fn Store.settle(edit self, task: Int, wants: [Want]) -> Bool {
     invariant best == rank or best.outranks(rank)
     invariant (best == rank) == rivals[..at].all(other => not @rank(other).outranks(rank))
     invariant best == rank or rivals[..at].any(other => @rank(other) == best)
-    invariant rivals[..at].all(other => @parties[other].standing().level <= best.level)
+    invariant rivals[..at].all(other => @records[other].standing().level <= best.level)
 
     if @rank(rival).outranks(best) { best = @rank(rival) }
   }
@@ -388,13 +395,13 @@ fn Store.settle(edit self, task: Int, wants: [Want]) -> Bool {
 
   spec before = self
   for at, rival in rivals {
-    invariant every other in 0..@parties.size {
+    invariant every other in 0..@records.size {
       @phase(other) == if rivals[..at].has(other) { :lost } else { before.phase(other) }
     }
 
-    invariant every other, party in before.parties {
+    invariant every other, record in before.records {
       if rivals[..at].has(other) {
-        @has_lost(before, other, party.standing().level < rank.level)
+        @has_lost(before, other, record.standing().level < rank.level)
       } else {
         @has_same_rank(before, other)
       }
@@ -409,24 +416,24 @@ fn Store.settle(edit self, task: Int, wants: [Want]) -> Bool {
 
 fn Store.lose(edit self, task: Int, winner: Rank) {
   claim every object, cell in old @cells { @cells[object].has_lost_only(cell, task) }
-  claim @has_same_values(old self) and @parties.size == old @parties.size
-  claim every other, party in old @parties {
-    @phase(other) == if other == task and party.phase == :open { :lost } else { party.phase }
+  claim @has_same_values(old self) and @records.size == old @records.size
+  claim every other, record in old @records {
+    @phase(other) == if other == task and record.phase == :open { :lost } else { record.phase }
   }
 
-  claim @has_lost(old self, task, (old @parties[task]).standing().level < winner.level)
+  claim @has_lost(old self, task, (old @records[task]).standing().level < winner.level)
   claim @keeps_others(old self, task)
 
   if @phase(task) == :open { @roll_back(task) }
   level = @rank(task).after_losing_to(winner).level
-  edit party = @parties[task]
-  party.standing().level = level
-  party.standing().take_ticket(edit @next_ticket)
-  if party.phase == :open {
-    party.phase = :lost
-    party.standing().loss = :transaction
-  } else if party.standing().loss == :nothing {
-    party.standing().loss = :call
+  edit record = @records[task]
+  record.standing().level = level
+  record.standing().take_ticket(edit @next_ticket)
+  if record.phase == :open {
+    record.phase = :lost
+    record.standing().loss = :transaction
+  } else if record.standing().loss == :nothing {
+    record.standing().loss = :call
   }
 }
 
@@ -435,9 +442,9 @@ fn Store.roll_back(edit self, task: Int) {
   claim every object, cell in old @cells { @cells[object].has_lost_only(cell, task) }
 
   spec before = @cells
-  for at, object in @parties[task].held {
+  for at, object in @records[task].held {
     invariant every other, cell in before {
-      if @parties[task].held[..at].has(other) {
+      if @records[task].held[..at].has(other) {
         identical(@cells[other].committed, cell.committed)
           and @cells[other].has_lost_only(cell, task)
       } else {
@@ -454,30 +461,30 @@ fn Store.roll_back(edit self, task: Int) {
 fn Store.forget_holds(edit self, task: Int) {
   proved require every cell in @cells { cell.mode_of(task) is none }
 
-  @released.append(@parties[task].held.take())
+  @released.append(@records[task].held.take())
 }
 
 // Takes a task that has had its turn outside a transaction back to its priority.
 pub fn Store.reset_rank(edit self, task: Int) {
   proved require @is_in(task, :plain)
 
-  claim @is_fresh(task, old @parties[task].priority) and @keeps_others(old self, task)
+  claim @is_fresh(task, old @records[task].priority) and @keeps_others(old self, task)
 
-  @parties[task].reset_rank()
+  @records[task].reset_rank()
 }
 
 // Returns the rank that's in force.
-fn Party.standing(self) -> edit Standing {
+fn TaskRecord.standing(self) -> edit Standing {
   if @is_side_work { @side } else { @main }
 }
 
-fn Party.end_transaction(edit self) {
+fn TaskRecord.end_transaction(edit self) {
   if @phase != :lost { @reset_rank() }
   @phase = :plain
   @is_side_work = false
 }
 
-fn Party.reset_rank(edit self) {
+fn TaskRecord.reset_rank(edit self) {
   fresh = Standing { level: @priority }
   edit standing = @standing()
   standing = fresh
@@ -502,16 +509,16 @@ spec fn Standing.is_fresh(self, priority: Int) -> Bool {
   @level == priority and @ticket is none and @loss == :nothing
 }
 
-spec fn Party.has_ticket_of(self, other: Standing) -> Bool {
+spec fn TaskRecord.has_ticket_of(self, other: Standing) -> Bool {
   other.ticket is not none and (other.ticket == @main.ticket or other.ticket == @side.ticket)
 }
 
-spec fn Party.counts_begin(self, before: Party) -> Bool {
+spec fn TaskRecord.counts_begin(self, before: TaskRecord) -> Bool {
   @begun == before.begun + if before.phase == :plain and @phase != :plain { 1 } else { 0 }
 }
 
 // Whether the rank that wasn't in force is as it was.
-spec fn Party.keeps_idle_rank(self, before: Party) -> Bool {
+spec fn TaskRecord.keeps_idle_rank(self, before: TaskRecord) -> Bool {
   if before.is_side_work { @main == before.main } else { @side == before.side }
 }
 
@@ -519,8 +526,8 @@ spec fn Party.keeps_idle_rank(self, before: Party) -> Bool {
 pub spec fn Store.is_rival(self, other: Int, task: Int, wants: [Want]) -> Bool {
   any want in wants {
     0 <= want.object < @cells.size
-      and 0 <= task < @parties.size
-      and (want.mode != :read or @parties[task].phase != :plain)
+      and 0 <= task < @records.size
+      and (want.mode != :read or @records[task].phase != :plain)
       and @cells[want.object].is_rival(other, task, want.mode)
   }
 }
@@ -531,7 +538,7 @@ pub spec fn Store.has_same_values(self, before: Store<T>) -> Bool {
 }
 
 pub spec fn Store.has_no_stronger_rival(self, task: Int, wants: [Want]) -> Bool {
-  0 <= task < @parties.size and every other in 0..@parties.size {
+  0 <= task < @records.size and every other in 0..@records.size {
     if @is_rival(other, task, wants) { not @rank(other).outranks(@rank(task)) }
   }
 }
@@ -544,10 +551,10 @@ pub spec fn Store.only_rivals_lost(
   wants: [Want],
   won: Bool,
 ) -> Bool {
-  @parties.size == before.parties.size and every other, party in before.parties {
+  @records.size == before.records.size and every other, record in before.records {
     other == task
-      or @parties[other].phase
-        == if won and before.is_rival(other, task, wants) { :lost } else { party.phase }
+      or @records[other].phase
+        == if won and before.is_rival(other, task, wants) { :lost } else { record.phase }
   }
 }
 
@@ -559,8 +566,8 @@ pub spec fn Store.holds(self, task: Int, want: Want) -> Bool {
 // Whether each other transaction that's still open holds what it did, and sees the same there.
 pub spec fn Store.keeps_holds(self, before: Store<T>, task: Int) -> Bool {
   @cells.size == before.cells.size and every object, cell in before.cells {
-    every other in 0..@parties.size {
-      if other != task and @parties[other].phase == :open {
+    every other in 0..@records.size {
+      if other != task and @records[other].phase == :open {
         @cells[object].mode_of(other) == cell.mode_of(other)
           and (cell.mode_of(other) is none
             or identical(@cells[object].seen_by(other), cell.seen_by(other)))
@@ -571,23 +578,25 @@ pub spec fn Store.keeps_holds(self, before: Store<T>, task: Int) -> Bool {
 
 // Whether the task's main rank is just its priority, with no level or seniority gained.
 pub spec fn Store.is_fresh(self, task: Int, priority: Int) -> Bool {
-  @parties.get(task) is some(party) and party.priority == priority and party.main.is_fresh(priority)
+  @records.get(task) is some(record)
+    and record.priority == priority
+    and record.main.is_fresh(priority)
 }
 
 // Whether that's true of its second rank too.
 pub spec fn Store.is_new(self, task: Int, priority: Int) -> Bool {
-  @is_fresh(task, priority) and @parties[task].side.is_fresh(priority)
+  @is_fresh(task, priority) and @records[task].side.is_fresh(priority)
 }
 
 pub spec fn Store.has_gone_back(self, before: Store<T>, task: Int) -> Bool {
-  before.parties.get(task) is some(was) and @is_fresh(task, was.priority)
+  before.records.get(task) is some(was) and @is_fresh(task, was.priority)
 }
 
 // Whether the task's transaction is marked as asked, the rank that it uses has kept all that it had
 // gained, and the other is as it was.
 pub spec fn Store.has_begun(self, before: Store<T>, task: Int, side_work: Bool) -> Bool {
-  now = @parties.get(task) else return false
-  was = before.parties.get(task) else return false
+  now = @records.get(task) else return false
+  was = before.records.get(task) else return false
   used = if side_work { was.side } else { was.main }
   now.is_side_work == side_work
     and was.keeps_idle_rank(now)
@@ -599,8 +608,8 @@ pub spec fn Store.has_begun(self, before: Store<T>, task: Int, side_work: Bool) 
 // Whether the rank that the transaction used has been kept if it had lost, and otherwise has gone
 // back to the task's priority. The other rank is as it was, and the main one is in force.
 pub spec fn Store.has_rank_after_end(self, before: Store<T>, task: Int) -> Bool {
-  now = @parties.get(task) else return false
-  was = before.parties.get(task) else return false
+  now = @records.get(task) else return false
+  was = before.records.get(task) else return false
   used = if was.is_side_work { now.side } else { now.main }
   now.priority == was.priority
     and not now.is_side_work
@@ -622,13 +631,14 @@ pub spec fn Store.is_plain_step(self, before: Store<T>, task: Int, is_refused: B
 
 // Whether every other task has the rank, the phase and the list of holds that it had.
 pub spec fn Store.keeps_others(self, before: Store<T>, task: Int) -> Bool {
-  @parties.size == before.parties.size
-    and every other, party in before.parties { other == task or identical(@parties[other], party) }
+  @records.size == before.records.size and every other, record in before.records {
+    other == task or identical(@records[other], record)
+  }
 }
 
 pub spec fn Store.has_same_rank(self, before: Store<T>, task: Int) -> Bool {
-  @parties.get(task) is some(now)
-    and before.parties.get(task) is some(was)
+  @records.get(task) is some(now)
+    and before.records.get(task) is some(was)
     and now.priority == was.priority
     and now.is_side_work == was.is_side_work
     and now.main == was.main
@@ -637,8 +647,8 @@ pub spec fn Store.has_same_rank(self, before: Store<T>, task: Int) -> Bool {
 
 // Whether the task has kept its seniority, or begun to gain it, and risen a level if it climbs.
 pub spec fn Store.has_lost(self, before: Store<T>, task: Int, climbs: Bool) -> Bool {
-  @parties.get(task) is some(now)
-    and before.parties.get(task) is some(was)
+  @records.get(task) is some(now)
+    and before.records.get(task) is some(was)
     and now.priority == was.priority
     and now.standing().level == was.standing().level + (if climbs { 1 } else { 0 })
     and now.standing().ticket == (was.standing().ticket else before.next_ticket)
@@ -653,13 +663,13 @@ pub spec fn Store.has_lost(self, before: Store<T>, task: Int, climbs: Bool) -> B
 // Whether each rival has lost once, however many objects it lost over, and no bystander's rank has
 // changed. Nor has the winner's, unless it won with a plain call, which uses up what it had gained.
 pub spec fn Store.has_ranks_after_win(self, before: Store<T>, task: Int, wants: [Want]) -> Bool {
-  before.parties.get(task) is some(winner) and every other, party in before.parties {
+  before.records.get(task) is some(winner) and every other, record in before.records {
     if before.is_rival(other, task, wants) {
-      @has_lost(before, other, party.standing().level < winner.standing().level)
+      @has_lost(before, other, record.standing().level < winner.standing().level)
     } else if other == task
-        and party.phase == :plain
+        and record.phase == :plain
         and any rival: Int { before.is_rival(rival, task, wants) } {
-      @is_fresh(task, party.priority)
+      @is_fresh(task, record.priority)
     } else {
       @has_same_rank(before, other)
     }
@@ -668,9 +678,9 @@ pub spec fn Store.has_ranks_after_win(self, before: Store<T>, task: Int, wants: 
 
 // Whether the task alone has lost, and has climbed exactly if some rival's level was higher.
 pub spec fn Store.has_ranks_after_loss(self, before: Store<T>, task: Int, wants: [Want]) -> Bool {
-  loser = before.parties.get(task) else return false
-  climbs = any other, party in before.parties {
-    before.is_rival(other, task, wants) and party.standing().level > loser.standing().level
+  loser = before.records.get(task) else return false
+  climbs = any other, record in before.records {
+    before.is_rival(other, task, wants) and record.standing().level > loser.standing().level
   }
 
   @has_lost(before, task, climbs) and @keeps_others(before, task)
