@@ -43,28 +43,24 @@ pub fn Kernel.open(
   }
 
   if @phase(task) == :viewing { return @open_in_view(task, path, access, create) }
-  @attempt(
-    task,
-    () => :open(path),
-    (edit kernel, caller) => kernel.do_open(caller, path, access, create),
-  )
+  @attempt(task, () => :open(path), (edit kernel) => kernel.do_open(task, path, access, create))
 }
 
-fn Kernel.do_open(edit self, caller: Int, path: Str, access: Access, create: Creation) -> Int
+fn Kernel.do_open(edit self, task: Task, path: Str, access: Access, create: Creation) -> Int
     fails Error {
-  claim @objects.is_private_step(old @objects, caller, may_lose: fails)
-  claim @objects.store.is_plain_step(old @objects.store, caller, is_refused: fails :busy)
+  claim @objects.is_private_step(old @objects, task, may_lose: fails)
+  claim @objects.store.is_plain_step(old @objects.store, task, is_refused: fails :busy)
   claim if fails { @objects.has_all_of(old @objects) }
-  claim @keeps_refused_call(old self, caller) and @keeps_exit_signals(old self)
-  claim every at: Int { @keeps_slots(old self, at) }
-  claim every at: Int { @has_same_mailbox(old self, at) }
+  claim @keeps_refused_call(old self, task) and @keeps_exit_signals(old self)
+  claim every other: Task { @keeps_slots(old self, other) }
+  claim every other: Task { @has_same_mailbox(old self, other) }
 
-  entry = @file_entry(caller, path)
+  entry = @file_entry(task, path)
   if entry.target is none and create == :existing { fail :not_found }
   if entry.target is not none and create == :exclusive { fail :exists }
   file = entry.target else {
-    created = @objects.make_for(caller, :file, :bytes([]))
-    @relink(caller, entry, created)
+    created = @objects.make_for(task, :file, :bytes([]))
+    @relink(task, entry, created)
     created
   }
 
@@ -75,17 +71,17 @@ fn Kernel.do_open(edit self, caller: Int, path: Str, access: Access, create: Cre
     appends: access == :append,
   }
 
-  @add_descriptor(caller, @objects.make_for(caller, :open_file(open), :offset(0)))
+  @add_descriptor(task, @objects.make_for(task, :open_file(open), :offset(0)))
 }
 
 pub fn Kernel.close(edit self, task: Task, descriptor: Int) fails Error {
   claim @keeps_changes_private(old self, task)
 
   if @phase(task) == :viewing { return @close_in_view(task, descriptor) }
-  caller = @enter(task)
-  _ = @open_file(caller, descriptor)
-  @set_descriptor(caller, descriptor, none)
-  edit table = @record(caller).descriptors
+  @enter(task)
+  _ = @open_file(task, descriptor)
+  @set_descriptor(task, descriptor, none)
+  edit table = @record(task).descriptors
   table.first_free = min(table.first_free, descriptor)
 }
 
@@ -94,8 +90,8 @@ pub fn Kernel.dup(edit self, task: Task, descriptor: Int) -> Int fails Error {
   claim @keeps_changes_private(old self, task)
 
   if @phase(task) == :viewing { return @add_in_view(task, @opening(task, descriptor)) }
-  caller = @enter(task)
-  @add_descriptor(caller, @open_file(caller, descriptor).0)
+  @enter(task)
+  @add_descriptor(task, @open_file(task, descriptor).0)
 }
 
 // Closes `onto`, which has to be open, and makes it a duplicate of `descriptor`.
@@ -103,10 +99,10 @@ pub fn Kernel.dup_onto(edit self, task: Task, descriptor: Int, onto: Int) fails 
   claim @keeps_changes_private(old self, task)
 
   if @phase(task) == :viewing { return @dup_onto_in_view(task, descriptor, onto) }
-  caller = @enter(task)
-  (object, _) = @open_file(caller, descriptor)
-  _ = @open_file(caller, onto)
-  @set_descriptor(caller, onto, object)
+  @enter(task)
+  (object, _) = @open_file(task, descriptor)
+  _ = @open_file(task, onto)
+  @set_descriptor(task, onto, object)
 }
 
 // Reads `count` bytes, or fewer if the file ends first.
@@ -114,31 +110,27 @@ pub fn Kernel.read(edit self, task: Task, descriptor: Int, count: Int) -> List<u
   claim @keeps_changes_private(old self, task)
 
   if @phase(task) == :viewing { return @read_in_view(task, descriptor, count) }
-  @attempt(
-    task,
-    () => :read(descriptor),
-    (edit kernel, caller) => kernel.do_read(caller, descriptor, count),
-  )
+  @attempt(task, () => :read(descriptor), (edit kernel) => kernel.do_read(task, descriptor, count))
 }
 
-fn Kernel.do_read(edit self, caller: Int, descriptor: Int, count: Int) -> List<u8> fails Error {
-  (object, open) = @open_file(caller, descriptor)
+fn Kernel.do_read(edit self, task: Task, descriptor: Int, count: Int) -> List<u8> fails Error {
+  (object, open) = @open_file(task, descriptor)
   if not open.can_read { fail :bad_descriptor }
   if count < 0 { fail :invalid_argument }
   if count == 0 { return [] }
 
   // A read at the end leaves the offset alone. It's safe to look before acquiring, since winning a
   // conflict changes nothing that the winner sees.
-  offset = @objects.offset(caller, object)
-  is_at_end = offset >= @objects.bytes(caller, open.file).size
-  @objects.acquire(caller, [
+  offset = @objects.offset(task, object)
+  is_at_end = offset >= @objects.bytes(task, open.file).size
+  @objects.acquire(task, [
     Want { object, mode: if is_at_end { :read } else { :write } },
     Want { object: open.file, mode: :read },
   ])
 
   if is_at_end { return [] }
-  found = copy @objects.bytes(caller, open.file)[offset..].first_items(count)
-  @objects.set(caller, object, :offset(offset + found.size))
+  found = copy @objects.bytes(task, open.file)[offset..].first_items(count)
+  @objects.set(task, object, :offset(offset + found.size))
   found
 }
 
@@ -150,30 +142,27 @@ pub fn Kernel.write(edit self, task: Task, descriptor: Int, bytes: [u8]) fails E
   @attempt(
     task,
     () => :write(descriptor),
-    (edit kernel, caller) => kernel.do_write(caller, descriptor, bytes),
+    (edit kernel) => kernel.do_write(task, descriptor, bytes),
   )
 }
 
-fn Kernel.do_write(edit self, caller: Int, descriptor: Int, bytes: [u8]) fails Error {
-  (object, open) = @open_file(caller, descriptor)
+fn Kernel.do_write(edit self, task: Task, descriptor: Int, bytes: [u8]) fails Error {
+  (object, open) = @open_file(task, descriptor)
   if not open.can_write { fail :bad_descriptor }
   if bytes.is_empty() { return }
 
   // The limit is checked first, so that a write that's refused takes nothing from a reader.
-  @objects.acquire_one(caller, if open.appends { open.file } else { object }, :read)
+  @objects.acquire_one(task, if open.appends { open.file } else { object }, :read)
   start = if open.appends {
-    @objects.bytes(caller, open.file).size
+    @objects.bytes(task, open.file).size
   } else {
-    @objects.offset(caller, object)
+    @objects.offset(task, object)
   }
 
   if start > @max_file_size - bytes.size { fail :too_large }
-  @objects.acquire(caller, [
-    Want { object, mode: :write },
-    Want { object: open.file, mode: :write },
-  ])
-  write_at(edit @objects.edit_bytes(caller, open.file), start, bytes)
-  @objects.set(caller, object, :offset(start + bytes.size))
+  @objects.acquire(task, [Want { object, mode: :write }, Want { object: open.file, mode: :write }])
+  write_at(edit @objects.edit_bytes(task, open.file), start, bytes)
+  @objects.set(task, object, :offset(start + bytes.size))
 }
 
 // Sets the offset, counting from the start of the file. It may be past the end.
@@ -181,18 +170,14 @@ pub fn Kernel.seek(edit self, task: Task, descriptor: Int, offset: Int) fails Er
   claim @keeps_changes_private(old self, task)
 
   if @phase(task) == :viewing { return @seek_in_view(task, descriptor, offset) }
-  @attempt(
-    task,
-    () => :seek(descriptor),
-    (edit kernel, caller) => kernel.do_seek(caller, descriptor, offset),
-  )
+  @attempt(task, () => :seek(descriptor), (edit kernel) => kernel.do_seek(task, descriptor, offset))
 }
 
-fn Kernel.do_seek(edit self, caller: Int, descriptor: Int, offset: Int) fails Error {
-  (object, _) = @open_file(caller, descriptor)
+fn Kernel.do_seek(edit self, task: Task, descriptor: Int, offset: Int) fails Error {
+  (object, _) = @open_file(task, descriptor)
   if offset < 0 { fail :invalid_argument }
-  @objects.acquire_one(caller, object, :write)
-  @objects.set(caller, object, :offset(offset))
+  @objects.acquire_one(task, object, :write)
+  @objects.set(task, object, :offset(offset))
 }
 
 // Cuts the file to this size, or pads it with zeros.
@@ -203,26 +188,25 @@ pub fn Kernel.truncate(edit self, task: Task, descriptor: Int, size: Int) fails 
   @attempt(
     task,
     () => :truncate(descriptor),
-    (edit kernel, caller) => kernel.do_truncate(caller, descriptor, size),
+    (edit kernel) => kernel.do_truncate(task, descriptor, size),
   )
 }
 
-fn Kernel.do_truncate(edit self, caller: Int, descriptor: Int, size: Int) fails Error {
-  (_, open) = @open_file(caller, descriptor)
+fn Kernel.do_truncate(edit self, task: Task, descriptor: Int, size: Int) fails Error {
+  (_, open) = @open_file(task, descriptor)
   if not open.can_write or open.appends { fail :bad_descriptor }
   if size < 0 { fail :invalid_argument }
   if size > @max_file_size { fail :too_large }
-  @objects.acquire_one(caller, open.file, :write)
-  bytes = @objects.bytes(caller, open.file)
+  @objects.acquire_one(task, open.file, :write)
+  bytes = @objects.bytes(task, open.file)
 
   // Copying what's kept is cheaper than making a whole shadow, and frees the room after a deep cut.
-  if size < bytes.size
-      and (@objects.store.needs_shadow(caller, open.file) or size < bytes.size / 2) {
-    @objects.set(caller, open.file, :bytes(copy bytes[..size]))
+  if size < bytes.size and (@objects.store.needs_shadow(task, open.file) or size < bytes.size / 2) {
+    @objects.set(task, open.file, :bytes(copy bytes[..size]))
   } else if size < bytes.size {
-    @objects.edit_bytes(caller, open.file).truncate(size)
+    @objects.edit_bytes(task, open.file).truncate(size)
   } else if size > bytes.size {
-    @objects.edit_bytes(caller, open.file).grow_to(size, 0)
+    @objects.edit_bytes(task, open.file).grow_to(size, 0)
   }
 }
 
@@ -236,48 +220,48 @@ fn write_at(edit file: List<u8>, start: Int, bytes: [u8]) {
 }
 
 // Only its own task can change a descriptor, so reading one needs no hold.
-fn Kernel.open_file(self, caller: Int, descriptor: Int) -> (Int, OpenFile) fails Error {
-  slot = @record(caller).descriptors.slots.get(descriptor) else fail :bad_descriptor
-  object = @objects.target(caller, slot) else fail :bad_descriptor
+fn Kernel.open_file(self, task: Task, descriptor: Int) -> (Int, OpenFile) fails Error {
+  slot = @record(task).descriptors.slots.get(descriptor) else fail :bad_descriptor
+  object = @objects.target(task, slot) else fail :bad_descriptor
   :open_file(open) = @objects.kind(object) else panic("a descriptor links to an open file")
   (object, open)
 }
 
-fn Kernel.add_descriptor(edit self, caller: Int, open_file: Int) -> Int {
-  claim @objects.is_private_step(old @objects, caller, may_lose: false)
-  claim @objects.store.is_plain_step(old @objects.store, caller, is_refused: false)
-  claim @keeps_refused_call(old self, caller) and @keeps_exit_signals(old self)
-  claim every at: Int { @keeps_slots(old self, at) }
-  claim every at: Int { @has_same_mailbox(old self, at) }
+fn Kernel.add_descriptor(edit self, task: Task, open_file: Int) -> Int {
+  claim @objects.is_private_step(old @objects, task, may_lose: false)
+  claim @objects.store.is_plain_step(old @objects.store, task, is_refused: false)
+  claim @keeps_refused_call(old self, task) and @keeps_exit_signals(old self)
+  claim every other: Task { @keeps_slots(old self, other) }
+  claim every other: Task { @has_same_mailbox(old self, other) }
 
-  table = @record(caller).descriptors
+  table = @record(task).descriptors
   var descriptor = table.first_free
-  while table.slots.get(descriptor) is some(slot) and @objects.target(caller, slot) is not none {
+  while table.slots.get(descriptor) is some(slot) and @objects.target(task, slot) is not none {
     descriptor += 1
   }
 
-  if descriptor == table.slots.size { @add_slot(caller) }
-  @set_descriptor(caller, descriptor, open_file)
-  @record(caller).descriptors.first_free = descriptor + 1
+  if descriptor == table.slots.size { @add_slot(task) }
+  @set_descriptor(task, descriptor, open_file)
+  @record(task).descriptors.first_free = descriptor + 1
   descriptor
 }
 
-fn Kernel.add_slot(edit self, caller: Int) {
+fn Kernel.add_slot(edit self, task: Task) {
   slot = @objects.make(:descriptor, :link(none))
   @objects.retain(slot)
-  @record(caller).descriptors.slots.push(slot)
+  @record(task).descriptors.slots.push(slot)
 }
 
-fn Kernel.set_descriptor(edit self, caller: Int, descriptor: Int, open_file: Int?) {
-  slot = @record(caller).descriptors.slots[descriptor]
-  @objects.acquire_own(caller, slot)
-  @objects.set_target(caller, slot, open_file)
+fn Kernel.set_descriptor(edit self, task: Task, descriptor: Int, open_file: Int?) {
+  slot = @record(task).descriptors.slots[descriptor]
+  @objects.acquire_own(task, slot)
+  @objects.set_target(task, slot, open_file)
 }
 
-fn Kernel.inherit_descriptors(edit self, parent: Int, child: Int) {
+fn Kernel.inherit_descriptors(edit self, parent: Task, child: Task) {
   claim @keeps_exit_signals(old self)
-  claim every at: Int { @keeps_slots(old self, at) }
-  claim every at: Int { @has_same_mailbox(old self, at) }
+  claim every task: Task { @keeps_slots(old self, task) }
+  claim every task: Task { @has_same_mailbox(old self, task) }
   claim every priority: Int {
     if (old @objects.store).is_new(child, priority) { @objects.store.is_new(child, priority) }
   }
@@ -289,32 +273,32 @@ fn Kernel.inherit_descriptors(edit self, parent: Int, child: Int) {
   }
 }
 
-fn Kernel.close_descriptors(edit self, caller: Int) {
-  claim @objects.has_unlinked_only(old @objects, (old self).slots_of(caller))
-  claim every at: Int {
-    at == caller or identical(@records.get(at), (old @records).get(at))
+fn Kernel.close_descriptors(edit self, task: Task) {
+  claim @objects.has_unlinked_only(old @objects, (old self).slots_of(task))
+  claim every other: Task {
+    other == task or identical(@records.get(Int(other)), (old @records).get(Int(other)))
   }
 
-  slots = @record(caller).descriptors.slots.take()
+  slots = @record(task).descriptors.slots.take()
   for slot in slots {
     invariant @objects.has_unlinked_only(old @objects, slots)
 
-    @objects.set_target(caller, slot, none)
+    @objects.set_target(task, slot, none)
     @objects.release(slot)
   }
 }
 
 // Returns the objects that stand for a task's descriptors. One that isn't running has none.
-spec fn Kernel.slots_of(self, at: Int) -> [Int] {
-  if @records.get(at) is some(some(record)) { record.descriptors.slots } else { [] }
+spec fn Kernel.slots_of(self, task: Task) -> [Int] {
+  if @records.get(Int(task)) is some(some(record)) { record.descriptors.slots } else { [] }
 }
 
-spec fn Kernel.slot_count_at_begin(self, at: Int) -> Int {
-  if @records.get(at) is some(some(record)) { record.descriptors.size_at_begin } else { 0 }
+spec fn Kernel.slot_count_at_begin(self, task: Task) -> Int {
+  if @records.get(Int(task)) is some(some(record)) { record.descriptors.size_at_begin } else { 0 }
 }
 
 // Whether each of the task's slots is where it was, and an abort would keep as many as before.
-spec fn Kernel.keeps_slots(self, before: Kernel, at: Int) -> Bool {
-  @slot_count_at_begin(at) == before.slot_count_at_begin(at)
-    and every descriptor, slot in before.slots_of(at) { @slots_of(at).get(descriptor) == slot }
+spec fn Kernel.keeps_slots(self, before: Kernel, task: Task) -> Bool {
+  @slot_count_at_begin(task) == before.slot_count_at_begin(task)
+    and every descriptor, slot in before.slots_of(task) { @slots_of(task).get(descriptor) == slot }
 }

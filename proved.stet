@@ -1,10 +1,11 @@
 // Laws about several calls. This file is only here for its proofs.
 import ./core/objects { Value }
 import ./core/store { Store, Want }
+import ./core/task { Task }
 
 // Whatever a transaction changes, in place or by replacing it, every committed value stays as it
 // was, up to and including the abort.
-pub fn change_then_abort(edit store: Store<Value>, task: Int, changes: [(Int, Value)]) {
+pub fn change_then_abort(edit store: Store<Value>, task: Task, changes: [(Int, Value)]) {
   claim store.has_same_values(old store)
 
   store.begin(task)

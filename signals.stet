@@ -16,7 +16,7 @@ type Mailbox {
   queue: Deque<Signal> = Deque(),
   received: Size = 0,
   found_none: Bool = false,
-  unsent: List<(Int, Signal)> = [],
+  unsent: List<(Task, Signal)> = [],
 }
   claim @received <= @queue.size
 
@@ -49,7 +49,7 @@ pub fn Kernel.send_signal(edit self, task: Task, to: Task, number: Int) fails Er
   claim @keeps_changes_private(old self, task)
   claim if (old self).is_in(task, :viewing) { fails :read_only }
 
-  claim if (old self).is_running(task) and (old self).objects.store.phase(Int(task)) != :plain {
+  claim if (old self).is_running(task) and (old self).objects.store.phase(task) != :plain {
     @has_same_signals(old self)
   }
 
@@ -57,37 +57,31 @@ pub fn Kernel.send_signal(edit self, task: Task, to: Task, number: Int) fails Er
   spec sent = Signal { number, sender: task }
   spec is_sent = succeeds and (old self).is_running(to)
 
-  claim @unsent_by(Int(task))
-    == (old self).unsent_by(Int(task))
-      + if is_sent and @is_in(task, :open) { [(Int(to), sent)] } else { [] }
+  claim @unsent_by(task)
+    == (old self).unsent_by(task) + if is_sent and @is_in(task, :open) { [(to, sent)] } else { [] }
 
-  claim every at: Int {
-    @waiting_for(at)
-      == (old self).waiting_for(at)
-        + if is_sent and @is_in(task, :plain) and at == Int(to) { [sent] } else { [] }
+  claim every other: Task {
+    @waiting_for(other)
+      == (old self).waiting_for(other)
+        + if is_sent and @is_in(task, :plain) and other == to { [sent] } else { [] }
   }
 
-  claim @received_by(Int(task)) == (old self).received_by(Int(task))
-  claim @has_found_none(Int(task)) == (old self).has_found_none(Int(task))
+  claim @received_by(task) == (old self).received_by(task)
+  claim @has_found_none(task) == (old self).has_found_none(task)
   claim @keeps_others_pending(old self, task)
 
-  @attempt(
-    task,
-    () => :send_signal(to),
-    (edit kernel, caller) => kernel.do_send_signal(caller, to, number),
-  )
+  @attempt(task, () => :send_signal(to), (edit kernel) => kernel.do_send_signal(task, to, number))
 }
 
-fn Kernel.do_send_signal(edit self, caller: Int, to: Task, number: Int) fails Error {
-  receiver = Int(to)
-  if not 0 <= receiver < @records.size { fail :no_such_task }
+fn Kernel.do_send_signal(edit self, task: Task, to: Task, number: Int) fails Error {
+  if not @objects.store.has_task(to) { fail :no_such_task }
   if not @is_running(to) { return }
-  @objects.acquire_one(caller, @record(receiver).mailbox.inbox, :amend)
-  signal = Signal { number, sender: Task(caller) }
-  if @objects.store.phase(caller) == :open {
-    @record(caller).mailbox.unsent.push((receiver, signal))
+  @objects.acquire_one(task, @record(to).mailbox.inbox, :amend)
+  signal = Signal { number, sender: task }
+  if @objects.store.phase(task) == :open {
+    @record(task).mailbox.unsent.push((to, signal))
   } else {
-    @deliver(receiver, signal)
+    @deliver(to, signal)
   }
 }
 
@@ -96,8 +90,8 @@ pub fn Kernel.receive_signal(edit self, task: Task) -> Signal? fails Error {
   claim @keeps_changes_private(old self, task)
   claim if (old self).is_in(task, :viewing) { fails :read_only }
 
-  spec unread = (old self).unread_by(Int(task))
-  spec had_found_none = (old self).has_found_none(Int(task))
+  spec unread = (old self).unread_by(task)
+  spec had_found_none = (old self).has_found_none(task)
 
   // It gives the oldest that the task hasn't had, unless its transaction has been told there's
   // none.
@@ -105,17 +99,17 @@ pub fn Kernel.receive_signal(edit self, task: Task) -> Signal? fails Error {
     result == if had_found_none { none } else { unread.first() }
   }
 
-  claim @unread_by(Int(task)) == if succeeds and result is not none { unread[1..] } else { unread }
-  claim @has_found_none(Int(task))
+  claim @unread_by(task) == if succeeds and result is not none { unread[1..] } else { unread }
+  claim @has_found_none(task)
     == (had_found_none or (succeeds and result is none and (old self).is_in(task, :open)))
 
   claim if not (old self).is_in(task, :plain) { @has_same_signals(old self) }
-  claim @unsent_by(Int(task)) == (old self).unsent_by(Int(task))
-  claim every at: Int { at == Int(task) or @has_same_mailbox(old self, at) }
+  claim @unsent_by(task) == (old self).unsent_by(task)
+  claim every other: Task { other == task or @has_same_mailbox(old self, other) }
 
-  caller = @enter(task)
-  is_plain = @objects.store.phase(caller) == :plain
-  edit mailbox = @record(caller).mailbox
+  @enter(task)
+  is_plain = @objects.store.phase(task) == :plain
+  edit mailbox = @record(task).mailbox
   if is_plain { return mailbox.queue.pop_front() }
   if mailbox.found_none { return none }
   if mailbox.received < mailbox.queue.size {
@@ -125,57 +119,57 @@ pub fn Kernel.receive_signal(edit self, task: Task) -> Signal? fails Error {
 
   // Senders only add to the back, so the one answer that they could make stale is "none".
   inbox = mailbox.inbox
-  @objects.acquire_one(caller, inbox, :read)
-  @record(caller).mailbox.found_none = true
+  @objects.acquire_one(task, inbox, :read)
+  @record(task).mailbox.found_none = true
   none
 }
 
 // This is no part of the child's transaction, so the signal outlives the abort. An exit can't be
 // tried again, so the signal is queued even if the child loses to its parent's transaction. That
 // has `found_none`, and so won't see it.
-fn Kernel.send_exit_signal(edit self, child: Int) {
+fn Kernel.send_exit_signal(edit self, child: Task) {
   ExitSignal { parent, number } = @record(child).exit_signal else return
   if not @is_running(parent) { return }
-  @objects.store.contest(child, Want { object: @record(Int(parent)).mailbox.inbox, mode: :amend })
-  @deliver(Int(parent), Signal { number, sender: Task(child) })
+  @objects.store.contest(child, Want { object: @record(parent).mailbox.inbox, mode: :amend })
+  @deliver(parent, Signal { number, sender: child })
 }
 
-fn Kernel.deliver(edit self, receiver: Int, signal: Signal) {
-  if edit @records[receiver] is some(record) { record.mailbox.queue.push_back(signal) }
+fn Kernel.deliver(edit self, receiver: Task, signal: Signal) {
+  if edit @records[Int(receiver)] is some(record) { record.mailbox.queue.push_back(signal) }
 }
 
-fn Kernel.commit_signals(edit self, caller: Int) {
-  claim @has_delivered(old self, caller) and @keeps_others_pending(old self, Task(caller))
-  claim @unsent_by(caller).size == 0 and @received_by(caller) == 0 and not @has_found_none(caller)
-  claim every at: Int { @keeps_slots(old self, at) }
-  claim @keeps_refused_call(old self, caller) and @keeps_exit_signals(old self)
+fn Kernel.commit_signals(edit self, task: Task) {
+  claim @has_delivered(old self, task) and @keeps_others_pending(old self, task)
+  claim @unsent_by(task).size == 0 and @received_by(task) == 0 and not @has_found_none(task)
+  claim every other: Task { @keeps_slots(old self, other) }
+  claim @keeps_refused_call(old self, task) and @keeps_exit_signals(old self)
 
-  edit mailbox = @record(caller).mailbox
+  edit mailbox = @record(task).mailbox
   spec waiting = mailbox.queue.items()
   for done in 0..replace(edit mailbox.received, 0) {
     invariant mailbox.queue.items() == waiting[done..]
-    invariant mailbox.found_none == (old self).has_found_none(caller)
+    invariant mailbox.found_none == (old self).has_found_none(task)
 
     mailbox.queue.pop_front()
   }
 
   late = if replace(edit mailbox.found_none, false) { mailbox.queue.size } else { 0 }
   unsent = mailbox.unsent.take()
-  prove unsent == (old self).unsent_by(caller)
+  prove unsent == (old self).unsent_by(task)
 
   // What the transaction received is gone before any of its own signals arrive.
-  prove @waiting_for(caller) == (old self).unread_by(caller)
+  prove @waiting_for(task) == (old self).unread_by(task)
 
   @deliver_all(unsent)
 
   // Exit signals that the transaction was kept from seeing count as sent after it.
   if late > 0 {
-    edit own = @record(caller).mailbox
+    edit own = @record(task).mailbox
     own.bring_forward(own.queue.size - late)
   }
 }
 
-fn Kernel.deliver_all(edit self, unsent: [(Int, Signal)]) {
+fn Kernel.deliver_all(edit self, unsent: [(Task, Signal)]) {
   claim @has_gained(old self, unsent)
 
   for done, (receiver, signal) in unsent {
@@ -186,58 +180,58 @@ fn Kernel.deliver_all(edit self, unsent: [(Int, Signal)]) {
 }
 
 // Whether each running task has these signals behind those it had, and is otherwise as it was.
-spec fn Kernel.has_gained(self, before: Kernel, signals: [(Int, Signal)]) -> Bool {
-  @records.size == before.records.size and every at, record in before.records {
+spec fn Kernel.has_gained(self, before: Kernel, signals: [(Task, Signal)]) -> Bool {
+  @records.size == before.records.size and every id, record in before.records {
     if record is some(was) {
-      @records[at] is some(now)
+      @records[id] is some(now)
         and identical(now, TaskRecord {
           ..was,
           mailbox: Mailbox { ..was.mailbox, queue: now.mailbox.queue },
         })
-        and @waiting_for(at) == before.waiting_for(at) + addressed_to(signals, at)
+        and @waiting_for(Task(id)) == before.waiting_for(Task(id)) + addressed_to(signals, Task(id))
     } else {
-      @records[at] is none
+      @records[id] is none
     }
   }
 }
 
 // Returns the signals in a task's queue, oldest first. One that isn't running has none.
-spec fn Kernel.waiting_for(self, at: Int) -> [Signal] {
-  if @records.get(at) is some(some(record)) { record.mailbox.queue.items() } else { [] }
+spec fn Kernel.waiting_for(self, task: Task) -> [Signal] {
+  if @records.get(Int(task)) is some(some(record)) { record.mailbox.queue.items() } else { [] }
 }
 
 // Returns how many of those its transaction has received.
-spec fn Kernel.received_by(self, at: Int) -> Int {
-  if @records.get(at) is some(some(record)) { record.mailbox.received } else { 0 }
+spec fn Kernel.received_by(self, task: Task) -> Int {
+  if @records.get(Int(task)) is some(some(record)) { record.mailbox.received } else { 0 }
 }
 
 // Returns the rest of them.
-spec fn Kernel.unread_by(self, at: Int) -> [Signal] { @waiting_for(at)[@received_by(at)..] }
+spec fn Kernel.unread_by(self, task: Task) -> [Signal] { @waiting_for(task)[@received_by(task)..] }
 
-spec fn Kernel.has_found_none(self, at: Int) -> Bool {
-  @records.get(at) is some(some(record)) and record.mailbox.found_none
+spec fn Kernel.has_found_none(self, task: Task) -> Bool {
+  @records.get(Int(task)) is some(some(record)) and record.mailbox.found_none
 }
 
-spec fn Kernel.unsent_by(self, at: Int) -> [(Int, Signal)] {
-  if @records.get(at) is some(some(record)) { record.mailbox.unsent } else { [] }
+spec fn Kernel.unsent_by(self, task: Task) -> [(Task, Signal)] {
+  if @records.get(Int(task)) is some(some(record)) { record.mailbox.unsent } else { [] }
 }
 
-spec fn Kernel.exit_signal_of(self, at: Int) -> ExitSignal? {
-  if @records.get(at) is some(some(record)) { record.exit_signal } else { none }
+spec fn Kernel.exit_signal_of(self, task: Task) -> ExitSignal? {
+  if @records.get(Int(task)) is some(some(record)) { record.exit_signal } else { none }
 }
 
 // Whether no task that had exited is running again, and each that still runs has the exit signal
 // that it had.
 spec fn Kernel.keeps_exit_signals(self, before: Kernel) -> Bool {
-  @records.size >= before.records.size and every at, record in before.records {
-    @records[at] is not some(now) or (record is some(was) and now.exit_signal == was.exit_signal)
+  @records.size >= before.records.size and every id, record in before.records {
+    @records[id] is not some(now) or (record is some(was) and now.exit_signal == was.exit_signal)
   }
 }
 
 // Returns the signals that a task is due if the child exits now.
-spec fn Kernel.due_on_exit(self, child: Task, at: Int) -> [Signal] {
-  asked = @exit_signal_of(Int(child)) else return []
-  if asked.parent == Task(at) and @is_running(asked.parent) {
+spec fn Kernel.due_on_exit(self, child: Task, task: Task) -> [Signal] {
+  asked = @exit_signal_of(child) else return []
+  if asked.parent == task and @is_running(asked.parent) {
     [Signal { number: asked.number, sender: child }]
   } else {
     []
@@ -247,47 +241,48 @@ spec fn Kernel.due_on_exit(self, child: Task, at: Int) -> [Signal] {
 // Whether each signal that the sender's transaction sent has arrived once and in order, behind
 // those that were waiting, and those that it received are gone. Its own go ahead of those that came
 // after it had found none.
-spec fn Kernel.has_delivered(self, before: Kernel, sender: Int) -> Bool {
-  every at, record in before.records {
+spec fn Kernel.has_delivered(self, before: Kernel, sender: Task) -> Bool {
+  every id, record in before.records {
     if record is not none {
-      kept = if at == sender { before.unread_by(at) } else { before.waiting_for(at) }
-      sent = addressed_to(before.unsent_by(sender), at)
-      @records.get(at) is some(some(_))
-        and if at == sender and before.has_found_none(at) {
-          @waiting_for(at) == sent + kept
+      task = Task(id)
+      kept = if task == sender { before.unread_by(task) } else { before.waiting_for(task) }
+      sent = addressed_to(before.unsent_by(sender), task)
+      @records.get(id) is some(some(_))
+        and if task == sender and before.has_found_none(task) {
+          @waiting_for(task) == sent + kept
         } else {
-          @waiting_for(at) == kept + sent
+          @waiting_for(task) == kept + sent
         }
     }
   }
 }
 
-spec fn addressed_to(unsent: [(Int, Signal)], receiver: Int) -> [Signal] {
+spec fn addressed_to(unsent: [(Task, Signal)], receiver: Task) -> [Signal] {
   unsent.filter(each => each.0 == receiver).map(each => each.1)
 }
 
-spec fn Kernel.has_same_mailbox(self, before: Kernel, at: Int) -> Bool {
-  @waiting_for(at) == before.waiting_for(at) and @has_same_pending(before, at)
+spec fn Kernel.has_same_mailbox(self, before: Kernel, task: Task) -> Bool {
+  @waiting_for(task) == before.waiting_for(task) and @has_same_pending(before, task)
 }
 
 // Whether the task's transaction has still sent, received and found what it had.
-spec fn Kernel.has_same_pending(self, before: Kernel, at: Int) -> Bool {
-  @unsent_by(at) == before.unsent_by(at)
-    and @received_by(at) == before.received_by(at)
-    and @has_found_none(at) == before.has_found_none(at)
+spec fn Kernel.has_same_pending(self, before: Kernel, task: Task) -> Bool {
+  @unsent_by(task) == before.unsent_by(task)
+    and @received_by(task) == before.received_by(task)
+    and @has_found_none(task) == before.has_found_none(task)
 }
 
 spec fn Kernel.keeps_others_pending(self, before: Kernel, task: Task) -> Bool {
-  every at: Int { at == Int(task) or @has_same_pending(before, at) }
+  every other: Task { other == task or @has_same_pending(before, other) }
 }
 
 // Whether every task has the signals waiting that it had before.
 spec fn Kernel.has_same_signals(self, before: Kernel) -> Bool {
-  @records.size == before.records.size and every at, record in before.records {
+  @records.size == before.records.size and every id, record in before.records {
     if record is some(was) {
-      @records[at] is some(now) and identical(now.mailbox.queue, was.mailbox.queue)
+      @records[id] is some(now) and identical(now.mailbox.queue, was.mailbox.queue)
     } else {
-      @records[at] is none
+      @records[id] is none
     }
   }
 }

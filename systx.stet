@@ -10,6 +10,7 @@ import ./core/error
 import ./core/objects { Objects, OpenFile, empty_folder }
 import ./core/rank
 import ./core/store { Want }
+import ./core/task
 
 part descriptors, names, repeats, signals, view_descriptors, views
 
@@ -18,7 +19,7 @@ pub type Phase = store.Phase
 pub type Rank = rank.Rank
 
 // Stands for a task in the kernel that started it. No number is used twice.
-pub type Task = distinct Int
+pub type Task = task.Task
 
 // What a task's transaction has cost so far.
 pub data Footprint { touched: Size, shadowed: Size }
@@ -45,9 +46,9 @@ pub type Kernel {
   claim @records.size == @objects.store.task_count()
 
   // A task outside a transaction has no signal left over from one.
-  claim every at in 0..@records.size {
-    if @objects.store.is_in(at, :plain) or @objects.store.is_in(at, :viewing) {
-      @unsent_by(at).size == 0 and @received_by(at) == 0 and not @has_found_none(at)
+  claim every task: Task {
+    if @objects.store.is_in(task, :plain) or @objects.store.is_in(task, :viewing) {
+      @unsent_by(task).size == 0 and @received_by(task) == 0 and not @has_found_none(task)
     }
   }
 
@@ -80,7 +81,7 @@ pub type Kernel {
 
   // No other call moves or removes a descriptor's slot, so a descriptor changes only by its value.
   claim every pub method except [begin, abort, exit, transact, view] {
-    every at: Int { @keeps_slots(old self, at) }
+    every task: Task { @keeps_slots(old self, task) }
   }
 
   // A task keeps the exit signal that it started with, or its lack of one, for as long as it runs.
@@ -88,7 +89,7 @@ pub type Kernel {
 
   // No other call sends, takes or drops a signal.
   claim every pub method except [send_signal, receive_signal, commit, abort, exit, transact, view] {
-    every at: Int { @has_same_mailbox(old self, at) }
+    every task: Task { @has_same_mailbox(old self, task) }
   }
 
 // Returns a kernel with no tasks and an empty root folder. Files are kept in memory, holes and all,
@@ -102,29 +103,29 @@ pub fn Kernel.new(max_file_size: Size = 1 << 30) -> Kernel {
 
 // Starts a task. One with a higher priority is more urgent.
 pub fn Kernel.spawn(edit self, priority: Int = 0) -> Task {
-  claim @objects.store.is_new(Int(result), priority)
-  claim @exit_signal_of(Int(result)) is none
+  claim @objects.store.is_new(result, priority)
+  claim @exit_signal_of(result) is none
 
   inbox = @objects.make(:inbox, :nothing)
   @objects.retain(inbox)
   @records.push(TaskRecord { mailbox: Mailbox { inbox } })
-  Task(@objects.store.add_task(priority))
+  @objects.store.add_task(priority)
 }
 
 // Starts a task that shares the parent's open files, under the same descriptors. With an
 // `exit_signal`, the parent gets that signal from the child when the child exits.
 pub fn Kernel.fork(edit self, parent: Task, priority: Int = 0, exit_signal: Int? = none) -> Task
     fails Error {
-  claim if succeeds { @objects.store.is_new(Int(result), priority) }
+  claim if succeeds { @objects.store.is_new(result, priority) }
   claim @keeps_changes_private(old self, parent)
   claim if succeeds {
-    @exit_signal_of(Int(result)) == exit_signal.map(number => ExitSignal { parent, number })
+    @exit_signal_of(result) == exit_signal.map(number => ExitSignal { parent, number })
   }
 
-  caller = @enter_plain(parent)
+  @enter_plain(parent)
   child = @spawn(priority)
-  @inherit_descriptors(caller, Int(child))
-  @record(Int(child)).exit_signal = exit_signal.map(number => ExitSignal { parent, number })
+  @inherit_descriptors(parent, child)
+  @record(child).exit_signal = exit_signal.map(number => ExitSignal { parent, number })
   child
 }
 
@@ -132,27 +133,29 @@ pub fn Kernel.fork(edit self, parent: Task, priority: Int = 0, exit_signal: Int?
 // descriptors, and sends its exit signal, if it was forked with one.
 pub fn Kernel.exit(edit self, task: Task) fails Error {
   claim succeeds == (old self).is_running(task) and not @is_running(task)
-  claim @objects.has_changed_only(old @objects, (old self).slots_of(Int(task)))
-  claim every at: Int { at == Int(task) or @keeps_slots(old self, at) }
+  claim @objects.has_changed_only(old @objects, (old self).slots_of(task))
+  claim every other: Task { other == task or @keeps_slots(old self, other) }
 
   // Its parent gets the one signal that it asked for, and nobody else gets or loses any.
-  claim every at: Int {
-    at == Int(task)
-      or (@has_same_pending(old self, at)
-        and @waiting_for(at) == (old self).waiting_for(at) + (old self).due_on_exit(task, at))
+  claim every other: Task {
+    other == task
+      or (@has_same_pending(old self, other)
+        and @waiting_for(other)
+          == (old self).waiting_for(other) + (old self).due_on_exit(task, other))
   }
 
-  @send_exit_signal(@number_of(task))
+  @check_running(task)
+  @send_exit_signal(task)
   match @phase(task) {
     :plain => {}
     :open | :lost => @abort(task)
     :viewing => @end_view(task)
   }
 
-  @close_descriptors(Int(task))
-  @objects.release(@record(Int(task)).mailbox.inbox)
+  @close_descriptors(task)
+  @objects.release(@record(task).mailbox.inbox)
   @records[Int(task)] = none
-  prove @objects.has_changed_only(old @objects, (old self).slots_of(Int(task)))
+  prove @objects.has_changed_only(old @objects, (old self).slots_of(task))
 
   @objects.sweep()
 }
@@ -163,39 +166,40 @@ pub fn Kernel.begin(edit self, task: Task, side_work: Bool = false) fails Error 
   claim succeeds == (old self).is_in(task, :plain)
   claim if succeeds { @is_in(task, :open) }
   claim @objects.has_lost_only_garbage(old @objects)
-  claim every at: Int { (at == Int(task) and succeeds) or @keeps_slots(old self, at) }
-  claim @slots_of(Int(task)) == (old self).slots_of(Int(task))
-  claim if succeeds { @slot_count_at_begin(Int(task)) == @slots_of(Int(task)).size }
-  claim if succeeds {
-    @objects.store.has_begun(old @objects.store, Int(task), side_work)
+  claim every other: Task {
+    (other == task and succeeds) or @keeps_slots(old self, other)
   }
 
-  claim @keeps_refused_call(old self, Int(task))
+  claim @slots_of(task) == (old self).slots_of(task)
+  claim if succeeds { @slot_count_at_begin(task) == @slots_of(task).size }
+  claim if succeeds {
+    @objects.store.has_begun(old @objects.store, task, side_work)
+  }
 
-  caller = @enter_plain(task)
-  @objects.store.begin(caller, side_work)
-  @record(caller).descriptors.begin()
+  claim @keeps_refused_call(old self, task)
+
+  @enter_plain(task)
+  @objects.store.begin(task, side_work)
+  @record(task).descriptors.begin()
 }
 
 // Makes all of the transaction's changes visible at once.
 pub fn Kernel.commit(edit self, task: Task) fails Error {
   claim succeeds == (old self).is_in(task, :open)
-  claim if succeeds { @objects.has_published(old @objects, Int(task)) }
-  claim if succeeds { @has_delivered(old self, Int(task)) }
+  claim if succeeds { @objects.has_published(old @objects, task) }
+  claim if succeeds { @has_delivered(old self, task) }
   claim @keeps_others_pending(old self, task)
   claim if fails { identical(self, old self) } else { @is_in(task, :plain) }
-  claim if succeeds {
-    @objects.store.has_rank_after_end(old @objects.store, Int(task))
-  }
+  claim if succeeds { @objects.store.has_rank_after_end(old @objects.store, task) }
 
-  claim @keeps_refused_call(old self, Int(task))
+  claim @keeps_refused_call(old self, task)
 
   match @phase(task) {
     :plain | :viewing => fail :no_transaction
     :lost => fail :conflict
     :open => {
-      @commit_signals(Int(task))
-      @objects.commit(Int(task))
+      @commit_signals(task)
+      @objects.commit(task)
     }
   }
 }
@@ -205,27 +209,24 @@ pub fn Kernel.commit(edit self, task: Task) fails Error {
 pub fn Kernel.abort(edit self, task: Task) fails Error {
   claim succeeds == ((old self).is_in(task, :open) or (old self).is_in(task, :lost))
   claim if fails { identical(self, old self) } else { @is_in(task, :plain) }
-  claim if succeeds {
-    @objects.store.has_rank_after_end(old @objects.store, Int(task))
-  }
+  claim if succeeds { @objects.store.has_rank_after_end(old @objects.store, task) }
 
-  claim @keeps_refused_call(old self, Int(task))
+  claim @keeps_refused_call(old self, task)
   claim @objects.has_lost_only_garbage(old @objects)
   claim @has_same_signals(old self) and @keeps_others_pending(old self, task)
   claim if succeeds {
-    @record(Int(task)).mailbox.unsent.is_empty() and @record(Int(task)).mailbox.received == 0
+    @record(task).mailbox.unsent.is_empty() and @record(task).mailbox.received == 0
   }
 
-  claim every at: Int { at == Int(task) or @keeps_slots(old self, at) }
+  claim every other: Task { other == task or @keeps_slots(old self, other) }
   claim if succeeds {
-    @slots_of(Int(task))
-      == (old self).slots_of(Int(task)).first_items((old self).slot_count_at_begin(Int(task)))
+    @slots_of(task) == (old self).slots_of(task).first_items((old self).slot_count_at_begin(task))
   }
 
   if @phase(task) is :plain | :viewing { fail :no_transaction }
-  for slot in @record(Int(task)).descriptors.abort() { @objects.release(slot) }
-  @record(Int(task)).mailbox.abort()
-  @objects.abort(Int(task))
+  for slot in @record(task).descriptors.abort() { @objects.release(slot) }
+  @record(task).mailbox.abort()
+  @objects.abort(task)
   @objects.sweep()
 }
 
@@ -258,14 +259,19 @@ pub fn Kernel.is_running(self, task: Task) -> Bool { @records.get(Int(task)) is 
 
 // Says whether the task is outside a transaction, in one, in one that has lost, or in a view.
 pub fn Kernel.phase(self, task: Task) -> Phase fails Error {
-  @objects.store.phase(@number_of(task))
+  @check_running(task)
+  @objects.store.phase(task)
 }
 
 // Returns the effective rank with which the task would enter a conflict now.
-pub fn Kernel.rank(self, task: Task) -> Rank fails Error { @objects.store.rank(@number_of(task)) }
+pub fn Kernel.rank(self, task: Task) -> Rank fails Error {
+  @check_running(task)
+  @objects.store.rank(task)
+}
 
 pub fn Kernel.footprint(self, task: Task) -> Footprint fails Error {
-  held = @objects.store.held_by(@number_of(task))
+  @check_running(task)
+  held = @objects.store.held_by(task)
   shadowed = held.count(object => @objects.store.cell(object).has_shadow())
   Footprint { touched: held.size, shadowed }
 }
@@ -277,41 +283,37 @@ pub fn Kernel.object_count(edit self) -> Int {
   @objects.count()
 }
 
-fn Kernel.number_of(self, task: Task) -> Int fails Error {
+fn Kernel.check_running(self, task: Task) fails Error {
   if not @is_running(task) { fail :no_such_task }
-  Int(task)
 }
 
 fn Kernel.begun_by(self, task: Task) -> Int fails Error {
-  @objects.store.begun_by(@number_of(task))
+  @check_running(task)
+  @objects.store.begun_by(task)
 }
 
-fn Kernel.record(self, caller: Int) -> edit TaskRecord {
-  @records[caller] else panic("a task that makes a call is running")
+fn Kernel.record(self, task: Task) -> edit TaskRecord {
+  @records[Int(task)] else panic("a task that makes a call is running")
 }
 
-// Every path, descriptor or signal call starts here, unless a view has answered it. It returns the
-// caller's number in the store.
-inline fn Kernel.enter(edit self, task: Task) -> Int fails Error {
+// Every path, descriptor or signal call starts here, unless a view has answered it.
+inline fn Kernel.enter(edit self, task: Task) fails Error {
   match @phase(task) {
     :lost => fail :conflict
     :viewing => fail :read_only
     :plain | :open => @objects.sweep()
   }
-
-  Int(task)
 }
 
-fn Kernel.enter_plain(edit self, task: Task) -> Int fails Error {
+fn Kernel.enter_plain(edit self, task: Task) fails Error {
   if @phase(task) == :viewing { fail :in_transaction }
-  caller = @enter(task)
-  if @objects.store.phase(caller) != :plain { fail :in_transaction }
-  caller
+  @enter(task)
+  if @objects.store.phase(task) != :plain { fail :in_transaction }
 }
 
 // Whether the task is running, and in this phase.
 spec fn Kernel.is_in(self, task: Task, phase: Phase) -> Bool {
-  @records.get(Int(task)) is some(some(_)) and @objects.store.is_in(Int(task), phase)
+  @records.get(Int(task)) is some(some(_)) and @objects.store.is_in(task, phase)
 }
 
 // Whether a call in a transaction, even one that failed, has left every object's committed value as
@@ -319,9 +321,9 @@ spec fn Kernel.is_in(self, task: Task, phase: Phase) -> Bool {
 // and a call in a view changes nothing but that view's descriptors.
 spec fn Kernel.keeps_changes_private(self, before: Kernel, task: Task) -> Bool {
   if before.is_in(task, :open) {
-    @objects.is_private_step(before.objects.swept(), Int(task), may_lose: true)
+    @objects.is_private_step(before.objects.swept(), task, may_lose: true)
   } else if before.is_in(task, :viewing) {
-    @has_changed_only_view(before, Int(task))
+    @has_changed_only_view(before, task)
   } else {
     before.is_in(task, :plain) or identical(self, before)
   }

@@ -87,8 +87,8 @@ fn Kernel.opening(self, task: Task, descriptor: Int) -> Opening fails Error {
 
 fn Kernel.find_opening(self, task: Task, descriptor: Int) -> Opening? {
   if @view_of(task).descriptors.changed.get(descriptor) is some(opening) { return opening }
-  slot = try @record(Int(task)).descriptors.slots.get(descriptor)
-  :inherited(try @objects.target(Int(task), slot))
+  slot = try @record(task).descriptors.slots.get(descriptor)
+  :inherited(try @objects.target(task, slot))
 }
 
 fn Kernel.cursor(self, task: Task, opening: Opening) -> Cursor {

@@ -11,11 +11,11 @@ pub fn Kernel.begin_view(edit self, task: Task) fails Error {
   claim @objects.has_lost_only_garbage(old @objects)
   claim @keeps_ranks(old self, task)
 
-  caller = @enter_plain(task)
-  @objects.store.begin_view(caller)
+  @enter_plain(task)
+  @objects.store.begin_view(task)
   moment = @objects.begin_view()
-  descriptors = ViewTable { first_free: @record(caller).descriptors.first_free }
-  @record(caller).view = Box.of(View { moment, descriptors })
+  descriptors = ViewTable { first_free: @record(task).descriptors.first_free }
+  @record(task).view = Box.of(View { moment, descriptors })
 }
 
 // Frees what was kept for this view alone.
@@ -24,12 +24,12 @@ pub fn Kernel.end_view(edit self, task: Task) fails Error {
   claim if fails { identical(self, old self) } else { @is_in(task, :plain) }
   claim @objects.has_same_objects(old @objects)
   claim @keeps_ranks(old self, task)
-  claim @slots_of(Int(task)) == (old self).slots_of(Int(task))
+  claim @slots_of(task) == (old self).slots_of(task)
 
   if @phase(task) != :viewing { fail :no_view }
   @objects.end_view(@view_of(task).moment)
-  @objects.store.end_view(Int(task))
-  @record(Int(task)).view = none
+  @objects.store.end_view(task)
+  @record(task).view = none
 }
 
 // Runs the calls in a view, and ends it even if they fail. If they end that view themselves, it
@@ -52,7 +52,7 @@ pub fn Kernel.view<R: Owned, E>(
 }
 
 fn Kernel.view_of(self, task: Task) -> edit View {
-  (@record(Int(task)).view else panic("a task that's viewing has a view")).value
+  (@record(task).view else panic("a task that's viewing has a view")).value
 }
 
 fn Kernel.stat_at(self, moment: Int, path: Str) -> Status fails Error {
@@ -92,21 +92,18 @@ fn Kernel.resolve_at(self, moment: Int, path: Str) -> Int fails Error {
 // Whether the task has the ranks and the refused call that it had, and the store has the same
 // record of every other task.
 spec fn Kernel.keeps_ranks(self, before: Kernel, task: Task) -> Bool {
-  @objects.store.keeps_others(before.objects.store, Int(task))
-    and (not before.is_running(task)
-      or @objects.store.has_same_rank(before.objects.store, Int(task)))
-    and @keeps_refused_call(before, Int(task))
+  @objects.store.keeps_others(before.objects.store, task)
+    and (not before.is_running(task) or @objects.store.has_same_rank(before.objects.store, task))
+    and @keeps_refused_call(before, task)
 }
 
 // Whether the whole kernel is as it was, apart from the descriptors in this task's view.
-spec fn Kernel.has_changed_only_view(self, before: Kernel, at: Int) -> Bool {
+spec fn Kernel.has_changed_only_view(self, before: Kernel, task: Task) -> Bool {
   identical(@objects, before.objects)
     and @records.size == before.records.size
-    and (every other, record in before.records {
-      other == at or identical(@records[other], record)
-    })
-    and @records.get(at) is some(some(now))
-    and before.records.get(at) is some(some(was))
+    and (every id, record in before.records { Task(id) == task or identical(@records[id], record) })
+    and @records.get(Int(task)) is some(some(now))
+    and before.records.get(Int(task)) is some(some(was))
     and identical(now, TaskRecord { ..was, view: now.view })
     and now.view?.moment == was.view?.moment
 }

@@ -1,4 +1,5 @@
 // One kernel object: its committed value, the transactions that hold it, and its shadow copy.
+import ./task { Task }
 
 // How a transaction uses an object. To amend is to add to it or remove from it in a way that others
 // may do at the same time, as in creating a file in a folder or sending a task a signal.
@@ -12,7 +13,7 @@ pub fn can_share(a: Mode, b: Mode) -> Bool {
 
 // A shadow lives inside its writer's hold, so it can't outlast the hold or belong to two tasks, and
 // finding it takes no lookup. The usual cases allocate nothing.
-type Hold<T: Owned> = free | sole(Int, Mode) | crowd(Box<Set<Int>>, Mode) | shadowed(Int, T)
+type Hold<T: Owned> = free | sole(Task, Mode) | crowd(Box<Set<Task>>, Mode) | shadowed(Task, T)
 
 pub type Cell<T: Owned + Copy> { pub readonly committed: T, hold: Hold<T> }
   claim @hold is not :crowd(_, :write)
@@ -22,7 +23,7 @@ pub fn Cell.new(take committed: T) -> Cell<T> { Cell { committed, hold: :free } 
 pub fn Cell.is_free(self) -> Bool { @hold is :free }
 
 // Returns the mode in which the task holds this object, if it does.
-pub fn Cell.mode_of(self, task: Int) -> Mode? {
+pub fn Cell.mode_of(self, task: Task) -> Mode? {
   match @hold {
     :free => none
     :sole(holder, mode) => if holder == task { mode } else { none }
@@ -32,8 +33,8 @@ pub fn Cell.mode_of(self, task: Int) -> Mode? {
 }
 
 // Whether another task's hold stands in the way of this use.
-pub fn Cell.is_contested(self, task: Int, wanted: Mode) -> Bool {
-  claim result == any other: Int { @is_rival(other, task, wanted) }
+pub fn Cell.is_contested(self, task: Task, wanted: Mode) -> Bool {
+  claim result == any other: Task { @is_rival(other, task, wanted) }
 
   prove if @hold is :sole(holder, _) | :shadowed(holder, _) { @mode_of(holder) is not none }
 
@@ -46,8 +47,8 @@ pub fn Cell.is_contested(self, task: Int, wanted: Mode) -> Bool {
 }
 
 // Returns the other tasks whose holds stand in the way of this use.
-pub fn Cell.rivals(self, task: Int, wanted: Mode) -> List<Int> {
-  claim every other: Int { result.has(other) == @is_rival(other, task, wanted) }
+pub fn Cell.rivals(self, task: Task, wanted: Mode) -> List<Task> {
+  claim every other: Task { result.has(other) == @is_rival(other, task, wanted) }
 
   if not @is_contested(task, wanted) { return [] }
   match @hold {
@@ -59,7 +60,7 @@ pub fn Cell.rivals(self, task: Int, wanted: Mode) -> List<Int> {
 
 // Lets the task use this object until it's released. A task that both reads and amends an object
 // can share it with nobody, so it holds it for writing.
-pub fn Cell.grant(edit self, task: Int, wanted: Mode) {
+pub fn Cell.grant(edit self, task: Task, wanted: Mode) {
   require not @is_contested(task, wanted)
 
   claim @mode_of(task) == wanted or @mode_of(task) == :write
@@ -67,12 +68,12 @@ pub fn Cell.grant(edit self, task: Int, wanted: Mode) {
     @mode_of(task) == mode or @mode_of(task) == :write
   }
 
-  claim every other: Int {
+  claim every other: Task {
     other == task or @mode_of(other) == (old self).mode_of(other)
   }
 
   claim identical(@committed, old @committed)
-  claim every anyone: Int { identical(@seen_by(anyone), (old self).seen_by(anyone)) }
+  claim every anyone: Task { identical(@seen_by(anyone), (old self).seen_by(anyone)) }
 
   match edit @hold {
     :free => @hold = :sole(task, wanted)
@@ -91,7 +92,7 @@ pub fn Cell.grant(edit self, task: Int, wanted: Mode) {
 }
 
 // Returns the task's own shadow if it has one, and otherwise the committed value.
-pub fn Cell.seen_by(self, task: Int) -> read T {
+pub fn Cell.seen_by(self, task: Task) -> read T {
   claim @mode_of(task) == :write or identical(result, @committed)
 
   if @hold is :shadowed(holder, shadow) and holder == task { shadow } else { @committed }
@@ -100,7 +101,7 @@ pub fn Cell.seen_by(self, task: Int) -> read T {
 pub fn Cell.has_shadow(self) -> Bool { @hold is :shadowed(_, _) }
 
 // Returns the writer's shadow, which is copied from the committed value on first use.
-pub fn Cell.shadow(edit self, task: Int) -> edit T {
+pub fn Cell.shadow(edit self, task: Task) -> edit T {
   require @mode_of(task) == :write
 
   if not @has_shadow() { @hold = :shadowed(task, copy @committed) }
@@ -108,7 +109,7 @@ pub fn Cell.shadow(edit self, task: Int) -> edit T {
 }
 
 // Gives the writer's shadow a whole new value, with no copy of the old one.
-pub fn Cell.set_shadow(edit self, task: Int, take value: T) {
+pub fn Cell.set_shadow(edit self, task: Task, take value: T) {
   require @mode_of(task) == :write
 
   @hold = :shadowed(task, value)
@@ -123,7 +124,7 @@ pub fn Cell.in_place(edit self) -> edit T {
 
 // Ends the task's hold, and moves its shadow, if any, into the committed value's place. Returns the
 // value that this replaces.
-pub fn Cell.publish(edit self, task: Int) -> ignorable T? {
+pub fn Cell.publish(edit self, task: Task) -> ignorable T? {
   claim identical(result else @committed, old @committed)
   claim identical(@committed, (old self).seen_by(task))
   claim @has_lost_only(old self, task)
@@ -140,7 +141,7 @@ pub fn Cell.publish(edit self, task: Int) -> ignorable T? {
 }
 
 // Ends the task's hold, and drops its shadow, if any.
-pub fn Cell.release(edit self, task: Int) {
+pub fn Cell.release(edit self, task: Task) {
   claim identical(@committed, old @committed)
   claim @has_lost_only(old self, task)
 
@@ -155,13 +156,13 @@ pub fn Cell.release(edit self, task: Int) {
 }
 
 // Whether the other task's hold stands in the way of this use.
-pub spec fn Cell.is_rival(self, other: Int, task: Int, wanted: Mode) -> Bool {
+pub spec fn Cell.is_rival(self, other: Task, task: Task, wanted: Mode) -> Bool {
   other != task and @mode_of(other) is some(mode) and not can_share(mode, wanted)
 }
 
 // Whether the task's hold is gone, and every other holder has its hold and sees what it did before.
-pub spec fn Cell.has_lost_only(self, before: Cell<T>, task: Int) -> Bool {
-  @mode_of(task) is none and every other: Int {
+pub spec fn Cell.has_lost_only(self, before: Cell<T>, task: Task) -> Bool {
+  @mode_of(task) is none and every other: Task {
     if other != task {
       @mode_of(other) == before.mode_of(other)
         and (@mode_of(other) is none or identical(@seen_by(other), before.seen_by(other)))
@@ -170,7 +171,7 @@ pub spec fn Cell.has_lost_only(self, before: Cell<T>, task: Int) -> Bool {
 }
 
 // Nobody else holds an object that's being written, and nobody reads one that's being amended.
-pub proof fn holders_agree(cell: Cell<Int>, a: Int, b: Int) {
+pub proof fn holders_agree(cell: Cell<Int>, a: Task, b: Task) {
   claim if a != b and cell.mode_of(a) is some(first) and cell.mode_of(b) is some(second) {
     first == second and first != :write
   }

@@ -11,7 +11,7 @@ test "only two readers or two amenders can share an object" {
 
 test "a reader can become the writer once the other readers have left" {
   var cell = Cell.new(0)
-  for task in [1, 2, 3] { cell.grant(task, :read) }
+  for id in [1, 2, 3] { cell.grant(Task(id), :read) }
   expect cell.rivals(2, :write) == [1, 3]
   cell.release(1)
   cell.publish(3)

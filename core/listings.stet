@@ -1,6 +1,7 @@
 // The names that exist in each folder, kept apart from those that only a transaction is using, so
 // that a listing needn't pass another task's work. Names and folders go by their objects' numbers.
 import ./ring { Link, Members, Ring }
+import ./task { Task }
 
 // What one transaction has done to one folder. `removed` counts the committed names that are gone
 // for it.
@@ -8,7 +9,7 @@ data Draft { added: Ring = Ring.new(), removed: Size = 0 }
 
 // A committed name is in its folder's ring, and one that a transaction has added is in that
 // transaction's draft. Only one task at a time can change a name, so none is in two rings.
-pub type Listings { links: List<Link>, folders: List<Ring>, drafts: Map<Int, Map<Int, Draft>> }
+pub type Listings { links: List<Link>, folders: List<Ring>, drafts: Map<Task, Map<Int, Draft>> }
 
 pub fn Listings.new() -> Listings { Listings { links: [], folders: [], drafts: Map() } }
 
@@ -22,15 +23,15 @@ pub fn Listings.make_room(edit self, folder: Int, name: Int) {
 pub fn Listings.committed(self, folder: Int) -> Members { @ring(folder).members(@links) }
 
 // Returns the names that exist in the folder only for the task's transaction.
-pub fn Listings.added_by(self, task: Int, folder: Int) -> Members {
+pub fn Listings.added_by(self, task: Task, folder: Int) -> Members {
   @draft(task, folder).added.members(@links)
 }
 
 // Returns how many of the folder's committed names are gone for the task's transaction.
-pub fn Listings.removed_by(self, task: Int, folder: Int) -> Size { @draft(task, folder).removed }
+pub fn Listings.removed_by(self, task: Task, folder: Int) -> Size { @draft(task, folder).removed }
 
 // Whether the task sees no name in the folder.
-pub fn Listings.is_empty(self, task: Int, folder: Int) -> Bool {
+pub fn Listings.is_empty(self, task: Task, folder: Int) -> Bool {
   draft = @draft(task, folder)
   draft.added.size == 0 and draft.removed == @ring(folder).size
 }
@@ -44,7 +45,7 @@ pub fn Listings.change(edit self, folder: Int, name: Int, existed: Bool, exists:
 // Notes that a name has just come to exist for the task's transaction, or has ceased to.
 pub fn Listings.change_draft(
   edit self,
-  task: Int,
+  task: Task,
   folder: Int,
   name: Int,
   is_committed: Bool,
@@ -60,12 +61,12 @@ pub fn Listings.change_draft(
   }
 }
 
-pub fn Listings.drop_drafts(edit self, task: Int) { @drafts.swap_remove(task) }
+pub fn Listings.drop_drafts(edit self, task: Task) { @drafts.swap_remove(task) }
 
 // A folder that has never had a name may have no ring yet.
 fn Listings.ring(self, folder: Int) -> Ring { @folders.get(folder) else Ring.new() }
 
-fn Listings.draft(self, task: Int, folder: Int) -> Draft {
+fn Listings.draft(self, task: Task, folder: Int) -> Draft {
   drafts = @drafts.get(task) else return Draft {}
   drafts.get(folder) else Draft {}
 }

@@ -7,6 +7,7 @@ import ./error { Error }
 import ./history { History }
 import ./listings { Listings }
 import ./store { Store, Want }
+import ./task { Task }
 
 // The part of an object that a transaction can change. A name or a descriptor holds a link, a file
 // its bytes, and an open file its offset.
@@ -82,7 +83,7 @@ pub fn Objects.make(edit self, take kind: Kind, take value: Value) -> Int {
 
 // Makes an object that lasts as long as the task's transaction. Nobody else can reach it until a
 // link to it is committed, so it needs no shadow.
-pub fn Objects.make_for(edit self, task: Int, take kind: Kind, take value: Value) -> Int {
+pub fn Objects.make_for(edit self, task: Task, take kind: Kind, take value: Value) -> Int {
   claim @is_private_step(old self, task, may_lose: false) and @has_all_of(old self)
   claim @store.is_plain_step(old @store, task, is_refused: false)
 
@@ -100,17 +101,17 @@ pub fn Objects.release(edit self, object: Int) {
 }
 
 // Gets all that a call is about to change, or fails with none of it.
-pub inline fn Objects.acquire(edit self, task: Int, wants: [Want]) fails Error {
+pub inline fn Objects.acquire(edit self, task: Task, wants: [Want]) fails Error {
   if @store.acquire(task, wants) { return }
   fail if @store.phase(task) == :lost { Error.conflict } else { Error.busy }
 }
 
-pub inline fn Objects.acquire_one(edit self, task: Int, object: Int, mode: Mode) fails Error {
+pub inline fn Objects.acquire_one(edit self, task: Task, object: Int, mode: Mode) fails Error {
   @acquire(task, [Want { object, mode }])
 }
 
 // Gets an object that no other task can reach, for writing.
-pub fn Objects.acquire_own(edit self, task: Int, object: Int) {
+pub fn Objects.acquire_own(edit self, task: Task, object: Int) {
   claim every priority: Int {
     if (old @store).is_new(task, priority) { @store.is_new(task, priority) }
   }
@@ -119,18 +120,18 @@ pub fn Objects.acquire_own(edit self, task: Int, object: Int) {
   if not is_won { panic("no other task can hold this object") }
 }
 
-pub fn Objects.follow(edit self, task: Int, link: Int) -> Int? fails Error {
+pub fn Objects.follow(edit self, task: Task, link: Int) -> Int? fails Error {
   @acquire_one(task, link, :read)
   @target(task, link)
 }
 
 // The next few functions don't acquire anything. That's left to their callers.
 
-pub fn Objects.target(self, task: Int, link: Int) -> Int? {
+pub fn Objects.target(self, task: Task, link: Int) -> Int? {
   target_of(@store.cell(link).seen_by(task))
 }
 
-pub fn Objects.set_target(edit self, task: Int, link: Int, target: Int?) {
+pub fn Objects.set_target(edit self, task: Task, link: Int, target: Int?) {
   if @store.phase(task) == :plain {
     @note_commit(link, @target(task, link), target)
     if target is none { @maybe_garbage.push(link) }
@@ -142,7 +143,7 @@ pub fn Objects.set_target(edit self, task: Int, link: Int, target: Int?) {
 }
 
 // Calls use this and `edit_bytes` in place of the store's own, so that views keep what's replaced.
-pub inline fn Objects.set(edit self, task: Int, object: Int, take value: Value) {
+pub inline fn Objects.set(edit self, task: Task, object: Int, take value: Value) {
   if @is_change_in_view(task, object) {
     was = @store.replace_committed(object, value)
     retire(edit @history, object, @headers[object].kind, was)
@@ -151,23 +152,23 @@ pub inline fn Objects.set(edit self, task: Int, object: Int, take value: Value) 
   }
 }
 
-pub fn Objects.bytes(self, task: Int, file: Int) -> [u8] {
+pub fn Objects.bytes(self, task: Task, file: Int) -> [u8] {
   :bytes(bytes) = @store.cell(file).seen_by(task) else panic("a file holds bytes")
   bytes
 }
 
-pub fn Objects.edit_bytes(edit self, task: Int, file: Int) -> edit List<u8> {
+pub fn Objects.edit_bytes(edit self, task: Task, file: Int) -> edit List<u8> {
   if @is_change_in_view(task, file) { @history.keep_value(file, copy @store.cell(file).committed) }
   if edit @store.change(task, file) is :bytes(bytes) { bytes } else { panic("a file holds bytes") }
 }
 
-pub fn Objects.offset(self, task: Int, open_file: Int) -> Int {
+pub fn Objects.offset(self, task: Task, open_file: Int) -> Int {
   :offset(offset) = @store.cell(open_file).seen_by(task) else panic("an open file has an offset")
   offset
 }
 
 // Returns the names that the task sees in a folder, in no order.
-pub fn Objects.names(self, task: Int, folder: Int) -> List<Text> {
+pub fn Objects.names(self, task: Task, folder: Int) -> List<Text> {
   var names = List<Text>()
   sees_all = @listings.removed_by(task, folder) == 0
   for name in @listings.committed(folder) {
@@ -179,7 +180,7 @@ pub fn Objects.names(self, task: Int, folder: Int) -> List<Text> {
   names
 }
 
-pub fn Objects.is_empty(self, task: Int, folder: Int) -> Bool { @listings.is_empty(task, folder) }
+pub fn Objects.is_empty(self, task: Task, folder: Int) -> Bool { @listings.is_empty(task, folder) }
 
 fn Objects.text_of(self, name: Int) -> Str {
   :name(_, text) = @headers[name].kind else panic("only names are listed")
@@ -210,7 +211,7 @@ pub fn Objects.name_in(edit self, folder: Int, text: Str) -> Int {
 
 // Publishes the task's changes, and frees the garbage that they make. Older garbage is left to the
 // next sweep, since it may be all that a huge transaction had made when it lost.
-pub fn Objects.commit(edit self, task: Int) {
+pub fn Objects.commit(edit self, task: Task) {
   claim @store.is_in(task, :plain) and @store.keeps_others(old @store, task)
   claim @has_published(old self, task)
   claim @store.has_rank_after_end(old @store, task)
@@ -236,7 +237,7 @@ pub fn Objects.commit(edit self, task: Int) {
 }
 
 // Drops the task's changes, and leaves what it had made to the next sweep.
-pub fn Objects.abort(edit self, task: Int) {
+pub fn Objects.abort(edit self, task: Task) {
   @listings.drop_drafts(task)
   @store.abort(task)
 }
@@ -347,7 +348,7 @@ fn Objects.forget_name(edit self, folder: Int, text: Str, name: Int) {
 }
 
 // Whether the task's change would replace a committed value that an open view can see.
-inline fn Objects.is_change_in_view(self, task: Int, object: Int) -> Bool {
+inline fn Objects.is_change_in_view(self, task: Task, object: Int) -> Bool {
   @store.phase(task) == :plain and @history.is_in_view(object)
 }
 
@@ -372,7 +373,7 @@ fn Objects.note_commit(edit self, link: Int, from: Int?, to: Int?) {
 }
 
 // Keeps a transaction's own listings in step with a link that it's about to change.
-fn Objects.note_draft(edit self, task: Int, link: Int, to: Int?) {
+fn Objects.note_draft(edit self, task: Task, link: Int, to: Int?) {
   :name(folder, _) = @kind(link) else return
   exists = to is not none
   if exists == (@target(task, link) is not none) { return }
@@ -417,7 +418,7 @@ pub spec fn Objects.has_same_objects(self, before: Objects) -> Bool {
 
 // Whether a step that was taken in an open transaction has left all that's committed alone, and the
 // transaction is still open, or has lost if it may.
-pub spec fn Objects.is_private_step(self, before: Objects, task: Int, may_lose: Bool) -> Bool {
+pub spec fn Objects.is_private_step(self, before: Objects, task: Task, may_lose: Bool) -> Bool {
   if before.store.is_in(task, :open) {
     @has_all_of(before) and (@store.is_in(task, :open) or (may_lose and @store.is_in(task, :lost)))
   } else {
@@ -446,7 +447,7 @@ pub spec fn Objects.has_unlinked_only(self, before: Objects, links: [Int]) -> Bo
 }
 
 // Whether every object's committed value is the one that the task saw, or it's garbage and is gone.
-pub spec fn Objects.has_published(self, before: Objects, task: Int) -> Bool {
+pub spec fn Objects.has_published(self, before: Objects, task: Task) -> Bool {
   every object, cell in before.store.all_cells() {
     @has_or_freed(before, object, cell.seen_by(task))
   }

@@ -5,6 +5,7 @@
 // reads see committed values and disturb nobody, and its changes have to win their conflicts too.
 import ./cell { Cell, Mode }
 import ./rank { Rank }
+import ./task { Task }
 
 // A task stays `lost` until it aborts. If it went straight back to `plain`, the rest of what it
 // meant as a transaction would take effect piece by piece. One that's `viewing` asks the store for
@@ -42,11 +43,11 @@ pub type Store<T: Owned + Copy> {
 }
   // Only an open transaction holds anything, and it knows all that it holds.
   claim every object, cell in @cells {
-    every task: Int {
+    every task: Task {
       if cell.mode_of(task) is not none {
-        0 <= task < @records.size
-          and @records[task].phase == :open
-          and @records[task].held.has(object)
+        @has_task(task)
+          and @records[Int(task)].phase == :open
+          and @records[Int(task)].held.has(object)
       }
     }
   }
@@ -86,16 +87,16 @@ pub type Store<T: Owned + Copy> {
 
   // A transaction stays marked as it began, until it ends.
   claim every method except [begin, commit, abort, change] {
-    every at, record in old @records { @records.get(at)?.is_side_work == record.is_side_work }
+    every id, record in old @records { @records.get(id)?.is_side_work == record.is_side_work }
   }
 
   // A task's count goes up just when it begins a transaction or a view, so each has its own number.
   claim every method except [change] {
-    every at, record in old @records { @records.get(at) is some(now) and now.counts_begin(record) }
+    every id, record in old @records { @records.get(id) is some(now) and now.counts_begin(record) }
   }
 
 // Any conflict has an open transaction on one side, so exactly one side outranks the other.
-pub proof fn no_conflict_is_a_draw(store: Store<Int>, other: Int, task: Int, wants: [Want]) {
+pub proof fn no_conflict_is_a_draw(store: Store<Int>, other: Task, task: Task, wants: [Want]) {
   claim if store.is_rival(other, task, wants) {
     store.rank(other).outranks(store.rank(task)) != store.rank(task).outranks(store.rank(other))
   }
@@ -105,12 +106,12 @@ pub fn Store.new() -> Store<T> {
   Store { cells: [], records: [], next_ticket: 0, released: [] }
 }
 
-pub fn Store.add_task(edit self, priority: Int) -> Int {
-  claim result == old @records.size and @is_new(result, priority)
+pub fn Store.add_task(edit self, priority: Int) -> Task {
+  claim Int(result) == old @records.size and @is_new(result, priority)
 
   fresh = Standing { level: priority }
   @records.push(TaskRecord { priority, main: fresh, side: fresh })
-  @records.size - 1
+  Task(@records.size - 1)
 }
 
 pub fn Store.add_object(edit self, take value: T) -> Int {
@@ -120,26 +121,32 @@ pub fn Store.add_object(edit self, take value: T) -> Int {
 
 pub spec fn Store.task_count(self) -> Int { @records.size }
 
-pub spec fn Store.is_in(self, task: Int, phase: Phase) -> Bool {
-  @records.get(task)?.phase == phase
+pub fn Store.has_task(self, task: Task) -> Bool { 0 <= Int(task) < @records.size }
+
+pub spec fn Store.is_in(self, task: Task, phase: Phase) -> Bool {
+  @records.get(Int(task))?.phase == phase
 }
 
-pub spec fn Store.has_loss(self, task: Int, loss: Loss) -> Bool {
-  @records.get(task)?.main.loss == loss
+pub spec fn Store.has_loss(self, task: Task, loss: Loss) -> Bool {
+  @records.get(Int(task))?.main.loss == loss
 }
 
-pub fn Store.phase(self, task: Int) -> Phase { @records[task].phase }
+pub fn Store.phase(self, task: Task) -> Phase { @records[Int(task)].phase }
 
 // Returns how many transactions and views the task has begun. A ticket can't tell them apart, since
 // a loser keeps it for its next try.
-pub fn Store.begun_by(self, task: Int) -> Int { @records[task].begun }
+pub fn Store.begun_by(self, task: Task) -> Int { @records[Int(task)].begun }
 
 // Returns what the task has lost, apart from side work.
-pub fn Store.loss(self, task: Int) -> Loss { @records[task].main.loss }
+pub fn Store.loss(self, task: Task) -> Loss { @records[Int(task)].main.loss }
 
 // A task with no ticket is behind everyone who has one.
-pub fn Store.rank(self, task: Int) -> Rank {
-  spec used = if @records[task].is_side_work { @records[task].side } else { @records[task].main }
+pub fn Store.rank(self, task: Task) -> Rank {
+  spec used = if @records[Int(task)].is_side_work {
+    @records[Int(task)].side
+  } else {
+    @records[Int(task)].main
+  }
 
   claim result.level == used.level
   claim if used.ticket is some(ticket) {
@@ -150,12 +157,12 @@ pub fn Store.rank(self, task: Int) -> Rank {
     }
   }
 
-  standing = @records[task].standing()
+  standing = @records[Int(task)].standing()
   Rank { level: standing.level, ticket: standing.ticket else @next_ticket }
 }
 
 // Returns the objects that the task's transaction has touched, once each.
-pub fn Store.held_by(self, task: Int) -> [Int] { @records[task].held }
+pub fn Store.held_by(self, task: Task) -> [Int] { @records[Int(task)].held }
 
 pub spec fn Store.all_cells(self) -> [Cell<T>] { @cells }
 
@@ -169,21 +176,21 @@ pub fn Store.pop_released(edit self, keep: Size) -> Int? {
 
 pub fn Store.released_count(self) -> Size { @released.size }
 
-pub fn Store.begin(edit self, task: Int, side_work: Bool = false) {
+pub fn Store.begin(edit self, task: Task, side_work: Bool = false) {
   require @phase(task) == :plain
 
   claim @phase(task) == :open and identical(@cells, old @cells)
   claim (side_work or @rank(task) == (old self).rank(task)) and @keeps_others(old self, task)
   claim @has_begun(old self, task, side_work)
 
-  @records[task].phase = :open
-  @records[task].begun += 1
-  @records[task].is_side_work = side_work
-  @records[task].standing().take_ticket(edit @next_ticket)
+  @records[Int(task)].phase = :open
+  @records[Int(task)].begun += 1
+  @records[Int(task)].is_side_work = side_work
+  @records[Int(task)].standing().take_ticket(edit @next_ticket)
 }
 
 // Gives `retire` each object that the task held, and its old value if the commit replaced that.
-pub fn Store.commit(edit self, task: Int, retire: fn(Int, take T?)) {
+pub fn Store.commit(edit self, task: Task, retire: fn(Int, take T?)) {
   require @phase(task) == :open
 
   // Every object now has the value that the task saw, and no other transaction is disturbed.
@@ -196,9 +203,9 @@ pub fn Store.commit(edit self, task: Int, retire: fn(Int, take T?)) {
   claim @has_rank_after_end(old self, task) and @keeps_others(old self, task)
 
   spec before = @cells
-  for at, object in @records[task].held {
+  for at, object in @records[Int(task)].held {
     invariant every other, cell in before {
-      if @records[task].held[..at].has(other) {
+      if @records[Int(task)].held[..at].has(other) {
         identical(@cells[other].committed, cell.seen_by(task))
           and @cells[other].has_lost_only(cell, task)
       } else {
@@ -210,11 +217,11 @@ pub fn Store.commit(edit self, task: Int, retire: fn(Int, take T?)) {
   }
 
   @forget_holds(task)
-  @records[task].end_transaction()
+  @records[Int(task)].end_transaction()
 }
 
 // A loser keeps the rank that it has gained, for its next try.
-pub fn Store.abort(edit self, task: Int) {
+pub fn Store.abort(edit self, task: Task) {
   require @phase(task) is :open | :lost
 
   claim @has_same_values(old self) and @phase(task) == :plain
@@ -223,32 +230,32 @@ pub fn Store.abort(edit self, task: Int) {
   claim @has_rank_after_end(old self, task)
 
   if @phase(task) == :open { @roll_back(task) }
-  @records[task].end_transaction()
+  @records[Int(task)].end_transaction()
 }
 
-pub fn Store.begin_view(edit self, task: Int) {
+pub fn Store.begin_view(edit self, task: Task) {
   require @phase(task) == :plain
 
-  @records[task].phase = :viewing
-  @records[task].begun += 1
+  @records[Int(task)].phase = :viewing
+  @records[Int(task)].begun += 1
 }
 
-pub fn Store.end_view(edit self, task: Int) {
+pub fn Store.end_view(edit self, task: Task) {
   require @phase(task) == :viewing
 
-  @records[task].phase = :plain
+  @records[Int(task)].phase = :plain
 }
 
 // Clears the way for a call, and returns whether it may go on. The task has to outrank every
 // transaction in its way, and then they all lose. Otherwise it loses, and they are left alone.
-pub inline fn Store.acquire(edit self, task: Int, wants: [Want]) -> Bool {
+pub inline fn Store.acquire(edit self, task: Task, wants: [Want]) -> Bool {
   require @phase(task) is :plain | :open
 
   claim @has_same_values(old self)
 
   // The call goes on exactly when no task in its way has a higher rank, and never by a draw.
   claim result == (old self).has_no_stronger_rival(task, wants)
-  claim every other in 0..@records.size {
+  claim every other in Task(0)..Task(@records.size) {
     if result and (old self).is_rival(other, task, wants) {
       (old self).rank(task).outranks((old self).rank(other))
     }
@@ -283,8 +290,8 @@ pub inline fn Store.acquire(edit self, task: Int, wants: [Want]) -> Bool {
 
 // Settles a conflict just as `acquire` does, but for a task in any phase, which gets no hold. It's
 // for a task's last act, so that it has the rank that's in force as it exits.
-pub fn Store.contest(edit self, task: Int, want: Want) {
-  require 0 <= task < @records.size
+pub fn Store.contest(edit self, task: Task, want: Want) {
+  require @has_task(task)
 
   spec wins = (old self).has_no_stronger_rival(task, [want])
 
@@ -303,17 +310,17 @@ pub fn Store.contest(edit self, task: Int, want: Want) {
 }
 
 // Returns the value for a task that has acquired it for writing to change.
-pub fn Store.change(edit self, task: Int, object: Int) -> edit T {
+pub fn Store.change(edit self, task: Task, object: Int) -> edit T {
   if @phase(task) == :open { @cells[object].shadow(task) } else { @cells[object].in_place() }
 }
 
 // Whether `change` would have to copy the value.
-pub fn Store.needs_shadow(self, task: Int, object: Int) -> Bool {
+pub fn Store.needs_shadow(self, task: Task, object: Int) -> Bool {
   @phase(task) == :open and not @cells[object].has_shadow()
 }
 
 // Does the same as assigning to `change`, but never copies the old value.
-pub fn Store.set(edit self, task: Int, object: Int, take value: T) {
+pub fn Store.set(edit self, task: Task, object: Int, take value: T) {
   claim identical(@cells[object].seen_by(task), old value)
   claim if @phase(task) == :open { @has_same_values(old self) }
 
@@ -329,27 +336,27 @@ pub fn Store.replace_committed(edit self, object: Int, take value: T) -> ignorab
   replace(edit @cells[object].in_place(), value)
 }
 
-inline fn Store.is_contested(self, task: Int, want: Want) -> Bool {
+inline fn Store.is_contested(self, task: Task, want: Want) -> Bool {
   if want.mode == :read and @phase(task) == :plain { return false }
   @cells[want.object].is_contested(task, want.mode)
 }
 
-inline fn Store.hold(edit self, task: Int, want: Want) {
+inline fn Store.hold(edit self, task: Task, want: Want) {
   require @phase(task) == :open
 
-  if @cells[want.object].mode_of(task) is none { @records[task].held.push(want.object) }
+  if @cells[want.object].mode_of(task) is none { @records[Int(task)].held.push(want.object) }
 
   // allow(slow-guard): a search of the holders for any other task stops by the second one.
   @cells[want.object].grant(task, want.mode)
 }
 
 // Returns the transactions in the way of a call. One that's in its way twice is listed twice.
-fn Store.rivals(self, task: Int, wants: [Want]) -> List<Int> {
-  require 0 <= task < @records.size
+fn Store.rivals(self, task: Task, wants: [Want]) -> List<Task> {
+  require @has_task(task)
 
-  claim every other: Int { result.has(other) == @is_rival(other, task, wants) }
+  claim every other: Task { result.has(other) == @is_rival(other, task, wants) }
 
-  var rivals = List<Int>()
+  var rivals = List<Task>()
   for want in wants {
     if @is_contested(task, want) { rivals.append(@cells[want.object].rivals(task, want.mode)) }
   }
@@ -358,9 +365,9 @@ fn Store.rivals(self, task: Int, wants: [Want]) -> List<Int> {
 }
 
 // Settles a call's conflicts, and returns whether the task won them.
-fn Store.settle(edit self, task: Int, wants: [Want]) -> Bool {
-  require 0 <= task < @records.size
-  proved require any other: Int { @is_rival(other, task, wants) }
+fn Store.settle(edit self, task: Task, wants: [Want]) -> Bool {
+  require @has_task(task)
+  proved require any other: Task { @is_rival(other, task, wants) }
 
   claim @has_same_values(old self) and @records.size == old @records.size
   claim result == (old self).has_no_stronger_rival(task, wants)
@@ -383,7 +390,7 @@ fn Store.settle(edit self, task: Int, wants: [Want]) -> Bool {
     invariant best == rank or best.outranks(rank)
     invariant (best == rank) == rivals[..at].all(other => not @rank(other).outranks(rank))
     invariant best == rank or rivals[..at].any(other => @rank(other) == best)
-    invariant rivals[..at].all(other => @records[other].standing().level <= best.level)
+    invariant rivals[..at].all(other => @records[Int(other)].standing().level <= best.level)
 
     if @rank(rival).outranks(best) { best = @rank(rival) }
   }
@@ -395,15 +402,15 @@ fn Store.settle(edit self, task: Int, wants: [Want]) -> Bool {
 
   spec before = self
   for at, rival in rivals {
-    invariant every other in 0..@records.size {
+    invariant every other in Task(0)..Task(@records.size) {
       @phase(other) == if rivals[..at].has(other) { :lost } else { before.phase(other) }
     }
 
-    invariant every other, record in before.records {
-      if rivals[..at].has(other) {
-        @has_lost(before, other, record.standing().level < rank.level)
+    invariant every id, record in before.records {
+      if rivals[..at].has(Task(id)) {
+        @has_lost(before, Task(id), record.standing().level < rank.level)
       } else {
-        @has_same_rank(before, other)
+        @has_same_rank(before, Task(id))
       }
     }
 
@@ -414,19 +421,20 @@ fn Store.settle(edit self, task: Int, wants: [Want]) -> Bool {
   true
 }
 
-fn Store.lose(edit self, task: Int, winner: Rank) {
+fn Store.lose(edit self, task: Task, winner: Rank) {
   claim every object, cell in old @cells { @cells[object].has_lost_only(cell, task) }
   claim @has_same_values(old self) and @records.size == old @records.size
-  claim every other, record in old @records {
-    @phase(other) == if other == task and record.phase == :open { :lost } else { record.phase }
+  claim every id, record in old @records {
+    @records[id].phase
+      == if Task(id) == task and record.phase == :open { :lost } else { record.phase }
   }
 
-  claim @has_lost(old self, task, (old @records[task]).standing().level < winner.level)
+  claim @has_lost(old self, task, (old @records[Int(task)]).standing().level < winner.level)
   claim @keeps_others(old self, task)
 
   if @phase(task) == :open { @roll_back(task) }
   level = @rank(task).after_losing_to(winner).level
-  edit record = @records[task]
+  edit record = @records[Int(task)]
   record.standing().level = level
   record.standing().take_ticket(edit @next_ticket)
   if record.phase == :open {
@@ -437,14 +445,14 @@ fn Store.lose(edit self, task: Int, winner: Rank) {
   }
 }
 
-fn Store.roll_back(edit self, task: Int) {
+fn Store.roll_back(edit self, task: Task) {
   claim @has_same_values(old self)
   claim every object, cell in old @cells { @cells[object].has_lost_only(cell, task) }
 
   spec before = @cells
-  for at, object in @records[task].held {
+  for at, object in @records[Int(task)].held {
     invariant every other, cell in before {
-      if @records[task].held[..at].has(other) {
+      if @records[Int(task)].held[..at].has(other) {
         identical(@cells[other].committed, cell.committed)
           and @cells[other].has_lost_only(cell, task)
       } else {
@@ -458,19 +466,19 @@ fn Store.roll_back(edit self, task: Int) {
   @forget_holds(task)
 }
 
-fn Store.forget_holds(edit self, task: Int) {
+fn Store.forget_holds(edit self, task: Task) {
   proved require every cell in @cells { cell.mode_of(task) is none }
 
-  @released.append(@records[task].held.take())
+  @released.append(@records[Int(task)].held.take())
 }
 
 // Takes a task that has had its turn outside a transaction back to its priority.
-pub fn Store.reset_rank(edit self, task: Int) {
+pub fn Store.reset_rank(edit self, task: Task) {
   proved require @is_in(task, :plain)
 
-  claim @is_fresh(task, old @records[task].priority) and @keeps_others(old self, task)
+  claim @is_fresh(task, old @records[Int(task)].priority) and @keeps_others(old self, task)
 
-  @records[task].reset_rank()
+  @records[Int(task)].reset_rank()
 }
 
 // Returns the rank that's in force.
@@ -523,11 +531,11 @@ spec fn TaskRecord.keeps_idle_rank(self, before: TaskRecord) -> Bool {
 }
 
 // Whether the other task holds something that the call wants, in a way that they can't share.
-pub spec fn Store.is_rival(self, other: Int, task: Int, wants: [Want]) -> Bool {
+pub spec fn Store.is_rival(self, other: Task, task: Task, wants: [Want]) -> Bool {
   any want in wants {
     0 <= want.object < @cells.size
-      and 0 <= task < @records.size
-      and (want.mode != :read or @records[task].phase != :plain)
+      and @has_task(task)
+      and (want.mode != :read or @records[Int(task)].phase != :plain)
       and @cells[want.object].is_rival(other, task, want.mode)
   }
 }
@@ -537,8 +545,8 @@ pub spec fn Store.has_same_values(self, before: Store<T>) -> Bool {
     and every object, cell in before.cells { identical(@cells[object].committed, cell.committed) }
 }
 
-pub spec fn Store.has_no_stronger_rival(self, task: Int, wants: [Want]) -> Bool {
-  0 <= task < @records.size and every other in 0..@records.size {
+pub spec fn Store.has_no_stronger_rival(self, task: Task, wants: [Want]) -> Bool {
+  @has_task(task) and every other in Task(0)..Task(@records.size) {
     if @is_rival(other, task, wants) { not @rank(other).outranks(@rank(task)) }
   }
 }
@@ -547,27 +555,27 @@ pub spec fn Store.has_no_stronger_rival(self, task: Int, wants: [Want]) -> Bool 
 pub spec fn Store.only_rivals_lost(
   self,
   before: Store<T>,
-  task: Int,
+  task: Task,
   wants: [Want],
   won: Bool,
 ) -> Bool {
-  @records.size == before.records.size and every other, record in before.records {
-    other == task
-      or @records[other].phase
-        == if won and before.is_rival(other, task, wants) { :lost } else { record.phase }
+  @records.size == before.records.size and every id, record in before.records {
+    Task(id) == task
+      or @records[id].phase
+        == if won and before.is_rival(Task(id), task, wants) { :lost } else { record.phase }
   }
 }
 
-pub spec fn Store.holds(self, task: Int, want: Want) -> Bool {
+pub spec fn Store.holds(self, task: Task, want: Want) -> Bool {
   @cells.get(want.object) is some(cell)
     and (cell.mode_of(task) == want.mode or cell.mode_of(task) == :write)
 }
 
 // Whether each other transaction that's still open holds what it did, and sees the same there.
-pub spec fn Store.keeps_holds(self, before: Store<T>, task: Int) -> Bool {
+pub spec fn Store.keeps_holds(self, before: Store<T>, task: Task) -> Bool {
   @cells.size == before.cells.size and every object, cell in before.cells {
-    every other in 0..@records.size {
-      if other != task and @records[other].phase == :open {
+    every other in Task(0)..Task(@records.size) {
+      if other != task and @records[Int(other)].phase == :open {
         @cells[object].mode_of(other) == cell.mode_of(other)
           and (cell.mode_of(other) is none
             or identical(@cells[object].seen_by(other), cell.seen_by(other)))
@@ -577,26 +585,26 @@ pub spec fn Store.keeps_holds(self, before: Store<T>, task: Int) -> Bool {
 }
 
 // Whether the task's main rank is just its priority, with no level or seniority gained.
-pub spec fn Store.is_fresh(self, task: Int, priority: Int) -> Bool {
-  @records.get(task) is some(record)
+pub spec fn Store.is_fresh(self, task: Task, priority: Int) -> Bool {
+  @records.get(Int(task)) is some(record)
     and record.priority == priority
     and record.main.is_fresh(priority)
 }
 
 // Whether that's true of its second rank too.
-pub spec fn Store.is_new(self, task: Int, priority: Int) -> Bool {
-  @is_fresh(task, priority) and @records[task].side.is_fresh(priority)
+pub spec fn Store.is_new(self, task: Task, priority: Int) -> Bool {
+  @is_fresh(task, priority) and @records[Int(task)].side.is_fresh(priority)
 }
 
-pub spec fn Store.has_gone_back(self, before: Store<T>, task: Int) -> Bool {
-  before.records.get(task) is some(was) and @is_fresh(task, was.priority)
+pub spec fn Store.has_gone_back(self, before: Store<T>, task: Task) -> Bool {
+  before.records.get(Int(task)) is some(was) and @is_fresh(task, was.priority)
 }
 
 // Whether the task's transaction is marked as asked, the rank that it uses has kept all that it had
 // gained, and the other is as it was.
-pub spec fn Store.has_begun(self, before: Store<T>, task: Int, side_work: Bool) -> Bool {
-  now = @records.get(task) else return false
-  was = before.records.get(task) else return false
+pub spec fn Store.has_begun(self, before: Store<T>, task: Task, side_work: Bool) -> Bool {
+  now = @records.get(Int(task)) else return false
+  was = before.records.get(Int(task)) else return false
   used = if side_work { was.side } else { was.main }
   now.is_side_work == side_work
     and was.keeps_idle_rank(now)
@@ -607,9 +615,9 @@ pub spec fn Store.has_begun(self, before: Store<T>, task: Int, side_work: Bool) 
 
 // Whether the rank that the transaction used has been kept if it had lost, and otherwise has gone
 // back to the task's priority. The other rank is as it was, and the main one is in force.
-pub spec fn Store.has_rank_after_end(self, before: Store<T>, task: Int) -> Bool {
-  now = @records.get(task) else return false
-  was = before.records.get(task) else return false
+pub spec fn Store.has_rank_after_end(self, before: Store<T>, task: Task) -> Bool {
+  now = @records.get(Int(task)) else return false
+  was = before.records.get(Int(task)) else return false
   used = if was.is_side_work { now.side } else { now.main }
   now.priority == was.priority
     and not now.is_side_work
@@ -619,7 +627,7 @@ pub spec fn Store.has_rank_after_end(self, before: Store<T>, task: Int) -> Bool 
 
 // Whether a step outside a transaction has noted a lost call if it was refused, and otherwise has
 // left the task's rank alone or used it up.
-pub spec fn Store.is_plain_step(self, before: Store<T>, task: Int, is_refused: Bool) -> Bool {
+pub spec fn Store.is_plain_step(self, before: Store<T>, task: Task, is_refused: Bool) -> Bool {
   if not before.is_in(task, :plain) { return true }
   @is_in(task, :plain)
     and if is_refused {
@@ -630,15 +638,14 @@ pub spec fn Store.is_plain_step(self, before: Store<T>, task: Int, is_refused: B
 }
 
 // Whether every other task has the rank, the phase and the list of holds that it had.
-pub spec fn Store.keeps_others(self, before: Store<T>, task: Int) -> Bool {
-  @records.size == before.records.size and every other, record in before.records {
-    other == task or identical(@records[other], record)
-  }
+pub spec fn Store.keeps_others(self, before: Store<T>, task: Task) -> Bool {
+  @records.size == before.records.size
+    and every id, record in before.records { Task(id) == task or identical(@records[id], record) }
 }
 
-pub spec fn Store.has_same_rank(self, before: Store<T>, task: Int) -> Bool {
-  @records.get(task) is some(now)
-    and before.records.get(task) is some(was)
+pub spec fn Store.has_same_rank(self, before: Store<T>, task: Task) -> Bool {
+  @records.get(Int(task)) is some(now)
+    and before.records.get(Int(task)) is some(was)
     and now.priority == was.priority
     and now.is_side_work == was.is_side_work
     and now.main == was.main
@@ -646,9 +653,9 @@ pub spec fn Store.has_same_rank(self, before: Store<T>, task: Int) -> Bool {
 }
 
 // Whether the task has kept its seniority, or begun to gain it, and risen a level if it climbs.
-pub spec fn Store.has_lost(self, before: Store<T>, task: Int, climbs: Bool) -> Bool {
-  @records.get(task) is some(now)
-    and before.records.get(task) is some(was)
+pub spec fn Store.has_lost(self, before: Store<T>, task: Task, climbs: Bool) -> Bool {
+  @records.get(Int(task)) is some(now)
+    and before.records.get(Int(task)) is some(was)
     and now.priority == was.priority
     and now.standing().level == was.standing().level + (if climbs { 1 } else { 0 })
     and now.standing().ticket == (was.standing().ticket else before.next_ticket)
@@ -662,13 +669,14 @@ pub spec fn Store.has_lost(self, before: Store<T>, task: Int, climbs: Bool) -> B
 
 // Whether each rival has lost once, however many objects it lost over, and no bystander's rank has
 // changed. Nor has the winner's, unless it won with a plain call, which uses up what it had gained.
-pub spec fn Store.has_ranks_after_win(self, before: Store<T>, task: Int, wants: [Want]) -> Bool {
-  before.records.get(task) is some(winner) and every other, record in before.records {
+pub spec fn Store.has_ranks_after_win(self, before: Store<T>, task: Task, wants: [Want]) -> Bool {
+  before.records.get(Int(task)) is some(winner) and every id, record in before.records {
+    other = Task(id)
     if before.is_rival(other, task, wants) {
       @has_lost(before, other, record.standing().level < winner.standing().level)
     } else if other == task
         and record.phase == :plain
-        and any rival: Int { before.is_rival(rival, task, wants) } {
+        and any rival: Task { before.is_rival(rival, task, wants) } {
       @is_fresh(task, record.priority)
     } else {
       @has_same_rank(before, other)
@@ -677,10 +685,10 @@ pub spec fn Store.has_ranks_after_win(self, before: Store<T>, task: Int, wants: 
 }
 
 // Whether the task alone has lost, and has climbed exactly if some rival's level was higher.
-pub spec fn Store.has_ranks_after_loss(self, before: Store<T>, task: Int, wants: [Want]) -> Bool {
-  loser = before.records.get(task) else return false
-  climbs = any other, record in before.records {
-    before.is_rival(other, task, wants) and record.standing().level > loser.standing().level
+pub spec fn Store.has_ranks_after_loss(self, before: Store<T>, task: Task, wants: [Want]) -> Bool {
+  loser = before.records.get(Int(task)) else return false
+  climbs = any id, record in before.records {
+    before.is_rival(Task(id), task, wants) and record.standing().level > loser.standing().level
   }
 
   @has_lost(before, task, climbs) and @keeps_others(before, task)

@@ -6,17 +6,19 @@ fn store_with(priorities: [Int]) -> Store<Int> {
   store
 }
 
-fn Store.try_read(edit self, task: Int, object: Int) -> Bool {
+fn Store.try_read(edit self, task: Task, object: Int) -> Bool {
   @acquire(task, [Want { object, mode: :read }])
 }
 
-fn try_add(edit store: Store<Int>, task: Int, object: Int, amount: Int) -> Bool {
+fn try_add(edit store: Store<Int>, task: Task, object: Int, amount: Int) -> Bool {
   if not store.acquire(task, [Want { object, mode: :write }]) { return false }
   store.change(task, object) += amount
   true
 }
 
-fn values(store: Store<Int>, task: Int) -> List<Int> { store.cells.map(cell => cell.seen_by(task)) }
+fn values(store: Store<Int>, task: Task) -> List<Int> {
+  store.cells.map(cell => cell.seen_by(task))
+}
 
 test "changes are private until the commit, and an abort drops them" {
   var store = store_with([0, 0])
@@ -54,9 +56,9 @@ test "a plain read disturbs no writer" {
 
 test "a call that loses to one rival aborts none of the others" {
   var store = store_with([1, 9, 5])
-  for task in [0, 1] {
-    store.begin(task)
-    expect store.try_read(task, task)
+  for id in [0, 1] {
+    store.begin(Task(id))
+    expect store.try_read(Task(id), object: id)
   }
 
   expect not store.acquire(2, [Want { object: 0, mode: :write }, Want { object: 1, mode: :write }])
@@ -66,14 +68,14 @@ test "a call that loses to one rival aborts none of the others" {
 test "a loser keeps what it gains across its tries, and gives it up when it commits" {
   var store = store_with([0, 3])
   for level in 1..=3 {
-    for task in [1, 0] { store.begin(task) }
+    for id in [1, 0] { store.begin(Task(id)) }
     expect try_add(edit store, 1, 0, 1) and not try_add(edit store, 0, 0, 100)
     store.abort(0)
     store.commit(1, (_, _) => {})
     expect store.rank(0).level == level
   }
 
-  for task in [1, 0] { store.begin(task) }
+  for id in [1, 0] { store.begin(Task(id)) }
   expect try_add(edit store, 1, 0, 1) and try_add(edit store, 0, 0, 100)
   store.commit(0, (_, _) => {})
   expect values(store, 0)[0] == 103 and store.rank(0).level == 0

@@ -3,6 +3,7 @@
 import random
 import ./cell { Mode }
 import ./store { Phase, Store, Want }
+import ./task { Task }
 
 const task_count = 4
 const object_count = 3
@@ -18,18 +19,18 @@ data PlainTask {
 
 data PlainStore { tasks: List<PlainTask>, values: List<Int>, now: Int = 0 }
 
-fn PlainStore.level(self, task: Int) -> Int { @tasks[task].priority + @tasks[task].gain }
+fn PlainStore.level(self, id: Int) -> Int { @tasks[id].priority + @tasks[id].gain }
 
-fn PlainStore.standing(self, task: Int) -> (Int, Int) {
-  (@level(task), -(@tasks[task].trying_since else @now))
+fn PlainStore.standing(self, id: Int) -> (Int, Int) {
+  (@level(id), -(@tasks[id].trying_since else @now))
 }
 
-fn PlainStore.start_trying(edit self, task: Int) {
-  @tasks[task].trying_since = @tasks[task].trying_since else @now
+fn PlainStore.start_trying(edit self, id: Int) {
+  @tasks[id].trying_since = @tasks[id].trying_since else @now
 }
 
-fn PlainStore.start_afresh(edit self, task: Int) {
-  @tasks[task] = PlainTask { priority: @tasks[task].priority }
+fn PlainStore.start_afresh(edit self, id: Int) {
+  @tasks[id] = PlainTask { priority: @tasks[id].priority }
 }
 
 fn PlainStore.lose(edit self, loser: Int, winner: Int) {
@@ -44,52 +45,52 @@ fn clash(a: Want, b: Want) -> Bool {
   a.object == b.object and (a.mode != b.mode or a.mode == :write)
 }
 
-fn PlainStore.acquire(edit self, task: Int, wants: [Want]) -> Bool {
-  is_plain = @tasks[task].phase == :plain
+fn PlainStore.acquire(edit self, id: Int, wants: [Want]) -> Bool {
+  is_plain = @tasks[id].phase == :plain
   needs = wants.filter(want => not is_plain or want.mode != :read)
   rivals = List.filled_by(task_count, other => other).filter(other => {
-    other != task and @tasks[other].used.any(used => needs.any(need => clash(used, need)))
+    other != id and @tasks[other].used.any(used => needs.any(need => clash(used, need)))
   })
 
   if rivals.max_by(rival => @standing(rival)) is some(best) {
-    if @standing(best) > @standing(task) {
-      @lose(task, best)
+    if @standing(best) > @standing(id) {
+      @lose(id, best)
       return false
     }
 
-    for rival in rivals { @lose(rival, task) }
-    if is_plain { @start_afresh(task) }
+    for rival in rivals { @lose(rival, id) }
+    if is_plain { @start_afresh(id) }
   }
 
-  if not is_plain { @tasks[task].used.extend(wants) }
+  if not is_plain { @tasks[id].used.extend(wants) }
   true
 }
 
-fn end_transaction(edit store: Store<Int>, edit model: PlainStore, task: Int, commits: Bool) {
-  if model.tasks[task].phase == :lost {
-    store.abort(task)
-    model.tasks[task].phase = :plain
+fn end_transaction(edit store: Store<Int>, edit model: PlainStore, id: Int, commits: Bool) {
+  if model.tasks[id].phase == :lost {
+    store.abort(Task(id))
+    model.tasks[id].phase = :plain
     return
   }
 
   if commits {
-    store.commit(task, (_, _) => {})
-    for object, value in model.tasks[task].written { model.values[object] = value }
+    store.commit(Task(id), (_, _) => {})
+    for object, value in model.tasks[id].written { model.values[object] = value }
   } else {
-    store.abort(task)
+    store.abort(Task(id))
   }
 
-  model.start_afresh(task)
+  model.start_afresh(id)
 }
 
-fn use_objects(edit store: Store<Int>, edit model: PlainStore, task: Int, wants: [Want]) {
-  is_allowed = model.acquire(task, wants)
-  expect store.acquire(task, wants) == is_allowed
+fn use_objects(edit store: Store<Int>, edit model: PlainStore, id: Int, wants: [Want]) {
+  is_allowed = model.acquire(id, wants)
+  expect store.acquire(Task(id), wants) == is_allowed
   for want in wants {
     if not is_allowed or want.mode != :write { continue }
-    store.set(task, want.object, model.now)
-    if model.tasks[task].phase == :open {
-      model.tasks[task].written[want.object] = model.now
+    store.set(Task(id), want.object, model.now)
+    if model.tasks[id].phase == :open {
+      model.tasks[id].written[want.object] = model.now
     } else {
       model.values[want.object] = model.now
     }
@@ -97,11 +98,12 @@ fn use_objects(edit store: Store<Int>, edit model: PlainStore, task: Int, wants:
 }
 
 fn expect_the_same(store: Store<Int>, model: PlainStore) {
-  for task, plain in model.tasks {
-    expect store.phase(task) == plain.phase and store.rank(task).level == model.level(task)
-    expect store.held_by(task).sorted() == Set.of(plain.used.map(use => use.object)).keys().sorted()
+  for id, plain in model.tasks {
+    expect store.phase(Task(id)) == plain.phase and store.rank(Task(id)).level == model.level(id)
+    expect store.held_by(Task(id)).sorted()
+      == Set.of(plain.used.map(use => use.object)).keys().sorted()
     for object, value in model.values {
-      expect store.cell(object).seen_by(task) == (plain.written.get(object) else value)
+      expect store.cell(object).seen_by(Task(id)) == (plain.written.get(object) else value)
     }
   }
 }
@@ -117,20 +119,20 @@ test "a store agrees with the plain version" (seed: u64) {
   for value in model.values { _ = store.add_object(value) }
   for _ in 0..200 {
     model.now += 1
-    task = rng.below(task_count)
-    phase = model.tasks[task].phase
+    id = rng.below(task_count)
+    phase = model.tasks[id].phase
     if phase == :plain and rng.chance(0.6) {
-      store.begin(task)
-      model.start_trying(task)
-      model.tasks[task].phase = :open
+      store.begin(Task(id))
+      model.start_trying(id)
+      model.tasks[id].phase = :open
     } else if phase == :lost or (phase == :open and rng.chance(0.2)) {
-      end_transaction(edit store, edit model, task, rng.chance(0.7))
+      end_transaction(edit store, edit model, id, rng.chance(0.7))
     } else {
       wants = List.filled_by(1 + rng.below(2), _ => {
         Want { object: rng.below(object_count), mode: Mode.all[rng.below(3)] }
       })
 
-      use_objects(edit store, edit model, task, wants)
+      use_objects(edit store, edit model, id, wants)
     }
 
     expect_the_same(store, model)

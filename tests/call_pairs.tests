@@ -18,7 +18,7 @@ test "each pair of calls conflicts exactly when it has to, and the higher rank w
     if is_inside { trial.begin(child) }
     trial.call(child, second)
     trial.check(onlooker)
-    for task in trial.records.keys() { trial.end_transaction(task, wants_to_commit: true) }
+    for id in trial.records.keys() { trial.end_transaction(id, wants_to_commit: true) }
     trial.check(onlooker)
     trial.expect_no_leak(onlooker)
   }

@@ -4,15 +4,15 @@ import ./support/calls { any_call, scene }
 import ./support/trial { Trial, with_scene }
 
 test "a transaction that aborts or loses leaves no object behind" (seed: u64, loses: Bool) {
-  var (trial, task) = with_scene(seed)
+  var (trial, worker) = with_scene(seed)
   rival = trial.start_task(1)
   trial.call(rival, :write_file("/prize", []))
   count = trial.kernel.object_count()
-  trial.begin(task)
-  trial.call(task, :read_file("/prize"))
-  for _ in 0..40 { trial.call(task, any_call(edit trial.rng, 2)) }
+  trial.begin(worker)
+  trial.call(worker, :read_file("/prize"))
+  for _ in 0..40 { trial.call(worker, any_call(edit trial.rng, 2)) }
   if loses { trial.call(rival, :write_file("/prize", [])) }
-  trial.end_transaction(task, wants_to_commit: false)
+  trial.end_transaction(worker, wants_to_commit: false)
   expect trial.kernel.object_count() == count
 }
 
@@ -56,9 +56,9 @@ test "a view keeps nothing that was uncommitted, garbage or unmade when it began
 ) {
   set_time_limit(120s)
   var trial = Trial { rng: random.new(seed) }
-  (task, rival, viewer) = (trial.start_task(0), trial.start_task(1), trial.start_onlooker())
-  trial.begin(task)
-  for call in scene { trial.call(task, call) }
+  (worker, rival, viewer) = (trial.start_task(0), trial.start_task(1), trial.start_onlooker())
+  trial.begin(worker)
+  for call in scene { trial.call(worker, call) }
   trial.begin(rival)
   if loses { trial.call(rival, :list("/")) }
   var unwatched = copy trial

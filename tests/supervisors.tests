@@ -21,10 +21,10 @@ fn run_supervisors(seed: u64, steps: Int) -> Trial {
     trial.check(onlooker)
   }
 
-  for task in trial.records.keys() { trial.end_transaction(task, wants_to_commit: true) }
-  for task in trial.views.keys() { trial.end_view(task) }
-  for task in copy trial.running {
-    for _ in 0..=trial.plain.tasks[task].signals.size { trial.call(task, :receive_signal) }
+  for id in trial.records.keys() { trial.end_transaction(id, wants_to_commit: true) }
+  for id in trial.views.keys() { trial.end_view(id) }
+  for id in copy trial.running {
+    for _ in 0..=trial.plain.tasks[id].signals.size { trial.call(id, :receive_signal) }
   }
 
   trial.expect_no_leak(onlooker)

@@ -5,7 +5,7 @@ import systx { Access, Creation, Error, Status }
 
 pub const max_file_size = 12
 
-// A task is its position among the tasks that have been started.
+// A task goes by its `id`, which is its position among the tasks that have been started.
 pub type Call =
   | stat(Text)
   | list(Text)
@@ -78,16 +78,16 @@ pub data PlainKernel {
 }
 
 // The batch's signals arrive when it ends.
-pub fn PlainKernel.run(edit self, task: Int, calls: [Call]) -> List<Answer> {
+pub fn PlainKernel.run(edit self, id: Int, calls: [Call]) -> List<Answer> {
   var answers = List<Answer>()
   @steps.clear()
   for call in calls {
     @steps.push([])
-    answers.push(@answer(task, call) catch reason { :failed(reason) })
+    answers.push(@answer(id, call) catch reason { :failed(reason) })
   }
 
   for call in calls {
-    if call is :send_signal(to, number) { @tasks[to].signals.push(:signal(number, task)) }
+    if call is :send_signal(to, number) { @tasks[to].signals.push(:signal(number, id)) }
   }
 
   answers
@@ -95,9 +95,9 @@ pub fn PlainKernel.run(edit self, task: Int, calls: [Call]) -> List<Answer> {
 
 // Returns the steps that a batch's last call would take. They leave out the objects that the batch
 // itself makes, which no other task can reach.
-pub fn PlainKernel.last_steps(self, task: Int, calls: [Call]) -> List<Step> {
+pub fn PlainKernel.last_steps(self, id: Int, calls: [Call]) -> List<Step> {
   var future = copy self
-  _ = future.run(task, calls)
+  _ = future.run(id, calls)
   future.steps[calls.size - 1].map(step => step.filter(use => @has(use.object)))
 }
 
@@ -169,15 +169,15 @@ fn PlainKernel.create(edit self, path: Str) -> Int {
   @files.size - 1
 }
 
-fn PlainKernel.opened_as(self, task: Int, descriptor: Int) -> Int fails Error {
-  @tasks[task].descriptors.get(descriptor) else fail :bad_descriptor
+fn PlainKernel.opened_as(self, id: Int, descriptor: Int) -> Int fails Error {
+  @tasks[id].descriptors.get(descriptor) else fail :bad_descriptor
 }
 
-fn PlainKernel.new_descriptor(edit self, task: Int, opened: Int) -> Answer {
+fn PlainKernel.new_descriptor(edit self, id: Int, opened: Int) -> Answer {
   var lowest = 0
-  while @tasks[task].descriptors.has(lowest) { lowest += 1 }
-  @note([changing(:descriptor(task, lowest))])
-  @tasks[task].descriptors[lowest] = opened
+  while @tasks[id].descriptors.has(lowest) { lowest += 1 }
+  @note([changing(:descriptor(id, lowest))])
+  @tasks[id].descriptors[lowest] = opened
   :descriptor(lowest)
 }
 
@@ -234,7 +234,7 @@ fn PlainKernel.write(edit self, opened: Int, bytes: [u8]) fails Error {
   @opened[opened].offset = start + bytes.size
 }
 
-fn PlainKernel.answer(edit self, task: Int, call: Call) -> Answer fails Error {
+fn PlainKernel.answer(edit self, id: Int, call: Call) -> Answer fails Error {
   match call {
     :stat(path) => return match @find(path) else fail :not_found {
       :folder(_) => :status(:folder)
@@ -277,29 +277,29 @@ fn PlainKernel.answer(edit self, task: Int, call: Call) -> Answer fails Error {
       file = found else @create(path)
       @note([changing(:offset(@opened.size))])
       @opened.push(Opened { file, access })
-      return @new_descriptor(task, @opened.size - 1)
+      return @new_descriptor(id, @opened.size - 1)
     }
     :close(descriptor) => {
-      _ = @opened_as(task, descriptor)
-      @note([changing(:descriptor(task, descriptor))])
-      @tasks[task].descriptors.swap_remove(descriptor)
+      _ = @opened_as(id, descriptor)
+      @note([changing(:descriptor(id, descriptor))])
+      @tasks[id].descriptors.swap_remove(descriptor)
     }
-    :dup(descriptor) => return @new_descriptor(task, @opened_as(task, descriptor))
+    :dup(descriptor) => return @new_descriptor(id, @opened_as(id, descriptor))
     :dup_onto(descriptor, onto) => {
-      _ = @opened_as(task, onto)
-      @tasks[task].descriptors[onto] = @opened_as(task, descriptor)
-      @note([changing(:descriptor(task, onto))])
+      _ = @opened_as(id, onto)
+      @tasks[id].descriptors[onto] = @opened_as(id, descriptor)
+      @note([changing(:descriptor(id, onto))])
     }
-    :read(descriptor, count) => return :bytes(@read(@opened_as(task, descriptor), count))
-    :write(descriptor, bytes) => @write(@opened_as(task, descriptor), bytes)
+    :read(descriptor, count) => return :bytes(@read(@opened_as(id, descriptor), count))
+    :write(descriptor, bytes) => @write(@opened_as(id, descriptor), bytes)
     :seek(descriptor, offset) => {
-      opened = @opened_as(task, descriptor)
+      opened = @opened_as(id, descriptor)
       if offset < 0 { fail :invalid_argument }
       @note([changing(:offset(opened))])
       @opened[opened].offset = offset
     }
     :truncate(descriptor, size) => {
-      opened = @opened[@opened_as(task, descriptor)]
+      opened = @opened[@opened_as(id, descriptor)]
       if opened.access is :read | :append { fail :bad_descriptor }
       if size < 0 { fail :invalid_argument }
       if size > max_file_size { fail :too_large }
@@ -308,8 +308,8 @@ fn PlainKernel.answer(edit self, task: Int, call: Call) -> Answer fails Error {
     }
     :send_signal(to, _) => if not @tasks[to].has_exited { @note([changing(:inbox(to))]) }
     :receive_signal => {
-      if @tasks[task].signals != [] { return @tasks[task].signals.remove(0) }
-      @note([reading(:inbox(task))])
+      if @tasks[id].signals != [] { return @tasks[id].signals.remove(0) }
+      @note([reading(:inbox(id))])
       return :no_signal
     }
   }

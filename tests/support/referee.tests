@@ -24,24 +24,22 @@ fn Player.change_ranks(edit self) {
 
 pub data Referee { players: List<Player> = [], now: Int = 0 }
 
-pub fn Referee.level(self, task: Int) -> Int {
-  @players[task].priority + @players[task].gains.levels
-}
+pub fn Referee.level(self, id: Int) -> Int { @players[id].priority + @players[id].gains.levels }
 
 // The task with the greater standing wins.
-pub fn Referee.standing(self, task: Int) -> (Int, Int) {
-  (@level(task), -(@players[task].gains.trying_since else @now))
+pub fn Referee.standing(self, id: Int) -> (Int, Int) {
+  (@level(id), -(@players[id].gains.trying_since else @now))
 }
 
-pub fn Referee.begin(edit self, task: Int, side_work: Bool) {
-  if side_work { @players[task].change_ranks() }
-  @start_trying(task)
-  @players[task].phase = :open
+pub fn Referee.begin(edit self, id: Int, side_work: Bool) {
+  if side_work { @players[id].change_ranks() }
+  @start_trying(id)
+  @players[id].phase = :open
 }
 
 // Ends a transaction, by a commit or an abort. The rank that it used goes back, unless it lost.
-pub fn Referee.end(edit self, task: Int) {
-  edit player = @players[task]
+pub fn Referee.end(edit self, id: Int) {
+  edit player = @players[id]
   has_lost = player.phase == :lost
   player.phase = :plain
   player.used.clear()
@@ -49,35 +47,35 @@ pub fn Referee.end(edit self, task: Int) {
     if not has_lost { player.gains = Gains {} }
     player.change_ranks()
   } else if not has_lost {
-    @start_afresh(task)
+    @start_afresh(id)
   }
 }
 
 // Takes a call's steps until it loses one, and returns whether it took them all.
-pub fn Referee.allows(edit self, task: Int, call: Call, steps: [Step]) -> Bool {
-  is_plain = @players[task].phase == :plain
+pub fn Referee.allows(edit self, id: Int, call: Call, steps: [Step]) -> Bool {
+  is_plain = @players[id].phase == :plain
   for step in steps {
-    if @allows_step(task, step) { continue }
-    if is_plain { @players[task].refused = call }
+    if @allows_step(id, step) { continue }
+    if is_plain { @players[id].refused = call }
     return false
   }
 
-  if is_plain and @players[task].refused is some(refused) and gist(refused) == gist(call) {
-    @players[task].refused = none
-    if not @players[task].has_lost_transaction { @start_afresh(task) }
+  if is_plain and @players[id].refused is some(refused) and gist(refused) == gist(call) {
+    @players[id].refused = none
+    if not @players[id].has_lost_transaction { @start_afresh(id) }
   }
 
   true
 }
 
 // An exiting task contests its parent's inbox as any sender does, with the rank that it has now.
-pub fn Referee.signal_exit(edit self, task: Int, parent: Int) {
-  _ = @allows_step(task, [Use { object: :inbox(parent), is_change: true }])
+pub fn Referee.signal_exit(edit self, id: Int, parent: Int) {
+  _ = @allows_step(id, [Use { object: :inbox(parent), is_change: true }])
 }
 
 // Whether the task's open transaction relies on its having no signal.
-pub fn Referee.has_read_inbox(self, task: Int) -> Bool {
-  @players[task].used.has(Use { object: :inbox(task), is_change: false })
+pub fn Referee.has_read_inbox(self, id: Int) -> Bool {
+  @players[id].used.has(Use { object: :inbox(id), is_change: false })
 }
 
 // Blanks out each argument that isn't a path, a descriptor or a recipient.
@@ -94,24 +92,24 @@ fn gist(call: Call) -> Call {
   }
 }
 
-fn Referee.allows_step(edit self, task: Int, step: Step) -> Bool {
-  is_plain = @players[task].phase == :plain
+fn Referee.allows_step(edit self, id: Int, step: Step) -> Bool {
+  is_plain = @players[id].phase == :plain
   needs = step.filter(use => use.is_change or not is_plain)
   rivals = List.filled_by(@players.size, other => other).filter(other => {
-    other != task and @players[other].used.any(used => needs.any(need => clash(used, need)))
+    other != id and @players[other].used.any(used => needs.any(need => clash(used, need)))
   })
 
   if rivals.max_by(rival => @standing(rival)) is some(best) {
-    if @standing(best) > @standing(task) {
-      @lose(task, best)
+    if @standing(best) > @standing(id) {
+      @lose(id, best)
       return false
     }
 
-    for rival in rivals { @lose(rival, task) }
-    if is_plain { @start_afresh(task) }
+    for rival in rivals { @lose(rival, id) }
+    if is_plain { @start_afresh(id) }
   }
 
-  if not is_plain { @players[task].used.extend(step) }
+  if not is_plain { @players[id].used.extend(step) }
   true
 }
 
@@ -133,11 +131,11 @@ fn Referee.lose(edit self, loser: Int, winner: Int) {
   @players[loser].used.clear()
 }
 
-fn Referee.start_trying(edit self, task: Int) {
-  @players[task].gains.trying_since = @players[task].gains.trying_since else @now
+fn Referee.start_trying(edit self, id: Int) {
+  @players[id].gains.trying_since = @players[id].gains.trying_since else @now
   @now += 1
 }
 
-fn Referee.start_afresh(edit self, task: Int) {
-  @players[task] = Player { priority: @players[task].priority, set_aside: @players[task].set_aside }
+fn Referee.start_afresh(edit self, id: Int) {
+  @players[id] = Player { priority: @players[id].priority, set_aside: @players[id].set_aside }
 }

@@ -39,32 +39,32 @@ pub fn with_random_tasks(seed: u64, task_count: Int, uses_views: Bool) -> (Trial
 // Returns a trial, and its one task, which has made the scene's calls.
 pub fn with_scene(seed: u64 = 0, priority: Int = 0) -> (Trial, Int) {
   var trial = Trial { rng: random.new(seed) }
-  task = trial.start_task(priority)
-  for call in scene { trial.call(task, call) }
-  (trial, task)
+  id = trial.start_task(priority)
+  for call in scene { trial.call(id, call) }
+  (trial, id)
 }
 
-fn make_call(edit kernel: Kernel, task: Task, call: Call) -> Answer fails Error {
+fn make_call(edit kernel: Kernel, id: Task, call: Call) -> Answer fails Error {
   match call {
-    :stat(path) => return :status(kernel.stat(task, path))
-    :list(path) => return :names(kernel.list(task, path))
-    :mkdir(path) => kernel.mkdir(task, path)
-    :rmdir(path) => kernel.rmdir(task, path)
-    :unlink(path) => kernel.unlink(task, path)
-    :rename(from, to) => kernel.rename(task, from, to)
-    :read_file(path) => return :bytes(kernel.read_file(task, path))
-    :write_file(path, bytes) => kernel.write_file(task, path, bytes)
-    :open(path, access, create) => return :descriptor(kernel.open(task, path, access, create))
-    :close(descriptor) => kernel.close(task, descriptor)
-    :dup(descriptor) => return :descriptor(kernel.dup(task, descriptor))
-    :dup_onto(descriptor, onto) => kernel.dup_onto(task, descriptor, onto)
-    :read(descriptor, count) => return :bytes(kernel.read(task, descriptor, count))
-    :write(descriptor, bytes) => kernel.write(task, descriptor, bytes)
-    :seek(descriptor, offset) => kernel.seek(task, descriptor, offset)
-    :truncate(descriptor, size) => kernel.truncate(task, descriptor, size)
-    :send_signal(to, number) => kernel.send_signal(task, Task(to), number)
+    :stat(path) => return :status(kernel.stat(id, path))
+    :list(path) => return :names(kernel.list(id, path))
+    :mkdir(path) => kernel.mkdir(id, path)
+    :rmdir(path) => kernel.rmdir(id, path)
+    :unlink(path) => kernel.unlink(id, path)
+    :rename(from, to) => kernel.rename(id, from, to)
+    :read_file(path) => return :bytes(kernel.read_file(id, path))
+    :write_file(path, bytes) => kernel.write_file(id, path, bytes)
+    :open(path, access, create) => return :descriptor(kernel.open(id, path, access, create))
+    :close(descriptor) => kernel.close(id, descriptor)
+    :dup(descriptor) => return :descriptor(kernel.dup(id, descriptor))
+    :dup_onto(descriptor, onto) => kernel.dup_onto(id, descriptor, onto)
+    :read(descriptor, count) => return :bytes(kernel.read(id, descriptor, count))
+    :write(descriptor, bytes) => kernel.write(id, descriptor, bytes)
+    :seek(descriptor, offset) => kernel.seek(id, descriptor, offset)
+    :truncate(descriptor, size) => kernel.truncate(id, descriptor, size)
+    :send_signal(to, number) => kernel.send_signal(id, Task(to), number)
     :receive_signal => {
-      signal = kernel.receive_signal(task) else return :no_signal
+      signal = kernel.receive_signal(id) else return :no_signal
       return :signal(signal.number, Int(signal.sender))
     }
   }
@@ -72,8 +72,8 @@ fn make_call(edit kernel: Kernel, task: Task, call: Call) -> Answer fails Error 
   :done
 }
 
-pub fn Trial.phase(self, task: Int) -> Phase {
-  if @views.has(task) { :viewing } else { @referee.players[task].phase }
+pub fn Trial.phase(self, id: Int) -> Phase {
+  if @views.has(id) { :viewing } else { @referee.players[id].phase }
 }
 
 fn is_allowed_in_view(call: Call) -> Bool {
@@ -84,93 +84,93 @@ fn is_allowed_in_view(call: Call) -> Bool {
   }
 }
 
-pub fn Trial.call(edit self, task: Int, call: Call) {
-  answer = make_call(edit @kernel, Task(task), call) catch reason { :failed(reason) }
-  phase = @phase(task)
+pub fn Trial.call(edit self, id: Int, call: Call) {
+  answer = make_call(edit @kernel, Task(id), call) catch reason { :failed(reason) }
+  phase = @phase(id)
   if phase == :lost {
     expect answer == :failed(:conflict)
     return
   }
 
-  if edit @views.get(task) is some(view) {
+  if edit @views.get(id) is some(view) {
     if not is_allowed_in_view(call) {
       expect answer == :failed(:read_only)
       return
     }
 
-    expect view.run(task, [call]) == [answer]
+    expect view.run(id, [call]) == [answer]
     var present = copy @plain
-    if present.run(task, [call]) != [answer] { @stale_answers += 1 }
+    if present.run(id, [call]) != [answer] { @stale_answers += 1 }
     return
   }
 
-  steps = @plain.last_steps(task, (@records.get(task)?.calls else []) + [call])
-  is_allowed = @referee.allows(task, call, steps)
+  steps = @plain.last_steps(id, (@records.get(id)?.calls else []) + [call])
+  is_allowed = @referee.allows(id, call, steps)
   @deliver_exit_signals()
   if not is_allowed {
     expect answer == :failed(if phase == :open { :conflict } else { :busy })
     @conflicts += 1
   } else if phase == :plain {
-    expect @plain.run(task, [call]) == [answer]
+    expect @plain.run(id, [call]) == [answer]
   } else {
-    @records[task].calls.push(call)
-    @records[task].answers.push(answer)
+    @records[id].calls.push(call)
+    @records[id].answers.push(answer)
   }
 }
 
-pub fn Trial.begin(edit self, task: Int, side_work: Bool = false) {
-  @kernel.begin(Task(task), side_work)
-  @referee.begin(task, side_work)
-  @records[task] = Record {}
+pub fn Trial.begin(edit self, id: Int, side_work: Bool = false) {
+  @kernel.begin(Task(id), side_work)
+  @referee.begin(id, side_work)
+  @records[id] = Record {}
 }
 
-pub fn Trial.end_transaction(edit self, task: Int, wants_to_commit: Bool) {
-  record = @records.swap_remove(task) else panic("a transaction has a record")
-  if wants_to_commit and @phase(task) == :open {
-    @kernel.commit(Task(task))
-    expect @plain.run(task, record.calls) == record.answers
+pub fn Trial.end_transaction(edit self, id: Int, wants_to_commit: Bool) {
+  record = @records.swap_remove(id) else panic("a transaction has a record")
+  if wants_to_commit and @phase(id) == :open {
+    @kernel.commit(Task(id))
+    expect @plain.run(id, record.calls) == record.answers
     @commits += 1
   } else {
-    @kernel.abort(Task(task))
+    @kernel.abort(Task(id))
   }
 
-  @referee.end(task)
+  @referee.end(id)
   @deliver_exit_signals()
 }
 
-pub fn Trial.begin_view(edit self, task: Int) {
-  @kernel.begin_view(Task(task))
-  @views[task] = @plain
+pub fn Trial.begin_view(edit self, id: Int) {
+  @kernel.begin_view(Task(id))
+  @views[id] = @plain
 }
 
-pub fn Trial.end_view(edit self, task: Int) {
-  @kernel.end_view(Task(task))
-  @views.swap_remove(task)
+pub fn Trial.end_view(edit self, id: Int) {
+  @kernel.end_view(Task(id))
+  @views.swap_remove(id)
 }
 
 // One task exits, and another forks if it can, so that tasks come to share open files.
 pub fn Trial.replace_task(edit self, at: Int) {
-  task = @running.remove(at)
-  @kernel.exit(Task(task))
-  @signal_exit(task)
-  @plain.tasks[task] = PlainTask { has_exited: true }
-  @referee.end(task)
+  id = @running.remove(at)
+  @kernel.exit(Task(id))
+  @signal_exit(id)
+  @plain.tasks[id] = PlainTask { has_exited: true }
+  @referee.end(id)
   @deliver_exit_signals()
-  @records.swap_remove(task)
-  @views.swap_remove(task)
+  @records.swap_remove(id)
+  @views.swap_remove(id)
   priority = any_priority(edit @rng)
   exit_signal = if @rng.chance(0.8) { some(@rng.below(99) - 9) } else { none }
   _ = @start_task(priority, @running.first_where(other => @phase(other) == :plain), exit_signal)
 }
 
-fn Trial.signal_exit(edit self, task: Int) {
-  (parent, number) = @plain.tasks[task].exit_signal else return
+fn Trial.signal_exit(edit self, id: Int) {
+  (parent, number) = @plain.tasks[id].exit_signal else return
   if @plain.tasks[parent].has_exited { return }
   is_contested = @referee.has_read_inbox(parent)
-  @referee.signal_exit(task, parent)
+  @referee.signal_exit(id, parent)
   if is_contested and @phase(parent) == :lost { @exits_won += 1 }
   if is_contested and @phase(parent) == :open { @exits_lost += 1 }
-  @exit_signals.push((parent, :signal(number, task)))
+  @exit_signals.push((parent, :signal(number, id)))
 }
 
 // The plain version gets an exit signal as soon as no transaction relies on its absence.
@@ -190,21 +190,21 @@ pub fn Trial.start_task(
   parent: Int? = none,
   exit_signal: Int? = none,
 ) -> Int {
-  task = @plain.tasks.size
+  id = @plain.tasks.size
   if parent is some(forker) {
-    expect @kernel.fork(Task(forker), priority, exit_signal) == Task(task)
+    expect @kernel.fork(Task(forker), priority, exit_signal) == Task(id)
     @plain.tasks.push(PlainTask {
       descriptors: @plain.tasks[forker].descriptors,
       exit_signal: exit_signal.map(number => (forker, number)),
     })
   } else {
-    expect @kernel.spawn(priority) == Task(task)
+    expect @kernel.spawn(priority) == Task(id)
     @plain.tasks.push(PlainTask {})
   }
 
   @referee.players.push(Player { priority })
-  @running.push(task)
-  task
+  @running.push(id)
+  id
 }
 
 // An onlooker takes no steps of its own.
@@ -216,77 +216,77 @@ pub fn Trial.start_onlooker(edit self) -> Int {
 
 pub fn Trial.step(edit self) {
   at = @rng.below(@running.size)
-  task = @running[at]
-  is_inside = @records.has(task)
+  id = @running[at]
+  is_inside = @records.has(id)
   if @rng.chance(0.02) {
     @replace_task(at)
-  } else if @views.has(task) {
+  } else if @views.has(id) {
     if @rng.chance(0.05) {
-      @end_view(task)
+      @end_view(id)
     } else {
-      @call(task, any_call(edit @rng, @plain.tasks.size))
+      @call(id, any_call(edit @rng, @plain.tasks.size))
     }
   } else if @uses_views and not is_inside and @rng.chance(0.1) {
-    @begin_view(task)
+    @begin_view(id)
   } else if not is_inside and @rng.chance(0.25) {
-    @begin(task, side_work: @rng.chance(0.3))
-  } else if is_inside and @rng.chance(if @phase(task) == :lost { 0.7 } else { 0.15 }) {
-    @end_transaction(task, wants_to_commit: @rng.chance(0.75))
-  } else if @referee.players[task].refused is some(refused) and @rng.chance(0.3) {
-    @call(task, refused)
+    @begin(id, side_work: @rng.chance(0.3))
+  } else if is_inside and @rng.chance(if @phase(id) == :lost { 0.7 } else { 0.15 }) {
+    @end_transaction(id, wants_to_commit: @rng.chance(0.75))
+  } else if @referee.players[id].refused is some(refused) and @rng.chance(0.3) {
+    @call(id, refused)
   } else {
-    @call(task, any_call(edit @rng, @plain.tasks.size))
+    @call(id, any_call(edit @rng, @plain.tasks.size))
   }
 }
 
 // An onlooker sees just what's committed, and each open transaction's answers are still true.
 pub fn Trial.check(edit self, onlooker: Int) {
   expect_same_tree(edit @kernel, edit @plain, onlooker)
-  for task in @views.keys() { @check_view(task) }
+  for id in @views.keys() { @check_view(id) }
   @check_ranks()
-  for task, record in @records {
-    if @phase(task) == :lost { continue }
+  for id, record in @records {
+    if @phase(id) == :lost { continue }
     var future = copy @plain
-    expect future.run(task, record.calls) == record.answers
+    expect future.run(id, record.calls) == record.answers
 
     // It holds just what it has used, and has copied nothing that it hasn't changed. Running it
     // again misses the inbox of a task that has exited since.
-    uses = @referee.players[task].used + future.steps.join([]).join([])
+    uses = @referee.players[id].used + future.steps.join([]).join([])
     copies = uses.filter(use => use.is_change and use.object is not :listing(_) | :inbox(_))
-    footprint = @kernel.footprint(Task(task))
+    footprint = @kernel.footprint(Task(id))
     expect footprint.touched == Set.of(uses.map(use => use.object)).size
     expect footprint.shadowed <= Set.of(copies.map(use => use.object)).size
   }
 }
 
 // A view still has every file and folder of its moment.
-fn Trial.check_view(edit self, task: Int) {
-  expect_same_tree(edit @kernel, edit @views[task], task)
-  expect @kernel.footprint(Task(task)) == Footprint { touched: 0, shadowed: 0 }
+fn Trial.check_view(edit self, id: Int) {
+  expect_same_tree(edit @kernel, edit @views[id], id)
+  expect @kernel.footprint(Task(id)) == Footprint { touched: 0, shadowed: 0 }
 }
 
 // The task finds each of the plain kernel's folders and files, with the same names and bytes.
-fn expect_same_tree(edit kernel: Kernel, edit plain: PlainKernel, task: Int) {
+fn expect_same_tree(edit kernel: Kernel, edit plain: PlainKernel, id: Int) {
   for path, node in copy plain.nodes {
     call: Call = if node is :folder(_) { :list(path) } else { :read_file(path) }
-    expect plain.run(task, [call]) == [make_call(edit kernel, Task(task), call)]
+    expect plain.run(id, [call]) == [make_call(edit kernel, Task(id), call)]
   }
 }
 
 // Nobody has lost who didn't have to, and each task stands where it should for its next conflict.
 pub fn Trial.check_ranks(self) {
-  for task in @running {
-    rank = @kernel.rank(Task(task))
-    expect @kernel.phase(Task(task)) == @phase(task) and rank.level == @referee.level(task)
+  for id in @running {
+    rank = @kernel.rank(Task(id))
+    expect @kernel.phase(Task(id)) == @phase(id) and rank.level == @referee.level(id)
     for other in @running {
       expect rank.outranks(@kernel.rank(Task(other)))
-        == (@referee.standing(task) > @referee.standing(other))
+        == (@referee.standing(id) > @referee.standing(other))
     }
   }
 }
 
 pub fn Trial.expect_no_leak(edit self, onlooker: Int) {
-  for task in @running { @kernel.exit(Task(task)) }
+  for id in @running { @kernel.exit(Task(id)) }
   for path in reverse @plain.nodes.keys().sorted()[1..] {
     if @plain.nodes[path] is :folder(_) {
       @kernel.rmdir(Task(onlooker), path)
