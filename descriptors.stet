@@ -51,9 +51,7 @@ fn Kernel.do_open(edit self, task: Task, path: Str, access: Access, create: Crea
   claim @objects.is_private_step(old @objects, task, may_lose: fails)
   claim @objects.store.is_plain_step(old @objects.store, task, is_refused: fails :busy)
   claim if fails { @objects.has_all_of(old @objects) }
-  claim @keeps_refused_call(old self, task) and @keeps_exit_signals(old self)
-  claim every other: Task { @keeps_slots(old self, other) }
-  claim every other: Task { @has_same_mailbox(old self, other) }
+  claim @keeps_records(old self) and @keeps_refused_call(old self, task)
 
   entry = @file_entry(task, path)
   if entry.target is none and create == :existing { fail :not_found }
@@ -230,9 +228,7 @@ fn Kernel.open_file(self, task: Task, descriptor: Int) -> (Int, OpenFile) fails 
 fn Kernel.add_descriptor(edit self, task: Task, open_file: Int) -> Int {
   claim @objects.is_private_step(old @objects, task, may_lose: false)
   claim @objects.store.is_plain_step(old @objects.store, task, is_refused: false)
-  claim @keeps_refused_call(old self, task) and @keeps_exit_signals(old self)
-  claim every other: Task { @keeps_slots(old self, other) }
-  claim every other: Task { @has_same_mailbox(old self, other) }
+  claim @keeps_records(old self) and @keeps_refused_call(old self, task)
 
   table = @record(task).descriptors
   var descriptor = table.first_free
@@ -259,9 +255,7 @@ fn Kernel.set_descriptor(edit self, task: Task, descriptor: Int, open_file: Int?
 }
 
 fn Kernel.inherit_descriptors(edit self, parent: Task, child: Task) {
-  claim @keeps_exit_signals(old self)
-  claim every task: Task { @keeps_slots(old self, task) }
-  claim every task: Task { @has_same_mailbox(old self, task) }
+  claim @keeps_records(old self)
   claim every priority: Int {
     if (old @objects.store).is_new(child, priority) { @objects.store.is_new(child, priority) }
   }
@@ -301,4 +295,13 @@ spec fn Kernel.slot_count_at_begin(self, task: Task) -> Int {
 spec fn Kernel.keeps_slots(self, before: Kernel, task: Task) -> Bool {
   @slot_count_at_begin(task) == before.slot_count_at_begin(task)
     and every descriptor, slot in before.slots_of(task) { @slots_of(task).get(descriptor) == slot }
+}
+
+// Whether every task has the slots, the mailbox and the exit signal that it had. `Kernel` claims
+// each of those of nearly every call. A helper that adds slots edits a task's whole record as far
+// as its callers' proofs can tell, so it has to claim this for them.
+spec fn Kernel.keeps_records(self, before: Kernel) -> Bool {
+  @keeps_exit_signals(before)
+    and (every task: Task { @keeps_slots(before, task) })
+    and every task: Task { @has_same_mailbox(before, task) }
 }

@@ -251,8 +251,6 @@ pub fn Store.end_view(edit self, task: Task) {
 pub inline fn Store.acquire(edit self, task: Task, wants: [Want]) -> Bool {
   require @phase(task) is :plain | :open
 
-  claim @has_same_values(old self)
-
   // The call goes on exactly when no task in its way has a higher rank, and never by a draw.
   claim result == (old self).has_no_stronger_rival(task, wants)
   claim every other in Task(0)..Task(@records.size) {
@@ -261,22 +259,13 @@ pub inline fn Store.acquire(edit self, task: Task, wants: [Want]) -> Bool {
     }
   }
 
-  claim @only_rivals_lost(old self, task, wants, result)
-  claim @phase(task)
-    == if not result and (old self).phase(task) == :open { :lost } else { (old self).phase(task) }
+  claim @has_settled(old self, task, wants, won: result)
 
-  claim if result {
-    @has_ranks_after_win(old self, task, wants)
-  } else {
-    @has_ranks_after_loss(old self, task, wants)
-  }
-
-  // A transaction gets what it asked for, and one that's still open has given up nothing.
+  // A transaction gets what it asked for.
   claim if result and @phase(task) == :open {
     every want in wants { @holds(task, want) }
   }
 
-  claim @keeps_holds(old self, task)
   claim @is_plain_step(old self, task, is_refused: not result)
 
   is_contested = wants.any(want => @is_contested(task, want))
@@ -295,16 +284,7 @@ pub fn Store.contest(edit self, task: Task, want: Want) {
 
   spec wins = (old self).has_no_stronger_rival(task, [want])
 
-  claim @has_same_values(old self) and @keeps_holds(old self, task)
-  claim @only_rivals_lost(old self, task, [want], wins)
-  claim @phase(task)
-    == if not wins and (old self).phase(task) == :open { :lost } else { (old self).phase(task) }
-
-  claim if wins {
-    @has_ranks_after_win(old self, task, [want])
-  } else {
-    @has_ranks_after_loss(old self, task, [want])
-  }
+  claim @has_settled(old self, task, [want], won: wins)
 
   if @is_contested(task, want) { _ = @settle(task, [want]) }
 }
@@ -369,18 +349,8 @@ fn Store.settle(edit self, task: Task, wants: [Want]) -> Bool {
   require @has_task(task)
   proved require any other: Task { @is_rival(other, task, wants) }
 
-  claim @has_same_values(old self) and @records.size == old @records.size
   claim result == (old self).has_no_stronger_rival(task, wants)
-  claim @only_rivals_lost(old self, task, wants, result)
-  claim @phase(task)
-    == if not result and (old self).phase(task) == :open { :lost } else { (old self).phase(task) }
-
-  claim @keeps_holds(old self, task)
-  claim if result {
-    @has_ranks_after_win(old self, task, wants)
-  } else {
-    @has_ranks_after_loss(old self, task, wants)
-  }
+  claim @has_settled(old self, task, wants, won: result)
 
   rivals = @rivals(task, wants)
   rank = @rank(task)
@@ -549,6 +519,27 @@ pub spec fn Store.has_no_stronger_rival(self, task: Task, wants: [Want]) -> Bool
   @has_task(task) and every other in Task(0)..Task(@records.size) {
     if @is_rival(other, task, wants) { not @rank(other).outranks(@rank(task)) }
   }
+}
+
+// Whether a request has had the outcome that it should, given who won. No committed value has
+// changed, just the losers' transactions have been undone, and each rank has moved by the rules.
+pub spec fn Store.has_settled(
+  self,
+  before: Store<T>,
+  task: Task,
+  wants: [Want],
+  won: Bool,
+) -> Bool {
+  was = before.records.get(Int(task)) else return false
+  @has_same_values(before)
+    and @keeps_holds(before, task)
+    and @only_rivals_lost(before, task, wants, won)
+    and @is_in(task, if not won and was.phase == :open { :lost } else { was.phase })
+    and if won {
+      @has_ranks_after_win(before, task, wants)
+    } else {
+      @has_ranks_after_loss(before, task, wants)
+    }
 }
 
 // Whether every rival has lost, if the task won, and every other task is in the phase that it was.
