@@ -29,7 +29,7 @@ fn Kernel.do_mkdir(edit self, task: Task, path: Str) fails Error {
   if path == "/" { fail :exists }
   entry = @entry(task, path)
   if entry.target is not none { fail :exists }
-  @relink(task, entry, @objects.make_for(task, empty_folder(), :nothing))
+  @relink(task, entry, @objects.make_for(task, :folder, :nothing))
 }
 
 pub fn Kernel.rmdir(edit self, task: Task, path: Str) fails Error {
@@ -149,7 +149,7 @@ inline fn check_path(path: Str) fails Error {
   if parts.split('/').any(text => text is "" | "." | "..") { fail :bad_path }
 }
 
-fn Kernel.is_folder(self, object: Int) -> Bool { @objects.kind(object) is :folder(_) }
+fn Kernel.is_folder(self, object: Int) -> Bool { @objects.kind(object) is :folder }
 
 fn Kernel.resolve(edit self, task: Task, path: Str) -> Int fails Error {
   if path == "/" { return @root }

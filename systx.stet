@@ -7,7 +7,7 @@
 pub module
 
 import ./core/error
-import ./core/objects { Objects, OpenFile, empty_folder }
+import ./core/objects { Objects, OpenFile }
 import ./core/rank
 import ./core/store { Want }
 import ./core/task
@@ -96,7 +96,7 @@ pub type Kernel {
 // so max_file_size stops one write at a huge offset from using it up.
 pub fn Kernel.new(max_file_size: Size = 1 << 30) -> Kernel {
   var objects = Objects.new()
-  root = objects.make(empty_folder(), :nothing)
+  root = objects.make(:folder, :nothing)
   objects.retain(root)
   Kernel { objects, root, max_file_size }
 }

@@ -2,7 +2,7 @@
 fn with_folder() -> Objects {
   var objects = Objects.new()
   _ = objects.store.add_task(0)
-  objects.retain(objects.make(empty_folder(), :nothing))
+  objects.retain(objects.make(:folder, :nothing))
   objects
 }
 
@@ -26,7 +26,7 @@ test "a new file and its name outlive their transaction only if it commits" {
   commits = each(true, false)
   if commits { objects.commit(0) } else { objects.abort(0) }
   expect swept_count(edit objects) == if commits { 3 } else { 1 }
-  expect objects.index(0).has("a") == commits
+  expect (objects.folders.find(0, "a") is not none) == commits
 }
 
 test "a file is freed with its last link, and its place is used again" {
@@ -65,5 +65,5 @@ test "a view keeps a file's bytes through any kind of change, in a transaction o
   expect objects.names_at(moment, 0) == ["a"] and objects.target_at(moment, 0, "b") is none
   expect objects.target_at(moment, 0, "a") == file and objects.value_at(moment, file) == :bytes([1])
   objects.end_view(moment)
-  expect swept_count(edit objects) == 1 + 2 * objects.index(0).size
+  expect swept_count(edit objects) == 1 + 2 * objects.names(0, folder: 0).size
 }

@@ -11,12 +11,21 @@ pub fn SnugMap.remove(edit self, key: K) -> V {
     other == key or identical(@entries.get(other), (old @entries).get(other))
   }
 
-  @room = max(@room, @entries.size)
-  value = @entries.swap_remove(key) else panic("only a key that's there is removed")
-  if @entries.size <= @room / 4 {
-    @entries.shrink_to_fit()
-    @room = @entries.size
-  }
-
+  value = @remove_without_shrinking(key)
+  if @is_sparse() { @shrink() }
   value
+}
+
+// Shrinking moves every entry. A caller that can't afford that now uses this, and shrinks the map
+// later if it has become sparse.
+pub inline fn SnugMap.remove_without_shrinking(edit self, key: K) -> V {
+  @room = max(@room, @entries.size)
+  @entries.swap_remove(key) else panic("only a key that's there is removed")
+}
+
+pub fn SnugMap.is_sparse(self) -> Bool { @entries.size < @room / 4 }
+
+pub fn SnugMap.shrink(edit self) {
+  @entries.shrink_to_fit()
+  @room = @entries.size
 }
