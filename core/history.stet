@@ -49,7 +49,13 @@ pub fn History.publish(edit self, object: Int) {
 // Whether a view that began at this moment sees the object's committed value.
 pub fn History.is_current(self, object: Int, moment: Int) -> Bool { @since[object] <= moment }
 
-// Whether any open view does. If so, that value has to be kept when it's replaced.
+// Whether the object has been made, or its committed value replaced, since an open view began.
+pub fn History.has_changed_since(self, object: Int, moment: Int) -> Bool {
+  not @is_current(object, moment)
+}
+
+// Whether any open view sees the committed value. If so, that value has to be kept when it's
+// replaced.
 pub inline fn History.is_in_view(self, object: Int) -> Bool { @moments.can_see(@since[object]) }
 
 pub fn History.old_value(self, object: Int, moment: Int) -> read T? {

@@ -153,7 +153,7 @@ pub fn Objects.commit(edit self, task: Task) {
   claim @has_published(old self, task)
   claim @store.has_rank_after_end(old @store, task)
 
-  (released, maybe_garbage) = (@store.released_count(), @maybe_garbage.size)
+  earlier = @backlog()
   @folders.drop_drafts(task)
   for at in 0..@store.held_by(task).size {
     held = @store.held_by(task)[at]
@@ -170,7 +170,7 @@ pub fn Objects.commit(edit self, task: Task) {
     }
   })
 
-  @sweep_down_to(released, maybe_garbage)
+  @sweep_down_to(earlier)
 }
 
 // Drops the task's changes, and leaves what it had made to the next sweep.

@@ -1,3 +1,5 @@
+import random
+
 // Returns objects with one task, 0, and one folder, 0.
 fn with_folder() -> Objects {
   var objects = Objects.new()
@@ -66,4 +68,34 @@ test "a view keeps a file's bytes through any kind of change, in a transaction o
   expect objects.target_at(moment, 0, "a") == file and objects.value_at(moment, file) == :bytes([1])
   objects.end_view(moment)
   expect swept_count(edit objects) == 1 + 2 * objects.names(0, folder: 0).size
+}
+
+test "a folder's names that have changed since a view began come after all of the rest" (
+  seed: u64,
+) {
+  var objects = with_folder(), rng = random.new(seed)
+  file = objects.make(:file, :bytes([]))
+  objects.retain(file)
+
+  // Each open view's moment, and the names that have been changed since.
+  var views = List<(Int, Set<Text>)>()
+  for _ in 0..100 {
+    if rng.chance(0.2) { views.push((objects.begin_view(), Set())) }
+    if views.size > 0 and rng.chance(0.15) {
+      objects.end_view(views.remove(rng.below(views.size)).0)
+    }
+
+    (text, is_inside) = ("{rng.below(6)}", rng.chance(0.5))
+    if is_inside { objects.store.begin(0) }
+    link_file(edit objects, text, if rng.chance(0.7) { file } else { none })
+    if is_inside { objects.commit(0) }
+    objects.sweep()
+    for edit view in views { view.1.add(text) }
+    names = objects.folders.committed(0).list()
+    for (moment, changed) in views {
+      has_changed = names.map(name => objects.history.has_changed_since(name, moment))
+      expect has_changed == names.map(name => changed.has(objects.text_of(name)))
+      expect has_changed.is_sorted()
+    }
+  }
 }

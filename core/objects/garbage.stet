@@ -1,6 +1,14 @@
 // Counts the references to each object, and frees the ones that nothing refers to or holds.
 part of objects
 
+// How many objects are waiting for a sweep to look at them. Some were held by a transaction that
+// has ended, and the others are in `maybe_garbage`. Both lists have their newest last.
+data Backlog { released_count: Size = 0, maybe_garbage_count: Size = 0 }
+
+fn Objects.backlog(self) -> Backlog {
+  Backlog { released_count: @store.released_count(), maybe_garbage_count: @maybe_garbage.size }
+}
+
 pub fn Objects.retain(edit self, object: Int) { @headers[object].references += 1 }
 
 pub fn Objects.release(edit self, object: Int) {
@@ -13,7 +21,7 @@ pub fn Objects.release(edit self, object: Int) {
 pub fn Objects.sweep(edit self) {
   claim @has_lost_only_garbage(old self) and @revives_nothing(old self)
 
-  if @store.released_count() > 0 or @maybe_garbage.size > 0 { @sweep_down_to(0, 0) }
+  if @backlog() != Backlog {} { @sweep_down_to(Backlog {}) }
   @folders.shrink_sparse()
 }
 
@@ -24,14 +32,15 @@ pub fn Objects.swept(self) -> Objects {
   objects
 }
 
-fn Objects.sweep_down_to(edit self, released: Size, maybe_garbage: Size) {
+// Frees the garbage among the newest objects that are waiting, until just this backlog is left.
+fn Objects.sweep_down_to(edit self, left: Backlog) {
   claim @has_lost_only_garbage(old self) and @revives_nothing(old self)
 
-  while @store.pop_released(released) is some(object) {
+  while @store.pop_released(left.released_count) is some(object) {
     if @is_garbage(object) { @free(object) }
   }
 
-  while @maybe_garbage.size > maybe_garbage and @maybe_garbage.pop() is some(object) {
+  while @maybe_garbage.size > left.maybe_garbage_count and @maybe_garbage.pop() is some(object) {
     invariant @has_lost_only_garbage(old self) and @revives_nothing(old self)
 
     if @is_garbage(object) { @free(object) }

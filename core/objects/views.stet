@@ -32,11 +32,15 @@ pub fn Objects.target_at(self, moment: Int, folder: Int, text: Str) -> Int? {
 }
 
 // Returns the names that a folder had at an open view's moment, in no order.
+//
+// `History` has those that have changed since, and the rest are still committed. `Folders` gives
+// the committed names in the order that they last changed, so the first one that has changed since
+// the moment is followed only by others that have. Stopping there is what keeps a view's listing
+// from passing a later install. objects.tests checks that the two agree.
 pub fn Objects.names_at(self, moment: Int, folder: Int) -> List<Text> {
   var names = @history.old_names(folder, moment)
   for name in @folders.committed(folder) {
-    // If this one has changed since that moment, so have all that follow it.
-    if not @history.is_current(name, moment) { break }
+    if @history.has_changed_since(name, moment) { break }
     names.push(@text_of(name))
   }
 
