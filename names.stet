@@ -4,18 +4,14 @@ part of systx
 // What a path leads to. A file comes with its size in bytes.
 pub type Status = file(Size) | folder
 
-// A name in a folder, and what the task sees it link to.
-data Entry { folder: Int, name: Int, target: Int? }
-
 pub fn Kernel.stat(edit self, task: Task, path: Str) -> Status fails Error {
   claim @keeps_changes_private(old self, task)
 
-  if @phase(task) == :viewing { return @stat_at(@view_of(task).moment, path) }
-  @enter(task)
+  @enter(task, works_in_view: true)
   object = @resolve(task, path)
-  if @is_folder(object) { return :folder }
-  @objects.acquire_one(task, object, :read)
-  :file(@objects.bytes(task, object).size)
+  if @is_folder(task, object) { return :folder }
+  @acquire(task, [Want { object, mode: :read }])
+  :file(@bytes_of(task, object).size)
 }
 
 pub fn Kernel.mkdir(edit self, task: Task, path: Str) fails Error {
@@ -29,7 +25,7 @@ fn Kernel.do_mkdir(edit self, task: Task, path: Str) fails Error {
   if path == "/" { fail :exists }
   entry = @entry(task, path)
   if entry.target is not none { fail :exists }
-  @relink(task, entry, @objects.make_for(task, :folder, :nothing))
+  @relink(task, entry, @objects.make_for(task, :folder, :folder))
 }
 
 pub fn Kernel.rmdir(edit self, task: Task, path: Str) fails Error {
@@ -50,14 +46,13 @@ fn Kernel.do_rmdir(edit self, task: Task, path: Str) fails Error {
 pub fn Kernel.list(edit self, task: Task, path: Str) -> List<Text> fails Error {
   claim @keeps_changes_private(old self, task)
 
-  if @phase(task) == :viewing { return @list_at(@view_of(task).moment, path) }
-  @enter(task)
+  @enter(task, works_in_view: true)
   folder = @resolve(task, path)
-  if not @is_folder(folder) { fail :not_a_folder }
+  if not @is_folder(task, folder) { fail :not_a_folder }
 
   // Whoever changes a name also amends its folder, so this one hold covers every name.
-  @objects.acquire_one(task, folder, :read)
-  var names = @objects.names(task, folder)
+  @acquire(task, [Want { object: folder, mode: :read }])
+  var names = @names_in(task, folder)
   names.sort()
   names
 }
@@ -65,12 +60,11 @@ pub fn Kernel.list(edit self, task: Task, path: Str) -> List<Text> fails Error {
 pub fn Kernel.read_file(edit self, task: Task, path: Str) -> List<u8> fails Error {
   claim @keeps_changes_private(old self, task)
 
-  if @phase(task) == :viewing { return @read_file_at(@view_of(task).moment, path) }
-  @enter(task)
+  @enter(task, works_in_view: true)
   file = @resolve(task, path)
-  if @is_folder(file) { fail :is_a_folder }
-  @objects.acquire_one(task, file, :read)
-  copy @objects.bytes(task, file)
+  if @is_folder(task, file) { fail :is_a_folder }
+  @acquire(task, [Want { object: file, mode: :read }])
+  copy @bytes_of(task, file)
 }
 
 // Creates a file, or replaces all the bytes of the one that's there.
@@ -124,23 +118,23 @@ fn Kernel.do_rename(edit self, task: Task, from: Str, to: Str) fails Error {
   if from == to { return }
   if to.strip_prefix(from) is some(rest) and rest.starts_with("/") { fail :invalid_argument }
   if destination.target is some(replaced) {
-    if @is_folder(moved) {
+    if @is_folder(task, moved) {
       @check_empty_folder(task, replaced)
-    } else if @is_folder(replaced) {
+    } else if @is_folder(task, replaced) {
       fail :is_a_folder
     }
   }
 
   // Both names are won together, or a plain call could lose one after it had changed the other.
   @objects.acquire(task, [
-    Want { object: source.name, mode: :write },
+    Want { object: source.name_to_change(), mode: :write },
     Want { object: source.folder, mode: :amend },
-    Want { object: destination.name, mode: :write },
+    Want { object: destination.name_to_change(), mode: :write },
     Want { object: destination.folder, mode: :amend },
   ])
 
-  @objects.set_target(task, destination.name, moved)
-  @objects.set_target(task, source.name, none)
+  @objects.set_target(task, destination.name_to_change(), moved)
+  @objects.set_target(task, source.name_to_change(), none)
 }
 
 // Each object has one spelling, so whether a folder contains a path can be read from their text.
@@ -149,14 +143,12 @@ inline fn check_path(path: Str) fails Error {
   if parts.split('/').any(text => text is "" | "." | "..") { fail :bad_path }
 }
 
-fn Kernel.is_folder(self, object: Int) -> Bool { @objects.kind(object) is :folder }
-
 fn Kernel.resolve(edit self, task: Task, path: Str) -> Int fails Error {
   if path == "/" { return @root }
   @entry(task, path).target else fail :not_found
 }
 
-// Walks a path other than the root. A transaction holds each name on the way, even a missing one.
+// Walks a path other than the root. A transaction holds each name on the way.
 fn Kernel.entry(edit self, task: Task, path: Str) -> Entry fails Error {
   claim @objects.is_private_step(old @objects, task, may_lose: fails)
   claim @objects.has_all_of(old @objects)
@@ -171,11 +163,10 @@ fn Kernel.entry(edit self, task: Task, path: Str) -> Entry fails Error {
     invariant @objects.store.is_plain_step(old @objects.store, task, is_refused: false)
 
     (text, after) = rest.cut('/')
-    name = @objects.name_in(folder, text)
-    target = @objects.follow(task, name)
-    rest = after else return Entry { folder, name, target }
-    folder = target else fail :not_found
-    if not @is_folder(folder) { fail :not_a_folder }
+    entry = @look_up(task, folder, text)
+    rest = after else return entry
+    folder = entry.target else fail :not_found
+    if not @is_folder(task, folder) { fail :not_a_folder }
   }
 }
 
@@ -183,12 +174,12 @@ fn Kernel.entry(edit self, task: Task, path: Str) -> Entry fails Error {
 fn Kernel.file_entry(edit self, task: Task, path: Str) -> Entry fails Error {
   if path == "/" { fail :is_a_folder }
   entry = @entry(task, path)
-  if entry.target is some(object) and @is_folder(object) { fail :is_a_folder }
+  if entry.target is some(object) and @is_folder(task, object) { fail :is_a_folder }
   entry
 }
 
 fn Kernel.check_empty_folder(edit self, task: Task, object: Int) fails Error {
-  if not @is_folder(object) { fail :not_a_folder }
+  if not @is_folder(task, object) { fail :not_a_folder }
   @objects.acquire_one(task, object, :read)
   if not @objects.is_empty(task, object) { fail :not_empty }
 }
@@ -199,9 +190,9 @@ fn Kernel.relink(edit self, task: Task, entry: Entry, target: Int?) fails Error 
   claim @objects.store.is_plain_step(old @objects.store, task, is_refused: fails :busy)
 
   @objects.acquire(task, [
-    Want { object: entry.name, mode: :write },
+    Want { object: entry.name_to_change(), mode: :write },
     Want { object: entry.folder, mode: :amend },
   ])
 
-  @objects.set_target(task, entry.name, target)
+  @objects.set_target(task, entry.name_to_change(), target)
 }

@@ -12,7 +12,7 @@ import ./core/rank
 import ./core/store { Want }
 import ./core/task
 
-part descriptors, names, repeats, signals, view_descriptors, views
+part descriptors, names, repeats, sight, signals, view_descriptors, views
 
 pub type Error = error.Error
 pub type Phase = store.Phase
@@ -96,7 +96,7 @@ pub type Kernel {
 // so max_file_size stops one write at a huge offset from using it up.
 pub fn Kernel.new(max_file_size: Size = 1 << 30) -> Kernel {
   var objects = Objects.new()
-  root = objects.make(:folder, :nothing)
+  root = objects.make(:folder, :folder)
   objects.retain(root)
   Kernel { objects, root, max_file_size }
 }
@@ -296,11 +296,12 @@ fn Kernel.record(self, task: Task) -> edit TaskRecord {
   @records[Int(task)] else panic("a task that makes a call is running")
 }
 
-// Every path, descriptor or signal call starts here, unless a view has answered it.
-inline fn Kernel.enter(edit self, task: Task) fails Error {
+// Every path, descriptor or signal call starts here. A view refuses all but those that say they
+// work in one, and frees no garbage for other tasks.
+inline fn Kernel.enter(edit self, task: Task, works_in_view: Bool = false) fails Error {
   match @phase(task) {
     :lost => fail :conflict
-    :viewing => fail :read_only
+    :viewing => if not works_in_view { fail :read_only }
     :plain | :open => @objects.sweep()
   }
 }

@@ -34,9 +34,7 @@ fn ViewTable.set(edit self, descriptor: Int, opening: Opening?) {
 fn Kernel.open_in_view(edit self, task: Task, path: Str, access: Access, create: Creation) -> Int
     fails Error {
   if access != :read or create != :existing { fail :read_only }
-  moment = @view_of(task).moment
-  file = @resolve_at(moment, path)
-  if @is_folder_at(moment, file) { fail :is_a_folder }
+  file = @file_entry(task, path).target else fail :not_found
   @add_in_view(task, @view_of(task).descriptors.add_opening(file))
 }
 
@@ -58,7 +56,7 @@ fn Kernel.read_in_view(edit self, task: Task, descriptor: Int, count: Int) -> Li
   cursor = @cursor(task, opening)
   if not cursor.can_read { fail :bad_descriptor }
   if count < 0 { fail :invalid_argument }
-  bytes = @objects.bytes_at(@view_of(task).moment, cursor.file) else panic("a file holds bytes")
+  bytes = @bytes_of(task, cursor.file)
   if cursor.offset >= bytes.size { return [] }
   found = copy bytes[cursor.offset..].first_items(count)
   @move_cursor(task, opening, cursor.offset + found.size)

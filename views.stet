@@ -51,42 +51,12 @@ pub fn Kernel.view<R: Owned, E>(
   answer
 }
 
+inline fn Kernel.is_viewing(self, task: Task) -> Bool { @objects.store.phase(task) == :viewing }
+
+fn Kernel.moment_of(self, task: Task) -> Int { @view_of(task).moment }
+
 fn Kernel.view_of(self, task: Task) -> edit View {
   (@record(task).view else panic("a task that's viewing has a view")).value
-}
-
-fn Kernel.stat_at(self, moment: Int, path: Str) -> Status fails Error {
-  bytes = @objects.bytes_at(moment, @resolve_at(moment, path)) else return :folder
-  :file(bytes.size)
-}
-
-fn Kernel.list_at(self, moment: Int, path: Str) -> List<Text> fails Error {
-  folder = @resolve_at(moment, path)
-  if not @is_folder_at(moment, folder) { fail :not_a_folder }
-  var names = @objects.names_at(moment, folder)
-  names.sort()
-  names
-}
-
-fn Kernel.read_file_at(self, moment: Int, path: Str) -> List<u8> fails Error {
-  bytes = @objects.bytes_at(moment, @resolve_at(moment, path)) else fail :is_a_folder
-  copy bytes
-}
-
-fn Kernel.is_folder_at(self, moment: Int, object: Int) -> Bool {
-  @objects.bytes_at(moment, object) is none
-}
-
-fn Kernel.resolve_at(self, moment: Int, path: Str) -> Int fails Error {
-  if path == "/" { return @root }
-  check_path(path)
-  var object = @root
-  for text in path[1..].split('/') {
-    if not @is_folder_at(moment, object) { fail :not_a_folder }
-    object = @objects.target_at(moment, object, text) else fail :not_found
-  }
-
-  object
 }
 
 // Whether the task has the ranks and the refused call that it had, and the store has the same

@@ -10,8 +10,9 @@ import ./task { Task }
 part objects/garbage, objects/names, objects/views
 
 // The part of an object that a transaction can change. A name or a descriptor holds a link, a file
-// its bytes, and an open file its offset.
-pub type Value = link(Int?) | bytes(List<u8>) | offset(Int) | nothing
+// its bytes, and an open file its offset. A folder's value only says what it is, for a view that
+// outlives it.
+pub type Value = link(Int?) | bytes(List<u8>) | offset(Int) | folder | nothing
 
 // What one call of `open` made, which descriptors share when they're duplicated or inherited.
 pub data OpenFile { file: Int, can_read: Bool, can_write: Bool, appends: Bool }

@@ -4,7 +4,7 @@ import random
 fn with_folder() -> Objects {
   var objects = Objects.new()
   _ = objects.store.add_task(0)
-  objects.retain(objects.make(:folder, :nothing))
+  objects.retain(objects.make(:folder, :folder))
   objects
 }
 

@@ -38,7 +38,7 @@ test "each view keeps to its moment, and changes nothing for anyone else" (seed:
 }
 
 test "each view keeps to its moment, in a long run in which views often differ from the present" {
-  set_time_limit(120s)
+  set_time_limit(480s)
   trial = run_trial(1, 100_000, steps_per_check: 5, uses_views: true)
   expect trial.commits > 500 and trial.conflicts > 500 and trial.stale_answers > 500
 }

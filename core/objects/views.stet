@@ -6,9 +6,13 @@ pub fn Objects.begin_view(edit self) -> Int { @history.begin_view() }
 
 pub fn Objects.end_view(edit self, moment: Int) { @history.end_view(moment) }
 
-// Returns what a file held at an open view's moment, or none if the object was a folder.
-pub fn Objects.bytes_at(self, moment: Int, object: Int) -> [u8]? {
-  if @value_at(moment, object) is :bytes(bytes) { bytes } else { none }
+pub fn Objects.is_folder_at(self, moment: Int, object: Int) -> Bool {
+  @value_at(moment, object) is :folder
+}
+
+pub fn Objects.bytes_at(self, moment: Int, file: Int) -> [u8] {
+  :bytes(bytes) = @value_at(moment, file) else panic("a file holds bytes")
+  bytes
 }
 
 pub fn Objects.offset_at(self, moment: Int, open_file: Int) -> Int {
