@@ -12,6 +12,10 @@ inline fn Kernel.acquire(edit self, task: Task, wants: [Want]) fails Error {
   if not @is_viewing(task) { @objects.acquire(task, wants) }
 }
 
+inline fn Kernel.acquire_one(edit self, task: Task, object: Int, mode: Mode) fails Error {
+  @acquire(task, [Want { object, mode }])
+}
+
 // A transaction holds the name from now on, even if it's missing.
 inline fn Kernel.look_up(edit self, task: Task, folder: Int, text: Str) -> Entry fails Error {
   if @is_viewing(task) {

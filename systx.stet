@@ -6,13 +6,14 @@
 
 pub module
 
+import ./core/cell { Mode }
 import ./core/error
 import ./core/objects { Objects, OpenFile }
 import ./core/rank
 import ./core/store { Want }
 import ./core/task
 
-part descriptors, names, repeats, sight, signals, view_descriptors, views
+part descriptor_table, descriptors, names, repeats, sight, signals, view_descriptors, views
 
 pub type Error = error.Error
 pub type Phase = store.Phase

@@ -55,6 +55,8 @@ inline fn Kernel.is_viewing(self, task: Task) -> Bool { @objects.store.phase(tas
 
 fn Kernel.moment_of(self, task: Task) -> Int { @view_of(task).moment }
 
+fn Kernel.view_table(self, task: Task) -> edit ViewTable { @view_of(task).descriptors }
+
 fn Kernel.view_of(self, task: Task) -> edit View {
   (@record(task).view else panic("a task that's viewing has a view")).value
 }
