@@ -11,6 +11,11 @@ type DescriptorTable {
   first_free_at_begin: Int = 0,
 }
 
+// Only its own task can change a descriptor, so reading one needs no hold.
+inline fn DescriptorTable.find(self, objects: Objects, task: Task, descriptor: Int) -> Int? {
+  objects.target(task, try @slots.get(descriptor))
+}
+
 fn DescriptorTable.begin(edit self) {
   @size_at_begin = @slots.size
   @first_free_at_begin = @first_free
@@ -24,24 +29,23 @@ fn DescriptorTable.abort(edit self) -> List<Int> {
   added
 }
 
-// Only its own task can change a descriptor, so reading one needs no hold.
-inline fn Kernel.find_open_file(self, task: Task, descriptor: Int) -> Int? {
-  if @is_viewing(task) and @view_table(task).changed.get(descriptor) is some(changed) {
-    return changed
+inline fn Kernel.open_file(self, task: Task, descriptor: Int) -> Int fails Error {
+  record = @record(task)
+  if record.view is some(view) and view.value.descriptors.change_to(descriptor) is some(changed) {
+    return changed else fail :bad_descriptor
   }
 
-  @objects.target(task, try @record(task).descriptors.slots.get(descriptor))
+  record.descriptors.find(@objects, task, descriptor) else fail :bad_descriptor
 }
 
-fn Kernel.open_file(self, task: Task, descriptor: Int) -> Int fails Error {
-  @find_open_file(task, descriptor) else fail :bad_descriptor
-}
+inline fn Kernel.cursor(self, task: Task, open_file: Int) -> Cursor {
+  if not @is_viewing(task) {
+    return Cursor { open: @objects.opened_as(open_file), offset: @objects.offset(task, open_file) }
+  }
 
-// Returns the file that was opened, and for what.
-inline fn Kernel.opened_as(self, task: Task, open_file: Int) -> OpenFile {
-  if is_view_own(open_file) { return @view_table(task).cursors[open_file].open }
-  :open_file(open) = @objects.kind(open_file) else panic("a descriptor links to an open file")
-  open
+  view = @view_of(task)
+  if view.descriptors.cursors.get(open_file) is some(cursor) { return cursor }
+  Cursor { open: @objects.opened_as(open_file), offset: @objects.offset_at(view.moment, open_file) }
 }
 
 inline fn Kernel.make_open_file(edit self, task: Task, open: OpenFile) -> Int {
@@ -49,27 +53,40 @@ inline fn Kernel.make_open_file(edit self, task: Task, open: OpenFile) -> Int {
   @objects.make_for(task, :open_file(open), :offset(0))
 }
 
-inline fn Kernel.offset_of(self, task: Task, open_file: Int) -> Int {
-  if not @is_viewing(task) { return @objects.offset(task, open_file) }
-  @view_table(task).cursors.get(open_file)?.offset
-    else @objects.offset_at(@moment_of(task), open_file)
-}
-
 inline fn Kernel.set_offset(edit self, task: Task, open_file: Int, offset: Int) {
-  if @is_viewing(task) {
-    open = @opened_as(task, open_file)
-    @view_table(task).set_offset(open_file, open, offset)
+  if not @is_viewing(task) { return @objects.set(task, open_file, :offset(offset)) }
+  if edit @view_table(task).cursors.get(open_file) is some(cursor) {
+    cursor.offset = offset
   } else {
-    @objects.set(task, open_file, :offset(offset))
+    @view_table(task).cursors[open_file] = Cursor { open: @objects.opened_as(open_file), offset }
   }
 }
 
+// No descriptor below this one is free.
 inline fn Kernel.first_free(self, task: Task) -> edit Int {
   if @is_viewing(task) {
     @view_table(task).first_free
   } else {
     @record(task).descriptors.first_free
   }
+}
+
+// The search may be long, so it chooses its table just once.
+inline fn Kernel.lowest_free(self, task: Task) -> Int {
+  record = @record(task)
+  table = record.descriptors
+  if record.view is some(view) {
+    ViewTable { first_free, changed, .. } = view.value.descriptors
+    first_unused(first_free, at => changed.get(at) else table.find(@objects, task, at))
+  } else {
+    first_unused(table.first_free, at => table.find(@objects, task, at))
+  }
+}
+
+inline fn first_unused(from: Int, find: fn(Int) -> Int?) -> Int {
+  var descriptor = from
+  while find(descriptor) is not none { descriptor += 1 }
+  descriptor
 }
 
 // Returns the lowest descriptor that was free, which now leads to this open file.
@@ -79,15 +96,14 @@ fn Kernel.add_descriptor(edit self, task: Task, open_file: Int) -> Int {
   claim if (old self).is_in(task, :viewing) { @has_changed_only_view(old self, task) }
   claim @keeps_records(old self) and @keeps_refused_call(old self, task)
 
-  var descriptor = @first_free(task)
-  while @find_open_file(task, descriptor) is not none { descriptor += 1 }
+  descriptor = @lowest_free(task)
   @set_descriptor(task, descriptor, open_file)
   @first_free(task) = descriptor + 1
   descriptor
 }
 
 // The descriptor may be the first one past the end of the table.
-fn Kernel.set_descriptor(edit self, task: Task, descriptor: Int, open_file: Int?) {
+inline fn Kernel.set_descriptor(edit self, task: Task, descriptor: Int, open_file: Int?) {
   if @is_viewing(task) {
     return @view_table(task).set_descriptor(descriptor, open_file)
   }

@@ -40,7 +40,7 @@ fn Kernel.do_open(edit self, task: Task, path: Str, access: Access, create: Crea
   claim never fails :read_only
   claim @keeps_records(old self) and @keeps_refused_call(old self, task)
 
-  entry = @file_entry(task, path)
+  entry = @file_entry(@sight_of(task), path)
   if entry.target is none and create == :existing { fail :not_found }
   if entry.target is not none and create == :exclusive { fail :exists }
   file = entry.target else {
@@ -99,24 +99,25 @@ pub fn Kernel.read(edit self, task: Task, descriptor: Int, count: Int) -> List<u
   )
 }
 
-fn Kernel.do_read(edit self, task: Task, descriptor: Int, count: Int) -> List<u8> fails Error {
+inline fn Kernel.do_read(edit self, task: Task, descriptor: Int, count: Int) -> List<u8>
+    fails Error {
   open_file = @open_file(task, descriptor)
-  open = @opened_as(task, open_file)
+  Cursor { open, offset, .. } = @cursor(task, open_file)
   if not open.can_read { fail :bad_descriptor }
   if count < 0 { fail :invalid_argument }
   if count == 0 { return [] }
 
   // A read at the end leaves the offset alone. It's safe to look before acquiring, since winning a
   // conflict changes nothing that the winner sees.
-  offset = @offset_of(task, open_file)
-  is_at_end = offset >= @bytes_of(task, open.file).size
-  @acquire(task, [
+  sight = @sight_of(task)
+  is_at_end = offset >= @bytes_of(sight, open.file).size
+  @acquire(sight, [
     Want { object: open_file, mode: if is_at_end { :read } else { :write } },
     Want { object: open.file, mode: :read },
   ])
 
   if is_at_end { return [] }
-  found = copy @bytes_of(task, open.file)[offset..].first_items(count)
+  found = copy @bytes_of(sight, open.file)[offset..].first_items(count)
   @set_offset(task, open_file, offset + found.size)
   found
 }
@@ -135,21 +136,25 @@ pub fn Kernel.write(edit self, task: Task, descriptor: Int, bytes: [u8]) fails E
 
 fn Kernel.do_write(edit self, task: Task, descriptor: Int, bytes: [u8]) fails Error {
   open_file = @open_file(task, descriptor)
-  open = @opened_as(task, open_file)
+  open = @objects.opened_as(open_file)
   if not open.can_write { fail :bad_descriptor }
   if bytes.is_empty() { return }
 
   // The limit is checked first, so that a write that's refused takes nothing from a reader.
-  @acquire_one(task, if open.appends { open.file } else { open_file }, :read)
-  start = if open.appends { @bytes_of(task, open.file).size } else { @offset_of(task, open_file) }
+  @objects.acquire_one(task, if open.appends { open.file } else { open_file }, :read)
+  start = if open.appends {
+    @objects.bytes(task, open.file).size
+  } else {
+    @objects.offset(task, open_file)
+  }
 
   if start > @max_file_size - bytes.size { fail :too_large }
-  @acquire(task, [
+  @objects.acquire(task, [
     Want { object: open_file, mode: :write },
     Want { object: open.file, mode: :write },
   ])
   write_at(edit @objects.edit_bytes(task, open.file), start, bytes)
-  @set_offset(task, open_file, start + bytes.size)
+  @objects.set(task, open_file, :offset(start + bytes.size))
 }
 
 // Sets the offset, counting from the start of the file. It may be past the end.
@@ -167,7 +172,7 @@ pub fn Kernel.seek(edit self, task: Task, descriptor: Int, offset: Int) fails Er
 fn Kernel.do_seek(edit self, task: Task, descriptor: Int, offset: Int) fails Error {
   open_file = @open_file(task, descriptor)
   if offset < 0 { fail :invalid_argument }
-  @acquire_one(task, open_file, :write)
+  @acquire(@sight_of(task), [Want { object: open_file, mode: :write }])
   @set_offset(task, open_file, offset)
 }
 
@@ -184,12 +189,12 @@ pub fn Kernel.truncate(edit self, task: Task, descriptor: Int, size: Int) fails 
 }
 
 fn Kernel.do_truncate(edit self, task: Task, descriptor: Int, size: Int) fails Error {
-  open = @opened_as(task, @open_file(task, descriptor))
+  open = @objects.opened_as(@open_file(task, descriptor))
   if not open.can_write or open.appends { fail :bad_descriptor }
   if size < 0 { fail :invalid_argument }
   if size > @max_file_size { fail :too_large }
-  @acquire_one(task, open.file, :write)
-  bytes = @bytes_of(task, open.file)
+  @objects.acquire_one(task, open.file, :write)
+  bytes = @objects.bytes(task, open.file)
 
   // Copying what's kept is cheaper than making a whole shadow, and frees the room after a deep cut.
   if size < bytes.size and (@objects.store.needs_shadow(task, open.file) or size < bytes.size / 2) {

@@ -2,42 +2,52 @@
 // that their rules are the same in every phase. Only where the answer comes from differs.
 part of systx
 
+// A task looks at the present, with any changes of its own, or else at its view's moment.
+type Sight = present(Task) | past(Int)
+
 // A name in a folder, and what the task sees it link to. A view finds no object for the name.
 data Entry { folder: Int, name: Int?, target: Int? }
 
 fn Entry.name_to_change(self) -> Int { @name else panic("a view changes no name") }
 
-// A view holds nothing, so it conflicts with nobody.
-inline fn Kernel.acquire(edit self, task: Task, wants: [Want]) fails Error {
-  if not @is_viewing(task) { @objects.acquire(task, wants) }
+inline fn Kernel.sight_of(self, task: Task) -> Sight {
+  if @is_viewing(task) { :past(@view_of(task).moment) } else { :present(task) }
 }
 
-inline fn Kernel.acquire_one(edit self, task: Task, object: Int, mode: Mode) fails Error {
-  @acquire(task, [Want { object, mode }])
+// A view holds nothing, so it conflicts with nobody.
+inline fn Kernel.acquire(edit self, sight: Sight, wants: [Want]) fails Error {
+  if sight is :present(task) { @objects.acquire(task, wants) }
 }
 
 // A transaction holds the name from now on, even if it's missing.
-inline fn Kernel.look_up(edit self, task: Task, folder: Int, text: Str) -> Entry fails Error {
-  if @is_viewing(task) {
-    return Entry { folder, name: none, target: @objects.target_at(@moment_of(task), folder, text) }
+inline fn Kernel.look_up(edit self, sight: Sight, folder: Int, text: Str) -> Entry fails Error {
+  match sight {
+    :present(task) => {
+      name = @objects.name_in(folder, text)
+      Entry { folder, name, target: @objects.follow(task, name) }
+    }
+    :past(moment) => Entry { folder, name: none, target: @objects.target_at(moment, folder, text) }
   }
-
-  name = @objects.name_in(folder, text)
-  Entry { folder, name, target: @objects.follow(task, name) }
 }
 
-inline fn Kernel.is_folder(self, task: Task, object: Int) -> Bool {
-  if @is_viewing(task) { return @objects.is_folder_at(@moment_of(task), object) }
-  @objects.kind(object) is :folder
+inline fn Kernel.is_folder(self, sight: Sight, object: Int) -> Bool {
+  match sight {
+    :present(_) => @objects.is_folder(object)
+    :past(moment) => @objects.is_folder_at(moment, object)
+  }
 }
 
 // Returns the names in a folder, in no order.
-inline fn Kernel.names_in(self, task: Task, folder: Int) -> List<Text> {
-  if @is_viewing(task) { return @objects.names_at(@moment_of(task), folder) }
-  @objects.names(task, folder)
+inline fn Kernel.names_in(self, sight: Sight, folder: Int) -> List<Text> {
+  match sight {
+    :present(task) => @objects.names(task, folder)
+    :past(moment) => @objects.names_at(moment, folder)
+  }
 }
 
-inline fn Kernel.bytes_of(self, task: Task, file: Int) -> [u8] {
-  if @is_viewing(task) { return @objects.bytes_at(@moment_of(task), file) }
-  @objects.bytes(task, file)
+inline fn Kernel.bytes_of(self, sight: Sight, file: Int) -> [u8] {
+  match sight {
+    :present(task) => @objects.bytes(task, file)
+    :past(moment) => @objects.bytes_at(moment, file)
+  }
 }

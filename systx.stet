@@ -6,7 +6,6 @@
 
 pub module
 
-import ./core/cell { Mode }
 import ./core/error
 import ./core/objects { Objects, OpenFile }
 import ./core/rank

@@ -53,8 +53,6 @@ pub fn Kernel.view<R: Owned, E>(
 
 inline fn Kernel.is_viewing(self, task: Task) -> Bool { @objects.store.phase(task) == :viewing }
 
-fn Kernel.moment_of(self, task: Task) -> Int { @view_of(task).moment }
-
 fn Kernel.view_table(self, task: Task) -> edit ViewTable { @view_of(task).descriptors }
 
 fn Kernel.view_of(self, task: Task) -> edit View {

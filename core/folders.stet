@@ -64,8 +64,10 @@ pub fn Folders.forget_folder(edit self, folder: Int) {
   if 0 <= folder < @folders.size { @folders[folder] = none }
 }
 
+pub fn Folders.has_sparse(self) -> Bool { @to_shrink.size > 0 }
+
 // Gives back the memory of the names that were forgotten.
-pub inline fn Folders.shrink_sparse(edit self) {
+pub fn Folders.shrink_sparse(edit self) {
   claim every folder: Int { @has_same_names(old self, folder) }
 
   for folder in @to_shrink.take() {

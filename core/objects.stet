@@ -48,6 +48,8 @@ pub fn Objects.count(self) -> Int { @headers.size - @vacant.size + @history.size
 
 pub fn Objects.kind(self, object: Int) -> read Kind { @headers[object].kind }
 
+pub fn Objects.is_folder(self, object: Int) -> Bool { @kind(object) is :folder }
+
 // Makes an object that lasts until the next sweep, unless something holds it or refers to it.
 pub fn Objects.make(edit self, take kind: Kind, take value: Value) -> Int {
   claim @has_all_of(old self)
@@ -142,6 +144,12 @@ pub fn Objects.edit_bytes(edit self, task: Task, file: Int) -> edit List<u8> {
   if edit @store.change(task, file) is :bytes(bytes) { bytes } else { panic("a file holds bytes") }
 }
 
+// Returns the file that was opened, and for what.
+pub fn Objects.opened_as(self, open_file: Int) -> OpenFile {
+  :open_file(open) = @kind(open_file) else panic("a descriptor links to an open file")
+  open
+}
+
 pub fn Objects.offset(self, task: Task, open_file: Int) -> Int {
   :offset(offset) = @store.cell(open_file).seen_by(task) else panic("an open file has an offset")
   offset
@@ -181,7 +189,7 @@ pub fn Objects.abort(edit self, task: Task) {
 }
 
 // Keeps the counts of references and the listings in step with a link's committed target.
-fn Objects.note_commit(edit self, link: Int, from: Int?, to: Int?) {
+inline fn Objects.note_commit(edit self, link: Int, from: Int?, to: Int?) {
   if to is some(object) { @retain(object) }
   if from is some(object) { @release(object) }
   if @kind(link) is :name(folder, _) {

@@ -18,11 +18,11 @@ pub fn Objects.release(edit self, object: Int) {
 
 // Frees the garbage among the objects that were made or let go of since the last sweep. It runs
 // only between calls, so that no object vanishes while a call is using it.
-pub fn Objects.sweep(edit self) {
+pub inline fn Objects.sweep(edit self) {
   claim @has_lost_only_garbage(old self) and @revives_nothing(old self)
 
   if @backlog() != Backlog {} { @sweep_down_to(Backlog {}) }
-  @folders.shrink_sparse()
+  if @folders.has_sparse() { @folders.shrink_sparse() }
 }
 
 // Returns the objects without their garbage, for claims to compare with.

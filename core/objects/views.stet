@@ -10,7 +10,7 @@ pub fn Objects.is_folder_at(self, moment: Int, object: Int) -> Bool {
   @value_at(moment, object) is :folder
 }
 
-pub fn Objects.bytes_at(self, moment: Int, file: Int) -> [u8] {
+pub inline fn Objects.bytes_at(self, moment: Int, file: Int) -> [u8] {
   :bytes(bytes) = @value_at(moment, file) else panic("a file holds bytes")
   bytes
 }
