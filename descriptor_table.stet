@@ -62,7 +62,6 @@ inline fn Kernel.set_offset(edit self, task: Task, open_file: Int, offset: Int) 
   }
 }
 
-// No descriptor below this one is free.
 inline fn Kernel.first_free(self, task: Task) -> edit Int {
   if @is_viewing(task) {
     @view_table(task).first_free

@@ -23,7 +23,7 @@ pub fn Kernel.open(
   @attempt(
     task,
     () => :open(path),
-    (edit kernel) => kernel.do_open(task, path, access, create),
+    (edit kernel, same_task) => kernel.do_open(same_task, path, access, create),
     works_in_view: access == :read and create == :existing,
   )
 }
@@ -94,7 +94,7 @@ pub fn Kernel.read(edit self, task: Task, descriptor: Int, count: Int) -> List<u
   @attempt(
     task,
     () => :read(descriptor),
-    (edit kernel) => kernel.do_read(task, descriptor, count),
+    (edit kernel, same_task) => kernel.do_read(same_task, descriptor, count),
     works_in_view: true,
   )
 }
@@ -130,7 +130,7 @@ pub fn Kernel.write(edit self, task: Task, descriptor: Int, bytes: [u8]) fails E
   @attempt(
     task,
     () => :write(descriptor),
-    (edit kernel) => kernel.do_write(task, descriptor, bytes),
+    (edit kernel, same_task) => kernel.do_write(same_task, descriptor, bytes),
   )
 }
 
@@ -164,7 +164,7 @@ pub fn Kernel.seek(edit self, task: Task, descriptor: Int, offset: Int) fails Er
   @attempt(
     task,
     () => :seek(descriptor),
-    (edit kernel) => kernel.do_seek(task, descriptor, offset),
+    (edit kernel, same_task) => kernel.do_seek(same_task, descriptor, offset),
     works_in_view: true,
   )
 }
@@ -184,7 +184,7 @@ pub fn Kernel.truncate(edit self, task: Task, descriptor: Int, size: Int) fails 
   @attempt(
     task,
     () => :truncate(descriptor),
-    (edit kernel) => kernel.do_truncate(task, descriptor, size),
+    (edit kernel, same_task) => kernel.do_truncate(same_task, descriptor, size),
   )
 }
 

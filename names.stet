@@ -19,7 +19,7 @@ pub fn Kernel.mkdir(edit self, task: Task, path: Str) fails Error {
   claim @keeps_changes_private(old self, task)
   claim if (old self).is_in(task, :viewing) { fails :read_only }
 
-  @attempt(task, () => :mkdir(path), (edit kernel) => kernel.do_mkdir(task, path))
+  @attempt(task, () => :mkdir(path), (edit kernel, same_task) => kernel.do_mkdir(same_task, path))
 }
 
 fn Kernel.do_mkdir(edit self, task: Task, path: Str) fails Error {
@@ -33,7 +33,7 @@ pub fn Kernel.rmdir(edit self, task: Task, path: Str) fails Error {
   claim @keeps_changes_private(old self, task)
   claim if (old self).is_in(task, :viewing) { fails :read_only }
 
-  @attempt(task, () => :rmdir(path), (edit kernel) => kernel.do_rmdir(task, path))
+  @attempt(task, () => :rmdir(path), (edit kernel, same_task) => kernel.do_rmdir(same_task, path))
 }
 
 fn Kernel.do_rmdir(edit self, task: Task, path: Str) fails Error {
@@ -75,7 +75,11 @@ pub fn Kernel.write_file(edit self, task: Task, path: Str, bytes: [u8]) fails Er
   claim @keeps_changes_private(old self, task)
   claim if (old self).is_in(task, :viewing) { fails :read_only }
 
-  @attempt(task, () => :write_file(path), (edit kernel) => kernel.do_write_file(task, path, bytes))
+  @attempt(
+    task,
+    () => :write_file(path),
+    (edit kernel, same_task) => kernel.do_write_file(same_task, path, bytes),
+  )
 }
 
 fn Kernel.do_write_file(edit self, task: Task, path: Str, bytes: [u8]) fails Error {
@@ -93,7 +97,7 @@ pub fn Kernel.unlink(edit self, task: Task, path: Str) fails Error {
   claim @keeps_changes_private(old self, task)
   claim if (old self).is_in(task, :viewing) { fails :read_only }
 
-  @attempt(task, () => :unlink(path), (edit kernel) => kernel.do_unlink(task, path))
+  @attempt(task, () => :unlink(path), (edit kernel, same_task) => kernel.do_unlink(same_task, path))
 }
 
 fn Kernel.do_unlink(edit self, task: Task, path: Str) fails Error {
@@ -107,7 +111,11 @@ pub fn Kernel.rename(edit self, task: Task, from: Str, to: Str) fails Error {
   claim @keeps_changes_private(old self, task)
   claim if (old self).is_in(task, :viewing) { fails :read_only }
 
-  @attempt(task, () => :rename(from, to), (edit kernel) => kernel.do_rename(task, from, to))
+  @attempt(
+    task,
+    () => :rename(from, to),
+    (edit kernel, same_task) => kernel.do_rename(same_task, from, to),
+  )
 }
 
 fn Kernel.do_rename(edit self, task: Task, from: Str, to: Str) fails Error {

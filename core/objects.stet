@@ -165,6 +165,8 @@ pub fn Objects.commit(edit self, task: Task) {
   earlier = @backlog()
   @folders.drop_drafts(task)
   for at in 0..@store.held_by(task).size {
+    invariant every folder: Int { @folders.has_same_names(old @folders, folder) }
+
     held = @store.held_by(task)[at]
     cell = @store.cell(held)
     if not cell.has_shadow() { continue }

@@ -45,7 +45,7 @@ pub type Store<T: Owned + Copy> {
   claim every object, cell in @cells {
     every task: Task {
       if cell.mode_of(task) is not none {
-        @has_task(task)
+        0 <= Int(task) < @records.size
           and @records[Int(task)].phase == :open
           and @records[Int(task)].held.has(object)
       }
