@@ -49,17 +49,6 @@ for name in $(sed -n 's/^pub fn Kernel\.\([a-z_]*\).*/\1/p' ./*.stet | grep -vx 
   esac
 done
 
-# Prints README.md's first example, continued by those under the headings that match $1.
-examples() {
-  awk -v wanted="$1" '
-    /^## / { heading = $0 }
-    /^```/ { is_code = $0 == "```stet"; next }
-    is_code && heading == "" && $0 != "}" { print }
-    is_code && heading != "" && heading ~ wanted { print ($0 == "" ? "" : "  " $0) }
-    END { print "}" }
-  ' README.md
-}
-
 only=${1-}
 status=0
 check() {

@@ -31,3 +31,14 @@ program() {
   printf '%s\n' 'var kernel = Kernel.new()' 'task = kernel.spawn()' "$@" | sed 's/^./  &/'
   printf '}\n'
 }
+
+# Prints README.md's first example, continued by the later ones under the headings that match $1.
+examples() {
+  awk -v wanted="$1" '
+    /^## / { heading = $0 }
+    /^```/ { is_code = $0 == "```stet"; count += is_code; next }
+    is_code && count == 1 && $0 != "}" { print }
+    is_code && count > 1 && heading ~ wanted { print ($0 == "" ? "" : "  " $0) }
+    END { print "}" }
+  ' "$package/README.md"
+}

@@ -1,4 +1,4 @@
-// Works out each conflict and its winner as README.md defines them, from the priorities that the
+// Works out each conflict and its winner as README.md and NOTES.md define them, from the priorities that the
 // tasks were given and the plain kernel's steps. It never asks the real kernel anything.
 import systx { Phase }
 import ./plain_kernel { Call, Step, Use }
