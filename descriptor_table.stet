@@ -90,9 +90,6 @@ inline fn first_unused(from: Int, find: fn(Int) -> Int?) -> Int {
 
 // Returns the lowest descriptor that was free, which now leads to this open file.
 fn Kernel.add_descriptor(edit self, task: Task, open_file: Int) -> Int {
-  claim @objects.is_private_step(old @objects, task, may_lose: false)
-  claim @objects.store.is_plain_step(old @objects.store, task, is_refused: false)
-  claim if (old self).is_in(task, :viewing) { @has_changed_only_view(old self, task) }
   claim @keeps_records(old self) and @keeps_refused_call(old self, task)
 
   descriptor = @lowest_free(task)
@@ -103,6 +100,10 @@ fn Kernel.add_descriptor(edit self, task: Task, open_file: Int) -> Int {
 
 // The descriptor may be the first one past the end of the table.
 inline fn Kernel.set_descriptor(edit self, task: Task, descriptor: Int, open_file: Int?) {
+  claim @objects.is_private_step(old @objects, task, may_lose: false)
+  claim @objects.store.is_plain_step(old @objects.store, task, is_refused: false)
+  claim if (old self).is_in(task, :viewing) { @has_changed_only_view(old self, task) }
+
   if @is_viewing(task) {
     return @view_table(task).set_descriptor(descriptor, open_file)
   }

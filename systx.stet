@@ -125,6 +125,10 @@ pub fn Kernel.fork(edit self, parent: Task, priority: Int = 0, exit_signal: Int?
   @enter_plain(parent)
   child = @spawn(priority)
   @inherit_descriptors(parent, child)
+
+  // The child is new, so giving it an exit signal alters no earlier task's.
+  prove Int(child) == old @records.size and @keeps_exit_signals(old self)
+
   @record(child).exit_signal = exit_signal.map(number => ExitSignal { parent, number })
   child
 }

@@ -1,5 +1,5 @@
-// Works out each conflict and its winner as README.md and NOTES.md define them, from the priorities that the
-// tasks were given and the plain kernel's steps. It never asks the real kernel anything.
+// Works out each conflict and its winner as README.md and NOTES.md define them, from the priorities
+// that the tasks were given and the plain kernel's steps. It never asks the real kernel anything.
 import systx { Phase }
 import ./plain_kernel { Call, Step, Use }
 
