@@ -89,7 +89,7 @@ inline fn first_unused(from: Int, find: fn(Int) -> Int?) -> Int {
 }
 
 // Returns the lowest descriptor that was free, which now leads to this open file.
-fn Kernel.add_descriptor(edit self, task: Task, open_file: Int) -> Int {
+inline fn Kernel.add_descriptor(edit self, task: Task, open_file: Int) -> Int {
   claim @keeps_records(old self) and @keeps_refused_call(old self, task)
 
   descriptor = @lowest_free(task)
