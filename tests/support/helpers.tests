@@ -1,11 +1,10 @@
 // What most tests of the kernel need.
-import arrays
 import systx { Kernel, Task }
 
 // Returns a new kernel, and a task in it for each priority.
 pub fn kernel_with_tasks<n>(priorities: [Int; n]) -> (Kernel, [Task; n]) {
-  var kernel = Kernel.new()
-  tasks = arrays.map(priorities, priority => kernel.spawn(priority))
+  var kernel = Kernel.new(), tasks = [Task(0); n]
+  for at, priority in priorities { tasks[at] = kernel.spawn(priority) }
   (kernel, tasks)
 }
 

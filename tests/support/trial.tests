@@ -44,27 +44,27 @@ pub fn with_scene(seed: u64 = 0, priority: Int = 0) -> (Trial, Int) {
   (trial, id)
 }
 
-fn make_call(edit kernel: Kernel, id: Task, call: Call) -> Answer fails Error {
+fn make_call(edit kernel: Kernel, task: Task, call: Call) -> Answer fails Error {
   match call {
-    :stat(path) => return :status(kernel.stat(id, path))
-    :list(path) => return :names(kernel.list(id, path))
-    :mkdir(path) => kernel.mkdir(id, path)
-    :rmdir(path) => kernel.rmdir(id, path)
-    :unlink(path) => kernel.unlink(id, path)
-    :rename(from, to) => kernel.rename(id, from, to)
-    :read_file(path) => return :bytes(kernel.read_file(id, path))
-    :write_file(path, bytes) => kernel.write_file(id, path, bytes)
-    :open(path, access, create) => return :descriptor(kernel.open(id, path, access, create))
-    :close(descriptor) => kernel.close(id, descriptor)
-    :dup(descriptor) => return :descriptor(kernel.dup(id, descriptor))
-    :dup_onto(descriptor, onto) => kernel.dup_onto(id, descriptor, onto)
-    :read(descriptor, count) => return :bytes(kernel.read(id, descriptor, count))
-    :write(descriptor, bytes) => kernel.write(id, descriptor, bytes)
-    :seek(descriptor, offset) => kernel.seek(id, descriptor, offset)
-    :truncate(descriptor, size) => kernel.truncate(id, descriptor, size)
-    :send_signal(to, number) => kernel.send_signal(id, Task(to), number)
+    :stat(path) => return :status(kernel.stat(task, path))
+    :list(path) => return :names(kernel.list(task, path))
+    :mkdir(path) => kernel.mkdir(task, path)
+    :rmdir(path) => kernel.rmdir(task, path)
+    :unlink(path) => kernel.unlink(task, path)
+    :rename(from, to) => kernel.rename(task, from, to)
+    :read_file(path) => return :bytes(kernel.read_file(task, path))
+    :write_file(path, bytes) => kernel.write_file(task, path, bytes)
+    :open(path, access, create) => return :descriptor(kernel.open(task, path, access, create))
+    :close(descriptor) => kernel.close(task, descriptor)
+    :dup(descriptor) => return :descriptor(kernel.dup(task, descriptor))
+    :dup_onto(descriptor, onto) => kernel.dup_onto(task, descriptor, onto)
+    :read(descriptor, count) => return :bytes(kernel.read(task, descriptor, count))
+    :write(descriptor, bytes) => kernel.write(task, descriptor, bytes)
+    :seek(descriptor, offset) => kernel.seek(task, descriptor, offset)
+    :truncate(descriptor, size) => kernel.truncate(task, descriptor, size)
+    :send_signal(to, number) => kernel.send_signal(task, Task(to), number)
     :receive_signal => {
-      signal = kernel.receive_signal(id) else return :no_signal
+      signal = kernel.receive_signal(task) else return :no_signal
       return :signal(signal.number, Int(signal.sender))
     }
   }
